@@ -1,0 +1,23 @@
+// The units that the other modules share.
+
+// Samples per second.
+pub type SampleRate = Int where 8_000 <= it <= 384_000
+
+// The magnitude of the most negative sample, which is 0 dB.
+pub const full_scale = 32_768.0
+
+// The positions from `start` up to `end`, which isn't included.
+pub data Span { start: Size, end: Size } where start <= end
+
+pub fn Span.size(self) -> Size { @end - @start }
+
+pub spec fn Span.has(self, at: Int) -> Bool { @start <= at < @end }
+
+// Converts a ratio of two powers to decibels.
+pub fn decibels(power_ratio: F64) -> F64 { 10.0 * power_ratio.log10() }
+
+// Returns the factor that changes a sample by `db` decibels.
+pub fn amplitude(db: F64) -> F64 { F64(10).pow(db / 20.0) }
+
+expect decibels(100.0).is_near(20.0, 1e-9)
+expect amplitude(-20.0).is_near(0.1, 1e-9)
