@@ -11,6 +11,7 @@ import ./audio { SampleRate, Span, full_scale }
 const edges_hz = [100.0, 800.0, 2_500.0, 8_000.0]
 pub const band_count = 3
 pub const low_band = 0
+const all_bands = [0, 1, 2]
 
 // The mean square of the signal in each band, where full scale is 1.
 pub type Powers = [F64; band_count]
@@ -60,8 +61,8 @@ pub fn measure(samples: [i16], rate: SampleRate) -> List<Powers> {
   // Starting from the first sample keeps a recorder's DC offset from looking like a click. The half
   // keeps the filters from decaying into subnormal numbers, which are slow, in digital silence.
   origin = F64(first) + 0.5
-  var low_cuts = arrays.map([0, 1, 2], band => Filter(:above, edges_hz[band], rate))
-  var high_cuts = arrays.map([0, 1, 2], band => Filter(:below, edges_hz[band + 1], rate))
+  var low_cuts = arrays.map(all_bands, band => Filter(:above, edges_hz[band], rate))
+  var high_cuts = arrays.map(all_bands, band => Filter(:below, edges_hz[band + 1], rate))
 
   for start in 0..samples.size by size {
     var sums = [0.0; band_count]
@@ -94,4 +95,8 @@ pub fn mean(frames: [Powers]) -> Powers {
 // Averages each frame with two on either side, since noise varies too much from one to the next.
 pub fn smooth(frames: [Powers]) -> List<Powers> {
   List.filled_by(frames.size, at => mean(frames[max(at - 2, 0)..min(at + 3, frames.size)]))
+}
+
+pub fn louder_of(a: Powers, b: Powers) -> Powers {
+  arrays.map(all_bands, band => max(a[band], b[band]))
 }

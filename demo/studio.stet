@@ -1,0 +1,81 @@
+// Synthesizes a recording session, for the tests and the demo. It has the timing and the spectrum
+// of speech, and we know exactly where each sound lies.
+
+import math { tau }
+import random
+import ../src/audio { SampleRate, Span, amplitude, full_scale }
+
+pub type Studio { rate: SampleRate, rng: random.Rng, signal: List<F64> = [] }
+
+pub fn Studio.new(rate: SampleRate, seed: u64 = 1) -> Studio {
+  Studio { rate, rng: random.new(seed) }
+}
+
+// The span of all that's been recorded so far.
+pub fn Studio.whole(self) -> Span { Span { start: 0, end: @signal.size } }
+
+pub fn Studio.pause(edit self, ms: Size) -> Span {
+  start = @signal.size
+  @signal.grow_by(@rate * ms / 1_000, 0.0)
+  Span { start, end: @signal.size }
+}
+
+// Says a word in Quechua's spelling, with its vowels at `db`, and returns where it lies.
+pub fn Studio.say(edit self, word: Str, db: F64 = -20.0) -> Span {
+  start = @signal.size
+  for at, letter in word.bytes {
+    match letter {
+      'a' | 'i' | 'u' => @add_voice(@pause(160), db)
+      'p' | 't' | 'k' | 'q' | 'c' => {
+        if at > 0 { _ = @pause(90) }  // The mouth is closed.
+        @add_hiss(@pause(10), db - 28.0)
+      }
+      '\'' => _ = @pause(130)  // After an ejective's pop, the throat is still closed.
+      'h' => @add_hiss(@pause(130), db - 38.0)
+      's' => @add_hiss(@pause(130), db - 25.0)
+      else => @add_voice(@pause(60), db - 8.0)
+    }
+  }
+
+  Span { start, end: @signal.size }
+}
+
+// Adds a voice at 140 Hz, which takes 15 ms to start and to stop.
+fn Studio.add_voice(edit self, span: Span, db: F64) {
+  peak = amplitude(db)
+  for at in span.start..span.end {
+    phase = tau * 140.0 * F64(at) / F64(@rate)
+    wave = phase.sin() + 0.8 * (3.0 * phase).sin() + 0.6 * (5.0 * phase).sin()
+    edge_ms = 1_000.0 * F64(min(at - span.start, span.end - at)) / F64(@rate)
+    @signal[at] += peak * wave * min(edge_ms / 15.0, 1.0)
+  }
+}
+
+// Adds white noise that has a power of `db` below 8 kHz.
+pub fn Studio.add_hiss(edit self, span: Span, db: F64) {
+  deviation = amplitude(db) * (F64(@rate) / 16_000.0).sqrt()
+  for at in span.start..span.end { @signal[at] += deviation * @rng.normal() }
+}
+
+// Adds mains hum and the rumble of traffic, each at `db`.
+pub fn Studio.add_rumble(edit self, span: Span, db: F64) {
+  deviation = amplitude(db)
+  decay = (-tau * 40.0 / F64(@rate)).exp()
+  var rumble = 0.0
+  for at in span.start..span.end {
+    rumble = decay * rumble + (1.0 - decay * decay).sqrt() * @rng.normal()
+    hum = F64(2).sqrt() * (tau * 60.0 * F64(at) / F64(@rate)).sin()
+    @signal[at] += deviation * (rumble + hum)
+  }
+}
+
+// Adds an ordinary room to the whole session. Its rumble is louder than a speaker's breath.
+pub fn Studio.add_room(edit self) {
+  @add_hiss(@whole(), -68.0)
+  @add_rumble(@whole(), -52.0)
+}
+
+// Returns the samples, clipped as a recorder would.
+pub fn Studio.samples(self) -> List<i16> {
+  @signal.map(value => i16((value * full_scale).round().to_int_clamped(-32_768, 32_767)))
+}

@@ -1,0 +1,51 @@
+// Estimates the room's noise, and follows it as it changes during a session.
+
+import ./bands { Powers, band_count, frame_ms }
+
+// Noise is measured in blocks that are short enough to fit in the pause between two takes.
+const block_frames = 100 / frame_ms
+
+// Five seconds of reading always has some pauses in it.
+const window_blocks = 50
+
+// About the power of the smallest step of a sample. Anything weaker is digital silence.
+pub const least_power = 1e-10
+
+pub type Room { noise_by_block: List<Powers> }
+
+pub fn Room.estimate(frames: [Powers]) -> Room {
+  blocks = frames.chunks(block_frames).map(block => bands.mean(block))
+
+  // A little digital silence comes from a recorder or an editor, and says nothing about the room.
+  // A lot of it comes from a noise gate, and then it's what the pauses sound like.
+  is_gated = 4 * blocks.count(block => is_silent(block)) >= blocks.size
+  heard = blocks.filter(block => is_gated or not is_silent(block))
+
+  var noise_by_block = List<Powers>(), heard_so_far = 0
+  for block in blocks {
+    // When a fan starts or stops, the noisier side counts, or the fan would be taken for speech.
+    before = noise_in_window(heard, heard_so_far - window_blocks)
+    after = noise_in_window(heard, heard_so_far)
+    noise_by_block.push(bands.louder_of(before, after))
+    if is_gated or not is_silent(block) { heard_so_far += 1 }
+  }
+
+  Room { noise_by_block }
+}
+
+pub fn Room.noise_at(self, frame: Size) -> Powers { @noise_by_block[frame / block_frames] }
+
+fn is_silent(block: Powers) -> Bool { bands.total(block) < least_power }
+
+// Returns each band's tenth percentile. A window that overhangs the recording is moved inside it.
+fn noise_in_window(blocks: [Powers], wanted_start: Int) -> Powers {
+  start = max(min(wanted_start, blocks.size - window_blocks), 0)
+  window = blocks[start..].first_items(window_blocks)
+  var noise = [least_power; band_count]
+  for band in 0..band_count {
+    powers = window.map(block => block[band]).sorted_by(power => power)
+    noise[band] = max(powers[powers.size / 10], least_power)
+  }
+
+  noise
+}

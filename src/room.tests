@@ -1,0 +1,58 @@
+import ./audio { Span, decibels }
+import ../demo/studio { Studio }
+
+const rate = 16_000
+
+// The estimate for the high band at a sample.
+fn hiss_db(samples: [i16], at: Size) -> F64 {
+  room = Room.estimate(bands.measure(samples, rate))
+  decibels(room.noise_at(at / bands.frame_size(rate))[2])
+}
+
+// The true power of the high band, with nobody speaking.
+fn empty_room_db(fan_db: F64? = none) -> F64 {
+  var studio = Studio(rate)
+  span = studio.pause(1_000)
+  studio.add_room()
+  if fan_db is some(db) { studio.add_hiss(span, db) }
+  decibels(bands.mean(bands.measure(studio.samples(), rate))[2])
+}
+
+fn read_briskly(edit studio: Studio, takes: Size) {
+  for _ in 0..takes {
+    _ = studio.say("sisa")
+    _ = studio.pause(350)
+  }
+}
+
+test "speech isn't counted as noise" {
+  var studio = Studio(rate)
+  read_briskly(edit studio, 8)
+  studio.add_room()
+  expect hiss_db(studio.samples(), each(0, 3 * rate, 7 * rate)).is_near(empty_room_db(), 1.0)
+}
+
+test "the estimate follows a fan that starts" {
+  var studio = Studio(rate)
+  read_briskly(edit studio, 16)
+  studio.add_room()
+  studio.add_hiss(Span { start: 8 * rate, end: studio.whole().end }, -50.0)
+  samples = studio.samples()
+  expect hiss_db(samples, 5 * rate).is_near(empty_room_db(), 1.0)
+  expect hiss_db(samples, 8 * rate).is_near(empty_room_db(-50.0), 1.0)
+}
+
+test "a recorder's leading zeros aren't the room" {
+  var studio = Studio(rate)
+  read_briskly(edit studio, 6)
+  studio.add_room()
+  expect hiss_db(List.filled(rate, i16(0)) + studio.samples(), 2 * rate)
+    .is_near(empty_room_db(), 1.0)
+}
+
+test "a noise gate's zeros are the room" {
+  var studio = Studio(rate)
+  read_briskly(edit studio, 6)
+  _ = studio.pause(1_500)
+  expect hiss_db(studio.samples(), rate) < -95.0
+}
