@@ -1,0 +1,134 @@
+// Finds the speech in a recording. Positions here count frames.
+//
+// Vowels are loud and easy to find. Each take grows outward from its vowels to include any faint
+// sound nearby, even across a short silence, since that's how an ejective's pop is joined to its
+// word.
+
+import ./audio { Span }
+import ./bands { Powers, band_count, frame_ms, low_band }
+import ./room { Room }
+
+// How many times the room's power a sound must have in some band. Noise varies most in the low
+// band, since it's the narrowest.
+const sound_margins = [6.0, 2.5, 2.0]
+
+// A vowel is 12 dB above the room, and no more than 30 dB below the session's loud sounds. The
+// second test keeps a breath or a rustle in a very quiet room from being a take.
+const vowel_margin = 16.0
+const vowel_range = 1_000.0
+
+// A click or a pop is shorter than this, even after smoothing has spread it.
+const shortest_vowel = 60 / frame_ms
+
+// The longest silence inside a word, where the mouth or the throat is closed.
+const longest_closure = 250 / frame_ms
+
+// The most that consonants last, before a word's first vowel, between two, or after its last.
+const longest_consonants = 600 / frame_ms
+
+// One take's speech. `voiced` runs from its first vowel to its last.
+pub data Utterance { whole: Span, voiced: Span }
+
+// Returns the utterances in order, given the smoothed frames.
+pub fn find(frames: [Powers], room: Room) -> List<Utterance> {
+  is_sound = List.filled_by(frames.size, at => stands_out(frames[at], room.noise_at(at)))
+  voiced_spans = join_vowels(find_vowels(frames, room), is_sound)
+
+  var utterances = List<Utterance>(), earliest = 0
+  for at, voiced in voiced_spans {
+    latest = if voiced_spans.get(at + 1) is some(next) {
+      dividing_point(frames, is_sound, voiced.end, next.start)
+    } else {
+      frames.size
+    }
+
+    start = reach_back(is_sound, voiced.start, earliest)
+    end = reach_forward(is_sound, voiced.end, latest)
+    utterances.push(Utterance { whole: Span { start, end }, voiced })
+    earliest = latest
+  }
+
+  utterances
+}
+
+fn stands_out(frame: Powers, noise: Powers) -> Bool {
+  any band in 0..band_count { frame[band] > sound_margins[band] * noise[band] }
+}
+
+fn find_vowels(frames: [Powers], room: Room) -> List<Span> {
+  var loud = List<F64>()
+  for at, frame in frames {
+    if is_loud(frame, room.noise_at(at)) { loud.push(frame[low_band]) }
+  }
+
+  if loud.is_empty() { return [] }
+
+  // This takes a percentile and not the peak, so that one slammed door doesn't set it.
+  loud.sort_by(power => power)
+  weakest = loud[loud.size * 3 / 4] / vowel_range
+
+  var vowels = List<Span>(), start = 0
+  for at in 0..=frames.size {
+    if at < frames.size
+        and is_loud(frames[at], room.noise_at(at))
+        and frames[at][low_band] >= weakest {
+      continue
+    }
+
+    if at - start >= shortest_vowel { vowels.push(Span { start, end: at }) }
+    start = at + 1
+  }
+
+  vowels
+}
+
+fn is_loud(frame: Powers, noise: Powers) -> Bool {
+  frame[low_band] > vowel_margin * noise[low_band]
+}
+
+// Joins the vowels that have only consonants and closures between them.
+fn join_vowels(vowels: [Span], is_sound: [Bool]) -> List<Span> {
+  var joined = List<Span>()
+  for vowel in vowels {
+    if joined.last() is some(last)
+        and reach_forward(is_sound, last.end, vowel.start + 1) > vowel.start {
+      joined[joined.size - 1] = Span { start: last.start, end: vowel.end }
+    } else {
+      joined.push(vowel)
+    }
+  }
+
+  joined
+}
+
+// Returns where the sounds that follow on from a vowel end, which is no later than `limit`.
+fn reach_forward(is_sound: [Bool], vowel_end: Size, limit: Size) -> Size {
+  var end = vowel_end
+  for at in vowel_end..min(limit, vowel_end + longest_consonants) {
+    if at - end > longest_closure { break }
+    if is_sound[at] { end = at + 1 }
+  }
+
+  end
+}
+
+// Returns where the sounds that lead up to a vowel start, which is no earlier than `limit`.
+fn reach_back(is_sound: [Bool], vowel_start: Size, limit: Size) -> Size {
+  var start = vowel_start
+  for at in reverse max(limit, vowel_start - longest_consonants)..vowel_start {
+    if start - (at + 1) > longest_closure { break }
+    if is_sound[at] { start = at }
+  }
+
+  start
+}
+
+// Divides the frames between one take's last vowel and the next take's first. If noise lets both
+// takes reach the same frames, it divides those at the quietest.
+fn dividing_point(frames: [Powers], is_sound: [Bool], from: Size, to: Size) -> Size {
+  end = reach_forward(is_sound, from, to)
+  start = reach_back(is_sound, to, from)
+  if end <= start { return end }
+
+  start + (frames[start..end].find_min_by(frame => bands.total(frame)) else panic("start < end"))
+}
