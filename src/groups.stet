@@ -1,0 +1,49 @@
+// Groups takes into words by the pauses between them.
+//
+// Nothing here is told how many words to expect. Forcing that many groups would hide a skipped
+// word, and file every later recording under the wrong entry.
+
+import ./audio { Span }
+
+// How much longer the typical pause between words has to be than the one between takes.
+const least_contrast = 1.5
+
+// Returns the shortest pause that this speaker leaves between words, or none if no pauses stand
+// out.
+//
+// It's at the widest step between two lengths of pause. Only the steps that give two to four takes
+// a word on average are tried, so that a break for tea isn't mistaken for the only new word.
+pub fn learn_word_pause(pauses: [Size]) -> Size? {
+  sorted = pauses.sorted()
+  take_count = pauses.size + 1
+  var widest: Size? = none
+  for first_long in 1..sorted.size {
+    group_count = take_count - first_long
+    if not 2 * group_count <= take_count <= 4 * group_count { continue }
+    if widest is some(best) and step_at(sorted, best) >= step_at(sorted, first_long) { continue }
+    widest = first_long
+  }
+
+  at = try widest
+  contrast = ratio(sorted[(at + sorted.size) / 2], sorted[at / 2])
+  if contrast >= least_contrast and sorted[at] > sorted[at - 1] { sorted[at] } else { none }
+}
+
+fn step_at(sorted: [Size], at: Size) -> F64 { ratio(sorted[at], sorted[at - 1]) }
+
+// Noise can leave no pause at all between two takes, so this avoids dividing by zero.
+fn ratio(longer: Size, shorter: Size) -> F64 { F64(longer) / F64(max(shorter, 1)) }
+
+// Returns each group as a span of takes, given the pause after each take but the last.
+pub fn split(pauses: [Size], word_pause: Size?) -> List<Span> {
+  var groups = List<Span>(), start = 0
+  for at, pause in pauses {
+    if word_pause is some(shortest) and pause >= shortest {
+      groups.push(Span { start, end: at + 1 })
+      start = at + 1
+    }
+  }
+
+  groups.push(Span { start, end: pauses.size + 1 })
+  groups
+}

@@ -1,0 +1,42 @@
+import random
+
+fn group_sizes(pauses: [Size]) -> List<Size> {
+  split(pauses, learn_word_pause(pauses)).map(group => group.size())
+}
+
+// One word.
+expect group_sizes([]) == [1]
+expect group_sizes([500, 900]) == [3]
+expect group_sizes([500, 700, 500]) == [4]
+
+// A quick speaker and a slow one.
+expect group_sizes([300, 350, 700, 320, 300]) == [3, 3]
+expect group_sizes([1_500, 1_800, 4_000, 1_600, 1_400]) == [3, 3]
+
+// A retake, and a take that's missing.
+expect group_sizes([500, 600, 550, 2_000, 500, 1_800, 450, 500]) == [4, 2, 3]
+
+// A break for tea.
+expect group_sizes([500, 500, 1_500, 500, 500, 300_000, 500, 500]) == [3, 3, 3]
+
+// Noise that fills a pause.
+expect group_sizes([0, 500, 1_500, 500, 500, 1_500, 500, 500]) == [3, 3, 3]
+
+// An even pace says nothing about where words end.
+expect group_sizes([800, 800, 800, 800, 800]) == [6]
+expect group_sizes([800, 850, 900, 780, 820]) == [6]
+
+test "a given pause decides by itself" {
+  expect split([999, 1_000, 5_000], 1_000).map(group => group.size()) == [2, 1, 1]
+}
+
+type WordCount = Int where 1 <= it <= 200
+
+test "a speaker whose pauses vary is still understood" (seed: u64, words: WordCount) {
+  var rng = random.new(seed), pauses = List<Size>()
+  for at in 1..3 * words {
+    pauses.push(if at % 3 == 0 { rng.between(1_500, 2_500) } else { rng.between(450, 800) })
+  }
+
+  expect group_sizes(pauses) == List.filled(words, 3)
+}
