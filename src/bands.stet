@@ -100,3 +100,13 @@ pub fn smooth(frames: [Powers]) -> List<Powers> {
 pub fn louder_of(a: Powers, b: Powers) -> Powers {
   arrays.map(all_bands, band => max(a[band], b[band]))
 }
+
+// Returns each band's least power, which is infinite if there are no frames.
+pub fn quietest(frames: [Powers]) -> Powers {
+  var least = [F64.infinity(); band_count]
+  for frame in frames {
+    for band in 0..band_count { least[band] = min(least[band], frame[band]) }
+  }
+
+  least
+}

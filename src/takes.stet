@@ -1,0 +1,95 @@
+// Finds a recording's takes, and scores each for noise and clipping.
+
+import ./audio { SampleRate, Span, decibels }
+import ./bands { Powers, frame_ms }
+import ./padding
+import ./room { Room, least_power }
+import ./speech { Utterance }
+
+// One reading of a word. Positions count samples from the start of the recording.
+pub data Take {
+  // The speech and its padding. This is the part to save.
+  bounds: Span,
+  // The speech, with its faint consonants.
+  speech: Span,
+  // The part of the speech from its first vowel to its last.
+  voiced: Span,
+  // How loud its vowels were as recorded, where a full-scale square wave is 0 dB.
+  level_db: F64,
+  // How far that is above the noise. Higher is cleaner.
+  signal_to_noise_db: F64,
+  // How many samples in its bounds were clipped as recorded.
+  clipped_samples: Size,
+}
+
+// The magnitude at which a sample counts as clipped.
+pub type ClipLevel = Int where 1 <= it <= 32_767
+
+// Noise is measured for this long before and after the speech.
+const surrounding_frames = 200 / frame_ms
+
+// A noise that's heard this long before the vowels and after them is no consonant.
+const flank_frames = 150 / frame_ms
+
+// Returns the takes in order, each with up to `padding_size` samples on either side.
+pub fn find(
+  samples: [i16],
+  rate: SampleRate,
+  padding_size: Size,
+  clip_level: ClipLevel,
+) -> List<Take> {
+  raw_frames = bands.measure(samples, rate)
+  frames = bands.smooth(raw_frames)
+  utterances = speech.find(frames, Room.estimate(raw_frames))
+
+  frame_size = bands.frame_size(rate)
+  spoken = utterances.map(utterance => in_samples(utterance.whole, frame_size, samples.size))
+  padded = padding.pad(spoken, padding_size, samples.size)
+
+  List.filled_by(utterances.size, at => {
+    bounds = padded[at]
+    voiced = utterances[at].voiced
+    level = vowel_power(frames[voiced.start..voiced.end])
+    Take {
+      bounds,
+      speech: spoken[at],
+      voiced: in_samples(voiced, frame_size, samples.size),
+      level_db: decibels(level),
+      signal_to_noise_db: decibels(level / noise_power(frames, utterances, at)),
+      clipped_samples: samples[bounds.start..bounds.end].count(
+        sample => sample.abs() >= clip_level
+      ),
+    }
+  })
+}
+
+// The last frame may be short, so a span can't go past the last sample.
+fn in_samples(frames: Span, frame_size: bands.FrameSize, sample_count: Size) -> Span {
+  Span {
+    start: min(frames.start * frame_size, sample_count),
+    end: min(frames.end * frame_size, sample_count),
+  }
+}
+
+// Averages the frames within 15 dB of the loudest, so that a word with many closures doesn't seem
+// soft.
+fn vowel_power(frames: [Powers]) -> F64 {
+  var loudest = 0.0
+  for frame in frames { loudest = max(loudest, bands.total(frame)) }
+  bands.total(bands.mean(frames.filter(frame => bands.total(frame) * 32.0 >= loudest)))
+}
+
+// The consonants are never averaged in, or the take with the weakest ones would seem the cleanest.
+fn noise_power(frames: [Powers], utterances: [Utterance], at: Size) -> F64 {
+  Utterance { whole, voiced } = utterances[at]
+  earliest = if at > 0 { utterances[at - 1].whole.end } else { 0 }
+  latest = if at + 1 < utterances.size { utterances[at + 1].whole.start } else { frames.size }
+  before = frames[earliest..whole.start].last_items(surrounding_frames)
+  after = frames[whole.end..latest].first_items(surrounding_frames)
+
+  // A noise that lasts little longer than the word was kept as part of it, and isn't in the pauses.
+  // It shows as a floor that the word never drops below.
+  flanked = frames[max(voiced.start - flank_frames, 0)..min(voiced.end + flank_frames, frames.size)]
+  noise = bands.louder_of(bands.mean(before + after), bands.quietest(flanked))
+  max(bands.total(noise), least_power)
+}
