@@ -1,0 +1,43 @@
+import ./audio { Span }
+
+const recording_size = 1_000
+
+fn scored(db: F64, clipped: Size = 0, start: Size = 100, length: Size = 300) -> Take {
+  span = Span { start, end: start + length }
+  Take {
+    bounds: span,
+    speech: span,
+    voiced: span,
+    level_db: -20.0,
+    signal_to_noise_db: db,
+    clipped_samples: clipped,
+  }
+}
+
+fn best_of(group: [Take]) -> Size { best(group, recording_size) }
+
+test "the take that's furthest above its noise wins, and the first of equals" {
+  expect best_of([scored(30.0), scored(42.0), scored(41.0)]) == 1
+  expect best_of([scored(30.0), scored(42.0), scored(42.0)]) == 1
+  expect best_of([scored(-5.0)]) == 0
+}
+
+test "any clean take beats a clipped one" {
+  expect best_of([scored(70.0, clipped: 1), scored(F64.nan())]) == 1
+  expect best_of([scored(70.0, clipped: 1), scored(10.0), scored(70.0, clipped: 1)]) == 1
+  expect best_of([scored(70.0, clipped: 1), scored(70.0, clipped: 1), scored(9.0, length: 50)]) == 2
+}
+
+test "if all are clipped, the least clipped wins" {
+  expect best_of([scored(60.0, clipped: 9), scored(40.0, clipped: 2), scored(50.0, clipped: 3)])
+    == 1
+}
+
+test "a take of odd length loses to a noisier one" {
+  expect best_of([scored(60.0, length: each(199, 451)), scored(30.0), scored(31.0)]) == 2
+  expect best_of([scored(60.0, length: each(200, 450)), scored(30.0), scored(31.0)]) == 0
+}
+
+test "a take that the recording cuts off loses to a noisier one" {
+  expect best_of([scored(60.0, start: 0), scored(30.0), scored(60.0, start: 700)]) == 1
+}
