@@ -1,3 +1,72 @@
 // Splits a recording of dictionary words into takes, and trims the cleanest take of each word.
+// Samples are one channel of 16-bit PCM, and positions count samples from the recording's start.
 
 pub module
+
+import ./src/audio { SampleRate }
+import ./src/choice
+import ./src/groups
+import ./src/takes { ClipLevel }
+
+pub type Span = audio.Span
+pub type Take = takes.Take
+
+// Start from `default_settings`, and change what you need.
+pub data Settings {
+  // A pause at least this long, which must be positive, starts a new word. If it's none, it's
+  // learned from the speaker's pauses.
+  word_pause_ms: Int? = none,
+  // How much to keep on each side of the speech, from 0 to 10,000.
+  padding_ms: Int = 100,
+  // The level that each word's vowels are brought to, from -60 to 0.
+  level_db: F64 = -23.0,
+  // A sample of this magnitude or more counts as clipped, from 1 to 32,767. The default is a little
+  // under full scale, which some recorders never quite reach.
+  clip_level: Int = 32_700,
+}
+
+export fn default_settings() -> Settings { Settings {} }
+
+pub type Problem =
+  // The sample rate isn't from 8,000 to 384,000.
+  | bad_sample_rate
+  // A setting is outside its range.
+  | bad_settings
+
+// The takes of one word. Its numbers are positions in the survey's `takes`.
+pub data Group { takes: Span, best: Size }
+
+// What a recording holds, in the order that it was spoken.
+pub data Survey {
+  takes: List<Take>,
+  groups: List<Group>,
+  // The shortest pause that was taken to start a new word, or none if no pauses stood out.
+  word_pause_ms: Int?,
+}
+
+// Finds, groups and scores the takes, and changes nothing.
+export fn survey(samples: [i16], sample_rate: Int, settings: Settings) -> Survey fails Problem {
+  rate = SampleRate.of(sample_rate) else fail :bad_sample_rate
+  if not settings.are_valid() { fail :bad_settings }
+
+  found = takes.find(samples, rate, settings.padding_ms * rate / 1_000, settings.clip_level)
+  if found.is_empty() {
+    return Survey { takes: [], groups: [], word_pause_ms: settings.word_pause_ms }
+  }
+
+  pauses_ms: List<Size> = List.filled_by(found.size - 1, at => {
+    (found[at + 1].speech.start - found[at].speech.end) * 1_000 / rate
+  })
+
+  word_pause_ms = settings.word_pause_ms else groups.learn_word_pause(pauses_ms)
+  grouped = groups.split(pauses_ms, word_pause_ms).map(span => {
+    Group { takes: span, best: span.start + choice.best(found[span.start..span.end], samples.size) }
+  })
+
+  Survey { takes: found, groups: grouped, word_pause_ms }
+}
+
+fn Settings.are_valid(self) -> Bool {
+  if @word_pause_ms is some(ms) and ms <= 0 { return false }
+  0 <= @padding_ms <= 10_000 and -60.0 <= @level_db <= 0.0 and ClipLevel.of(@clip_level) is not none
+}

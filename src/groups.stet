@@ -13,7 +13,7 @@ const least_contrast = 1.5
 //
 // It's at the widest step between two lengths of pause. Only the steps that give two to four takes
 // a word on average are tried, so that a break for tea isn't mistaken for the only new word.
-pub fn learn_word_pause(pauses: [Size]) -> Size? {
+pub fn learn_word_pause(pauses: [Size]) -> Int? {
   sorted = pauses.sorted()
   take_count = pauses.size + 1
   var widest: Size? = none
@@ -35,7 +35,7 @@ fn step_at(sorted: [Size], at: Size) -> F64 { ratio(sorted[at], sorted[at - 1]) 
 fn ratio(longer: Size, shorter: Size) -> F64 { F64(longer) / F64(max(shorter, 1)) }
 
 // Returns each group as a span of takes, given the pause after each take but the last.
-pub fn split(pauses: [Size], word_pause: Size?) -> List<Span> {
+pub fn split(pauses: [Size], word_pause: Int?) -> List<Span> {
   var groups = List<Span>(), start = 0
   for at, pause in pauses {
     if word_pause is some(shortest) and pause >= shortest {
