@@ -5,8 +5,11 @@ pub module
 
 import ./src/audio { SampleRate }
 import ./src/choice
+import ./src/finish
 import ./src/groups
 import ./src/takes { ClipLevel }
+
+pub type Gain = finish.Gain
 
 pub type Span = audio.Span
 pub type Take = takes.Take
@@ -32,6 +35,8 @@ pub type Problem =
   | bad_sample_rate
   // A setting is outside its range.
   | bad_settings
+  // The recording has this many groups, which isn't the number of words. `survey` shows them.
+  | wrong_group_count(Size)
 
 // The takes of one word. Its numbers are positions in the survey's `takes`.
 pub data Group { takes: Span, best: Size }
@@ -64,6 +69,46 @@ export fn survey(samples: [i16], sample_rate: Int, settings: Settings) -> Survey
   })
 
   Survey { takes: found, groups: grouped, word_pause_ms }
+}
+
+// The gain that leaves a sample as it is.
+export const unity_gain = finish.unity
+
+pub data Word {
+  // The take that was chosen, with its measurements from before it was leveled.
+  chosen: Take,
+  // Which of the word's takes that is, from 0, and how many it had.
+  take_number: Size,
+  take_count: Size,
+  // Each sample of its speech was multiplied by this over `unity_gain`.
+  gain: Gain,
+}
+
+// Levels and fades the best take of each word in place, and returns the words in the order that
+// they were spoken. If it fails, no sample is changed.
+export fn trim(
+  edit samples: [i16],
+  sample_rate: Int,
+  word_count: Int,
+  settings: Settings,
+) -> List<Word> fails Problem {
+  found = survey(samples, sample_rate, settings)
+  if found.groups.size != word_count { fail :wrong_group_count(found.groups.size) }
+
+  var words = List<Word>()
+  for group in found.groups {
+    chosen = found.takes[group.best]
+    wanted_db = settings.level_db - chosen.level_db
+    gain = finish.level_and_fade(edit samples, chosen.bounds, chosen.speech, wanted_db)
+    words.push(Word {
+      chosen,
+      take_number: group.best - group.takes.start,
+      take_count: group.takes.size(),
+      gain,
+    })
+  }
+
+  words
 }
 
 fn Settings.are_valid(self) -> Bool {

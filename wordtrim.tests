@@ -59,3 +59,59 @@ test "a bad rate or setting is refused" {
     expect survey([], rate, settings) fails :bad_settings
   }
 }
+
+test "the chosen takes come out whole, at the same level, and nothing else changes" {
+  (before, said) = session()
+  var samples = copy before
+  words = trim(edit samples, rate, 3, Settings {})
+  expect words.map(word => (word.take_number, word.take_count)) == [(1, 3), (2, 3), (0, 3)]
+
+  after = survey(samples, rate, Settings {})
+  for at, number in [1, 5, 6] {
+    Take { bounds, speech, .. } = words[at].chosen
+    expect speech.start <= said[number].start and said[number].end <= speech.end
+    expect speech.start - bounds.start == rate / 10 and bounds.end - speech.end == rate / 10
+    expect samples[bounds.start] == 0 and samples[bounds.end - 1] == 0
+    expect after.takes[number].level_db.is_near(-23.0, 0.1)
+  }
+
+  expect every at in 0..samples.size {
+    samples[at] == before[at]
+      or words.any(word => word.chosen.bounds.start <= at < word.chosen.bounds.end)
+  }
+}
+
+test "the wrong number of words changes nothing" {
+  (before, _) = session()
+  var samples = copy before
+  expect trim(edit samples, rate, each(-1, 0, 2, 4, 9), Settings {}) fails :wrong_group_count(3)
+  expect samples == before
+}
+
+test "an empty recording matches an empty word list" {
+  var samples = List<i16>()
+  expect trim(edit samples, rate, 0, Settings {}).is_empty()
+  expect trim(edit samples, rate, 1, Settings {}) fails :wrong_group_count(0)
+}
+
+// A square wave, or a constant if it's longer than its half period.
+data Burst { value: i16, half_period: u8, length: u8 }
+
+test "any odd signal is trimmed without a panic" (bursts: List<Burst>, padding_ms: u8) {
+  var samples = List<i16>()
+  for burst in bursts {
+    for at in 0..Int(burst.length) * 13 {
+      samples.push(if at / (Int(burst.half_period) + 1) % 2 == 0 { burst.value } else { 0 })
+    }
+
+    samples.grow_by(Int(burst.half_period) * 20, 0)
+  }
+
+  settings = Settings { padding_ms: Int(padding_ms), level_db: 0.0 }
+  count = survey(samples, 8_000, settings).groups.size
+  words = trim(edit samples, 8_000, count, settings)
+  expect words.size == count
+  expect words.all(
+    word => word.chosen.level_db.is_finite() and word.chosen.signal_to_noise_db.is_finite()
+  )
+}
