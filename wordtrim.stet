@@ -51,6 +51,39 @@ pub data Survey {
 
 // Finds, groups and scores the takes, and changes nothing.
 export fn survey(samples: [i16], sample_rate: Int, settings: Settings) -> Survey fails Problem {
+  claim succeeds == (8_000 <= sample_rate <= 384_000 and settings.are_valid())
+
+  // Takes never overlap.
+  claim if succeeds { takes.are_apart(result.takes, samples.size) }
+
+  // Each group's best take is one of its own, and no two groups share a take.
+  claim if succeeds {
+    every i, group in result.groups {
+      group.takes.has(group.best)
+        and group.takes.end <= result.takes.size
+        and every j in i + 1..result.groups.size { group.takes.end <= result.groups[j].takes.start }
+    }
+  }
+
+  // No take is left out of the groups.
+  claim if succeeds {
+    result.takes.size == (result.groups.last()?.takes.end else 0)
+      and every at, group in result.groups {
+        group.takes.start == if at == 0 { 0 } else { result.groups[at - 1].takes.end }
+      }
+  }
+
+  // A clipped take is never preferred to a clean one.
+  claim if succeeds {
+    every group in result.groups {
+      if takes.is_clipped(samples, result.takes[group.best].bounds, settings.clip_level) {
+        every other in group.takes.start..group.takes.end {
+          takes.is_clipped(samples, result.takes[other].bounds, settings.clip_level)
+        }
+      }
+    }
+  }
+
   rate = SampleRate.of(sample_rate) else fail :bad_sample_rate
   if not settings.are_valid() { fail :bad_settings }
 
@@ -92,6 +125,32 @@ export fn trim(
   word_count: Int,
   settings: Settings,
 ) -> List<Word> fails Problem {
+  // It succeeds exactly when there's a group for each word, and otherwise changes no sample.
+  claim succeeds
+    == (8_000 <= sample_rate <= 384_000
+      and settings.are_valid()
+      and survey(old samples, sample_rate, settings).groups.size == word_count)
+  claim if fails { samples == old samples }
+
+  // The words are the survey's best takes, so its claims hold of them.
+  claim if succeeds {
+    result.size == word_count
+      and every at, group in survey(old samples, sample_rate, settings).groups {
+        identical(result[at].chosen, survey(old samples, sample_rate, settings).takes[group.best])
+      }
+  }
+
+  // No fade touches the speech, no word clips, and nothing else changes.
+  claim if succeeds {
+    every word in result { word.is_finished(samples, old samples) }
+  }
+
+  claim if succeeds {
+    every at in 0..samples.size {
+      samples[at] == (old samples)[at] or any word in result { word.chosen.bounds.has(at) }
+    }
+  }
+
   found = survey(samples, sample_rate, settings)
   if found.groups.size != word_count { fail :wrong_group_count(found.groups.size) }
 
@@ -109,6 +168,15 @@ export fn trim(
   }
 
   words
+}
+
+// All of the word's speech has the same gain, and none of its samples is above -1 dB.
+spec fn Word.is_finished(self, after: [i16], before: [i16]) -> Bool {
+  Take { bounds, speech, .. } = @chosen
+  bounds.holds(speech)
+    and bounds.end <= after.size == before.size
+    and (every at in speech.start..speech.end { finish.is_scaled(after[at], before[at], @gain) })
+    and (every at in bounds.start..bounds.end { -29_204 <= after[at] <= 29_204 })
 }
 
 fn Settings.are_valid(self) -> Bool {

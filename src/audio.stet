@@ -13,6 +13,15 @@ pub fn Span.size(self) -> Size { @end - @start }
 
 pub spec fn Span.has(self, at: Int) -> Bool { @start <= at < @end }
 
+pub spec fn Span.holds(self, inner: Span) -> Bool { @start <= inner.start and inner.end <= @end }
+
+// The spans are in order without overlapping, and all end by `limit`.
+pub spec fn are_in_order(spans: [Span], limit: Int) -> Bool {
+  (every span in spans { span.end <= limit }) and every i in 0..spans.size {
+    every j in i + 1..spans.size { spans[i].end <= spans[j].start }
+  }
+}
+
 // Converts a ratio of two powers to decibels.
 pub fn decibels(power_ratio: F64) -> F64 { 10.0 * power_ratio.log10() }
 

@@ -3,7 +3,7 @@
 // Nothing here is told how many words to expect. Forcing that many groups would hide a skipped
 // word, and file every later recording under the wrong entry.
 
-import ./audio { Span }
+import ./audio { Span, are_in_order }
 
 // How much longer the typical pause between words has to be than the one between takes.
 const least_contrast = 1.5
@@ -36,6 +36,12 @@ fn ratio(longer: Size, shorter: Size) -> F64 { F64(longer) / F64(max(shorter, 1)
 
 // Returns each group as a span of takes, given the pause after each take but the last.
 pub fn split(pauses: [Size], word_pause: Int?) -> List<Span> {
+  // Each take is in exactly one group.
+  claim result.size > 0 and result[0].start == 0 and result[result.size - 1].end == pauses.size + 1
+  claim every at in 1..result.size { result[at].start == result[at - 1].end }
+  claim every group in result { group.start < group.end }
+  claim are_in_order(result, pauses.size + 1)
+
   var groups = List<Span>(), start = 0
   for at, pause in pauses {
     if word_pause is some(shortest) and pause >= shortest {

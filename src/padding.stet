@@ -1,21 +1,12 @@
 // Chooses how much of the pauses each take keeps.
 
-import ./audio { Span }
-
-// The spans are in order without overlapping, and all end by `limit`.
-pub spec fn are_in_order(spans: [Span], limit: Int) -> Bool {
-  (every span in spans { span.end <= limit }) and every i in 0..spans.size {
-    every j in i + 1..spans.size { spans[i].end <= spans[j].start }
-  }
-}
+import ./audio { Span, are_in_order }
 
 // Widens each span by `padding`, but never past the middle of a pause or the recording's ends.
 pub fn pad(speech: [Span], padding: Size, recording_size: Size) -> List<Span> {
   proved require are_in_order(speech, recording_size)
   claim result.size == speech.size
-  claim every at, span in speech {
-    result[at].start <= span.start and span.end <= result[at].end
-  }
+  claim every at, span in speech { result[at].holds(span) }
 
   claim are_in_order(result, recording_size)
 

@@ -4,7 +4,7 @@
 // sound nearby, even across a short silence, since that's how an ejective's pop is joined to its
 // word.
 
-import ./audio { Span }
+import ./audio { Span, are_in_order }
 import ./bands { Powers, band_count, frame_ms, low_band }
 import ./room { Room }
 
@@ -31,11 +31,25 @@ pub data Utterance { whole: Span, voiced: Span }
 
 // Returns the utterances in order, given the smoothed frames.
 pub fn find(frames: [Powers], room: Room) -> List<Utterance> {
+  claim every found in result {
+    found.whole.holds(found.voiced) and found.whole.end <= frames.size
+  }
+
+  claim every i in 0..result.size {
+    every j in i + 1..result.size { result[i].whole.end <= result[j].whole.start }
+  }
+
   is_sound = List.filled_by(frames.size, at => stands_out(frames[at], room.noise_at(at)))
   voiced_spans = join_vowels(find_vowels(frames, room), is_sound)
 
   var utterances = List<Utterance>(), earliest = 0
   for at, voiced in voiced_spans {
+    invariant every found in utterances {
+      found.whole.holds(found.voiced) and found.whole.end <= earliest
+    }
+
+    invariant earliest <= if at < voiced_spans.size { voiced_spans[at].start } else { frames.size }
+
     latest = if voiced_spans.get(at + 1) is some(next) {
       dividing_point(frames, is_sound, voiced.end, next.start)
     } else {
@@ -56,6 +70,8 @@ fn stands_out(frame: Powers, noise: Powers) -> Bool {
 }
 
 fn find_vowels(frames: [Powers], room: Room) -> List<Span> {
+  claim are_in_order(result, frames.size)
+
   var loud = List<F64>()
   for at, frame in frames {
     if is_loud(frame, room.noise_at(at)) { loud.push(frame[low_band]) }
@@ -88,6 +104,9 @@ fn is_loud(frame: Powers, noise: Powers) -> Bool {
 
 // Joins the vowels that have only consonants and closures between them.
 fn join_vowels(vowels: [Span], is_sound: [Bool]) -> List<Span> {
+  proved require are_in_order(vowels, is_sound.size)
+  claim are_in_order(result, is_sound.size)
+
   var joined = List<Span>()
   for vowel in vowels {
     if joined.last() is some(last)
@@ -103,6 +122,8 @@ fn join_vowels(vowels: [Span], is_sound: [Bool]) -> List<Span> {
 
 // Returns where the sounds that follow on from a vowel end, which is no later than `limit`.
 fn reach_forward(is_sound: [Bool], vowel_end: Size, limit: Size) -> Size {
+  claim vowel_end <= result <= max(vowel_end, limit)
+
   var end = vowel_end
   for at in vowel_end..min(limit, vowel_end + longest_consonants) {
     if at - end > longest_closure { break }
@@ -114,6 +135,8 @@ fn reach_forward(is_sound: [Bool], vowel_end: Size, limit: Size) -> Size {
 
 // Returns where the sounds that lead up to a vowel start, which is no earlier than `limit`.
 fn reach_back(is_sound: [Bool], vowel_start: Size, limit: Size) -> Size {
+  claim min(vowel_start, limit) <= result <= vowel_start
+
   var start = vowel_start
   for at in reverse max(limit, vowel_start - longest_consonants)..vowel_start {
     if start - (at + 1) > longest_closure { break }
@@ -126,6 +149,8 @@ fn reach_back(is_sound: [Bool], vowel_start: Size, limit: Size) -> Size {
 // Divides the frames between one take's last vowel and the next take's first. If noise lets both
 // takes reach the same frames, it divides those at the quietest.
 fn dividing_point(frames: [Powers], is_sound: [Bool], from: Size, to: Size) -> Size {
+  claim if from <= to { from <= result <= to }
+
   end = reach_forward(is_sound, from, to)
   start = reach_back(is_sound, to, from)
   if end <= start { return end }

@@ -85,7 +85,8 @@ test "noise that fills a pause doesn't join two takes" {
   studio.add_room()
   studio.add_hiss(Span { start: first.end, end: second.start }, -55.0)
   found = speech_in(studio)
-  expect found.size == 2 and first.end <= found[0].end <= found[1].start <= second.start
+  expect found.size == 2 and found[0].end == found[1].start
+  expect first.end <= found[0].end <= second.start
 }
 
 test "an empty room has no takes" {

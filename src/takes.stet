@@ -25,6 +25,19 @@ pub data Take {
 // The magnitude at which a sample counts as clipped.
 pub type ClipLevel = Int where 1 <= it <= 32_767
 
+// The takes are in order without overlapping, inside the recording, and each holds its speech.
+pub spec fn are_apart(found: [Take], recording_size: Int) -> Bool {
+  every i in 0..found.size {
+    found[i].bounds.holds(found[i].speech)
+      and found[i].bounds.end <= recording_size
+      and every j in i + 1..found.size { found[i].bounds.end <= found[j].bounds.start }
+  }
+}
+
+pub spec fn is_clipped(samples: [i16], span: Span, clip_level: Int) -> Bool {
+  any at in span.start..min(span.end, samples.size) { not -clip_level < samples[at] < clip_level }
+}
+
 // Noise is measured for this long before and after the speech.
 const surrounding_frames = 200 / frame_ms
 
@@ -38,6 +51,11 @@ pub fn find(
   padding_size: Size,
   clip_level: ClipLevel,
 ) -> List<Take> {
+  claim are_apart(result, samples.size)
+  claim every found in result {
+    (found.clipped_samples > 0) == is_clipped(samples, found.bounds, clip_level)
+  }
+
   raw_frames = bands.measure(samples, rate)
   frames = bands.smooth(raw_frames)
   utterances = speech.find(frames, Room.estimate(raw_frames))
