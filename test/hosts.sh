@@ -12,3 +12,8 @@ compile() {
 
 compile test/api_test.c -o "$work/api_test"
 "$work/api_test"
+
+compile hosts/c/trim_words.c hosts/c/wav.c -fsanitize=address,undefined -o "$work/trim_words"
+stet build demo/make_session.stet -o "$work/make_session"
+"$work/make_session" > "$work/session.wav"
+python3 -B test/trim_words_test.py "$work/trim_words" "$work/session.wav"

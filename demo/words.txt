@@ -1,0 +1,4 @@
+tanta
+thanta
+t'anta
+misk'i

@@ -1,0 +1,127 @@
+// Saves the best take of each word in a session as 0001.wav, 0002.wav and so on, and prints a table
+// of them. The word list has one word on each line.
+#include "wav.h"
+#include "wordtrim.h"
+#include <err.h>
+#include <errno.h>
+#include <math.h>
+#include <stdio.h>
+#include <stdlib.h>
+#include <string.h>
+#include <sys/stat.h>
+
+typedef struct {
+  char **words;
+  size_t size;
+} WordList;
+
+static WordList read_word_list(const char *path) {
+  FILE *file = fopen(path, "r");
+  if (!file) err(1, "%s", path);
+
+  WordList list = {0};
+  char *line = NULL;
+  for (size_t capacity = 0; getline(&line, &capacity, file) >= 0;) {
+    line[strcspn(line, "\r\n")] = 0;
+    if (line[strspn(line, " \t")] == 0) continue;
+    list.words = realloc(list.words, (list.size + 1) * sizeof *list.words);
+    if (!list.words || !(list.words[list.size++] = strdup(line))) err(1, "%s", path);
+  }
+
+  if (ferror(file)) err(1, "%s", path);
+  free(line);
+  fclose(file);
+  return list;
+}
+
+// Lists the groups beside the words, so that someone can find where the two part ways.
+static void show_groups(Wav session, WordList list, const wordtrim_Settings *settings) {
+  wordtrim_I16Slice samples = {session.samples, session.size};
+  wordtrim_SurveyOrProblem result = wordtrim_survey(samples, session.rate, settings);
+  if (result.kind != wordtrim_SurveyOrProblem_ok) abort();  // `trim` accepted the same arguments.
+
+  wordtrim_Survey *survey = &result.ok;
+  for (size_t at = 0; at < survey->groups.size; at++) {
+    wordtrim_Span takes = survey->groups.data[at].takes;
+    fprintf(stderr, "  at %.1f s, takes: %d, word: %s\n",
+            (double)survey->takes.data[takes.start].speech.start / session.rate,
+            (int)(takes.end - takes.start), at < list.size ? list.words[at] : "(none)");
+  }
+
+  if (survey->word_pause_ms.is_some) {
+    warnx("a pause of %lld ms started a new word", (long long)survey->word_pause_ms.value);
+  }
+
+  wordtrim_drop_Survey(survey);
+}
+
+static void explain(wordtrim_Problem problem, Wav session, WordList list,
+                    const wordtrim_Settings *settings) {
+  switch (problem.kind) {
+  case wordtrim_Problem_bad_sample_rate:
+    warnx("a sample rate of %u isn't supported", session.rate);
+    break;
+  case wordtrim_Problem_bad_settings:
+    warnx("WORD_PAUSE_MS has to be positive");
+    break;
+  case wordtrim_Problem_wrong_group_count:
+    warnx("found %lld groups for %zu words, so nothing was saved",
+          (long long)problem.wrong_group_count, list.size);
+    show_groups(session, list, settings);
+    break;
+  }
+}
+
+static void save_words(wordtrim_WordList words, Wav session, WordList list, const char *folder) {
+  if (mkdir(folder, 0777) != 0 && errno != EEXIST) err(1, "%s", folder);
+
+  puts("file\tword\ttake\tstart_s\tend_s\tsnr_db\tgain_db\tclipped");
+  for (size_t at = 0; at < words.size; at++) {
+    wordtrim_Word word = words.data[at];
+    wordtrim_Span bounds = word.chosen.bounds;
+    char name[32], path[strlen(folder) + 1 + sizeof name];
+    snprintf(name, sizeof name, "%04zu.wav", at + 1);
+    snprintf(path, sizeof path, "%s/%s", folder, name);
+
+    Wav clip = {session.samples + bounds.start, (size_t)(bounds.end - bounds.start), session.rate};
+    if (!wav_write(path, clip)) err(1, "%s", path);
+    printf("%s\t%s\t%d/%d\t%.2f\t%.2f\t%.0f\t%+.1f\t%lld\n", name, list.words[at],
+           (int)word.take_number + 1, (int)word.take_count, (double)bounds.start / session.rate,
+           (double)bounds.end / session.rate, word.chosen.signal_to_noise_db,
+           20 * log10((double)word.gain / wordtrim_unity_gain),
+           (long long)word.chosen.clipped_samples);
+  }
+
+  if (fflush(stdout) != 0) err(1, "standard output");
+}
+
+int main(int argc, char **argv) {
+  if (argc != 4 && argc != 5) errx(2, "usage: trim_words SESSION.wav WORDS.txt FOLDER [WORD_PAUSE_MS]");
+
+  wordtrim_Settings settings = wordtrim_default_settings();
+  if (argc == 5) {
+    char *rest;
+    settings.word_pause_ms = (wordtrim_IntOrNone){.is_some = true, .value = strtoll(argv[4], &rest, 10)};
+    if (rest == argv[4] || *rest) errx(2, "WORD_PAUSE_MS has to be a whole number");
+  }
+
+  Wav session;
+  const char *problem = wav_read(argv[1], &session);
+  if (problem) errx(1, "%s: %s", argv[1], problem);
+  WordList list = read_word_list(argv[2]);
+
+  wordtrim_MutableI16Slice samples = {session.samples, session.size};
+  wordtrim_WordListOrProblem result = wordtrim_trim(samples, session.rate, (int64_t)list.size, &settings);
+  bool is_trimmed = result.kind == wordtrim_WordListOrProblem_ok;
+  if (is_trimmed) {
+    save_words(result.ok, session, list, argv[3]);
+    wordtrim_drop_WordList(&result.ok);
+  } else {
+    explain(result.failed, session, list, &settings);
+  }
+
+  for (size_t at = 0; at < list.size; at++) free(list.words[at]);
+  free(list.words);
+  free(session.samples);
+  return is_trimmed ? 0 : 1;
+}

@@ -1,0 +1,72 @@
+"""Runs the C caller on the demo's session. hosts.sh passes the paths of the two."""
+import array
+import pathlib
+import subprocess
+import sys
+import tempfile
+import unittest
+import wave
+
+PROGRAM = sys.argv[1]
+SESSION = pathlib.Path(sys.argv[2]).read_bytes()
+WORDS = pathlib.Path("demo/words.txt").read_text()
+
+
+class TrimWords(unittest.TestCase):
+    def setUp(self):
+        folder = tempfile.TemporaryDirectory()
+        self.addCleanup(folder.cleanup)
+        self.folder = pathlib.Path(folder.name)
+
+    def trim(self, *more, session=SESSION, words=WORDS):
+        (self.folder / "in.wav").write_bytes(session)
+        (self.folder / "words.txt").write_text(words)
+        command = [PROGRAM, "in.wav", "words.txt", "out", *more]
+        return subprocess.run(command, cwd=self.folder, capture_output=True, text=True)
+
+    def assert_refused(self, run, message, code=1):
+        self.assertEqual(run.returncode, code)
+        self.assertIn(message, run.stderr)
+        self.assertNotIn("Sanitizer", run.stderr)
+        self.assertFalse((self.folder / "out").exists())
+
+    def test_saves_the_best_take_of_each_word(self):
+        run = self.trim()
+        self.assertEqual((run.returncode, run.stderr), (0, ""))
+        rows = [line.split("\t") for line in run.stdout.splitlines()[1:]]
+        self.assertEqual([row[1] for row in rows], WORDS.split())
+        self.assertEqual([row[2] for row in rows], ["2/3", "3/3", "1/3", "3/3"])
+
+        # Each file has the whole word, and 100 ms of padding on either side.
+        for row, spoken_ms in zip(rows, [490, 620, 620, 740]):
+            with wave.open(str(self.folder / "out" / row[0])) as clip:
+                self.assertEqual(clip.getparams()[:3], (1, 2, 44100))
+                samples = array.array("h", clip.readframes(clip.getnframes()))
+            self.assertTrue(0 <= len(samples) / 44.1 - spoken_ms - 200 <= 60, row)
+            self.assertEqual((samples[0], samples[-1]), (0, 0))
+
+    def test_skips_blank_lines_and_other_chunks(self):
+        session = SESSION[:36] + b"LIST\3\0\0\0abc\0" + SESSION[36:]
+        run = self.trim(session=session, words=WORDS.replace("\n", "\r\n \r\n"))
+        self.assertEqual((run.returncode, run.stdout), (0, self.trim().stdout))
+
+    def test_shows_the_groups_when_a_word_is_missing(self):
+        run = self.trim(words=WORDS + "yaku\n")
+        self.assert_refused(run, "found 4 groups for 5 words")
+        self.assertIn("at 1.0 s, takes: 3, word: tanta", run.stderr)
+
+    def test_takes_a_word_pause(self):
+        self.assert_refused(self.trim("200"), "found 12 groups for 4 words")
+        self.assert_refused(self.trim("0"), "has to be positive")
+        self.assert_refused(self.trim("1s"), "whole number", code=2)
+        self.assertEqual(self.trim("1000").returncode, 0)
+
+    def test_refuses_other_files(self):
+        self.assert_refused(self.trim(session=b"hello"), "isn't a WAV file")
+        self.assert_refused(self.trim(session=SESSION[:30]), "cut short")
+        self.assert_refused(self.trim(session=SESSION[:-100]), "cut short")
+        self.assert_refused(self.trim(session=SESSION[:22] + b"\2" + SESSION[23:]), "one channel")
+        self.assert_refused(self.trim(session=SESSION[:24] + bytes(4) + SESSION[28:]), "rate of 0")
+
+
+unittest.main(argv=sys.argv[:1])
