@@ -69,6 +69,20 @@ pub fn Studio.add_rumble(edit self, span: Span, db: F64) {
   }
 }
 
+// Adds the echo of bare walls, which starts about 12 dB down and falls by 60 dB in `decay_ms`.
+pub fn Studio.add_echo(edit self, decay_ms: F64) {
+  dry = copy @signal
+  for delay_ms in [23, 29, 37, 43] {
+    delay = @rate * delay_ms / 1_000
+    feedback = amplitude(-60.0 * F64(delay_ms) / decay_ms)
+    var echo = List.filled(dry.size, 0.0)
+    for at in delay..dry.size {
+      echo[at] = feedback * (0.15 * dry[at - delay] + echo[at - delay])
+      @signal[at] += echo[at]
+    }
+  }
+}
+
 // Adds an ordinary room to the whole session. Its rumble is louder than a speaker's breath.
 pub fn Studio.add_room(edit self) {
   @add_hiss(@whole(), -68.0)

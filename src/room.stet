@@ -49,3 +49,20 @@ fn noise_in_window(blocks: [Powers], wanted_start: Int) -> Powers {
 
   noise
 }
+
+// A bare room's echo starts 10 dB below the sound, and falls by 60 dB in a second.
+const echo_start = 0.1
+const echo_decay_per_frame = F64(10).pow(-6.0 * F64(frame_ms) / 1_000.0)
+
+// Returns, for each frame, the most power that could be an echo of the frames before it.
+pub fn loudest_echoes(frames: [Powers]) -> List<Powers> {
+  var echoes = List<Powers>(), echo = [0.0; band_count]
+  for frame in frames {
+    echoes.push(echo)
+    for band in 0..band_count {
+      echo[band] = max(echo[band] * echo_decay_per_frame, frame[band] * echo_start)
+    }
+  }
+
+  echoes
+}

@@ -6,7 +6,7 @@
 
 import ./audio { Span, are_in_order }
 import ./bands { Powers, band_count, frame_ms, low_band }
-import ./room { Room }
+import ./room { Room, loudest_echoes }
 
 // How many times the room's power a sound must have in some band. Noise varies most in the low
 // band, since it's the narrowest.
@@ -40,7 +40,13 @@ pub fn find(frames: [Powers], room: Room) -> List<Utterance> {
   }
 
   is_sound = List.filled_by(frames.size, at => stands_out(frames[at], room.noise_at(at)))
-  voiced_spans = join_vowels(find_vowels(frames, room), is_sound)
+
+  // A sound that's dying away may be a word's last breath, so it stays with that word. But it may
+  // be an echo, so it doesn't link that word to the next.
+  echoes = loudest_echoes(frames)
+  is_fresh =
+    List.filled_by(frames.size, at => stands_out(frames[at], room.noise_at(at), echoes[at]))
+  voiced_spans = join_vowels(find_vowels(frames, room, echoes), is_fresh)
 
   var utterances = List<Utterance>(), earliest = 0
   for at, voiced in voiced_spans {
@@ -51,12 +57,12 @@ pub fn find(frames: [Powers], room: Room) -> List<Utterance> {
     invariant earliest <= if at < voiced_spans.size { voiced_spans[at].start } else { frames.size }
 
     latest = if voiced_spans.get(at + 1) is some(next) {
-      dividing_point(frames, is_sound, voiced.end, next.start)
+      dividing_point(is_fresh, voiced.end, next.start)
     } else {
       frames.size
     }
 
-    start = reach_back(is_sound, voiced.start, earliest)
+    start = reach_back(is_fresh, voiced.start, earliest)
     end = reach_forward(is_sound, voiced.end, latest)
     utterances.push(Utterance { whole: Span { start, end }, voiced })
     earliest = latest
@@ -65,11 +71,13 @@ pub fn find(frames: [Powers], room: Room) -> List<Utterance> {
   utterances
 }
 
-fn stands_out(frame: Powers, noise: Powers) -> Bool {
-  any band in 0..band_count { frame[band] > sound_margins[band] * noise[band] }
+fn stands_out(frame: Powers, noise: Powers, echo: Powers = [0.0; band_count]) -> Bool {
+  any band in 0..band_count {
+    frame[band] > max(sound_margins[band] * noise[band], echo[band])
+  }
 }
 
-fn find_vowels(frames: [Powers], room: Room) -> List<Span> {
+fn find_vowels(frames: [Powers], room: Room, echoes: [Powers]) -> List<Span> {
   claim are_in_order(result, frames.size)
 
   var loud = List<F64>()
@@ -87,7 +95,7 @@ fn find_vowels(frames: [Powers], room: Room) -> List<Span> {
   for at in 0..=frames.size {
     if at < frames.size
         and is_loud(frames[at], room.noise_at(at))
-        and frames[at][low_band] >= weakest {
+        and frames[at][low_band] >= max(weakest, echoes[at][low_band]) {
       continue
     }
 
@@ -147,13 +155,12 @@ fn reach_back(is_sound: [Bool], vowel_start: Size, limit: Size) -> Size {
 }
 
 // Divides the frames between one take's last vowel and the next take's first. If noise lets both
-// takes reach the same frames, it divides those at the quietest.
-fn dividing_point(frames: [Powers], is_sound: [Bool], from: Size, to: Size) -> Size {
+// takes reach the same frames, each gets half. The quietest frame won't do, since it may be the
+// closure after a pop.
+fn dividing_point(is_sound: [Bool], from: Size, to: Size) -> Size {
   claim if from <= to { from <= result <= to }
 
   end = reach_forward(is_sound, from, to)
   start = reach_back(is_sound, to, from)
-  if end <= start { return end }
-
-  start + (frames[start..end].find_min_by(frame => bands.total(frame)) else panic("start < end"))
+  if end <= start { start } else { (start + end) / 2 }
 }

@@ -89,6 +89,37 @@ test "noise that fills a pause doesn't join two takes" {
   expect first.end <= found[0].end <= second.start
 }
 
+test "a pop isn't given to the take before it, when noise fills the pause" (seed: u64) {
+  var studio = Studio(16_000, seed)
+  _ = studio.pause(700)
+  first = studio.say("ah")
+  _ = studio.pause(400)
+  second = studio.say("t'a")
+  _ = studio.pause(700)
+  studio.add_room()
+  studio.add_hiss(Span { start: first.start, end: second.end }, -55.0)
+  found = speech_in(studio)
+  expect found.size == 2 and first.end <= found[0].end and found[1].start <= second.start
+}
+
+test "an echo doesn't join two takes, or steal a pop" {
+  var studio = Studio(16_000), said = List<Span>()
+  word = each("t'anta", "qhapaq", "misk'i")
+  for _ in 0..3 {
+    _ = studio.pause(450)
+    said.push(studio.say(word, -14.0))
+  }
+
+  _ = studio.pause(1_500)
+  studio.add_echo(each(300.0, 600.0))
+  studio.add_room()
+  found = speech_in(studio)
+  expect found.size == 3
+  for at in 0..3 {
+    expect 0 <= said[at].start - found[at].start <= 480 and said[at].end <= found[at].end
+  }
+}
+
 test "an empty room has no takes" {
   var studio = Studio(16_000)
   _ = studio.pause(each(0, 1, 5_000))
