@@ -10,7 +10,8 @@ pub fn best(group: [Take], recording_size: Size) -> Size {
     every other in group { other.clipped_samples > 0 }
   }
 
-  usual_length = group.map(reading => reading.voiced.size()).sorted()[group.size / 2]
+  // Of two takes, the shorter counts as usual, since the longer may be two that ran together.
+  usual_length = group.map(reading => reading.voiced.size()).sorted()[(group.size - 1) / 2]
   var winner = 0
   for at, candidate in group {
     rank = faults(candidate, usual_length, recording_size)

@@ -38,6 +38,10 @@ test "a take of odd length loses to a noisier one" {
   expect best_of([scored(60.0, length: each(200, 450)), scored(30.0), scored(31.0)]) == 0
 }
 
+test "a single reading beats two that ran together" {
+  expect best_of([scored(60.0, length: 800), scored(30.0)]) == 1
+}
+
 test "a take that the recording cuts off loses to a noisier one" {
   expect best_of([scored(60.0, start: 0), scored(30.0), scored(60.0, start: 700)]) == 1
 }
