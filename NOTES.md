@@ -16,3 +16,19 @@
 5. If the number of groups differs from the number of words, no sample is changed.
 6. Nothing outside the chosen takes is changed.
 7. Evening out the levels never makes a word clip.
+
+## Other rules
+- A take needs a vowel: 60 ms of voice that's 12 dB above the room, and within 30 dB of the session's
+  loud sounds. A click, a breath or a whispered word by itself isn't a take.
+- A silence of up to 250 ms can be inside a take. Faint sounds are kept for up to 600 ms from a vowel.
+- If noise fills a pause, the takes on either side get half of it each. So does padding.
+- The word count never steers the grouping, since forcing a match would hide a skipped word.
+- The learned word pause has to give two to four takes a word on average, and the typical pause between
+  words has to be 1.5 times the typical one between takes. Otherwise the session is one group.
+- Among unclipped takes, or among clipped ones, a doubtful take loses. That's one that touches an end of
+  the recording, or is under 2/3 or over 3/2 of its group's median length. Then fewer clipped samples
+  win, then the better signal-to-noise ratio, and then the earlier take.
+- A clipped sample in the padding makes a take clipped too.
+- A word whose peak would pass -1 dB is left softer than the others.
+- A recording with no speech has no groups, and so matches only an empty word list.
+- The C caller skips blank lines in the word list, and replaces files of the same name in its folder.
