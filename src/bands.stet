@@ -3,7 +3,6 @@
 // A breathy consonant can be far weaker than a room's hum and rumble, so it doesn't show in the
 // total power. It does stand out in its own band.
 
-import arrays
 import math { tau }
 import ./audio { SampleRate, Span, full_scale }
 
@@ -11,10 +10,11 @@ import ./audio { SampleRate, Span, full_scale }
 const edges_hz = [100.0, 800.0, 2_500.0, 8_000.0]
 pub const band_count = 3
 pub const low_band = 0
-const all_bands = [0, 1, 2]
 
 // The mean square of the signal in each band, where full scale is 1.
 pub type Powers = [F64; band_count]
+
+inline fn per_band<T: Plain>(make: fn(Int) -> T) -> [T; band_count] { [make(0), make(1), make(2)] }
 
 // A frame is the stretch of samples that one measurement covers.
 pub const frame_ms = 5
@@ -61,8 +61,8 @@ pub fn measure(samples: [i16], rate: SampleRate) -> List<Powers> {
   // Starting from the first sample keeps a recorder's DC offset from looking like a click. The half
   // keeps the filters from decaying into subnormal numbers, which are slow, in digital silence.
   origin = F64(first) + 0.5
-  var low_cuts = arrays.map(all_bands, band => Filter(:above, edges_hz[band], rate))
-  var high_cuts = arrays.map(all_bands, band => Filter(:below, edges_hz[band + 1], rate))
+  var low_cuts = per_band(band => Filter(:above, edges_hz[band], rate))
+  var high_cuts = per_band(band => Filter(:below, edges_hz[band + 1], rate))
 
   for start in 0..samples.size by size {
     var sums = [0.0; band_count]
@@ -74,7 +74,7 @@ pub fn measure(samples: [i16], rate: SampleRate) -> List<Powers> {
       }
     }
 
-    frames.push(arrays.map(sums, sum => sum / F64(size)))
+    frames.push(per_band(band => sums[band] / F64(size)))
   }
 
   frames
@@ -89,7 +89,7 @@ pub fn mean(frames: [Powers]) -> Powers {
     for band in 0..band_count { sums[band] += frame[band] }
   }
 
-  arrays.map(sums, sum => sum / F64(max(frames.size, 1)))
+  per_band(band => sums[band] / F64(max(frames.size, 1)))
 }
 
 // Averages each frame with two on either side, since noise varies too much from one to the next.
@@ -97,9 +97,7 @@ pub fn smooth(frames: [Powers]) -> List<Powers> {
   List.filled_by(frames.size, at => mean(frames[max(at - 2, 0)..min(at + 3, frames.size)]))
 }
 
-pub fn louder_of(a: Powers, b: Powers) -> Powers {
-  arrays.map(all_bands, band => max(a[band], b[band]))
-}
+pub fn louder_of(a: Powers, b: Powers) -> Powers { per_band(band => max(a[band], b[band])) }
 
 // Returns each band's least power, which is infinite if there are no frames.
 pub fn quietest(frames: [Powers]) -> Powers {

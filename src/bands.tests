@@ -1,4 +1,3 @@
-import arrays
 import ./audio { decibels }
 
 // A tenth of a second of a sine wave whose power is -20 dB.
@@ -9,7 +8,8 @@ fn tone(hz: F64, rate: SampleRate) -> List<i16> {
 }
 
 fn settled_db(samples: [i16], rate: SampleRate) -> Powers {
-  arrays.map(mean(measure(samples, rate)[10..]), power => decibels(power))
+  powers = mean(measure(samples, rate)[10..])
+  per_band(band => decibels(powers[band]))
 }
 
 test "a tone shows in its own band, at any sample rate" {
