@@ -1,12 +1,7 @@
 # Notes
 
 ## Open questions
-- **What do the samples look like?** The spec doesn't say. They're one channel of 16-bit PCM, so the
-  C tool has to convert a 24-bit or stereo recording first.
-- **What if every take of a word is clipped?** The least clipped one is used, and its count of
-  clipped samples tells the tool to ask for the word again.
-- **Does a word need exactly three takes?** No. Speakers stumble and repeat themselves, so only the
-  number of groups has to match.
+None.
 
 ## Rules that must always hold
 1. A breathy or popped consonant is never trimmed off its word.
@@ -22,6 +17,7 @@
   loud sounds. A click, a breath or a whispered word by itself isn't a take.
 - A silence of up to 250 ms can be inside a take. Faint sounds are kept for up to 600 ms from a vowel.
 - If noise fills a pause, the takes on either side get half of it each. So does padding.
+- A word may have any number of takes. Only the number of groups has to match.
 - The word count never steers the grouping, since forcing a match would hide a skipped word.
 - The learned word pause has to give two to four takes a word on average, and the typical pause between
   words has to be 1.5 times the typical one between takes. Otherwise the session is one group.
