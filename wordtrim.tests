@@ -115,3 +115,78 @@ test "any odd signal is trimmed without a panic" (bursts: List<Burst>, padding_m
     word => word.chosen.level_db.is_finite() and word.chosen.signal_to_noise_db.is_finite()
   )
 }
+
+const thump_hz = 150.0
+const clatter_hz = 2_000.0
+
+// A session of one word, read once at each level in a quiet room, and where each take lies.
+fn one_word(word: Str, levels: [F64], seed: u64 = 1) -> (Studio, List<Span>) {
+  var studio = Studio(rate, seed), said = List<Span>()
+  _ = studio.pause(1_000)
+  for db in levels {
+    said.push(studio.say(word, db))
+    _ = studio.pause(600)
+  }
+
+  studio.add_hiss(studio.whole(), -68.0)
+  (studio, said)
+}
+
+// The `ms` that start `delay_ms` after the sample at `origin`.
+fn stretch(origin: Size, delay_ms: Int, ms: Size) -> Span {
+  start = origin + delay_ms * rate / 1_000
+  Span { start, end: start + ms * rate / 1_000 }
+}
+
+// Reads "tanta" at each level, with a knock 20 ms into the first vowel of some takes, and trims it.
+// Returns the chosen take's number, and the level that its last vowel ends up at.
+fn trim_knocked(levels: [F64], hz: F64, knocked: [Int]) -> (Size, F64) {
+  var (studio, said) = one_word("tanta", levels)
+  for number in knocked { studio.add_knock(stretch(said[number].start, 30, 120), hz) }
+
+  var samples = studio.samples()
+  [word] = trim(edit samples, rate, 1, Settings {}) else panic("one word")
+  saved = samples[word.chosen.bounds.start..word.chosen.bounds.end]
+  expect word.take_count == 3 and saved.all(sample => sample.abs() <= 29_204)
+
+  vowel = stretch(said[word.take_number].end, -160, 160)
+  energy = samples[vowel.start..vowel.end].sum(sample => (F64(sample) / 32_768.0).powi(2))
+  (word.take_number, audio.decibels(energy / F64(vowel.size())))
+}
+
+test "a take with a thump or a clatter isn't chosen" {
+  levels = [-23.0, -24.0, -25.0]
+  (hz, knocked) = each((thump_hz, 1), (clatter_hz, 2))
+  (number, vowel_db) = trim_knocked(levels, hz, [knocked])
+  expect number == 0
+  expect vowel_db.is_near(-21.8, 0.1)
+}
+
+test "the softest take wins if both of the others have a knock" {
+  expect trim_knocked([-23.0, -24.0, -25.0], thump_hz, [0, 1]).0 == 2
+}
+
+test "a knocked take beats clipped ones, and its vowels reach their level" {
+  (number, vowel_db) = trim_knocked([-3.0, -24.0, -3.0], thump_hz, [1])
+  expect number == 1
+  expect vowel_db.is_near(-21.8, 1.5)
+}
+
+test "the vowels reach their level when every take has a knock" {
+  (_, vowel_db) = trim_knocked([-24.0, -24.0, -24.0], thump_hz, [0, 1, 2])
+  expect vowel_db.is_near(-21.8, 1.5)
+}
+
+test "a word with a strong pop keeps its loudest take, and the pop" {
+  levels = [-27.0, -24.0, -27.0]
+  var (studio, said) = one_word("t'anta", levels)
+  for at, db in levels { studio.add_hiss(stretch(said[at].start, 0, 10), db + 6.0) }
+
+  found = survey(studio.samples(), rate, Settings {})
+  expect found.groups.map(group => group.best) == [1]
+  expect found.takes[1].speech.start <= said[1].start
+}
+
+test "a take that's simply spoken louder is cleaner" {
+  expect trim_knocked([-30.0, -20.0, -30.0], thump_hz, knocked: []).0 == 1
+}

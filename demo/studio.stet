@@ -57,6 +57,14 @@ pub fn Studio.add_hiss(edit self, span: Span, db: F64) {
   for at in span.start..span.end { @signal[at] += deviation * @rng.normal() }
 }
 
+// Adds a sine that starts at `height` of full scale, and falls by a factor of e every `decay_ms`.
+pub fn Studio.add_knock(edit self, span: Span, hz: F64, height: F64 = 0.5, decay_ms: F64 = 30.0) {
+  for at in span.start..span.end {
+    seconds = F64(at - span.start) / F64(@rate)
+    @signal[at] += height * (-1_000.0 * seconds / decay_ms).exp() * (tau * hz * seconds).sin()
+  }
+}
+
 // Adds mains hum and the rumble of traffic, each at `db`.
 pub fn Studio.add_rumble(edit self, span: Span, db: F64) {
   deviation = amplitude(db)
