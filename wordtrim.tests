@@ -1,3 +1,4 @@
+import random
 import ./demo/studio { Studio }
 
 const rate = 16_000
@@ -189,4 +190,41 @@ test "a word with a strong pop keeps its loudest take, and the pop" {
 
 test "a take that's simply spoken louder is cleaner" {
   expect trim_knocked([-30.0, -20.0, -30.0], thump_hz, knocked: []).0 == 1
+}
+
+const some_words = ["tanta", "thanta", "t'anta", "mama", "qhapaq", "sisas"]
+
+// Each kind is clearly louder than the vowels if it starts `least_db` above them.
+table KnockShape | ms: Size | decay_ms: F64 | least_db: F64 {
+  thud           | 120      | 30.0          | 11.0
+  tap            | 40       | 10.0          | 15.0
+  buzz           | 120      | 1e9           | 8.0
+  rattle         | 30       | 1e9           | 8.0
+}
+
+data Knock {
+  shape: KnockShape,
+  // Its pitch is this many half octaves above 50 Hz.
+  pitch: Int where 0 <= it <= 14,
+  extra_db: Int where 0 <= it <= 8,
+}
+
+// Adds the knock to a take whose vowels are at `vowel_db`, starting at the sample `start`.
+fn Knock.add_to(self, edit studio: Studio, start: Size, vowel_db: F64) {
+  hz = 50.0 * F64(2).pow(F64(@pitch) / 2.0)
+  height = F64(2).sqrt() * audio.amplitude(vowel_db + @shape.least_db + F64(@extra_db))
+  studio.add_knock(stretch(start, 0, @shape.ms), hz, height, @shape.decay_ms)
+}
+
+test "no knock makes its take seem cleaner or louder" (knock: Knock, seed: u64) {
+  var rng = random.new(seed)
+  var (studio, said) = one_word(some_words[rng.below(some_words.size)], [-30.0, -33.0], seed)
+  without = survey(studio.samples(), rate, Settings {}).takes[0]
+  knock.add_to(edit studio, said[0].start + rng.below(said[0].size()), -30.0)
+
+  found = survey(studio.samples(), rate, Settings {})
+  expect found.takes.map(reading => reading.clipped_samples) == [0, 0]
+  expect found.takes[0].signal_to_noise_db <= without.signal_to_noise_db
+  expect found.takes[0].level_db.is_near(without.level_db, 1.5)
+  expect found.groups.map(group => group.best) == [1]
 }
