@@ -7,10 +7,11 @@ None.
 1. A breathy or popped consonant is never trimmed off its word.
 2. Takes never overlap.
 3. Fades touch only the padding, never the detected speech.
-4. A clipped take is never preferred to a clean one.
+4. A clipped take is never preferred to an unclipped one, even one with a knock.
 5. If the number of groups differs from the number of words, no sample is changed.
 6. Nothing outside the chosen takes is changed.
 7. Evening out the levels never makes a word clip.
+8. A loud knock never makes a take seem cleaner than it would without it.
 
 ## Other rules
 - A take needs a vowel: 60 ms of voice that's 12 dB above the room, and within 30 dB of the session's
@@ -24,6 +25,10 @@ None.
 - Among unclipped takes, or among clipped ones, a doubtful take loses. That's one that touches an end of
   the recording, or is under 2/3 or over 3/2 of its group's median length. Then fewer clipped samples
   win, then the better signal-to-noise ratio, and then the earlier take.
+- A take with a knock loses to an unclipped one that isn't doubtful, has no knock and is up to 3 dB
+  softer. It still beats a doubtful one, which may not be the whole word.
+- A knocked take's vowels end up within 1.5 dB of where they would without the knock, if its peak allows.
+- A word's own pop or breath is no knock, and weak consonants don't make a take cleaner.
 - A clipped sample in the padding makes a take clipped too.
 - A word whose peak would pass -1 dB is left softer than the others.
 - A recording with no speech has no groups, and so matches only an empty word list.

@@ -57,7 +57,26 @@ bool print_words(int16_t *samples, size_t size, int rate, int word_count) {
 
 Ask speakers to pause for about half a second between takes, and twice that or more between words. A
 room with a strong echo needs a second between takes, or they run together. Have someone listen to any
-word whose `take_count` isn't 3 or whose `clipped_samples` isn't 0. An hour at 48 kHz takes about 3 s.
+word whose `take_count` isn't 3, whose `clipped_samples` isn't 0 or whose `has_knock` is true. An hour at
+48 kHz takes about 3 s.
+
+## Knocks
+A knock is any 20 ms of a take's speech, of any pitch, that's 5 dB above the level that the take keeps up
+for more than 120 ms in all (in a short word, for two fifths of its voice). A pop isn't one: that's a sound
+of up to about 10 ms between two quieter moments, and up to about 15 dB above the vowels.
+
+A knock sets its take's `has_knock`, and takes 20 dB off its `signal_to_noise_db`. If the take is used
+anyway, it's leveled by its vowels, as far as the knock's peak allows, and the knock stays in.
+
+These knocks are missed, so their take can still win:
+- One that's less than 5 dB above the vowels over 20 ms. It counts as a vowel, and raises the level a little.
+- A click outside the vowels that's as short as a pop, and no louder than one.
+- A steady one that doesn't die away, if it lasts 60 ms or more and either the word has one syllable or
+  the knock is about 20 dB above the vowels. It passes for the word's vowel, and sets the level.
+- One in a pause, too far from the word to be part of its speech.
+
+A knock that hides most of a word's only vowel, or its stressed one, can leave the level 2 to 5 dB off. A
+stressed vowel that's as short and as loud as a knock is taken for one.
 
 ## What's proved
 These hold for every call that returns, whatever the samples are.
@@ -70,10 +89,10 @@ These hold for every call that returns, whatever the samples are.
 - No sample of a chosen take ends up above -1 dB, and no sample outside those takes is changed.
 
 ## What's only tested
-Finding the speech and its faint consonants, estimating noise, where groups are divided, which of the
-unclipped takes wins, the level that's reached, the padding's length and the fades' shape are only
-tested, as is the C caller. **The tests use synthetic speech,** with hiss, hum, rumble and echo, so
-listen to the first real session. The thresholds are at the top of src/speech.stet.
+Finding the speech and its faint consonants, finding knocks, estimating noise, where groups are divided,
+which of the unclipped takes wins, the level that's reached, the padding's length and the fades' shape are
+only tested, as is the C caller. **The tests use synthetic speech,** with hiss, hum, rumble, echo and knocks,
+so listen to the first real session. The thresholds are at the top of src/speech.stet and src/knocks.stet.
 
 Indexes and arithmetic that aren't proved safe are checked at run time. A failed check, or running out of
 memory, aborts the process unless the call is inside `wordtrim_TRY`.

@@ -224,6 +224,7 @@ test "no knock makes its take seem cleaner or louder" (knock: Knock, seed: u64) 
 
   found = survey(studio.samples(), rate, Settings {})
   expect found.takes.map(reading => reading.clipped_samples) == [0, 0]
+  expect found.takes.map(reading => reading.has_knock) == [true, false]
   expect found.takes[0].signal_to_noise_db <= without.signal_to_noise_db
   expect found.takes[0].level_db.is_near(without.level_db, 1.5)
   expect found.groups.map(group => group.best) == [1]

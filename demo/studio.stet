@@ -41,7 +41,7 @@ pub fn Studio.say(edit self, word: Str, db: F64 = -20.0) -> Span {
 }
 
 // Adds a voice at 140 Hz, which takes 15 ms to start and to stop.
-fn Studio.add_voice(edit self, span: Span, db: F64) {
+pub fn Studio.add_voice(edit self, span: Span, db: F64) {
   peak = amplitude(db)
   for at in span.start..span.end {
     phase = tau * 140.0 * F64(at) / F64(@rate)

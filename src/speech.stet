@@ -106,7 +106,7 @@ fn find_vowels(frames: [Powers], room: Room, echoes: [Powers]) -> List<Span> {
   vowels
 }
 
-fn is_loud(frame: Powers, noise: Powers) -> Bool {
+pub fn is_loud(frame: Powers, noise: Powers) -> Bool {
   frame[low_band] > vowel_margin * noise[low_band]
 }
 

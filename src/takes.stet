@@ -1,7 +1,8 @@
-// Finds a recording's takes, and scores each for noise and clipping.
+// Finds a recording's takes, and scores each for noise, knocks and clipping.
 
 import ./audio { SampleRate, Span, decibels }
-import ./bands { Powers, frame_ms }
+import ./bands { Powers, frame_ms, low_band }
+import ./knocks { Bursts }
 import ./padding
 import ./room { Room, least_power }
 import ./speech { Utterance }
@@ -16,10 +17,12 @@ pub data Take {
   voiced: Span,
   // How loud its vowels were as recorded, where a full-scale square wave is 0 dB.
   level_db: F64,
-  // How far that is above the noise. Higher is cleaner.
+  // How far that is above the noise, less 20 if it has a knock. Higher is cleaner.
   signal_to_noise_db: F64,
   // How many samples in its bounds were clipped as recorded.
   clipped_samples: Size,
+  // Whether its speech has a brief sound, other than a pop, that's clearly louder than its vowels.
+  has_knock: Bool,
 }
 
 // The magnitude at which a sample counts as clipped.
@@ -44,6 +47,12 @@ const surrounding_frames = 200 / frame_ms
 // A noise that's heard this long before the vowels and after them is no consonant.
 const flank_frames = 150 / frame_ms
 
+// A take's vowels are within 15 dB of each other.
+const vowel_spread = 32.0
+
+// Every knock costs the same, so that noise still decides between takes that all have one.
+const knock_penalty_db = 20.0
+
 // Returns the takes in order, each with up to `padding_size` samples on either side.
 pub fn find(
   samples: [i16],
@@ -58,7 +67,8 @@ pub fn find(
 
   raw_frames = bands.measure(samples, rate)
   frames = bands.smooth(raw_frames)
-  utterances = speech.find(frames, Room.estimate(raw_frames))
+  room = Room.estimate(raw_frames)
+  utterances = speech.find(frames, room)
 
   frame_size = bands.frame_size(rate)
   spoken = utterances.map(utterance => in_samples(utterance.whole, frame_size, samples.size))
@@ -66,17 +76,20 @@ pub fn find(
 
   List.filled_by(utterances.size, at => {
     bounds = padded[at]
-    voiced = utterances[at].voiced
-    level = vowel_power(frames[voiced.start..voiced.end])
+    Utterance { whole, voiced } = utterances[at]
+    bursts = knocks.find(samples, frames, frame_size, whole, room.noise_at(voiced.start))
+    level = vowel_power(frames, utterances[at], bursts)
+    penalty_db = if bursts.has_knock { knock_penalty_db } else { 0.0 }
     Take {
       bounds,
       speech: spoken[at],
       voiced: in_samples(voiced, frame_size, samples.size),
       level_db: decibels(level),
-      signal_to_noise_db: decibels(level / noise_power(frames, utterances, at)),
+      signal_to_noise_db: decibels(level / noise_power(frames, utterances, at)) - penalty_db,
       clipped_samples: samples[bounds.start..bounds.end].count(
         sample => sample.abs() >= clip_level
       ),
+      has_knock: bursts.has_knock,
     }
   })
 }
@@ -89,12 +102,26 @@ fn in_samples(frames: Span, frame_size: bands.FrameSize, sample_count: Size) -> 
   }
 }
 
-// Averages the frames within 15 dB of the loudest, so that a word with many closures doesn't seem
-// soft.
-fn vowel_power(frames: [Powers]) -> F64 {
-  var loudest = 0.0
-  for frame in frames { loudest = max(loudest, bands.total(frame)) }
-  bands.total(bands.mean(frames.filter(frame => bands.total(frame) * 32.0 >= loudest)))
+// Averages only the frames near the loudest, so that a word with many closures doesn't seem soft.
+fn vowel_power(frames: [Powers], utterance: Utterance, bursts: Bursts) -> F64 {
+  Utterance { whole, voiced } = utterance
+  var clear = List<F64>(), covered = List<F64>()
+  for at in whole.start..whole.end {
+    power = bands.total(frames[at])
+
+    // A vowel that passed for a knock's echo is missing from `voiced`.
+    may_be_lost_vowel = bursts.has_knock and 2.0 * frames[at][low_band] > power
+    if not (voiced.start <= at < voiced.end or may_be_lost_vowel) { continue }
+    if bursts.covers(at) { covered.push(power) } else { clear.push(power) }
+  }
+
+  // A burst counts as no more than the vowel that it may hide, which is a little under the vowels'
+  // peak. That goes for a pop too, since it could be a brief knock.
+  hidden = 0.7 * (clear.max_by(power => power) else F64.infinity())
+  powers = clear + covered.map(power => min(power, hidden))
+  loudest = powers.max_by(power => power) else panic("a take has a vowel")
+  vowels = powers.filter(power => power * vowel_spread >= loudest)
+  vowels.sum() / F64(vowels.size)
 }
 
 // The consonants are never averaged in, or the take with the weakest ones would seem the cleanest.

@@ -1,3 +1,4 @@
+import random
 import ../demo/studio { Studio }
 
 const rate = 16_000
@@ -57,4 +58,92 @@ test "a take that the recording cuts off ends at the last sample" {
   said = read(edit studio, [("mama", -20.0)])
   size = said[0].end - 777
   expect takes_in(studio.samples()[..size]).map(found => found.bounds.end) == [size]
+}
+
+fn only_take(studio: Studio, sample_rate: SampleRate = rate) -> Take {
+  [found] = find(studio.samples(), sample_rate, 1_600, 32_700) else panic("one take")
+  found
+}
+
+test "a strong pop is no knock, and doesn't lower its take's score" (seed: u64) {
+  var rng = random.new(seed)
+  sample_rate = [8_000, 16_000, 44_100][rng.below(3)]
+  (before, after) = [("", "anta"), ("", "'anta"), ("", "ha"), ("", "a"), ("la", "'a")][rng.below(5)]
+  var studio = Studio(sample_rate, seed)
+  _ = studio.pause(500 + rng.below(5))
+  _ = studio.say(before, -30.0)
+  _ = studio.pause(90)
+  pop = studio.say("t", -30.0)
+  _ = studio.say(after, -30.0)
+  _ = studio.pause(500)
+  studio.add_hiss(studio.whole(), -74.0)
+  weak = only_take(studio, sample_rate)
+
+  studio.add_hiss(pop, -30.0 + F64(rng.below(9)))
+  strong = only_take(studio, sample_rate)
+  expect not strong.has_knock
+  expect strong.signal_to_noise_db > weak.signal_to_noise_db - 0.5
+}
+
+test "a breath that's louder than the vowels is no knock" {
+  var studio = Studio(rate)
+  said = read(edit studio, [("hanta", -24.0)])
+  studio.add_hiss(Span { start: said[0].start, end: said[0].start + rate * 130 / 1_000 }, -21.0)
+  expect not only_take(studio).has_knock
+}
+
+test "a quick or a stressed vowel is no knock" {
+  (ms, syllables, stress_db) = each((80, 1, 0.0), (60, 2, 0.0), (80, 2, 3.0), (160, 3, 10.0))
+  var studio = Studio(rate)
+  _ = studio.pause(each(900..905))
+  for syllable in 0..syllables {
+    _ = studio.say("sk", -24.0)
+    studio.add_voice(studio.pause(ms), if syllable == 0 { -24.0 + stress_db } else { -24.0 })
+  }
+
+  _ = studio.pause(900)
+  studio.add_room()
+  expect not only_take(studio).has_knock
+}
+
+test "a knock in a word's only vowel, or its stressed one, is found and doesn't set its level" {
+  var studio = Studio(rate)
+  _ = studio.pause(900)
+  stressed = studio.say("ta", -24.0)
+  _ = studio.say(each("", "nta"), -30.0)
+  _ = studio.pause(900)
+  studio.add_room()
+  without = only_take(studio)
+
+  start = stressed.start + rate * each(0, 30, 80, 150) / 1_000
+  studio.add_knock(Span { start, end: start + rate * 120 / 1_000 }, each(150.0, 2_000.0))
+  knocked = only_take(studio)
+  expect knocked.has_knock
+  expect knocked.level_db.is_near(without.level_db, 1.5)
+}
+
+test "a knock in each vowel is found, whatever the recorder's DC offset" {
+  var studio = Studio(rate)
+  said = read(edit studio, [("tanta", -24.0)])
+  without = only_take(studio)
+  for ms in [30, 350] {
+    start = said[0].start + rate * ms / 1_000
+    studio.add_knock(Span { start, end: start + rate * 120 / 1_000 }, 150.0)
+  }
+
+  offset = i16(each(0, 9_000))
+  [knocked] = takes_in(studio.samples().map(sample => sample + offset)) else panic("one take")
+  expect knocked.has_knock
+  expect knocked.level_db.is_near(without.level_db, 1.5)
+}
+
+test "a knock that drowns a soft word's only vowel lowers its score" {
+  var studio = Studio(rate)
+  said = read(edit studio, [("a", -36.0)])
+  without = only_take(studio)
+  start = said[0].start - rate * each(0, 60) / 1_000
+  studio.add_knock(Span { start, end: start + rate * each(50, 120) / 1_000 }, 150.0)
+  knocked = only_take(studio)
+  expect knocked.has_knock and knocked.level_db.is_finite()
+  expect knocked.signal_to_noise_db < without.signal_to_noise_db - 3.0
 }

@@ -1,0 +1,90 @@
+// Finds a take's bursts, which are the brief sounds that are louder than its vowels. A burst is a
+// knock unless it's a consonant's pop. Positions here count frames.
+
+import ./audio { Span, full_scale }
+import ./bands { FrameSize, Powers, frame_ms, low_band }
+import ./speech { is_loud }
+
+// Power is averaged over windows this long, which evens out the pulses of a low voice.
+const window = 20 / frame_ms
+
+// How many windows a knock of 120 ms shows in.
+const longest_knock = 120 / frame_ms + window - 1
+
+// A burst is 5 dB above the vowels. Smoothing spreads it a little earlier, and it takes a while to
+// die away below them.
+const burst_margin = 3.16
+const burst_lead = 5 / frame_ms
+const burst_tail = 30 / frame_ms
+
+// No pop puts a window 12 dB above the vowels.
+const loudest_pop = 16.0
+
+// The spans are in order, and each includes its lead and its tail.
+pub data Bursts { spans: List<Span>, has_knock: Bool }
+
+pub fn Bursts.covers(self, frame: Size) -> Bool {
+  next = @spans.partition_point(span => span.end <= frame)
+  @spans.get(next) is some(span) and span.start <= frame
+}
+
+// Finds the bursts in one take's speech, given the recording's samples and smoothed frames, and the
+// room's noise.
+pub fn find(
+  samples: [i16],
+  frames: [Powers],
+  frame_size: FrameSize,
+  speech: Span,
+  noise: Powers,
+) -> Bursts {
+  require speech.size() >= 2 * window
+
+  spoken = samples[speech.start * frame_size..].first_items(speech.size() * frame_size)
+  powers = unfiltered_powers(spoken, frame_size)
+  windows = List.filled_by(powers.size - window + 1, at => mean(powers[at..at + window]))
+
+  // Vowels keep up their power for longer than a knock can. A quick word may not have that much
+  // vowel, so two fifths of its voice will do.
+  held_for = min(longest_knock, voice_length(frames[speech.start..speech.end], noise) * 2 / 5)
+  held_power = windows.sorted_by(power => -power)[held_for]
+
+  var spans = List<Span>(), has_knock = false
+  for at, power in windows {
+    if power <= burst_margin * held_power { continue }
+    if not is_pop(powers[at..at + window], held_power) { has_knock = true }
+
+    start = max(speech.start + at - burst_lead, 0)
+    end = speech.start + at + window + burst_tail
+    if spans.last() is some(last) and start <= last.end {
+      spans[spans.size - 1] = Span { start: last.start, end }
+    } else {
+      spans.push(Span { start, end })
+    }
+  }
+
+  Bursts { spans, has_knock }
+}
+
+// Returns each frame's power, less any DC offset. The bands won't do, since a bump of the
+// microphone can be lower than all of them.
+fn unfiltered_powers(samples: [i16], frame_size: FrameSize) -> List<F64> {
+  offset = samples.sum(sample => Int(sample)) / samples.size
+  samples.chunks(frame_size).map(frame => {
+    energy = frame.sum(sample => (Int(sample) - offset) * (Int(sample) - offset))
+    F64(energy) / (full_scale * full_scale * F64(frame_size))
+  })
+}
+
+// Counts the frames whose low band is loud for the room, and within 30 dB of its loudest.
+fn voice_length(frames: [Powers], noise: Powers) -> Size {
+  var loudest = 0.0
+  for frame in frames { loudest = max(loudest, frame[low_band]) }
+  frames.count(frame => is_loud(frame, noise) and frame[low_band] * 1_000.0 >= loudest)
+}
+
+// A pop lies between two quieter moments, and is too short to fill a window.
+fn is_pop(powers: [F64], held_power: F64) -> Bool {
+  powers.any(power => power < held_power / 2.0) and mean(powers) < loudest_pop * held_power
+}
+
+fn mean(powers: [F64]) -> F64 { powers.sum() / F64(powers.size) }
