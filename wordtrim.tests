@@ -229,3 +229,22 @@ test "no knock makes its take seem cleaner or louder" (knock: Knock, seed: u64) 
   expect found.takes[0].level_db.is_near(without.level_db, 1.5)
   expect found.groups.map(group => group.best) == [1]
 }
+
+test "knocks that lengthen or shorten two takes don't make the third seem odd" {
+  // A thump after a word passes for a vowel, and a soft vowel after a thump passes for its echo.
+  (word, db, delay_ms) = each(("tanta", -24.0, 700), ("ta", -24.0, 250), ("ta", -32.0, 20))
+  var (studio, said) = one_word(word, [db, db, db - 3.0])
+  for number in 0..2 {
+    studio.add_knock(stretch(said[number].start, delay_ms, 120), thump_hz)
+  }
+
+  expect survey(studio.samples(), rate, Settings {}).groups.map(group => group.best) == [2]
+}
+
+test "half of a take that a knock has split isn't chosen" {
+  var (studio, said) = one_word("misk'i", [-23.0, -24.0, -25.0])
+  studio.add_knock(stretch(said[0].start, 80, 120), clatter_hz)
+  found = survey(studio.samples(), rate, Settings { word_pause_ms: 1_000 })
+  expect found.takes.size == 4
+  expect found.groups.map(group => group.best) == [2]
+}
