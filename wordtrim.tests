@@ -248,3 +248,26 @@ test "half of a take that a knock has split isn't chosen" {
   expect found.takes.size == 4
   expect found.groups.map(group => group.best) == [2]
 }
+
+test "two knocked takes lose to a whole reading, and beat a false start" (
+  knock: Knock,
+  is_whole: Bool,
+  seed: u64,
+) {
+  var rng = random.new(seed)
+  word = some_words[rng.below(some_words.size)]
+  var (studio, said) = one_word(word, [-30.0, -30.0], seed)
+  for spoken in said {
+    knock.add_to(
+      edit studio,
+      spoken.start - rate / 5 + rng.below(spoken.size() + 2 * rate / 5),
+      -30.0,
+    )
+  }
+
+  last = studio.say(if is_whole { word } else { "ta" }, -33.0)
+  studio.add_hiss(Span { start: last.start, end: studio.pause(600).end }, -68.0)
+  found = survey(studio.samples(), rate, Settings { word_pause_ms: 1_000 })
+  [group] = found.groups else panic("one word")
+  expect (found.takes[group.best].speech.end >= last.end) == is_whole
+}
