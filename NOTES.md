@@ -1,7 +1,9 @@
 # Notes
 
 ## Open questions
-None.
+- **May a take's start move to save a consonant from a knock?** A loud knock just before a word
+  can make its opening pop or breath pass for an echo, which is trimmed off, against rule 1. The owner asked
+  that boundaries stay as they are, so for now that take only counts as knocked.
 
 ## Rules that must always hold
 1. A breathy or popped consonant is never trimmed off its word.
@@ -27,6 +29,8 @@ None.
   win, then the better signal-to-noise ratio, and then the earlier take.
 - A take with a knock loses to an unclipped one that isn't doubtful, has no knock and is up to 3 dB
   softer. It still beats a doubtful one, which may not be the whole word.
+- A knock hides its take's length, so that counts as the group's longest that its speech is at least 2/3 of.
+  Knocked takes are left out of the median if three others remain.
 - A knocked take's vowels end up within 1.5 dB of where they would without the knock, if its peak allows.
 - A word's own pop or breath is no knock, and weak consonants don't make a take cleaner.
 - A clipped sample in the padding makes a take clipped too.

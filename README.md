@@ -65,8 +65,9 @@ A knock is any 20 ms of a take's speech, of any pitch, that's 5 dB above the lev
 for more than 120 ms in all (in a short word, for two fifths of its voice). A pop isn't one: that's a sound
 of up to about 10 ms between two quieter moments, and up to about 15 dB above the vowels.
 
-A knock sets its take's `has_knock`, and takes 20 dB off its `signal_to_noise_db`. If the take is used
-anyway, it's leveled by its vowels, as far as the knock's peak allows, and the knock stays in.
+A knock sets its take's `has_knock`, and takes 20 dB off its `signal_to_noise_db`. So does one just before a
+take, whose opening pop or breath can be trimmed off as the knock's echo. If the take is used anyway, it's
+leveled by its vowels, as far as the knock's peak allows, and the knock stays in.
 
 These knocks are missed, so their take can still win:
 - One that's less than 5 dB above the vowels over 20 ms. It counts as a vowel, and raises the level a little.
@@ -76,7 +77,8 @@ These knocks are missed, so their take can still win:
 - One in a pause, too far from the word to be part of its speech.
 
 A knock that hides most of a word's only vowel, or its stressed one, can leave the level 2 to 5 dB off. A
-stressed vowel that's as short and as loud as a knock is taken for one.
+stressed vowel that's as short and as loud as a knock is taken for one. A knock can also split a take, join
+two or pass for one, which `take_count` shows.
 
 ## What's proved
 These hold for every call that returns, whatever the samples are.

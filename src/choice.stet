@@ -10,12 +10,11 @@ pub fn best(group: [Take], recording_size: Size) -> Size {
     every other in group { other.clipped_samples > 0 }
   }
 
-  // Of two takes, the shorter counts as usual, since the longer may be two that ran together.
-  usual_length = group.map(reading => reading.voiced.size()).sorted()[(group.size - 1) / 2]
+  has_odd_length = find_odd_lengths(group)
   var winner = 0
   for at, candidate in group {
-    rank = faults(candidate, usual_length, recording_size)
-    winning_rank = faults(group[winner], usual_length, recording_size)
+    rank = faults(candidate, has_odd_length[at], recording_size)
+    winning_rank = faults(group[winner], has_odd_length[winner], recording_size)
 
     // The score is kept out of the tuple, where a NaN would override the faults.
     is_cleaner = candidate.signal_to_noise_db > group[winner].signal_to_noise_db
@@ -26,8 +25,8 @@ pub fn best(group: [Take], recording_size: Size) -> Size {
 }
 
 // What's wrong with a take, with the worst fault first.
-fn faults(candidate: Take, usual_length: Size, recording_size: Size) -> (Bool, Bool, Size) {
-  is_doubtful = is_cut_off(candidate, recording_size) or has_odd_length(candidate, usual_length)
+fn faults(candidate: Take, has_odd_length: Bool, recording_size: Size) -> (Bool, Bool, Size) {
+  is_doubtful = is_cut_off(candidate, recording_size) or has_odd_length
   (candidate.clipped_samples > 0, is_doubtful, candidate.clipped_samples)
 }
 
@@ -37,7 +36,25 @@ fn is_cut_off(candidate: Take, recording_size: Size) -> Bool {
 
 // A cough, a false start or two readings that ran together can be loud and clean, but aren't the
 // word.
-fn has_odd_length(candidate: Take, usual_length: Size) -> Bool {
-  length = candidate.voiced.size()
-  3 * length < 2 * usual_length or 2 * length > 3 * usual_length
+fn find_odd_lengths(group: [Take]) -> List<Bool> {
+  sure_lengths = group.map(reading => reading.least_voiced_size).sorted()
+
+  // A knock can split a take in two, so knocked takes have no vote if three others can decide.
+  unknocked = group.filter(reading => not reading.has_knock)
+  voters = if unknocked.size >= 3 { unknocked[..] } else { group }
+
+  // Of two takes, the shorter counts as usual, since the longer may be two that ran together.
+  votes = voters.map(reading => length_of(reading, sure_lengths)).sorted()
+  usual_length = votes[(votes.size - 1) / 2]
+  group.map(reading => {
+    length = length_of(reading, sure_lengths)
+    3 * length < 2 * usual_length or 2 * length > 3 * usual_length
+  })
+}
+
+// A knock hides how long a take's word is. It's taken to be the longest of the group's sorted
+// `sure_lengths` that its speech isn't too short for, and its own is always one of those.
+fn length_of(reading: Take, sure_lengths: [Size]) -> Size {
+  if not reading.has_knock { return reading.voiced.size() }
+  sure_lengths[sure_lengths.partition_point(length => 2 * length <= 3 * reading.speech.size()) - 1]
 }

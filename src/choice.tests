@@ -12,6 +12,7 @@ fn scored(db: F64, clipped: Size = 0, start: Size = 100, length: Size = 300) -> 
     signal_to_noise_db: db,
     clipped_samples: clipped,
     has_knock: false,
+    least_voiced_size: length,
   }
 }
 

@@ -14,7 +14,7 @@ const longest_knock = 120 / frame_ms + window - 1
 // A burst is 5 dB above the vowels. Smoothing spreads it a little earlier, and it takes a while to
 // die away below them.
 const burst_margin = 3.16
-const burst_lead = 5 / frame_ms
+const burst_lead = 10 / frame_ms
 const burst_tail = 30 / frame_ms
 
 // No pop puts a window 12 dB above the vowels.
@@ -24,37 +24,52 @@ const loudest_pop = 16.0
 pub data Bursts { spans: List<Span>, has_knock: Bool }
 
 pub fn Bursts.covers(self, frame: Size) -> Bool {
-  next = @spans.partition_point(span => span.end <= frame)
-  @spans.get(next) is some(span) and span.start <= frame
+  @latest_at(frame) is some(span) and frame < span.end
 }
 
-// Finds the bursts in one take's speech, given the recording's samples and smoothed frames, and the
-// room's noise.
+// A knock can still be heard after its span, when it's softer than the vowels.
+pub fn Bursts.may_ring_at(self, frame: Size) -> Bool {
+  @latest_at(frame) is some(span) and frame < max(span.end, span.start + longest_knock + burst_tail)
+}
+
+fn Bursts.latest_at(self, frame: Size) -> Span? {
+  @spans.get(@spans.partition_point(span => span.start <= frame) - 1)
+}
+
+// Finds the bursts in the frames where a take is heard, given the recording's samples and smoothed
+// frames, and the room's noise.
 pub fn find(
   samples: [i16],
   frames: [Powers],
   frame_size: FrameSize,
-  speech: Span,
+  heard: Span,
   noise: Powers,
 ) -> Bursts {
-  require speech.size() >= 2 * window
+  require heard.size() >= 2 * window
 
-  spoken = samples[speech.start * frame_size..].first_items(speech.size() * frame_size)
+  spoken = samples[heard.start * frame_size..].first_items(heard.size() * frame_size)
   powers = unfiltered_powers(spoken, frame_size)
   windows = List.filled_by(powers.size - window + 1, at => mean(powers[at..at + window]))
 
   // Vowels keep up their power for longer than a knock can. A quick word may not have that much
   // vowel, so two fifths of its voice will do.
-  held_for = min(longest_knock, voice_length(frames[speech.start..speech.end], noise) * 2 / 5)
-  held_power = windows.sorted_by(power => -power)[held_for]
+  held_for = min(longest_knock, voice_length(frames[heard.start..heard.end], noise) * 2 / 5)
+  loudest_first = windows.sorted_by(power => -power)
+  held_power = loudest_first[held_for]
 
-  var spans = List<Span>(), has_knock = false
+  threshold = burst_margin * held_power
+  has_knock = any at in 0..windows.size {
+    windows[at] > threshold and not is_pop(powers[at..at + window], held_power)
+  }
+
+  // A knock that only just passes the threshold includes all that's within 3 dB of its peak.
+  edge = if has_knock { min(threshold, loudest_first[0] / 2.0) } else { threshold }
+  var spans = List<Span>()
   for at, power in windows {
-    if power <= burst_margin * held_power { continue }
-    if not is_pop(powers[at..at + window], held_power) { has_knock = true }
+    if power <= edge { continue }
 
-    start = max(speech.start + at - burst_lead, 0)
-    end = speech.start + at + window + burst_tail
+    start = max(heard.start + at - burst_lead, 0)
+    end = heard.start + at + window + burst_tail
     if spans.last() is some(last) and start <= last.end {
       spans[spans.size - 1] = Span { start: last.start, end }
     } else {

@@ -26,8 +26,9 @@ const longest_closure = 250 / frame_ms
 // The most that consonants last, before a word's first vowel, between two, or after its last.
 const longest_consonants = 600 / frame_ms
 
-// One take's speech. `voiced` runs from its first vowel to its last.
-pub data Utterance { whole: Span, voiced: Span }
+// One take's speech. `voiced` runs from its first vowel to its last. `heard_from` is where `whole`
+// starts, unless its first consonants passed for the echo of an earlier sound, which starts there.
+pub data Utterance { whole: Span, voiced: Span, heard_from: Size }
 
 // Returns the utterances in order, given the smoothed frames.
 pub fn find(frames: [Powers], room: Room) -> List<Utterance> {
@@ -64,7 +65,9 @@ pub fn find(frames: [Powers], room: Room) -> List<Utterance> {
 
     start = reach_back(is_fresh, voiced.start, earliest)
     end = reach_forward(is_sound, voiced.end, latest)
-    utterances.push(Utterance { whole: Span { start, end }, voiced })
+    lead_in = reach_back(is_sound, voiced.start, utterances.last()?.voiced.end else 0)
+    heard_from = is_fresh[lead_in..start].find(true).map(offset => lead_in + offset) else start
+    utterances.push(Utterance { whole: Span { start, end }, voiced, heard_from })
     earliest = latest
   }
 

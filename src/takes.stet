@@ -21,8 +21,12 @@ pub data Take {
   signal_to_noise_db: F64,
   // How many samples in its bounds were clipped as recorded.
   clipped_samples: Size,
-  // Whether its speech has a brief sound, other than a pop, that's clearly louder than its vowels.
+  // Whether a brief sound in or just before its speech is clearly louder than its vowels. A
+  // consonant's pop doesn't count.
   has_knock: Bool,
+  // The size of `voiced`. A knock can lengthen or shorten that, and then this runs from the first
+  // vowel to the last that's clear of the knock.
+  least_voiced_size: Size,
 }
 
 // The magnitude at which a sample counts as clipped.
@@ -76,9 +80,19 @@ pub fn find(
 
   List.filled_by(utterances.size, at => {
     bounds = padded[at]
-    Utterance { whole, voiced } = utterances[at]
-    bursts = knocks.find(samples, frames, frame_size, whole, room.noise_at(voiced.start))
-    level = vowel_power(frames, utterances[at], bursts)
+    Utterance { whole, voiced, heard_from } = utterances[at]
+
+    // A knock just before the speech spoils it too, if a pop or a breath was lost in its echo.
+    heard = Span { start: heard_from, end: whole.end }
+    bursts = knocks.find(samples, frames, frame_size, heard, room.noise_at(voiced.start))
+    voice = voice_frames(frames, utterances[at], bursts.has_knock)
+    level = vowel_power(frames, voice, bursts)
+    surely_voiced = if bursts.has_knock {
+      clear_vowels(frames, voice, bursts, level)
+    } else {
+      voiced
+    }
+
     penalty_db = if bursts.has_knock { knock_penalty_db } else { 0.0 }
     Take {
       bounds,
@@ -90,6 +104,7 @@ pub fn find(
         sample => sample.abs() >= clip_level
       ),
       has_knock: bursts.has_knock,
+      least_voiced_size: in_samples(surely_voiced, frame_size, samples.size).size(),
     }
   })
 }
@@ -102,18 +117,23 @@ fn in_samples(frames: Span, frame_size: bands.FrameSize, sample_count: Size) -> 
   }
 }
 
-// Averages only the frames near the loudest, so that a word with many closures doesn't seem soft.
-fn vowel_power(frames: [Powers], utterance: Utterance, bursts: Bursts) -> F64 {
-  Utterance { whole, voiced } = utterance
-  var clear = List<F64>(), covered = List<F64>()
+// Returns the positions of the frames that a take's vowels may be in. A vowel that passed for a
+// knock's echo is missing from `voiced`, so with a knock any low sound counts.
+fn voice_frames(frames: [Powers], utterance: Utterance, has_knock: Bool) -> List<Size> {
+  Utterance { whole, voiced, .. } = utterance
+  var voice = List<Size>()
   for at in whole.start..whole.end {
-    power = bands.total(frames[at])
-
-    // A vowel that passed for a knock's echo is missing from `voiced`.
-    may_be_lost_vowel = bursts.has_knock and 2.0 * frames[at][low_band] > power
-    if not (voiced.start <= at < voiced.end or may_be_lost_vowel) { continue }
-    if bursts.covers(at) { covered.push(power) } else { clear.push(power) }
+    is_low = 2.0 * frames[at][low_band] > bands.total(frames[at])
+    if voiced.start <= at < voiced.end or (has_knock and is_low) { voice.push(at) }
   }
+
+  voice
+}
+
+// Averages only the frames near the loudest, so that a word with many closures doesn't seem soft.
+fn vowel_power(frames: [Powers], voice: [Size], bursts: Bursts) -> F64 {
+  clear = voice.filter(at => not bursts.covers(at)).map(at => bands.total(frames[at]))
+  covered = voice.filter(at => bursts.covers(at)).map(at => bands.total(frames[at]))
 
   // A burst counts as no more than the vowel that it may hide, which is a little under the vowels'
   // peak. That goes for a pop too, since it could be a brief knock.
@@ -124,9 +144,18 @@ fn vowel_power(frames: [Powers], utterance: Utterance, bursts: Bursts) -> F64 {
   vowels.sum() / F64(vowels.size)
 }
 
+// Returns the frames from the first vowel to the last that can't be part of a knock.
+fn clear_vowels(frames: [Powers], voice: [Size], bursts: Bursts, level: F64) -> Span {
+  vowels = voice.filter(
+    at => bands.total(frames[at]) * vowel_spread >= level and not bursts.may_ring_at(at)
+  )
+  if vowels.is_empty() { return Span { start: 0, end: 0 } }
+  Span { start: vowels[0], end: vowels[vowels.size - 1] + 1 }
+}
+
 // The consonants are never averaged in, or the take with the weakest ones would seem the cleanest.
 fn noise_power(frames: [Powers], utterances: [Utterance], at: Size) -> F64 {
-  Utterance { whole, voiced } = utterances[at]
+  Utterance { whole, voiced, .. } = utterances[at]
   earliest = if at > 0 { utterances[at - 1].whole.end } else { 0 }
   latest = if at + 1 < utterances.size { utterances[at + 1].whole.start } else { frames.size }
   before = frames[earliest..whole.start].last_items(surrounding_frames)

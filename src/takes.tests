@@ -147,3 +147,17 @@ test "a knock that drowns a soft word's only vowel lowers its score" {
   expect knocked.has_knock and knocked.level_db.is_finite()
   expect knocked.signal_to_noise_db < without.signal_to_noise_db - 3.0
 }
+
+test "the echo of a loud take is no knock in the soft one after it" {
+  var studio = Studio(rate)
+  word = each("tanta", "t'anta", "sisas")
+  for db in [-8.0, -30.0] {
+    _ = studio.pause(500)
+    _ = studio.say(word, db)
+  }
+
+  _ = studio.pause(1_500)
+  studio.add_echo(each(300.0, 600.0))
+  studio.add_room()
+  expect takes_in(studio.samples()).map(found => found.has_knock) == [false, false]
+}
