@@ -88,8 +88,34 @@ static void test_session(size_t word_count) {
   free(samples);
 }
 
+// Adds 120 ms of a 150 Hz sine that dies away.
+static void add_thump(int16_t *samples) {
+  for (size_t at = 0; at < rate * 120 / 1000; at++) {
+    double seconds = (double)at / rate;
+    samples[at] += (int16_t)(16384 * exp(-seconds / 0.03) * sin(2 * M_PI * 150 * seconds));
+  }
+}
+
+// A knock loses to the soft take. If that has one too, the better of them beats the clipped take.
+static void test_knock(bool is_in_both) {
+  int16_t *samples = record(1);
+  add_thump(samples + take_start(0, 0) + rate / 50);
+  if (is_in_both) add_thump(samples + take_start(0, 2) + rate / 50);
+
+  wordtrim_MutableI16Slice session = {samples, word_size};
+  wordtrim_Settings settings = wordtrim_default_settings();
+  wordtrim_WordListOrProblem result = wordtrim_trim(session, rate, 1, &settings);
+  assert(result.kind == wordtrim_WordListOrProblem_ok);
+  assert(result.ok.data[0].take_number == (is_in_both ? 0 : 2));
+  assert(result.ok.data[0].chosen.has_knock == is_in_both);
+  wordtrim_drop_WordList(&result.ok);
+  free(samples);
+}
+
 int main(void) {
   test_refusals();
+  test_knock(false);
+  test_knock(true);
   test_session(1);
   test_session(900);  // This is an hour.
 }
