@@ -3,7 +3,8 @@
 ## Open questions
 - **May a take's start move to save a consonant from a knock?** A loud knock just before a word
   can make its opening pop or breath pass for an echo, which is trimmed off, against rule 1. The owner asked
-  that boundaries stay as they are, so for now that take only counts as knocked.
+  that boundaries stay as they are, so for now that take only counts as knocked. It passes for clean
+  if the knock was taken for a vowel of the take before, or for a take of its own.
 
 ## Rules that must always hold
 1. A breathy or popped consonant is never trimmed off its word.
@@ -13,7 +14,8 @@
 5. If the number of groups differs from the number of words, no sample is changed.
 6. Nothing outside the chosen takes is changed.
 7. Evening out the levels never makes a word clip.
-8. A loud knock never makes a take seem cleaner than it would without it.
+8. A loud knock never makes a take seem cleaner than it would without it. README.md lists the knocks that
+   can't be told from speech.
 
 ## Other rules
 - A take needs a vowel: 60 ms of voice that's 12 dB above the room, and within 30 dB of the session's

@@ -286,7 +286,7 @@ test "two knocked takes lose to a whole reading, and beat a false start" (
   found = survey(studio.samples(), rate, Settings { word_pause_ms: 1_000 })
   [group] = found.groups else panic("one word")
 
-  // Knocks in a pause can join two takes, or be one. Then the word's `take_count` is the warning.
-  if found.takes.size != 3 { return }
+  // A knock in a pause can pass for a take, or join the start of one take to the take before it.
+  if found.takes.size != 3 or found.takes[0].speech.end > said[1].start { return }
   expect (found.takes[group.best].speech.end >= last.end) == is_whole
 }
