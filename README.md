@@ -71,14 +71,16 @@ leveled by its vowels, as far as the knock's peak allows, and the knock stays in
 
 These knocks are missed, so their take can still win:
 - One that's less than 5 dB above the vowels over 20 ms. It counts as a vowel, and raises the level a little.
-- A click outside the vowels that's as short as a pop, and no louder than one.
+- A click outside the vowels that's as short as a pop, and no louder than one. It barely moves the score.
 - A steady one that doesn't die away, if it lasts 60 ms or more and either the word has one syllable or
   the knock is about 20 dB above the vowels. It passes for the word's vowel, and sets the level.
 - One in a pause, too far from the word to be part of its speech.
+- One just before a word that passes for a take, or for a vowel of the take before. The word's opening pop
+  or breath can go with it.
 
 A knock that hides most of a word's only vowel, or its stressed one, can leave the level 2 to 5 dB off. A
-stressed vowel that's as short and as loud as a knock is taken for one. A knock can also split a take, join
-two or pass for one, which `take_count` shows.
+stressed vowel, a breath or an echo that's as short and as loud as a knock is taken for one. A knock can
+also split a take, join two or pass for one, which `take_count` shows.
 
 ## What's proved
 These hold for every call that returns, whatever the samples are.
