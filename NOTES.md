@@ -1,13 +1,12 @@
 # Notes
 
 ## Open questions
-- **May a take's start move to save a consonant from a knock?** A loud knock just before a word
-  can make its opening pop or breath pass for an echo, which is trimmed off, against rule 1. The owner asked
-  that boundaries stay as they are, so for now that take only counts as knocked. It passes for clean
-  if the knock was taken for a vowel of the take before, or for a take of its own.
+None.
 
 ## Rules that must always hold
-1. A breathy or popped consonant is never trimmed off its word.
+1. A breathy or popped consonant is never trimmed off its word, with two limits. One that's no louder than
+   the room's noise can't be found. And a take's start doesn't move to save one from a knock, so a loud
+   knock just before a word can take its opening pop or breath with it.
 2. Takes never overlap.
 3. Fades touch only the padding, never the detected speech.
 4. A clipped take is never preferred to an unclipped one, even one with a knock.
