@@ -1,5 +1,5 @@
 import random
-import ./demo/studio { Studio }
+import ./demo/studio { Manner, Studio }
 
 const rate = 16_000
 
@@ -121,11 +121,16 @@ const thump_hz = 150.0
 const clatter_hz = 2_000.0
 
 // A session of one word, read once at each level in a quiet room, and where each take lies.
-fn one_word(word: Str, levels: [F64], seed: u64 = 1) -> (Studio, List<Span>) {
+fn one_word(
+  word: Str,
+  levels: [F64],
+  seed: u64 = 1,
+  manner: Manner = Manner {},
+) -> (Studio, List<Span>) {
   var studio = Studio(rate, seed), said = List<Span>()
   _ = studio.pause(1_000)
   for db in levels {
-    said.push(studio.say(word, db))
+    said.push(studio.say(word, db, manner))
     _ = studio.pause(600)
   }
 
@@ -150,9 +155,12 @@ fn trim_knocked(levels: [F64], hz: F64, knocked: [Int]) -> (Size, F64) {
   saved = samples[word.chosen.bounds.start..word.chosen.bounds.end]
   expect word.take_count == 3 and saved.all(sample => sample.abs() <= 29_204)
 
-  vowel = stretch(said[word.take_number].end, -160, 160)
-  energy = samples[vowel.start..vowel.end].sum(sample => (F64(sample) / 32_768.0).powi(2))
-  (word.take_number, audio.decibels(energy / F64(vowel.size())))
+  (word.take_number, mean_square_db(samples, stretch(said[word.take_number].end, -160, 160)))
+}
+
+fn mean_square_db(samples: [i16], span: Span) -> F64 {
+  energy = samples[span.start..span.end].sum(sample => (F64(sample) / 32_768.0).powi(2))
+  audio.decibels(energy / F64(span.size()))
 }
 
 test "a take with a thump or a clatter isn't chosen" {
@@ -190,6 +198,34 @@ test "a word with a strong pop keeps its loudest take, and the pop" {
 
 test "a take that's simply spoken louder is cleaner" {
   expect trim_knocked([-30.0, -20.0, -30.0], thump_hz, knocked: []).0 == 1
+}
+
+// Reads "tata" three times with the stress on its first vowel, with a thump in some takes. Only
+// those may have a knock, and the first take has to win, with that vowel at `wanted_db`.
+fn expect_stressed(vowel_ms: Size, drop_db: F64, thumped: [Int], wanted_db: F64) {
+  var (studio, said) = one_word("tata", [-23.0, -24.0, -25.0], manner: Manner { vowel_ms, drop_db })
+  for number in thumped {
+    studio.add_knock(stretch(said[number].start, 30, 120), thump_hz)
+  }
+
+  var samples = studio.samples()
+  expect survey(samples, rate, Settings {}).takes.map(reading => reading.has_knock)
+    == List.filled_by(3, number => thumped.has(number))
+
+  [word] = trim(edit samples, rate, 1, Settings {}) else panic("one word")
+  expect word.take_number == 0
+  expect mean_square_db(samples, stretch(said[0].start, 10, vowel_ms)).is_near(wanted_db, 0.1)
+}
+
+test "a brisk word with a stressed vowel has no knock, and reaches its level" {
+  (vowel_ms, drop_db, wanted_db) =
+    each((120, 7.0, -20.1), (80, 10.0, -19.9), (140, 5.0, -20.5), (120, 4.0, -20.7))
+  expect_stressed(vowel_ms, drop_db, [], wanted_db)
+}
+
+test "a thump in a stressed vowel spoils only its own take" {
+  (vowel_ms, wanted_db) = each((120, -20.1), (160, -20.2))
+  expect_stressed(vowel_ms, 7.0, [1], wanted_db)
 }
 
 const some_words = ["tanta", "thanta", "t'anta", "mama", "qhapaq", "sisas"]

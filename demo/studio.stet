@@ -20,12 +20,25 @@ pub fn Studio.pause(edit self, ms: Size) -> Span {
   Span { start, end: @signal.size }
 }
 
-// Says a word in Quechua's spelling, with its vowels at `db`, and returns where it lies.
-pub fn Studio.say(edit self, word: Str, db: F64 = -20.0) -> Span {
+// How a word is spoken.
+pub data Manner {
+  vowel_ms: Size = 160,
+  // Which vowel is stressed, from 0, and how much softer the others are.
+  stressed: Size = 0,
+  drop_db: F64 = 0.0,
+}
+
+// Says a word in Quechua's spelling, with its stressed vowel at `db`, and returns where it lies.
+pub fn Studio.say(edit self, word: Str, db: F64 = -20.0, manner: Manner = Manner {}) -> Span {
   start = @signal.size
+  var syllable = 0
   for at, letter in word.bytes {
     match letter {
-      'a' | 'i' | 'u' => @add_voice(@pause(160), db)
+      'a' | 'i' | 'u' => {
+        vowel_db = if syllable == manner.stressed { db } else { db - manner.drop_db }
+        @add_voice(@pause(manner.vowel_ms), vowel_db)
+        syllable += 1
+      }
       'p' | 't' | 'k' | 'q' | 'c' => {
         if at > 0 { _ = @pause(90) }  // The mouth is closed.
         @add_hiss(@pause(10), db - 28.0)
