@@ -266,6 +266,28 @@ test "no knock makes its take seem cleaner or louder" (knock: Knock, seed: u64) 
   expect found.groups.map(group => group.best) == [1]
 }
 
+type VowelMs = Int where 80 <= it <= 200
+type DropDb = Int where 0 <= it <= 10
+
+test "a thump or a clatter loses, however the word is stressed" (
+  vowel_ms: VowelMs,
+  drop_db: DropDb,
+  seed: u64,
+) {
+  var rng = random.new(seed)
+  word = ["tata", "wasi", "yaku", "qhari"][rng.below(4)]
+  manner = Manner { vowel_ms, stressed: rng.below(2), drop_db: F64(drop_db) }
+  var (studio, said) = one_word(word, [-24.0, -27.0, -27.0], seed, manner)
+  start = said[0].start + rng.below(said[0].size())
+  studio.add_knock(stretch(start, 0, 120), if rng.below(2) == 0 { thump_hz } else { clatter_hz })
+
+  found = survey(studio.samples(), rate, Settings { word_pause_ms: 1_000 })
+  [group] = found.groups else panic("one word")
+  expect found.takes.any(reading => reading.has_knock)
+  expect found.takes.last_items(2).all(reading => not reading.has_knock)
+  expect found.takes[group.best].speech.start > said[0].end
+}
+
 test "knocks that lengthen or shorten two takes don't make the third seem odd" {
   // A thump after a word passes for a vowel, and a soft vowel after a thump passes for its echo.
   (word, db, delay_ms) = each(("tanta", -24.0, 700), ("ta", -24.0, 250), ("ta", -32.0, 20))

@@ -26,6 +26,9 @@ pub data Manner {
   // Which vowel is stressed, from 0, and how much softer the others are.
   stressed: Size = 0,
   drop_db: F64 = 0.0,
+  pitch_hz: F64 = 140.0,
+  // How long the voice takes to start, and to stop.
+  ramp_ms: F64 = 15.0,
 }
 
 // Says a word in Quechua's spelling, with its stressed vowel at `db`, and returns where it lies.
@@ -36,7 +39,7 @@ pub fn Studio.say(edit self, word: Str, db: F64 = -20.0, manner: Manner = Manner
     match letter {
       'a' | 'i' | 'u' => {
         vowel_db = if syllable == manner.stressed { db } else { db - manner.drop_db }
-        @add_voice(@pause(manner.vowel_ms), vowel_db)
+        @add_voice(@pause(manner.vowel_ms), vowel_db, manner)
         syllable += 1
       }
       'p' | 't' | 'k' | 'q' | 'c' => {
@@ -46,21 +49,21 @@ pub fn Studio.say(edit self, word: Str, db: F64 = -20.0, manner: Manner = Manner
       '\'' => _ = @pause(130)  // After an ejective's pop, the throat is still closed.
       'h' => @add_hiss(@pause(130), db - 38.0)
       's' => @add_hiss(@pause(130), db - 25.0)
-      else => @add_voice(@pause(60), db - 8.0)
+      else => @add_voice(@pause(60), db - 8.0, manner)
     }
   }
 
   Span { start, end: @signal.size }
 }
 
-// Adds a voice at 140 Hz, which takes 15 ms to start and to stop.
-pub fn Studio.add_voice(edit self, span: Span, db: F64) {
+// Adds a steady voice, with the manner's pitch and ramps.
+pub fn Studio.add_voice(edit self, span: Span, db: F64, manner: Manner = Manner {}) {
   peak = amplitude(db)
   for at in span.start..span.end {
-    phase = tau * 140.0 * F64(at) / F64(@rate)
+    phase = tau * manner.pitch_hz * F64(at) / F64(@rate)
     wave = phase.sin() + 0.8 * (3.0 * phase).sin() + 0.6 * (5.0 * phase).sin()
     edge_ms = 1_000.0 * F64(min(at - span.start, span.end - at)) / F64(@rate)
-    @signal[at] += peak * wave * min(edge_ms / 15.0, 1.0)
+    @signal[at] += peak * wave * min(edge_ms / manner.ramp_ms, 1.0)
   }
 }
 

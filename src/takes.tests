@@ -1,5 +1,5 @@
 import random
-import ../demo/studio { Studio }
+import ../demo/studio { Manner, Studio }
 
 const rate = 16_000
 
@@ -104,6 +104,48 @@ test "a quick or a stressed vowel is no knock" {
   _ = studio.pause(900)
   studio.add_room()
   expect not only_take(studio).has_knock
+}
+
+// The level of a take with no knock: the mean of its voiced frames within 15 dB of the loudest.
+fn plain_level_db(samples: [i16], sample_rate: SampleRate, voiced: Span) -> F64 {
+  size = bands.frame_size(sample_rate)
+  frames = bands.smooth(bands.measure(samples, sample_rate))
+  powers = frames[voiced.start / size..voiced.end / size].map(frame => bands.total(frame))
+  vowels = powers.filter(power => powers.all(other => other <= 32.0 * power))
+  decibels(vowels.sum() / F64(vowels.size))
+}
+
+const everyday_words = ["wasi", "yaku", "qhari", "t'anta", "mama", "allin", "warmikuna", "ta"]
+
+type VowelMs = Int where 80 <= it <= 200
+type DropDb = Int where 0 <= it <= 10
+
+test "no stress makes a take count as knocked, or changes how it's leveled" (
+  vowel_ms: VowelMs,
+  drop_db: DropDb,
+  has_echo: Bool,
+  seed: u64,
+) {
+  var rng = random.new(seed)
+  sample_rate = [8_000, 16_000, 44_100][rng.below(3)]
+  manner = Manner {
+    vowel_ms,
+    stressed: rng.below(3),
+    drop_db: F64(drop_db),
+    pitch_hz: F64(80 + rng.below(200)),
+    ramp_ms: F64(1 + rng.below(25)),
+  }
+
+  var studio = Studio(sample_rate, seed)
+  _ = studio.pause(500 + rng.below(5))
+  _ = studio.say(everyday_words[rng.below(everyday_words.size)], -20.0, manner)
+  _ = studio.pause(900)
+  if has_echo { studio.add_echo(600.0) }
+  studio.add_room()
+
+  found = only_take(studio, sample_rate)
+  expect not found.has_knock
+  expect found.level_db.is_near(plain_level_db(studio.samples(), sample_rate, found.voiced), 0.01)
 }
 
 test "a knock in a word's only vowel, or its stressed one, is found and doesn't set its level" {
