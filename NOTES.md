@@ -13,8 +13,10 @@ None.
 5. If the number of groups differs from the number of words, no sample is changed.
 6. Nothing outside the chosen takes is changed.
 7. Evening out the levels never makes a word clip.
-8. A loud knock never makes a take seem cleaner than it would without it. README.md lists the knocks that
-   can't be told from speech.
+8. A loud knock that dies away never makes a take seem cleaner than it would without it, apart from those
+   that README.md lists.
+9. Stressing a vowel never makes a take count as knocked, if the word's vowels last 80 ms or more and the
+   stressed one is up to 10 dB above the others. A sound that could be either is taken for a vowel.
 
 ## Other rules
 - A take needs a vowel: 60 ms of voice that's 12 dB above the room, and within 30 dB of the session's
@@ -33,6 +35,7 @@ None.
 - A knock hides its take's length, so that counts as the group's longest that its speech is at least 2/3 of.
   Knocked takes are left out of the median if three others remain.
 - A knocked take's vowels end up within 1.5 dB of where they would without the knock, if its peak allows.
+  README.md gives the limit for a word with a stressed vowel, or only one.
 - A word's own pop or breath is no knock, and weak consonants don't make a take cleaner.
 - A clipped sample in the padding makes a take clipped too.
 - A word whose peak would pass -1 dB is left softer than the others.

@@ -61,26 +61,32 @@ word whose `take_count` isn't 3, whose `clipped_samples` isn't 0 or whose `has_k
 48 kHz takes about 3 s.
 
 ## Knocks
-A knock is any 20 ms of a take's speech, of any pitch, that's 5 dB above the level that the take keeps up
-for more than 120 ms in all (in a short word, for two fifths of its voice). A pop isn't one: that's a sound
-of up to about 10 ms between two quieter moments, and up to about 15 dB above the vowels.
+A knock is any 20 ms of a take's speech, of any pitch, that's 5 dB above its loudest vowel. A vowel is any
+sound that holds steady, within 3 dB for 55 ms, or else the level that the take keeps up for more than
+120 ms in all (in a short word, for two fifths of its voice). So a stressed vowel of 80 ms or more is no
+knock. Nor is a pop: that's a sound of up to about 10 ms between two quieter moments, and up to about 15 dB
+above the loudest vowel.
 
 A knock sets its take's `has_knock`, and takes 20 dB off its `signal_to_noise_db`. So does one just before a
 take, whose opening pop or breath can be trimmed off as the knock's echo. If the take is used anyway, it's
 leveled by its vowels, as far as the knock's peak allows, and the knock stays in.
 
 These knocks are missed, so their take can still win:
-- One that's less than 5 dB above the vowels over 20 ms. It counts as a vowel, and raises the level a little.
-- A click outside the vowels that's as short as a pop, and no louder than one. It barely moves the score.
-- A steady one that doesn't die away, if it lasts 60 ms or more and either the word has one syllable or
-  the knock is about 20 dB above the vowels. It passes for the word's vowel, and sets the level.
+- One that's less than 5 dB above the loudest vowel over 20 ms, even if it lands on a softer one. It counts
+  as a vowel, and raises the level a little.
+- A click outside the loudest vowel that's as short as a pop, and no louder than one. It barely moves the
+  score.
+- One that holds steady as a vowel does, for about 40 ms or more, however loud it is. It passes for the
+  stressed vowel, and sets the level. So can one that dies away by less than about 5 dB in 40 ms, or a low
+  thump that lands on a vowel of nearly its own pitch and blends with it.
 - One in a pause, too far from the word to be part of its speech.
 - One just before a word that passes for a take, or for a vowel of the take before. The word's opening pop
   or breath can go with it.
 
-A knock that hides most of a word's only vowel, or its stressed one, can leave the level 2 to 5 dB off. A
-stressed vowel, a breath or an echo that's as short and as loud as a knock is taken for one. A knock can
-also split a take, join two or pass for one, which `take_count` shows.
+A knock in a word with a stressed vowel, or only one, can leave the level about 2 dB off. If it hides most
+of that vowel, the level can be off by 5 dB, or by nearly as much as the stress. A breath, an echo or a vowel
+that's as loud as a knock and never holds steady is taken for one. A knock can also split a take, join two
+or pass for one, which `take_count` shows.
 
 ## What's proved
 These hold for every call that returns, whatever the samples are.
@@ -95,8 +101,9 @@ These hold for every call that returns, whatever the samples are.
 ## What's only tested
 Finding the speech and its faint consonants, finding knocks, estimating noise, where groups are divided,
 which of the unclipped takes wins, the level that's reached, the padding's length and the fades' shape are
-only tested, as is the C caller. **The tests use synthetic speech,** with hiss, hum, rumble, echo and knocks,
-so listen to the first real session. The thresholds are at the top of src/speech.stet and src/knocks.stet.
+only tested, as is the C caller. **The tests use synthetic speech,** with stress, hiss, hum, rumble, echo and
+knocks, so listen to the first real session. The thresholds are at the top of src/speech.stet and
+src/knocks.stet.
 
 Indexes and arithmetic that aren't proved safe are checked at run time. A failed check, or running out of
 memory, aborts the process unless the call is inside `wordtrim_TRY`.

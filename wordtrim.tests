@@ -234,7 +234,6 @@ const some_words = ["tanta", "thanta", "t'anta", "mama", "qhapaq", "sisas"]
 table KnockShape | ms: Size | decay_ms: F64 | least_db: F64 {
   thud           | 120      | 30.0          | 11.0
   tap            | 40       | 10.0          | 15.0
-  buzz           | 120      | 1e9           | 8.0
   rattle         | 30       | 1e9           | 8.0
 }
 
@@ -286,6 +285,16 @@ test "a thump or a clatter loses, however the word is stressed" (
   expect found.takes.any(reading => reading.has_knock)
   expect found.takes.last_items(2).all(reading => not reading.has_knock)
   expect found.takes[group.best].speech.start > said[0].end
+}
+
+test "a knock that rings for longer than a thump still loses" {
+  manner = Manner { vowel_ms: each(80, 160), drop_db: 7.0 }
+  var (studio, said) = one_word("tata", [-23.0, -24.0, -25.0], manner: manner)
+  knock = stretch(said[0].start, each(30, 200), 120)
+  studio.add_knock(knock, each(thump_hz, clatter_hz), decay_ms: 60.0)
+  found = survey(studio.samples(), rate, Settings {})
+  expect found.takes.map(reading => reading.has_knock) == [true, false, false]
+  expect found.groups.map(group => group.best) == [1]
 }
 
 test "knocks that lengthen or shorten two takes don't make the third seem odd" {

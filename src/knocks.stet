@@ -11,8 +11,16 @@ const window = 20 / frame_ms
 // How many windows a knock of 120 ms shows in.
 const longest_knock = 120 / frame_ms + window - 1
 
-// A burst is 5 dB above the vowels. Smoothing spreads it a little earlier, and it takes a while to
-// die away below them.
+// A sound that stays within 3 dB for 55 ms is a vowel, however loud. One of 80 ms has time for
+// that, and to start and stop.
+const steady_windows = 55 / frame_ms - window + 1
+const steady_range = 2.0
+
+// A flat vowel's windows still differ by about 1 dB, as the voice's pulses fall in or out of them.
+const vowel_ripple = 1.3
+
+// A burst is 5 dB above the loudest vowel. Smoothing spreads it a little earlier, and it takes a
+// while to die away below them.
 const burst_margin = 3.16
 const burst_lead = 10 / frame_ms
 const burst_tail = 30 / frame_ms
@@ -57,13 +65,19 @@ pub fn find(
   loudest_first = windows.sorted_by(power => -power)
   held_power = loudest_first[held_for]
 
-  threshold = burst_margin * held_power
+  // A brisk word's stressed vowel is briefer and louder than that, but it doesn't die away.
+  steady_power = loudest_steady_power(powers, windows)
+  vowel_power = max(held_power, steady_power)
+
+  threshold = burst_margin * vowel_power
   has_knock = any at in 0..windows.size {
-    windows[at] > threshold and not is_pop(powers[at..at + window], held_power)
+    windows[at] > threshold and not is_pop(powers[at..at + window], vowel_power)
   }
 
-  // A knock that only just passes the threshold includes all that's within 3 dB of its peak.
-  edge = if has_knock { min(threshold, loudest_first[0] / 2.0) } else { threshold }
+  // A knock that only just passes the threshold includes all that's within 3 dB of its peak. What
+  // seems steady may be a vowel with the knock's tail in it, so that gets no margin but its ripple.
+  knock_edge = min(burst_margin * held_power, loudest_first[0] / 2.0)
+  edge = if has_knock { max(knock_edge, vowel_ripple * steady_power) } else { threshold }
   var spans = List<Span>()
   for at, power in windows {
     if power <= edge { continue }
@@ -97,9 +111,29 @@ fn voice_length(frames: [Powers], noise: Powers) -> Size {
   frames.count(frame => is_loud(frame, noise) and frame[low_band] * 1_000.0 >= loudest)
 }
 
+// Returns the most power that a steady sound keeps up, or zero if no sound is steady.
+fn loudest_steady_power(powers: [F64], windows: [F64]) -> F64 {
+  var loudest = 0.0
+  for at in 0..=windows.size - steady_windows {
+    var least = F64.infinity(), most = 0.0
+    for power in windows[at..at + steady_windows] {
+      least = min(least, power)
+      most = max(most, power)
+    }
+
+    // A knock seems steadier than it is in the windows that open just before it, and in its tail.
+    // So the first frame has to be within 6 dB of the peak, and nothing louder may lead up to it.
+    has_begun = 4.0 * powers[at] >= most
+    is_tail = at > 0 and windows[at - 1] > most
+    if most <= steady_range * least and has_begun and not is_tail { loudest = max(loudest, least) }
+  }
+
+  loudest
+}
+
 // A pop lies between two quieter moments, and is too short to fill a window.
-fn is_pop(powers: [F64], held_power: F64) -> Bool {
-  powers.any(power => power < held_power / 2.0) and mean(powers) < loudest_pop * held_power
+fn is_pop(powers: [F64], vowel_power: F64) -> Bool {
+  powers.any(power => power < vowel_power / 2.0) and mean(powers) < loudest_pop * vowel_power
 }
 
 fn mean(powers: [F64]) -> F64 { powers.sum() / F64(powers.size) }
