@@ -85,6 +85,19 @@ test "a strong pop is no knock, and doesn't lower its take's score" (seed: u64) 
   expect strong.signal_to_noise_db > weak.signal_to_noise_db - 0.5
 }
 
+test "a brisk word with a strong pop is leveled like any other with no knock" {
+  var studio = Studio(rate)
+  _ = studio.pause(900)
+  said = studio.say("tata", -24.0, Manner { vowel_ms: 80, drop_db: 10.0 })
+  _ = studio.pause(900)
+  studio.add_room()
+  studio.add_hiss(Span { start: said.start, end: said.start + rate / 100 }, -15.0)
+
+  found = only_take(studio)
+  expect not found.has_knock
+  expect found.level_db.is_near(plain_level_db(studio.samples(), rate, found.voiced), 0.01)
+}
+
 test "a breath that's louder than the vowels is no knock" {
   var studio = Studio(rate)
   said = read(edit studio, [("hanta", -24.0)])
