@@ -83,6 +83,7 @@ test "a strong pop is no knock, and doesn't lower its take's score" (seed: u64) 
   strong = only_take(studio, sample_rate)
   expect not strong.has_knock
   expect strong.signal_to_noise_db > weak.signal_to_noise_db - 0.5
+  expect strong.level_db.is_near(plain_level_db(studio.samples(), sample_rate, strong.voiced), 0.01)
 }
 
 test "a brisk word with a strong pop is leveled like any other with no knock" {
