@@ -1,7 +1,9 @@
 # Notes
 
 ## Open questions
-None.
+- **Should a very strong pop count toward its word's level?** It does, since a word with no knock has to get
+  the level that it had before knocks were looked for. But a pop 12 dB above the vowels, or a click that
+  passes for one, leaves a brisk word about 7 dB soft. Leaving them out would change the level of such words.
 
 ## Rules that must always hold
 1. A breathy or popped consonant is never trimmed off its word, with two limits. One that's no louder than
@@ -37,6 +39,8 @@ None.
 - A knocked take's vowels end up within 1.5 dB of where they would without the knock, if its peak allows.
   README.md gives the limit for a word with a stressed vowel, or only one.
 - A word's own pop or breath is no knock, and weak consonants don't make a take cleaner.
+- A pop that's about 8 dB or more above the loudest vowel adds nothing to its take's score, since it could be
+  a click.
 - A clipped sample in the padding makes a take clipped too.
 - A word whose peak would pass -1 dB is left softer than the others.
 - A recording with no speech has no groups, and so matches only an empty word list.

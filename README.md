@@ -74,8 +74,8 @@ leveled by its vowels, as far as the knock's peak allows, and the knock stays in
 These knocks are missed, so their take can still win:
 - One that's less than 5 dB above the loudest vowel over 20 ms, even if it lands on a softer one. It counts
   as a vowel, and raises the level a little.
-- A click outside the loudest vowel that's as short as a pop, and no louder than one. It barely moves the
-  score.
+- A click outside the loudest vowel that's as short as a pop, and no louder than one. It moves the score by
+  up to about 3 dB. Like a strong pop it can count toward the level, and leave a brisk word up to 9 dB soft.
 - One that holds steady as a vowel does, for about 40 ms or more, however loud it is. It passes for the
   stressed vowel, and sets the level. So can one that dies away by less than about 5 dB in 40 ms, or a low
   thump that lands on a vowel of nearly its own pitch and blends with it.

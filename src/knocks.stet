@@ -29,7 +29,7 @@ const burst_tail = 30 / frame_ms
 const loudest_pop = 16.0
 
 // The spans are in order, and each includes its lead and its tail.
-pub data Bursts { spans: List<Span>, has_knock: Bool }
+pub data Bursts { spans: List<Span> = [], has_knock: Bool = false }
 
 pub fn Bursts.covers(self, frame: Size) -> Bool {
   @latest_at(frame) is some(span) and frame < span.end

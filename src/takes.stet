@@ -17,7 +17,8 @@ pub data Take {
   voiced: Span,
   // How loud its vowels were as recorded, where a full-scale square wave is 0 dB.
   level_db: F64,
-  // How far that is above the noise, less 20 if it has a knock. Higher is cleaner.
+  // How far that is above the noise, leaving out any very strong pop, and less 20 if it has a
+  // knock. Higher is cleaner.
   signal_to_noise_db: F64,
   // How many samples in its bounds were clipped as recorded.
   clipped_samples: Size,
@@ -86,9 +87,13 @@ pub fn find(
     heard = Span { start: heard_from, end: whole.end }
     bursts = knocks.find(samples, frames, frame_size, heard, room.noise_at(voiced.start))
     voice = voice_frames(frames, utterances[at], bursts.has_knock)
-    level = vowel_power(frames, voice, bursts)
+    vowels = vowel_power(frames, voice, bursts)
+
+    // A take with no knock is leveled with its pops. They don't add to its score, since a click
+    // that passed for one would make the take seem cleaner.
+    level = if bursts.has_knock { vowels } else { vowel_power(frames, voice, Bursts {}) }
     surely_voiced = if bursts.has_knock {
-      clear_vowels(frames, voice, bursts, level)
+      clear_vowels(frames, voice, bursts, vowels)
     } else {
       voiced
     }
@@ -99,7 +104,7 @@ pub fn find(
       speech: spoken[at],
       voiced: in_samples(voiced, frame_size, samples.size),
       level_db: decibels(level),
-      signal_to_noise_db: decibels(level / noise_power(frames, utterances, at)) - penalty_db,
+      signal_to_noise_db: decibels(vowels / noise_power(frames, utterances, at)) - penalty_db,
       clipped_samples: samples[bounds.start..bounds.end].count(
         sample => sample.abs() >= clip_level
       ),

@@ -99,6 +99,21 @@ test "a brisk word with a strong pop is leveled like any other with no knock" {
   expect found.level_db.is_near(plain_level_db(studio.samples(), rate, found.voiced), 0.01)
 }
 
+test "a click that passes for a pop barely moves its take's score" {
+  var studio = Studio(rate)
+  _ = studio.pause(900)
+  said = studio.say("tata", -24.0, Manner { vowel_ms: 80, drop_db: each(0.0, 10.0) })
+  _ = studio.pause(900)
+  studio.add_room()
+  without = only_take(studio)
+
+  start = said.start + rate * 130 / 1_000  // The mouth is closed here.
+  studio.add_knock(Span { start, end: start + rate / 50 }, 2_000.0, height: 0.8, decay_ms: 4.0)
+  clicked = only_take(studio)
+  expect not clicked.has_knock
+  expect clicked.signal_to_noise_db.is_near(without.signal_to_noise_db, 1.5)
+}
+
 test "a breath that's louder than the vowels is no knock" {
   var studio = Studio(rate)
   said = read(edit studio, [("hanta", -24.0)])
