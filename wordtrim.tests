@@ -332,6 +332,17 @@ test "a knock in the middle of a pause spoils neither take" {
   expect found.takes.map(reading => reading.has_knock) == [false, false]
 }
 
+test "a knock that the boundary between two takes cuts in two spoils both" {
+  var (studio, said) = one_word("sisas", [-30.0, -30.0, -33.0])
+  for delay_ms in [190, 491] {
+    studio.add_knock(stretch(said[0].end, delay_ms, 30), 50.0, height: 0.11, decay_ms: 1e9)
+  }
+
+  found = survey(studio.samples(), rate, Settings {})
+  expect found.takes[0].speech.end == stretch(said[0].end, 190, 15).end
+  expect found.takes.map(reading => reading.has_knock) == [true, true, false]
+}
+
 test "two knocked takes lose to a whole reading, and beat a false start" (
   knock: Knock,
   is_whole: Bool,
