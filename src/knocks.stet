@@ -71,7 +71,9 @@ pub fn find(
 
   threshold = burst_margin * vowel_power
   has_knock = any at in 0..windows.size {
-    windows[at] > threshold and not is_pop(powers[at..at + window], vowel_power)
+    // A sound that's still loud where the take ends may only seem as short as a pop.
+    is_cut_off = at == windows.size - 1 and powers[powers.size - 1] > threshold
+    windows[at] > threshold and (is_cut_off or not is_pop(powers[at..at + window], vowel_power))
   }
 
   // A knock that only just passes the threshold includes all that's within 3 dB of its peak. What
