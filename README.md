@@ -63,9 +63,9 @@ word whose `take_count` isn't 3, whose `clipped_samples` isn't 0 or whose `has_k
 ## Knocks
 A knock is any 20 ms of a take's speech, of any pitch, that's 5 dB above its loudest vowel. A vowel is any
 sound that holds steady, within 3 dB for 55 ms, or else the level that the take keeps up for more than
-120 ms in all (in a short word, for two fifths of its voice). So a stressed vowel of 80 ms or more is no
-knock. Nor is a pop: that's a sound of up to about 10 ms between two quieter moments, and up to about 15 dB
-above the loudest vowel.
+120 ms in all (in a short word, for two fifths of its voice). So a steady stressed vowel of 80 ms or
+more is no knock. Nor is a pop: that's a sound of up to about 10 ms between two quieter moments, and up to
+about 15 dB above the loudest vowel.
 
 A knock sets its take's `has_knock`, and takes 20 dB off its `signal_to_noise_db`. So does one just before a
 take, whose opening pop or breath can be trimmed off as the knock's echo. If the take is used anyway, it's
@@ -84,9 +84,11 @@ These knocks are missed, so their take can still win:
   or breath can go with it.
 
 A knock in a word with a stressed vowel, or only one, can leave the level about 2 dB off. If it hides most
-of that vowel, the level can be off by 5 dB, or by nearly as much as the stress. A breath, an echo or a vowel
-that's as loud as a knock and never holds steady is taken for one. A knock can also split a take, join two
-or pass for one, which `take_count` shows.
+of that vowel, the level can be off by 5 dB, or by nearly as much as the stress. A knock can also split a take,
+join two or pass for one, which `take_count` shows.
+
+A sound that's as loud as a knock and never holds steady is taken for one. That can be a breath, the echo of
+a take that was over 20 dB louder, or a stressed vowel of about 80 ms that swells or fades all the way through.
 
 ## What's proved
 These hold for every call that returns, whatever the samples are.
