@@ -73,6 +73,22 @@ export fn survey(samples: [i16], sample_rate: Int, settings: Settings) -> Survey
       }
   }
 
+  // A word pause that's given is the one that's used, and a learned one would be a valid setting.
+  claim if succeeds and settings.word_pause_ms is not none {
+    result.word_pause_ms == settings.word_pause_ms
+  }
+
+  claim if succeeds and result.word_pause_ms is some(ms) { ms > 0 }
+
+  // Groups are divided at every pause of `word_pause_ms` or more, and nowhere else.
+  claim if succeeds {
+    every group in result.groups {
+      every at in max(group.takes.start, 1)..group.takes.end {
+        result.has_word_pause_before(at, sample_rate) == (at == group.takes.start)
+      }
+    }
+  }
+
   // A clipped take is never preferred to a clean one.
   claim if succeeds {
     every group in result.groups {
@@ -102,6 +118,13 @@ export fn survey(samples: [i16], sample_rate: Int, settings: Settings) -> Survey
   })
 
   Survey { takes: found, groups: grouped, word_pause_ms }
+}
+
+// A pause runs from one take's speech to the next's, so padding doesn't shorten it.
+spec fn Survey.has_word_pause_before(self, at: Int, sample_rate: Int) -> Bool {
+  0 < at < @takes.size
+    and @word_pause_ms is some(ms)
+    and (@takes[at].speech.start - @takes[at - 1].speech.end) * 1_000 >= ms * sample_rate
 }
 
 // The gain that leaves a sample as it is.

@@ -14,6 +14,8 @@ const least_contrast = 1.5
 // It's at the widest step between two lengths of pause. Only the steps that give two to four takes
 // a word on average are tried, so that a break for tea isn't mistaken for the only new word.
 pub fn learn_word_pause(pauses: [Size]) -> Int? {
+  claim if result is some(shortest) { shortest > 0 }
+
   sorted = pauses.sorted()
   take_count = pauses.size + 1
   var widest: Size? = none
@@ -41,6 +43,17 @@ pub fn split(pauses: [Size], word_pause: Int?) -> List<Span> {
   claim every at in 1..result.size { result[at].start == result[at - 1].end }
   claim every group in result { group.start < group.end }
   claim are_in_order(result, pauses.size + 1)
+
+  // There's a word pause before each group but the first, and none inside a group.
+  claim every group in result {
+    group.start == 0 or (word_pause is some(shortest) and pauses[group.start - 1] >= shortest)
+  }
+
+  claim if word_pause is some(shortest) {
+    every group in result {
+      every at in group.start..group.end - 1 { pauses[at] < shortest }
+    }
+  }
 
   var groups = List<Span>(), start = 0
   for at, pause in pauses {
