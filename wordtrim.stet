@@ -56,6 +56,11 @@ export fn survey(samples: [i16], sample_rate: Int, settings: Settings) -> Survey
   // Takes never overlap.
   claim if succeeds { takes.are_apart(result.takes, samples.size) }
 
+  // Each take's vowels lie inside its speech.
+  claim if succeeds {
+    every reading in result.takes { reading.speech.holds(reading.voiced) }
+  }
+
   // Each group's best take is one of its own, and no two groups share a take.
   claim if succeeds {
     every i, group in result.groups {
@@ -161,6 +166,15 @@ export fn trim(
       and every at, group in survey(old samples, sample_rate, settings).groups {
         identical(result[at].chosen, survey(old samples, sample_rate, settings).takes[group.best])
       }
+  }
+
+  // `take_count` is the size of the word's group, and `take_number` is its best take's place there.
+  claim if succeeds {
+    every at, group in survey(old samples, sample_rate, settings).groups {
+      result[at].take_count == group.takes.end - group.takes.start
+        and group.takes.start + result[at].take_number == group.best
+        and result[at].take_number < result[at].take_count
+    }
   }
 
   // No fade touches the speech, no word clips, and nothing else changes.

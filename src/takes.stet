@@ -66,6 +66,7 @@ pub fn find(
   clip_level: ClipLevel,
 ) -> List<Take> {
   claim are_apart(result, samples.size)
+  claim every found in result { found.speech.holds(found.voiced) }
   claim every found in result {
     (found.clipped_samples > 0) == is_clipped(samples, found.bounds, clip_level)
   }
