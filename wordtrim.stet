@@ -177,7 +177,7 @@ export fn trim(
     }
   }
 
-  // No fade touches the speech, no word clips, and nothing else changes.
+  // Only the outer half of the padding is faded, no word clips, and nothing else changes.
   claim if succeeds {
     every word in result { word.is_finished(samples, old samples) }
   }
@@ -207,12 +207,16 @@ export fn trim(
   words
 }
 
-// All of the word's speech has the same gain, and none of its samples is above -1 dB.
+// All of the word's speech has the same gain. So does its padding, apart from the fades, and none
+// of its samples is above -1 dB.
 spec fn Word.is_finished(self, after: [i16], before: [i16]) -> Bool {
   Take { bounds, speech, .. } = @chosen
   bounds.holds(speech)
     and bounds.end <= after.size == before.size
     and (every at in speech.start..speech.end { finish.is_scaled(after[at], before[at], @gain) })
+    and (every at in bounds.start..bounds.end {
+      finish.is_finished(after[at], before[at], @gain, at, bounds, speech)
+    })
     and (every at in bounds.start..bounds.end { -29_204 <= after[at] <= 29_204 })
 }
 
