@@ -56,6 +56,11 @@ export fn survey(samples: [i16], sample_rate: Int, settings: Settings) -> Survey
   // Takes never overlap.
   claim if succeeds { takes.are_apart(result.takes, samples.size) }
 
+  // Each take keeps `padding_ms` on either side of its speech, or as much as there's room for.
+  claim if succeeds {
+    takes.are_padded(result.takes, settings.padding_ms * sample_rate / 1_000, samples.size)
+  }
+
   // Each take's vowels lie inside its speech.
   claim if succeeds {
     every reading in result.takes { reading.speech.holds(reading.voiced) }

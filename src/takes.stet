@@ -42,6 +42,23 @@ pub spec fn are_apart(found: [Take], recording_size: Int) -> Bool {
   }
 }
 
+// Each take has `size` samples of padding on either side, unless that would pass the middle of a
+// pause or an end of the recording, and then its padding stops there.
+pub spec fn are_padded(found: [Take], size: Int, recording_size: Int) -> Bool {
+  every at in 0..found.size {
+    Span { start, end } = found[at].speech
+    earliest = if at == 0 { 0 } else { (found[at - 1].speech.end + start) / 2 }
+    latest = if at == found.size - 1 {
+      recording_size
+    } else {
+      (end + found[at + 1].speech.start) / 2
+    }
+
+    found[at].bounds.start == max(start - size, earliest)
+      and found[at].bounds.end == min(end + size, latest)
+  }
+}
+
 pub spec fn is_clipped(samples: [i16], span: Span, clip_level: Int) -> Bool {
   any at in span.start..min(span.end, samples.size) { not -clip_level < samples[at] < clip_level }
 }
@@ -66,6 +83,7 @@ pub fn find(
   clip_level: ClipLevel,
 ) -> List<Take> {
   claim are_apart(result, samples.size)
+  claim are_padded(result, padding_size, samples.size)
   claim every found in result { found.speech.holds(found.voiced) }
   claim every found in result {
     (found.clipped_samples > 0) == is_clipped(samples, found.bounds, clip_level)
