@@ -10,9 +10,23 @@ pub fn best(group: [Take], recording_size: Size) -> Size {
     every other in group { other.clipped_samples > 0 }
   }
 
-  has_odd_length = find_odd_lengths(group)
+  most_preferred(group, find_odd_lengths(group), recording_size)
+}
+
+fn most_preferred(group: [Take], has_odd_length: [Bool], recording_size: Size) -> Size {
+  require not group.is_empty(), has_odd_length.size == group.size
+  claim result < group.size
+  claim every at in 0..group.size {
+    not is_preferred(group, has_odd_length, recording_size, at, over: result)
+  }
+
   var winner = 0
   for at, candidate in group {
+    invariant 0 <= winner < max(at, 1)
+    invariant every earlier in 0..at {
+      not is_preferred(group, has_odd_length, recording_size, earlier, over: winner)
+    }
+
     rank = faults(candidate, has_odd_length[at], recording_size)
     winning_rank = faults(group[winner], has_odd_length[winner], recording_size)
 
@@ -22,6 +36,34 @@ pub fn best(group: [Take], recording_size: Size) -> Size {
   }
 
   winner
+}
+
+// The order of preference between two of a group's takes, as NOTES.md gives it.
+spec fn is_preferred(
+  group: [Take],
+  has_odd_length: [Bool],
+  recording_size: Int,
+  at: Int,
+  over: Int,
+) -> Bool {
+  require 0 <= at < group.size, 0 <= over < group.size, has_odd_length.size == group.size
+
+  (one, other) = (group[at], group[over])
+  if (one.clipped_samples == 0) != (other.clipped_samples == 0) { return one.clipped_samples == 0 }
+
+  is_whole = not has_odd_length[at] and one.speech.start != 0 and one.speech.end != recording_size
+  other_is_whole =
+    not has_odd_length[over] and other.speech.start != 0 and other.speech.end != recording_size
+  if is_whole != other_is_whole { return is_whole }
+  if one.clipped_samples != other.clipped_samples {
+    return one.clipped_samples < other.clipped_samples
+  }
+
+  if one.signal_to_noise_db != other.signal_to_noise_db {
+    return one.signal_to_noise_db > other.signal_to_noise_db
+  }
+
+  at < over
 }
 
 // What's wrong with a take, with the worst fault first.
