@@ -308,9 +308,17 @@ test "knocks that lengthen or shorten two takes don't make the third seem odd" {
   expect survey(studio.samples(), rate, Settings {}).groups.map(group => group.best) == [2]
 }
 
-test "half of a take that a knock has split isn't chosen" {
+test "a knock that dies away inside a vowel doesn't split its take" {
   var (studio, said) = one_word("misk'i", [-23.0, -24.0, -25.0])
   studio.add_knock(stretch(said[0].start, 80, 120), clatter_hz)
+  found = survey(studio.samples(), rate, Settings { word_pause_ms: 1_000 })
+  expect found.takes.map(reading => reading.has_knock) == [true, false, false]
+  expect found.groups.map(group => group.best) == [1]
+}
+
+test "half of a take that a knock has split isn't chosen" {
+  var (studio, said) = one_word("misk'i", [-23.0, -24.0, -25.0])
+  studio.add_knock(stretch(said[0].start, 180, 240), clatter_hz, decay_ms: 50.0)
   found = survey(studio.samples(), rate, Settings { word_pause_ms: 1_000 })
   expect found.takes.size == 4
   expect found.groups.map(group => group.best) == [2]

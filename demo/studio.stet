@@ -29,7 +29,12 @@ pub data Manner {
   pitch_hz: F64 = 140.0,
   // How long the voice takes to start, and to stop.
   ramp_ms: F64 = 15.0,
+  // Where its pops and breaths lie. If it's none, they're white hiss.
+  consonant_band: Band? = none,
 }
+
+// A range of frequencies that's `octaves` wide.
+pub data Band { center_hz: F64, octaves: F64 }
 
 // Says a word in Quechua's spelling, with its stressed vowel at `db`, and returns where it lies.
 pub fn Studio.say(edit self, word: Str, db: F64 = -20.0, manner: Manner = Manner {}) -> Span {
@@ -44,16 +49,24 @@ pub fn Studio.say(edit self, word: Str, db: F64 = -20.0, manner: Manner = Manner
       }
       'p' | 't' | 'k' | 'q' | 'c' => {
         if at > 0 { _ = @pause(90) }  // The mouth is closed.
-        @add_hiss(@pause(10), db - 28.0)
+        @add_consonant(@pause(10), db - 28.0, manner)
       }
       '\'' => _ = @pause(130)  // After an ejective's pop, the throat is still closed.
-      'h' => @add_hiss(@pause(130), db - 38.0)
+      'h' => @add_consonant(@pause(130), db - 38.0, manner)
       's' => @add_hiss(@pause(130), db - 25.0)
       else => @add_voice(@pause(60), db - 8.0, manner)
     }
   }
 
   Span { start, end: @signal.size }
+}
+
+fn Studio.add_consonant(edit self, span: Span, db: F64, manner: Manner) {
+  if manner.consonant_band is some(band) {
+    @add_sound(span.start, @noise_in(band, span.size()), db)
+  } else {
+    @add_hiss(span, db)
+  }
 }
 
 // Adds a steady voice, with the manner's pitch and ramps.
@@ -71,6 +84,26 @@ pub fn Studio.add_voice(edit self, span: Span, db: F64, manner: Manner = Manner 
 pub fn Studio.add_hiss(edit self, span: Span, db: F64) {
   deviation = amplitude(db) * (F64(@rate) / 16_000.0).sqrt()
   for at in span.start..span.end { @signal[at] += deviation * @rng.normal() }
+}
+
+// Returns `size` samples of noise in the band, with a power of 1.
+pub fn Studio.noise_in(edit self, band: Band, size: Size) -> List<F64> {
+  // A sum of random sines has nothing outside the band, where a filter would leak.
+  var noise = List.filled(size, 0.0)
+  for _ in 0..24 {
+    hz = band.center_hz * F64(2).pow(band.octaves * (@rng.float() - 0.5))
+    phase = tau * @rng.float()
+    for at in 0..size { noise[at] += (phase + tau * hz * F64(at) / F64(@rate)).sin() }
+  }
+
+  deviation = (noise.sum(value => value * value) / F64(size)).sqrt()
+  noise.map(value => value / deviation)
+}
+
+// Adds a sound from the sample `start` on, changed by `db`.
+pub fn Studio.add_sound(edit self, start: Size, sound: [F64], db: F64) {
+  gain = amplitude(db)
+  for at, value in sound { @signal[start + at] += gain * value }
 }
 
 // Adds a sine that starts at `height` of full scale, and falls by a factor of e every `decay_ms`.

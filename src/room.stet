@@ -1,5 +1,6 @@
 // Estimates the room's noise, and follows it as it changes during a session.
 
+import ./audio { Span }
 import ./bands { Powers, band_count, frame_ms }
 
 // Noise is measured in blocks that are short enough to fit in the pause between two takes.
@@ -54,13 +55,31 @@ fn noise_in_window(blocks: [Powers], wanted_start: Int) -> Powers {
 const echo_start = 0.1
 const echo_decay_per_frame = F64(10).pow(-6.0 * F64(frame_ms) / 1_000.0)
 
+// An echo wavers, but it doesn't come back 12 dB louder than it has been for 40 ms.
+const echo_swell = 16.0
+const lull_frames = 40 / frame_ms
+
 // Returns, for each frame, the most power that could be an echo of the frames before it.
-pub fn loudest_echoes(frames: [Powers]) -> List<Powers> {
-  var echoes = List<Powers>(), echo = [0.0; band_count]
-  for frame in frames {
+//
+// Few rooms are bare, so the echo of the `vowels` is cut short where it's heard to die away.
+// Otherwise a faint consonant in a vowel's own band would pass for it. Any other echo runs its
+// course, since a take's start doesn't move to save a consonant from a knock.
+pub fn loudest_echoes(frames: [Powers], vowels: [Span]) -> List<Powers> {
+  var is_vowel = List.filled(frames.size, false)
+  for vowel in vowels { is_vowel[vowel.start..vowel.end].fill(true) }
+
+  var echoes = List<Powers>(), echo = [0.0; band_count], is_of_vowel = [false; band_count]
+  for at, frame in frames {
     echoes.push(echo)
+    lately = bands.mean(frames[..at + 1].last_items(lull_frames))
     for band in 0..band_count {
-      echo[band] = max(echo[band] * echo_decay_per_frame, frame[band] * echo_start)
+      echo[band] *= echo_decay_per_frame
+      if frame[band] * echo_start > echo[band] {
+        echo[band] = frame[band] * echo_start
+        is_of_vowel[band] = is_vowel[at]
+      } else if is_of_vowel[band] {
+        echo[band] = min(echo[band], echo_swell * lately[band])
+      }
     }
   }
 

@@ -41,13 +41,14 @@ pub fn find(frames: [Powers], room: Room) -> List<Utterance> {
   }
 
   is_sound = List.filled_by(frames.size, at => stands_out(frames[at], room.noise_at(at)))
+  vowels = find_vowels(frames, room, loudest_echoes(frames, vowels: []))
 
   // A sound that's dying away may be a word's last breath, so it stays with that word. But it may
   // be an echo, so it doesn't link that word to the next.
-  echoes = loudest_echoes(frames)
+  echoes = loudest_echoes(frames, vowels)
   is_fresh =
     List.filled_by(frames.size, at => stands_out(frames[at], room.noise_at(at), echoes[at]))
-  voiced_spans = join_vowels(find_vowels(frames, room, echoes), is_fresh)
+  voiced_spans = join_vowels(vowels, is_fresh)
 
   var utterances = List<Utterance>(), earliest = 0
   for at, voiced in voiced_spans {

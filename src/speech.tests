@@ -1,4 +1,4 @@
-import ../demo/studio { Studio }
+import ../demo/studio { Band, Manner, Studio }
 
 // Returns the speech that's found, in samples.
 fn speech_in(studio: Studio, rate: Int = 16_000) -> List<Span> {
@@ -118,6 +118,49 @@ test "an echo doesn't join two takes, or steal a pop" {
   for at in 0..3 {
     expect 0 <= said[at].start - found[at].start <= 480 and said[at].end <= found[at].end
   }
+}
+
+// Says a word three times, and returns where each take lies.
+fn read_thrice(
+  edit studio: Studio,
+  word: Str,
+  db: F64,
+  manner: Manner,
+  pause_ms: Size,
+) -> List<Span> {
+  var said = List<Span>()
+  _ = studio.pause(pause_ms)
+  for _ in 0..3 {
+    said.push(studio.say(word, db, manner))
+    _ = studio.pause(pause_ms)
+  }
+
+  said
+}
+
+// These lie in the vowels' own band.
+const low_consonants = Manner { consonant_band: Band { center_hz: 500.0, octaves: 0.5 } }
+
+test "a low pop or breath doesn't pass for the echo of a vowel, in a room that has none" {
+  // The pops hold the first word together, and the breath of the second follows the take before it.
+  var studio = Studio(16_000)
+  said = read_thrice(edit studio, each("ruqt'u", "hatun"), -20.0, low_consonants, each(350, 500))
+  studio.add_hiss(studio.whole(), -68.0)
+  found = speech_in(studio)
+  expect found.size == 3 and every at in 0..3 { fits(found[at], said[at]) }
+}
+
+test "a take's start doesn't move to save a pop from a knock" {
+  var studio = Studio(16_000)
+  _ = studio.pause(700)
+  studio.add_knock(studio.pause(40), 2_000.0)
+  _ = studio.pause(150)
+  _ = studio.say("t'", -27.0)
+  said = studio.say("anta", -27.0)
+  _ = studio.pause(700)
+  studio.add_hiss(studio.whole(), -68.0)
+  found = speech_in(studio)
+  expect found.size == 1 and fits(found[0], said)
 }
 
 test "an empty room has no takes" {
