@@ -23,6 +23,8 @@ pub fn Studio.pause(edit self, ms: Size) -> Span {
 // How a word is spoken.
 pub data Manner {
   vowel_ms: Size = 160,
+  // How long a breath or an "s" lasts, and the silence after an ejective's pop.
+  consonant_ms: Size = 130,
   // Which vowel is stressed, from 0, and how much softer the others are.
   stressed: Size = 0,
   drop_db: F64 = 0.0,
@@ -33,8 +35,28 @@ pub data Manner {
   consonant_band: Band? = none,
 }
 
+// Draws a pace, a stress and a pitch.
+pub fn Manner.draw(edit rng: random.Rng) -> Manner {
+  Manner {
+    vowel_ms: rng.between(80, 250),
+    consonant_ms: rng.between(60, 220),
+    stressed: rng.below(2),
+    drop_db: F64(rng.between(0, 10)),
+    pitch_hz: F64(rng.between(80, 280)),
+    ramp_ms: F64(rng.between(1, 25)),
+  }
+}
+
 // A range of frequencies that's `octaves` wide.
 pub data Band { center_hz: F64, octaves: F64 }
+
+// Draws a band that's from a third of an octave to an octave wide, with its center in this range.
+pub fn Band.draw(edit rng: random.Rng, lowest_hz: F64, highest_hz: F64) -> Band {
+  Band {
+    center_hz: lowest_hz * (highest_hz / lowest_hz).pow(rng.float()),
+    octaves: (1.0 + 2.0 * rng.float()) / 3.0,
+  }
+}
 
 // Says a word in Quechua's spelling, with its stressed vowel at `db`, and returns where it lies.
 pub fn Studio.say(edit self, word: Str, db: F64 = -20.0, manner: Manner = Manner {}) -> Span {
@@ -51,9 +73,9 @@ pub fn Studio.say(edit self, word: Str, db: F64 = -20.0, manner: Manner = Manner
         if at > 0 { _ = @pause(90) }  // The mouth is closed.
         @add_consonant(@pause(10), db - 28.0, manner)
       }
-      '\'' => _ = @pause(130)  // After an ejective's pop, the throat is still closed.
-      'h' => @add_consonant(@pause(130), db - 38.0, manner)
-      's' => @add_hiss(@pause(130), db - 25.0)
+      '\'' => _ = @pause(manner.consonant_ms)  // The throat is still closed.
+      'h' => @add_consonant(@pause(manner.consonant_ms), db - 38.0, manner)
+      's' => @add_hiss(@pause(manner.consonant_ms), db - 25.0)
       else => @add_voice(@pause(60), db - 8.0, manner)
     }
   }

@@ -1,3 +1,4 @@
+import random
 import ../demo/studio { Band, Manner, Studio }
 
 // Returns the speech that's found, in samples.
@@ -148,6 +149,81 @@ test "a low pop or breath doesn't pass for the echo of a vowel, in a room that h
   studio.add_hiss(studio.whole(), -68.0)
   found = speech_in(studio)
   expect found.size == 3 and every at in 0..3 { fits(found[at], said[at]) }
+}
+
+// Each has a pop or a breath at one end, or is held together by its pops.
+const faint_words = ["thanta", "t'anta", "hampiq", "q'ah", "qhapaq", "misk'i", "ruqt'u", "wasqha"]
+
+// Noise in a narrow band has lulls, so a breath's very edge can be missed. It's still saved, if
+// it's in the 50 ms of the default padding that isn't faded. A missed pop would be further out than
+// that.
+fn keeps(found: Span, said: Span, rate: Int = 16_000) -> Bool {
+  unfaded = rate * 50 / 1_000
+  found.start - unfaded <= said.start and said.end <= found.end + unfaded
+}
+
+test "pops and breaths in any band are kept, at any pace, pitch and stress" (
+  has_rumble: Bool,
+  seed: u64,
+) {
+  var rng = random.new(seed)
+  rate = [8_000, 16_000, 44_100][rng.below(3)]
+
+  // The rumble is louder than a breath, and drowns one in the lowest band.
+  band =
+    Band.draw(edit rng, if has_rumble { 1_400.0 } else { 300.0 }, min(0.3 * F64(rate), 6_000.0))
+  manner = Manner { ..Manner.draw(edit rng), consonant_band: band }
+  word = faint_words[rng.below(faint_words.size)]
+
+  var studio = Studio(rate, seed)
+  said = read_thrice(edit studio, word, -14.0, manner, rng.between(400, 700))
+  if has_rumble { studio.add_room() } else { studio.add_hiss(studio.whole(), -68.0) }
+
+  found = speech_in(studio, rate)
+  expect found.size == 3 and every at in 0..3 { keeps(found[at], said[at], rate) }
+}
+
+// A consonant is found in each kind of noise if it's `margin_db` above the whole of it.
+table Noise | db: F64 | margin_db: F64 {
+  hiss      | -68.0   | 6.0
+  rumble    | -49.0   | 6.0
+  fan       | -62.0   | 12.0
+}
+
+fn Noise.add_to(self, edit studio: Studio) {
+  match self {
+    :hiss => studio.add_hiss(studio.whole(), @db)
+    :rumble => studio.add_room()
+    :fan => {
+      drone = studio.noise_in(Band { center_hz: 400.0, octaves: 2.0 }, studio.whole().size())
+      studio.add_sound(0, drone, @db)
+    }
+  }
+}
+
+test "a pop or a breath that's only a little louder than the room is kept" (
+  noise: Noise,
+  is_pop: Bool,
+  seed: u64,
+) {
+  var rng = random.new(seed), studio = Studio(16_000, seed)
+  (sound_ms, closure_ms) = if is_pop { (10, 130) } else { (130, 0) }
+  _ = studio.pause(rng.between(500, 504))
+  opening = studio.pause(sound_ms)
+  _ = studio.pause(closure_ms)
+  _ = studio.say("a", -14.0, Manner.draw(edit rng))
+  _ = studio.pause(closure_ms)
+  closing = studio.pause(sound_ms)
+  _ = studio.pause(500)
+
+  noise.add_to(edit studio)
+  for consonant in [opening, closing] {
+    sound = studio.noise_in(Band.draw(edit rng, 300.0, 4_800.0), consonant.size())
+    studio.add_sound(consonant.start, sound, noise.db + noise.margin_db)
+  }
+
+  found = speech_in(studio)
+  expect found.size == 1 and keeps(found[0], Span { start: opening.start, end: closing.end })
 }
 
 test "a take's start doesn't move to save a pop from a knock" {
