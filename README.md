@@ -77,11 +77,21 @@ These knocks are missed, so their take can still win:
 - A click outside the loudest vowel that's as short as a pop, and no louder than one. It moves the score by
   up to about 3 dB. Like a strong pop it can count toward the level, and leave a brisk word up to 9 dB soft.
 - One that holds steady as a vowel does, for about 40 ms or more, however loud it is. It passes for the
-  stressed vowel, and sets the level. So can one that dies away by less than about 5 dB in 40 ms, or a low
-  thump that lands on a vowel of nearly its own pitch and blends with it.
+  stressed vowel, and sets the level. So can a low thump that lands on a vowel of nearly its own pitch and
+  blends with it.
+- Some that die away by less than about 16 dB in 40 ms, and a few that are quicker, as the table below shows.
 - One in a pause, too far from the word to be part of its speech.
 - One just before a word that passes for a take, or for a vowel of the take before. The word's opening pop
   or breath can go with it.
+
+Low noise swells and dips by chance, so a knock of it can seem steady, or as short as a pop, however it
+dies away. This is how many are missed of those in a band around 80, 150 or 400 Hz, taken together, that start
+inside a word and are 12 dB above its vowels over their loudest 20 ms. Slower ones are missed more often, and
+so are quicker ones, which become clicks.
+
+| Fall in 40 ms | 6 dB | 8 dB | 12 dB | 16 to 24 dB |
+|-|-|-|-|-|
+| Missed, at most | 20% | 10% | 3% | 2% |
 
 A knock in a word with a stressed vowel, or only one, can leave the level about 2 dB off. If it hides most
 of that vowel, the level can be off by 5 dB, or by nearly as much as the stress. A knock can also split a take,

@@ -1,5 +1,5 @@
 import random
-import ../demo/studio { Manner, Studio }
+import ../demo/studio { Band, Manner, Studio }
 
 const rate = 16_000
 
@@ -217,6 +217,38 @@ test "a knock that drowns a soft word's only vowel lowers its score" {
   knocked = only_take(studio)
   expect knocked.has_knock and knocked.level_db.is_finite()
   expect knocked.signal_to_noise_db < without.signal_to_noise_db - 3.0
+}
+
+// Whether a knock of low noise is missed, if it starts inside a word and falls by `fall_db` every
+// 40 ms. Its loudest 20 ms are 12 dB above the stressed vowel.
+fn is_noisy_knock_missed(fall_db: F64, seed: u64) -> Bool {
+  var rng = random.new(seed), studio = Studio(8_000, rng.next())
+  _ = studio.pause(300)
+  said = studio.say(everyday_words[rng.below(everyday_words.size)], -30.0, Manner.draw(edit rng))
+  _ = studio.pause(400)
+  studio.add_hiss(studio.whole(), -68.0)
+
+  per_ms = 8
+  band = Band { center_hz: [80.0, 150.0, 400.0][rng.below(3)], octaves: 0.5 + 1.5 * rng.float() }
+  var knock = studio.noise_in(band, 120 * per_ms), loudest = 0.0
+  for at in 0..knock.size {
+    knock[at] *= audio.amplitude(-fall_db * F64(at) / F64(40 * per_ms))
+  }
+
+  for ms in 0..=100 {
+    window = knock[ms * per_ms..(ms + 20) * per_ms]
+    loudest = max(loudest, window.sum(value => value * value) / F64(window.size))
+  }
+
+  studio.add_sound(said.start + rng.below(said.size()), knock, -18.0 - decibels(loudest))
+  not find(studio.samples(), 8_000, 800, 32_700).any(found => found.has_knock)
+}
+
+test "knocks of low noise are missed no more often than README.md says" {
+  set_time_limit(120s)
+  (fall_db, most_percent) = each((6.0, 20), (8.0, 10), (12.0, 3), (16.0, 2), (24.0, 2))
+  missed = List.filled_by(1_000, seed => is_noisy_knock_missed(fall_db, u64(seed)))
+  expect missed.count(is_missed => is_missed) <= 10 * most_percent
 }
 
 test "the echo of a loud take is no knock in the soft one after it" {
