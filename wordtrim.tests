@@ -351,11 +351,9 @@ test "a knock that the boundary between two takes cuts in two spoils both" {
   expect found.takes.map(reading => reading.has_knock) == [true, true, false]
 }
 
-test "two knocked takes lose to a whole reading, and beat a false start" (
-  knock: Knock,
-  is_whole: Bool,
-  seed: u64,
-) {
+// Reads a word twice with a knock in or near each take, and then either once more or as a false
+// start. Returns whether that last take wins, or none if a knock changed which takes there are.
+fn does_last_take_win(knock: Knock, is_whole: Bool, seed: u64) -> Bool? {
   var rng = random.new(seed)
   word = some_words[rng.below(some_words.size)]
   var (studio, said) = one_word(word, [-30.0, -30.0], seed)
@@ -373,6 +371,32 @@ test "two knocked takes lose to a whole reading, and beat a false start" (
   [group] = found.groups else panic("one word")
 
   // A knock in a pause can pass for a take, or join the start of one take to the take before it.
-  if found.takes.size != 3 or found.takes[0].speech.end > said[1].start { return }
-  expect (found.takes[group.best].speech.end >= last.end) == is_whole
+  if found.takes.size != 3 or found.takes[0].speech.end > said[1].start { return none }
+  found.takes[group.best].speech.end >= last.end
+}
+
+test "two knocked takes lose to a whole reading, and beat a false start" (
+  knock: Knock,
+  is_whole: Bool,
+  seed: u64,
+) {
+  // The next test bounds how many sessions this leaves out.
+  if does_last_take_win(knock, is_whole, seed) is some(wins) { expect wins == is_whole }
+}
+
+test "knocks in or near two takes seldom change which takes there are" {
+  set_time_limit(120s)
+  (shape, most_in_1_000) = each((KnockShape.thud, 20), (KnockShape.tap, 3), (KnockShape.rattle, 3))
+  var rng = random.new(1), changed = 0
+  for _ in 0..1_000 {
+    knock = Knock { shape, pitch: rng.between(0, 14), extra_db: rng.between(0, 8) }
+    is_whole = rng.chance(0.5)
+    if does_last_take_win(knock, is_whole, rng.next()) is some(wins) {
+      expect wins == is_whole
+    } else {
+      changed += 1
+    }
+  }
+
+  expect changed <= most_in_1_000
 }
