@@ -61,6 +61,26 @@ test "a bad rate or setting is refused" {
   }
 }
 
+test "a setting at either end of its range is accepted" {
+  for settings in [
+    Settings { word_pause_ms: 1, padding_ms: 0, level_db: -60.0, clip_level: 1 },
+    Settings {
+      word_pause_ms: Int.max_value(),
+      padding_ms: 10_000,
+      level_db: 0.0,
+      clip_level: 32_767,
+    },
+  ] {
+    // Noise leaves no pause at all between the last two of the nine takes.
+    word_count = if settings.word_pause_ms == 1 { 8 } else { 1 }
+    var samples = session().0
+    expect trim(edit samples, rate, word_count, settings).size == word_count
+  }
+}
+
+expect default_settings()
+  == Settings { word_pause_ms: none, padding_ms: 100, level_db: -23.0, clip_level: 32_700 }
+
 test "the chosen takes come out whole, at the same level, and nothing else changes" {
   (before, said) = session()
   var samples = copy before
@@ -161,6 +181,22 @@ fn trim_knocked(levels: [F64], hz: F64, knocked: [Int]) -> (Size, F64) {
 fn mean_square_db(samples: [i16], span: Span) -> F64 {
   energy = samples[span.start..span.end].sum(sample => (F64(sample) / 32_768.0).powi(2))
   audio.decibels(energy / F64(span.size()))
+}
+
+test "a soft word or a loud one reaches whatever level is asked for" {
+  (studio, said) = one_word("tanta", [each(-48.0, -30.0, -10.0)])
+  level_db = each(-60.0, -35.0, -12.0)
+  var samples = studio.samples()
+  _ = trim(edit samples, rate, 1, Settings { level_db })
+
+  // This vowel is 1.2 dB above the word's level, which counts the softer "n" too.
+  expect mean_square_db(samples, stretch(said[0].end, -160, 160)).is_near(level_db + 1.2, 0.3)
+}
+
+test "a word that can't reach the level is raised until its peak is at -1 dB" {
+  var samples = one_word("tanta", [each(-48.0, -10.0)]).0.samples()
+  _ = trim(edit samples, rate, 1, Settings { level_db: 0.0 })
+  expect samples.map(sample => Int(sample).abs()).max() == 29_204
 }
 
 test "a take with a thump or a clatter isn't chosen" {
