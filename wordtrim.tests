@@ -236,6 +236,13 @@ test "a take that's simply spoken louder is cleaner" {
   expect trim_knocked([-30.0, -20.0, -30.0], thump_hz, knocked: []).0 == 1
 }
 
+test "a take that either end of the recording cuts off isn't chosen" {
+  (studio, said) = one_word("mama", [-20.0, -26.0, -20.0])
+  samples = studio.samples()
+  found = survey(samples[said[0].start + rate / 20..said[2].end - rate / 20], rate, Settings {})
+  expect found.groups.map(group => group.best) == [1]
+}
+
 // Reads "tata" three times with the stress on its first vowel, with a thump in some takes. Only
 // those may have a knock, and the first take has to win, with that vowel at `wanted_db`.
 fn expect_stressed(vowel_ms: Size, drop_db: F64, thumped: [Int], wanted_db: F64) {

@@ -26,6 +26,18 @@ expect group_sizes([0, 500, 1_500, 500, 500, 1_500, 500, 500]) == [3, 3, 3]
 expect group_sizes([800, 800, 800, 800, 800]) == [6]
 expect group_sizes([800, 850, 900, 780, 820]) == [6]
 
+// Two to four takes a word.
+expect group_sizes([500, 1_500, 500, 1_500, 500]) == [2, 2, 2]
+expect group_sizes([500, 500, 500, 1_500, 500, 500, 500]) == [4, 4]
+expect group_sizes([500, 500, 500, 500, 1_500, 500, 500, 500, 500]) == [10]
+
+// The pause between words has to be 1.5 times the one between takes.
+expect group_sizes([600, 600, 900, 600, 600]) == [3, 3]
+expect group_sizes([600, 600, 899, 600, 600]) == [6]
+
+// Equal pauses aren't told apart, and dividing at all of these would leave words with one take.
+expect group_sizes([500, 900, 900, 500, 900]) == [6]
+
 test "a given pause decides by itself" {
   expect split([999, 1_000, 5_000], 1_000).map(group => group.size()) == [2, 1, 1]
 }

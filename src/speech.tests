@@ -79,6 +79,15 @@ test "a soft take is found beside a loud one" {
   expect speech_in(studio).size == 2
 }
 
+test "in a quiet room, a voice is a take if it's within 30 dB of the loud ones" {
+  var studio = Studio(16_000)
+  (db, take_count) = each((-37.0, 2), (-41.0, 1))
+  _ = say_between_pauses(edit studio, "mama", -8.0)
+  _ = say_between_pauses(edit studio, "mama", db)
+  studio.add_hiss(studio.whole(), -68.0)
+  expect speech_in(studio).size == take_count
+}
+
 test "noise that fills a pause doesn't join two takes" {
   var studio = Studio(16_000)
   first = say_between_pauses(edit studio, "mama")

@@ -205,6 +205,7 @@ test "a knock in each vowel is found, whatever the recorder's DC offset" {
   offset = i16(each(0, 9_000))
   [knocked] = takes_in(studio.samples().map(sample => sample + offset)) else panic("one take")
   expect knocked.has_knock
+  expect knocked.signal_to_noise_db.is_near(without.signal_to_noise_db - 20.0, 1.5)
   expect knocked.level_db.is_near(without.level_db, 1.5)
 }
 
