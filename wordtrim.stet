@@ -99,6 +99,13 @@ export fn survey(samples: [i16], sample_rate: Int, settings: Settings) -> Survey
     }
   }
 
+  // Every clipped sample of a take is counted.
+  claim if succeeds {
+    every reading in result.takes {
+      reading.clipped_samples == takes.clipped_count(samples, reading.bounds, settings.clip_level)
+    }
+  }
+
   // A clipped take is never preferred to a clean one.
   claim if succeeds {
     every group in result.groups {

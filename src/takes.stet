@@ -63,6 +63,11 @@ pub spec fn is_clipped(samples: [i16], span: Span, clip_level: Int) -> Bool {
   any at in span.start..min(span.end, samples.size) { not -clip_level < samples[at] < clip_level }
 }
 
+pub spec fn clipped_count(samples: [i16], span: Span, clip_level: Int) -> Int {
+  inside = samples[min(span.start, samples.size)..min(span.end, samples.size)]
+  inside.count(sample => not -clip_level < sample < clip_level)
+}
+
 // Noise is measured for this long before and after the speech.
 const surrounding_frames = 200 / frame_ms
 
@@ -87,6 +92,10 @@ pub fn find(
   claim every found in result { found.speech.holds(found.voiced) }
   claim every found in result {
     (found.clipped_samples > 0) == is_clipped(samples, found.bounds, clip_level)
+  }
+
+  claim every found in result {
+    found.clipped_samples == clipped_count(samples, found.bounds, clip_level)
   }
 
   raw_frames = bands.measure(samples, rate)
