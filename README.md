@@ -5,10 +5,12 @@ finds the takes, keeps their faint consonants (the breath of Quechua's *thanta*,
 groups them into words by the pauses, and levels and fades the cleanest take of each word in place.
 
 ## Try it
-This builds the library and a small C caller, and trims a synthetic session into dist/words.
+This builds the library and a small C caller, and trims a synthetic session into dist/words. A release
+proves the library's claims and runs its tests first. `stet build` skips both, so its header lists the claims
+as not proved.
 
 ```sh
-stet build --lib c wordtrim.stet -o dist/c
+stet release --lib c wordtrim.stet -o dist/c
 cc -O2 -iquote dist/c hosts/c/trim_words.c hosts/c/wav.c dist/c/libwordtrim.a -pthread -lm -o dist/trim_words
 stet build demo/make_session.stet -o dist/make_session
 dist/make_session > dist/session.wav

@@ -5,7 +5,13 @@ set -eu
 work=$(mktemp -d)
 trap 'rm -rf "$work"' EXIT
 
-stet build --lib c wordtrim.stet -o "$work/lib"
+# It's built as the README says, less the tests, and its header has to call the claims proved.
+build="stet release --lib c wordtrim.stet"
+grep -qx "$build -o dist/c" README.md
+$build --no-tests -o "$work/lib"
+grep -q "Claims proved" "$work/lib/wordtrim.h"
+if grep "not proved" "$work/lib/wordtrim.h"; then exit 1; fi
+
 compile() {
   cc -O2 -Wall -Wextra -Werror -iquote "$work/lib" "$@" "$work/lib/libwordtrim.a" -pthread -lm
 }
