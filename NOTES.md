@@ -1,6 +1,9 @@
 # Notes
 
 ## Open questions
+- **Is rule 1 close enough as it is?** It falls short in two ways, which README.md gives. A consonant needs a
+  margin of 6 to 12 dB over the room's noise to be found reliably, and a weak, low one can pass for a room's
+  echo. Trusting fainter sounds in an echo made more takes run together, so both were left.
 - **Should a very strong pop count toward its word's level?** It does, since a word with no knock has to get
   the level that it had before knocks were looked for. But a pop 12 dB above the vowels, or a click that
   passes for one, leaves a brisk word about 7 dB soft. Leaving them out would change the level of such words.
@@ -10,7 +13,7 @@
    the room's noise can't be found. And a take's start doesn't move to save one from a knock, so a loud
    knock just before a word can take its opening pop or breath with it.
 2. Takes never overlap.
-3. Fades touch only the padding, never the detected speech.
+3. Fades touch only the outer half of the padding, never the detected speech.
 4. A clipped take is never preferred to an unclipped one, even one with a knock.
 5. If the number of groups differs from the number of words, no sample is changed.
 6. Nothing outside the chosen takes is changed.
@@ -24,6 +27,8 @@
 - A take needs a vowel: 60 ms of voice that's 12 dB above the room, and within 30 dB of the session's
   loud sounds. A click, a breath or a whispered word by itself isn't a take.
 - A silence of up to 250 ms can be inside a take. Faint sounds are kept for up to 600 ms from a vowel.
+- A sound that could be an echo doesn't start a take or hold one together. A vowel's echo is taken to be no
+  more than 12 dB above the quietest 40 ms since that vowel.
 - If noise fills a pause, the takes on either side get half of it each. So does padding.
 - A word may have any number of takes. Only the number of groups has to match.
 - The word count never steers the grouping, since forcing a match would hide a skipped word.

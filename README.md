@@ -62,6 +62,14 @@ room with a strong echo needs a second between takes, or they run together. Have
 word whose `take_count` isn't 3, whose `clipped_samples` isn't 0 or whose `has_knock` is true. An hour at
 48 kHz takes about 3 s.
 
+## Faint consonants
+A pop or a breath is kept if it's 6 dB above a room's hiss or rumble, or 12 dB above a noise in its own low
+band, such as a fan's. A high one is kept even when it's softer than the rumble. The very edge of a breath can
+fall outside `speech`, which is why the inner half of the padding isn't faded.
+
+In a room with an echo, a weak, low consonant can pass for the echo of the vowel before it. It can then be
+trimmed off, or a word such as *ruqt'u* can be split in two, which `take_count` shows.
+
 ## Knocks
 A knock is any 20 ms of a take's speech, of any pitch, that's 5 dB above its loudest vowel. A vowel is any
 sound that holds steady, within 3 dB for 55 ms, or else the level that the take keeps up for more than
@@ -103,20 +111,30 @@ A sound that's as loud as a knock and never holds steady is taken for one. That 
 a take that was over 20 dB louder, or a stressed vowel of about 80 ms that swells or fades all the way through.
 
 ## What's proved
-These hold for every call that returns, whatever the samples are.
-- Takes never overlap, padding included, and lie inside the recording. Each is in exactly one group.
-- A take with a clipped sample is chosen only if every take in its group has one.
+These hold for every call that returns, whatever the samples are. They're about the speech that was detected,
+and don't say that it was detected rightly.
+- Takes never overlap, padding included, and lie inside the recording. Each one's `voiced` is inside its
+  `speech`.
+- A take keeps `padding_ms` on each side, or stops at the middle of a pause or an end of the recording.
+- Each take is in exactly one group. Groups are divided at every pause of the survey's `word_pause_ms` or
+  more, from one take's speech to the next's, and nowhere else. If you set that pause, yours is the one used.
+- Every clipped sample of a take is counted. A take with one is chosen only if every take in its group has one.
 - With a valid rate and settings, `trim` succeeds exactly when `survey` finds as many groups as there
   are words. If it fails, no sample is changed.
-- No fade touches detected speech: each of a word's speech samples is the old one times that word's
-  gain, rounded.
+- Each word is the take that `survey` calls its group's best. `take_number` is its place in that group, and
+  `take_count` is the group's size.
+- No fade touches detected speech or the inner half of the padding: each sample there is the old one times
+  that word's gain, rounded. The outer half fades in a straight line to zero, give or take rounding.
 - No sample of a chosen take ends up above -1 dB, and no sample outside those takes is changed.
 
+The step that ranks a word's takes is also proved to follow the order in NOTES.md. The scores and the lengths
+that it's given, and that `survey` uses its answer, are only tested.
+
 ## What's only tested
-Finding the speech and its faint consonants, finding knocks, estimating noise, where groups are divided,
-which of the unclipped takes wins, the level that's reached, the padding's length and the fades' shape are
-only tested, as is the C caller. **The tests use synthetic speech,** with stress, hiss, hum, rumble, echo and
-knocks, so listen to the first real session. The thresholds are at the top of src/speech.stet and
+Finding the speech and its faint consonants, finding knocks, estimating noise, learning the word pause, the
+level that's reached, and the settings' defaults and ranges are only tested, as is the C caller. **The tests
+use synthetic speech,** at many paces and pitches, with stress, consonants in narrow bands, hiss, hum, rumble,
+echo and knocks, so listen to the first real session. The thresholds are at the top of src/speech.stet and
 src/knocks.stet.
 
 Indexes and arithmetic that aren't proved safe are checked at run time. A failed check, or running out of
