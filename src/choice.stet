@@ -23,6 +23,8 @@ fn most_preferred(group: [Take], has_odd_length: [Bool], recording_size: Size) -
   var winner = 0
   for at, candidate in group {
     invariant 0 <= winner < max(at, 1)
+
+    // The winner is the best of the takes so far.
     invariant every earlier in 0..at {
       not is_preferred(group, has_odd_length, recording_size, earlier, over: winner)
     }
