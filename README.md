@@ -64,7 +64,7 @@ word whose `take_count` isn't 3, whose `clipped_samples` isn't 0 or whose `has_k
 
 ## Faint consonants
 A pop or a breath is kept if it's 6 dB above a room's hiss or rumble, or 12 dB above a noise in its own low
-band, such as a fan's. A high one is kept even when it's softer than the rumble. The very edge of a breath can
+band, such as a fan's. A high one only has to be above the hiss, not the rumble. The very edge of a breath can
 fall outside `speech`, which is why the inner half of the padding isn't faded.
 
 In a room with an echo, a weak, low consonant can pass for the echo of the vowel before it. It can then be
