@@ -220,6 +220,14 @@ test "a knock that drowns a soft word's only vowel lowers its score" {
   expect knocked.signal_to_noise_db < without.signal_to_noise_db - 3.0
 }
 
+test "the tail of a knock that sinks into a vowel doesn't pass for a steady sound" {
+  var studio = Studio(rate)
+  said = read(edit studio, [("tata", -24.0)])
+  start = said[0].start + rate * each(30, 60, 300) / 1_000
+  studio.add_knock(Span { start, end: start + rate * 120 / 1_000 }, 2_000.0, 0.2, decay_ms: 60.0)
+  expect only_take(studio).has_knock
+}
+
 // Whether a knock of low noise is missed, if it starts inside a word and falls by `fall_db` every
 // 40 ms. Its loudest 20 ms are 12 dB above the stressed vowel.
 fn is_noisy_knock_missed(fall_db: F64, seed: u64) -> Bool {
