@@ -443,3 +443,29 @@ test "knocks in or near two takes seldom change which takes there are" {
 
   expect changed <= most_in_1_000
 }
+
+test "half of a reading with a hesitation in it doesn't beat two whole ones" {
+  var studio = Studio(rate)
+  _ = studio.pause(1_000)
+  for (sounds, pause_ms) in [
+    ("warmi", 300),
+    ("kuna", 600),
+    ("warmikuna", 600),
+    ("warmikuna", 600),
+  ] {
+    _ = studio.say(sounds)
+    _ = studio.pause(pause_ms)
+  }
+
+  studio.add_room()
+  found = survey(studio.samples(), rate, Settings { word_pause_ms: 1_000 })
+  expect found.takes.size == 4
+  expect found.groups[0].best >= 2
+}
+
+test "the stub of a take that the recording cuts off doesn't beat the only whole one" {
+  (studio, said) = one_word("tanta", [-24.0, -20.0])
+  found = survey(studio.samples()[..stretch(said[1].start, 0, 150).end], rate, Settings {})
+  expect found.takes.size == 2
+  expect found.groups.map(group => group.best) == [0]
+}
