@@ -1,3 +1,4 @@
+import random
 import ./audio { Span }
 
 const recording_size = 1_000
@@ -46,4 +47,30 @@ test "a single reading beats two that ran together" {
 
 test "a take that the recording cuts off loses to a noisier one" {
   expect best_of([scored(60.0, start: 0), scored(30.0), scored(60.0, start: 700)]) == 1
+}
+
+// What can go wrong with three readings, and leave at least one of them whole.
+type Mishap = split | false_start | run_together | cut_at_start | cut_at_end | cut_at_both
+
+test "a whole reading wins after any one mishap, though it's the noisiest" (
+  mishap: Mishap,
+  seed: u64,
+) {
+  var rng = random.new(seed)
+  readings = List.filled_by(3, _ => scored(30.0, length: rng.between(280, 320)))
+  (first, second) = (rng.between(20, 180), rng.between(20, 180))
+  opening_stub = scored(60.0, start: 0, length: rng.between(20, 320))
+  closing_stub = scored(60.0, start: recording_size - second, length: second)
+
+  var group: List<Take> = match mishap {
+    :split => [scored(60.0, length: first), scored(60.0, length: second), readings[1], readings[2]]
+    :false_start => [scored(60.0, length: first), readings[0], readings[1], readings[2]]
+    :run_together => [scored(60.0, length: 600 + first), readings[2]]
+    :cut_at_start => [opening_stub, readings[2]]
+    :cut_at_end => [readings[0], closing_stub]
+    :cut_at_both => [opening_stub, readings[1], closing_stub]
+  }
+
+  rng.shuffle(edit group)
+  expect readings.has(group[best_of(group)])
 }
