@@ -37,6 +37,8 @@
 - Among unclipped takes, or among clipped ones, a doubtful take loses. That's one that touches an end of
   the recording, or is under 2/3 or over 3/2 of its group's median length. Then fewer clipped samples
   win, then the better signal-to-noise ratio, and then the earlier take.
+- The median is the shorter of two takes, or else the longer of the middle pair. It's never less than the
+  shortest take that's clear of the recording's ends.
 - A take with a knock loses to an unclipped one that isn't doubtful, has no knock and is up to 3 dB
   softer. It still beats a doubtful one, which may not be the whole word.
 - A knock hides its take's length, so that counts as the group's longest that its speech is at least 2/3 of.

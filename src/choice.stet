@@ -10,7 +10,7 @@ pub fn best(group: [Take], recording_size: Size) -> Size {
     every other in group { other.clipped_samples > 0 }
   }
 
-  most_preferred(group, find_odd_lengths(group), recording_size)
+  most_preferred(group, find_odd_lengths(group, recording_size), recording_size)
 }
 
 fn most_preferred(group: [Take], has_odd_length: [Bool], recording_size: Size) -> Size {
@@ -80,16 +80,22 @@ fn is_cut_off(candidate: Take, recording_size: Size) -> Bool {
 
 // A cough, a false start or two readings that ran together can be loud and clean, but aren't the
 // word.
-fn find_odd_lengths(group: [Take]) -> List<Bool> {
+fn find_odd_lengths(group: [Take], recording_size: Size) -> List<Bool> {
   sure_lengths = group.map(reading => reading.least_voiced_size).sorted()
 
   // A knock can split a take in two, so knocked takes have no vote if three others can decide.
   unknocked = group.filter(reading => not reading.has_knock)
   voters = if unknocked.size >= 3 { unknocked[..] } else { group }
 
-  // Of two takes, the shorter counts as usual, since the longer may be two that ran together.
+  // Three readings make two takes if two ran together, and four if one was split. So the usual
+  // length is the shorter of two, but otherwise the longer of the middle pair.
   votes = voters.map(reading => length_of(reading, sure_lengths)).sorted()
-  usual_length = votes[(votes.size - 1) / 2]
+  median = votes[if votes.size == 2 { 0 } else { votes.size / 2 }]
+
+  // A take that's cut off doesn't show how short the word is.
+  uncut = group.filter(reading => not is_cut_off(reading, recording_size))
+  shortest_uncut = uncut.map(reading => length_of(reading, sure_lengths)).min()
+  usual_length = max(median, shortest_uncut else median)
   group.map(reading => {
     length = length_of(reading, sure_lengths)
     3 * length < 2 * usual_length or 2 * length > 3 * usual_length
