@@ -235,6 +235,18 @@ test "a pop or a breath that's only a little louder than the room is kept" (
   expect found.size == 1 and keeps(found[0], Span { start: opening.start, end: closing.end })
 }
 
+test "a strong closing pop doesn't take the opening breath off the next take" {
+  var studio = Studio(16_000)
+  said = read_thrice(edit studio, "hampiq", -22.0, Manner {}, 400)
+  for reading in said {
+    studio.add_hiss(Span { start: reading.end - 160, end: reading.end }, -16.0)
+  }
+
+  studio.add_hiss(studio.whole(), -74.0)
+  found = speech_in(studio)
+  expect found.size == 3 and every at in 0..3 { fits(found[at], said[at]) }
+}
+
 test "a take's start doesn't move to save a pop from a knock" {
   var studio = Studio(16_000)
   _ = studio.pause(700)
