@@ -247,6 +247,28 @@ test "a strong closing pop doesn't take the opening breath off the next take" {
   expect found.size == 3 and every at in 0..3 { fits(found[at], said[at]) }
 }
 
+// Each is at most `most_db` above the vowels, which is too little for a knock.
+table MouthSound | ms: Size | most_db: F64 {
+  lip_smack      | 5        | 0.0
+  pop            | 10       | 6.0
+  hiss           | 130      | -3.0
+}
+
+test "no sound short of a knock hides the pop or breath after it" (sound: MouthSound, seed: u64) {
+  var rng = random.new(seed), studio = Studio(16_000, seed)
+  _ = studio.pause(rng.between(700, 704))
+  studio.add_hiss(studio.pause(sound.ms), -22.0 + sound.most_db - 10.0 * rng.float())
+  _ = studio.pause(rng.between(80, 500))
+  said = studio.say(faint_words[rng.below(faint_words.size)], -22.0, Manner {
+    ..Manner.draw(edit rng),
+    stressed: 0,
+  })
+
+  _ = studio.pause(700)
+  studio.add_hiss(studio.whole(), -74.0)
+  expect speech_in(studio).any(found => keeps(found, said))
+}
+
 test "a take's start doesn't move to save a pop from a knock" {
   var studio = Studio(16_000)
   _ = studio.pause(700)
