@@ -61,14 +61,11 @@ const lull_frames = 40 / frame_ms
 
 // Returns, for each frame, the most power that could be an echo of the frames before it.
 //
-// Few rooms are bare, so the echo of the `vowels` is cut short where it's heard to die away.
-// Otherwise a faint consonant in a vowel's own band would pass for it. Any other echo runs its
-// course, since a take's start doesn't move to save a consonant from a knock.
-pub fn loudest_echoes(frames: [Powers], vowels: [Span]) -> List<Powers> {
-  var is_vowel = List.filled(frames.size, false)
-  for vowel in vowels { is_vowel[vowel.start..vowel.end].fill(true) }
-
-  var echoes = List<Powers>(), echo = [0.0; band_count], is_of_vowel = [false; band_count]
+// Few rooms are bare, so an echo is cut short where it's heard to die away. Otherwise a faint
+// consonant would pass for it. A knock's echo runs its course, since a take's start doesn't move to
+// save a consonant from a knock.
+pub fn loudest_echoes(frames: [Powers], may_be_knock: fn(Size) -> Bool) -> List<Powers> {
+  var echoes = List<Powers>(), echo = [0.0; band_count], is_of_knock = [false; band_count]
   for at, frame in frames {
     echoes.push(echo)
     lately = bands.mean(frames[..at + 1].last_items(lull_frames))
@@ -76,8 +73,8 @@ pub fn loudest_echoes(frames: [Powers], vowels: [Span]) -> List<Powers> {
       echo[band] *= echo_decay_per_frame
       if frame[band] * echo_start > echo[band] {
         echo[band] = frame[band] * echo_start
-        is_of_vowel[band] = is_vowel[at]
-      } else if is_of_vowel[band] {
+        is_of_knock[band] = may_be_knock(at)
+      } else if not is_of_knock[band] {
         echo[band] = min(echo[band], echo_swell * lately[band])
       }
     }

@@ -26,6 +26,11 @@ const longest_closure = 250 / frame_ms
 // The most that consonants last, before a word's first vowel, between two, or after its last.
 const longest_consonants = 600 / frame_ms
 
+// A sound may be a knock if it's 5 dB above every vowel within a second, which is as long as an
+// echo lasts.
+const knock_margin = 3.16
+const longest_echo = 1_000 / frame_ms
+
 // One take's speech. `voiced` runs from its first vowel to its last. `heard_from` is where `whole`
 // starts, unless its first consonants passed for the echo of an earlier sound, which starts there.
 pub data Utterance { whole: Span, voiced: Span, heard_from: Size }
@@ -41,11 +46,14 @@ pub fn find(frames: [Powers], room: Room) -> List<Utterance> {
   }
 
   is_sound = List.filled_by(frames.size, at => stands_out(frames[at], room.noise_at(at)))
-  vowels = find_vowels(frames, room, loudest_echoes(frames, vowels: []))
+
+  // Until the vowels are known, any sound may be a knock.
+  vowels = find_vowels(frames, room, loudest_echoes(frames, _ => true))
+  may_be_knock = find_louder_than_vowels(frames, vowels)
 
   // A sound that's dying away may be a word's last breath, so it stays with that word. But it may
   // be an echo, so it doesn't link that word to the next.
-  echoes = loudest_echoes(frames, vowels)
+  echoes = loudest_echoes(frames, at => may_be_knock[at])
   is_fresh =
     List.filled_by(frames.size, at => stands_out(frames[at], room.noise_at(at), echoes[at]))
   voiced_spans = join_vowels(vowels, is_fresh)
@@ -112,6 +120,21 @@ fn find_vowels(frames: [Powers], room: Room, echoes: [Powers]) -> List<Span> {
 
 pub fn is_loud(frame: Powers, noise: Powers) -> Bool {
   frame[low_band] > vowel_margin * noise[low_band]
+}
+
+// Returns, for each frame, whether it's loud enough beside the nearby vowels to be a knock.
+fn find_louder_than_vowels(frames: [Powers], vowels: [Span]) -> List<Bool> {
+  var nearby = List.filled(frames.size, 0.0)
+  for vowel in vowels {
+    var peak = 0.0
+    for frame in frames[vowel.start..vowel.end] { peak = max(peak, bands.total(frame)) }
+
+    for at in max(vowel.start - longest_echo, 0)..min(vowel.end + longest_echo, frames.size) {
+      nearby[at] = max(nearby[at], peak)
+    }
+  }
+
+  List.filled_by(frames.size, at => bands.total(frames[at]) > knock_margin * nearby[at])
 }
 
 // Joins the vowels that have only consonants and closures between them.
