@@ -376,6 +376,14 @@ test "a take whose pop or breath is lost behind a knock isn't chosen" {
   expect survey(studio.samples(), rate, Settings {}).groups.map(group => group.best) == [2]
 }
 
+test "a take has a knock if one far back in the pause cost it its breath" {
+  var (studio, said) = one_word("hatun", [-22.0])
+  studio.add_knock(stretch(said[0].start, -400, 40), clatter_hz)
+  [reading] = survey(studio.samples(), rate, Settings {}).takes else panic("one take")
+  expect reading.speech.start > stretch(said[0].start, 0, 100).end
+  expect reading.has_knock
+}
+
 test "a knock in the middle of a pause spoils neither take" {
   var (studio, said) = one_word("tanta", [-24.0, -24.0])
   studio.add_knock(stretch(said[0].end, 290, 20), clatter_hz)
