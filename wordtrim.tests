@@ -384,6 +384,19 @@ test "a take has a knock if one far back in the pause cost it its breath" {
   expect reading.has_knock
 }
 
+test "no knock costs a word its opening without a warning" (knock: Knock, seed: u64) {
+  var rng = random.new(seed)
+  word = ["thanta", "t'anta", "hatun", "q'ah"][rng.below(4)]
+  var (studio, said) =
+    one_word(word, [-26.0], seed, Manner { ..Manner.draw(edit rng), stressed: 0 })
+  knock.add_to(edit studio, stretch(said[0].start, -rng.between(30, 1_000), 0).start, -26.0)
+
+  // The first 50 ms of padding aren't faded, and a knock that passes for a take shows in the count.
+  found = survey(studio.samples(), rate, Settings {}).takes
+  is_whole = found[0].speech.start <= stretch(said[0].start, 0, 50).end
+  expect found.size == 2 or (found.size == 1 and (is_whole or found[0].has_knock))
+}
+
 test "a knock in the middle of a pause spoils neither take" {
   var (studio, said) = one_word("tanta", [-24.0, -24.0])
   studio.add_knock(stretch(said[0].end, 290, 20), clatter_hz)
