@@ -77,9 +77,9 @@ sound that holds steady, within 3 dB for 55 ms, or else the level that the take 
 more is no knock. Nor is a pop: that's a sound of up to about 10 ms between two quieter moments, and up to
 about 15 dB above the loudest vowel.
 
-A knock sets its take's `has_knock`, and takes 20 dB off its `signal_to_noise_db`. So does one just before a
-take, whose opening pop or breath can be trimmed off as the knock's echo. If the take is used anyway, it's
-leveled by its vowels, as far as the knock's peak allows, and the knock stays in.
+A knock sets its take's `has_knock`, and takes 20 dB off its `signal_to_noise_db`. So does one in the pause
+before a take, if its opening pop or breath was trimmed off as the knock's echo. If the take is used anyway,
+it's leveled by its vowels, as far as the knock's peak allows, and the knock stays in.
 
 These knocks are missed, so their take can still win:
 - One that's less than 5 dB above the loudest vowel over 20 ms, even if it lands on a softer one. It counts
@@ -90,7 +90,7 @@ These knocks are missed, so their take can still win:
   stressed vowel, and sets the level. So can a low thump that lands on a vowel of nearly its own pitch and
   blends with it.
 - Some that die away by less than about 16 dB in 40 ms, and a few that are quicker, as the table below shows.
-- One in a pause, too far from the word to be part of its speech.
+- One in a pause, too far from the word to be part of its speech or to hide its opening.
 - One just before a word that passes for a take, or for a vowel of the take before. The word's opening pop
   or breath can go with it.
 

@@ -415,9 +415,11 @@ test "a knock that the boundary between two takes cuts in two spoils both" {
   expect found.takes.map(reading => reading.has_knock) == [true, true, false]
 }
 
+type LastTake = wins | loses | lacks_its_opening | among_other_takes
+
 // Reads a word twice with a knock in or near each take, and then either once more or as a false
-// start. Returns whether that last take wins, or none if a knock changed which takes there are.
-fn does_last_take_win(knock: Knock, is_whole: Bool, seed: u64) -> Bool? {
+// start. Returns what becomes of that last take.
+fn last_take_after(knock: Knock, is_whole: Bool, seed: u64) -> LastTake {
   var rng = random.new(seed)
   word = some_words[rng.below(some_words.size)]
   var (studio, said) = one_word(word, [-30.0, -30.0], seed)
@@ -435,8 +437,18 @@ fn does_last_take_win(knock: Knock, is_whole: Bool, seed: u64) -> Bool? {
   [group] = found.groups else panic("one word")
 
   // A knock in a pause can pass for a take, or join the start of one take to the take before it.
-  if found.takes.size != 3 or found.takes[0].speech.end > said[1].start { return none }
-  found.takes[group.best].speech.end >= last.end
+  if found.takes.size != 3 or found.takes[0].speech.end > said[1].start {
+    return :among_other_takes
+  }
+
+  // The second knock can also cost the last take its opening, and then it's spoiled like the
+  // others.
+  if found.takes[2].speech.start > stretch(last.start, 0, 50).end {
+    expect found.takes[2].has_knock
+    return :lacks_its_opening
+  }
+
+  if found.takes[group.best].speech.end >= last.end { :wins } else { :loses }
 }
 
 test "two knocked takes lose to a whole reading, and beat a false start" (
@@ -445,24 +457,26 @@ test "two knocked takes lose to a whole reading, and beat a false start" (
   seed: u64,
 ) {
   // The next test bounds how many sessions this leaves out.
-  if does_last_take_win(knock, is_whole, seed) is some(wins) { expect wins == is_whole }
+  outcome = last_take_after(knock, is_whole, seed)
+  if outcome is :wins | :loses { expect (outcome is :wins) == is_whole }
 }
 
 test "knocks in or near two takes seldom change which takes there are" {
   set_time_limit(120s)
   (shape, most_in_1_000) = each((KnockShape.thud, 20), (KnockShape.tap, 3), (KnockShape.rattle, 3))
-  var rng = random.new(1), changed = 0
+  var rng = random.new(1), changed = 0, spoiled = 0
   for _ in 0..1_000 {
     knock = Knock { shape, pitch: rng.between(0, 14), extra_db: rng.between(0, 8) }
     is_whole = rng.chance(0.5)
-    if does_last_take_win(knock, is_whole, rng.next()) is some(wins) {
-      expect wins == is_whole
-    } else {
-      changed += 1
+    match last_take_after(knock, is_whole, rng.next()) {
+      :wins => expect is_whole
+      :loses => expect not is_whole
+      :lacks_its_opening => spoiled += 1
+      :among_other_takes => changed += 1
     }
   }
 
-  expect changed <= most_in_1_000
+  expect changed <= most_in_1_000 and spoiled <= 10
 }
 
 test "half of a reading with a hesitation in it doesn't beat two whole ones" {

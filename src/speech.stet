@@ -31,6 +31,9 @@ const longest_consonants = 600 / frame_ms
 const knock_margin = 3.16
 const longest_echo = 1_000 / frame_ms
 
+// If no more than this of an opening is missed, it's in the part of the padding that isn't faded.
+const harmless_loss = 40 / frame_ms
+
 // One take's speech. `voiced` runs from its first vowel to its last. `heard_from` is where `whole`
 // starts, unless its first consonants passed for the echo of an earlier sound, which starts there.
 pub data Utterance { whole: Span, voiced: Span, heard_from: Size }
@@ -53,9 +56,8 @@ pub fn find(frames: [Powers], room: Room) -> List<Utterance> {
 
   // A sound that's dying away may be a word's last breath, so it stays with that word. But it may
   // be an echo, so it doesn't link that word to the next.
-  echoes = loudest_echoes(frames, at => may_be_knock[at])
-  is_fresh =
-    List.filled_by(frames.size, at => stands_out(frames[at], room.noise_at(at), echoes[at]))
+  is_fresh = find_fresh(frames, room, at => may_be_knock[at])
+  is_fresh_but_for_knocks = find_fresh(frames, room, _ => false)
   voiced_spans = join_vowels(vowels, is_fresh)
 
   var utterances = List<Utterance>(), earliest = 0
@@ -74,13 +76,33 @@ pub fn find(frames: [Powers], room: Room) -> List<Utterance> {
 
     start = reach_back(is_fresh, voiced.start, earliest)
     end = reach_forward(is_sound, voiced.end, latest)
-    lead_in = reach_back(is_sound, voiced.start, utterances.last()?.voiced.end else 0)
-    heard_from = is_fresh[lead_in..start].find(true).map(offset => lead_in + offset) else start
+
+    // A knock's echo can hide the opening from across a silence that's too long to reach over.
+    last_vowel_end = utterances.last()?.voiced.end else 0
+    opening = reach_back(is_fresh_but_for_knocks, voiced.start, last_vowel_end)
+    knock = if start - opening > harmless_loss {
+      first_marked(may_be_knock, max(opening - longest_echo, last_vowel_end), opening)
+    } else {
+      none
+    }
+
+    lead_in = min(reach_back(is_sound, voiced.start, last_vowel_end), knock else start)
+    heard_from = first_marked(is_fresh, lead_in, start) else start
     utterances.push(Utterance { whole: Span { start, end }, voiced, heard_from })
     earliest = latest
   }
 
   utterances
+}
+
+// Returns, for each frame, whether it's too loud to be the room's noise or an echo.
+fn find_fresh(frames: [Powers], room: Room, may_be_knock: fn(Size) -> Bool) -> List<Bool> {
+  echoes = loudest_echoes(frames, may_be_knock)
+  List.filled_by(frames.size, at => stands_out(frames[at], room.noise_at(at), echoes[at]))
+}
+
+fn first_marked(marks: [Bool], from: Size, to: Size) -> Size? {
+  marks[from..to].find(true).map(offset => from + offset)
 }
 
 fn stands_out(frame: Powers, noise: Powers, echo: Powers = [0.0; band_count]) -> Bool {
