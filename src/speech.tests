@@ -282,6 +282,22 @@ test "a take's start doesn't move to save a pop from a knock" {
   expect found.size == 1 and fits(found[0], said)
 }
 
+test "digital silence after a word doesn't turn the room's noise into speech" {
+  var studio = Studio(16_000)
+  said = read_thrice(edit studio, "thanta", -20.0, Manner {}, 500)
+  studio.add_room()
+  _ = studio.pause(2_000)
+  found = speech_in(studio)
+  expect found.size == 3 and every at in 0..3 { fits(found[at], said[at]) }
+}
+
+test "a noise gate that's seldom closed doesn't turn speech into the room's noise" {
+  var studio = Studio(16_000)
+  said = read_thrice(edit studio, "hamuranallaman", -20.0, Manner {}, 350)
+  found = speech_in(studio)
+  expect found.size == 3 and every at in 0..3 { keeps(found[at], said[at]) }
+}
+
 test "an empty room has no takes" {
   var studio = Studio(16_000)
   _ = studio.pause(each(0, 1, 5_000))
