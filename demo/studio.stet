@@ -168,6 +168,9 @@ pub fn Studio.add_room(edit self) {
   @add_rumble(@whole(), -52.0)
 }
 
+// Leaves only digital silence in the span, as an editor or a noise gate would.
+pub fn Studio.mute(edit self, span: Span) { @signal[span.start..span.end].fill(0.0) }
+
 // Returns the samples, clipped as a recorder would.
 pub fn Studio.samples(self) -> List<i16> {
   @signal.map(value => i16((value * full_scale).round().to_int_clamped(-32_768, 32_767)))

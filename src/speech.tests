@@ -298,6 +298,45 @@ test "a noise gate that's seldom closed doesn't turn speech into the room's nois
   expect found.size == 3 and every at in 0..3 { keeps(found[at], said[at]) }
 }
 
+type Silence = at_start | at_end | between_words | between_takes
+
+test "every take is found whole, wherever there's digital silence and however much" (
+  silence: Silence,
+  seed: u64,
+) {
+  var rng = random.new(seed)
+  var studio = Studio(16_000, seed)
+  var said = List<Span>()
+  var muted = List<Span>()
+  pause_ms = rng.between(450, 700)
+  for number in 0..rng.between(1, 3) {
+    if silence == :between_words or (silence == :at_start and number == 0) {
+      muted.push(studio.pause(rng.between(50, 5_000)))
+    }
+
+    word = faint_words[rng.below(faint_words.size)] + "ma".repeat(rng.below(5))
+    said += read_thrice(edit studio, word, -20.0, Manner {}, pause_ms)
+  }
+
+  if silence == :at_end { muted.push(studio.pause(rng.between(50, 5_000))) }
+  if silence == :between_takes {
+    for at in 0..=said.size {
+      muted.push(Span {
+        start: said.get(at - 1)?.end else 0,
+        end: said.get(at)?.start else studio.whole().end,
+      })
+    }
+  }
+
+  studio.add_room()
+  for span in muted { studio.mute(span) }
+  found = speech_in(studio)
+  expect found.size == said.size
+  for at, reading in said {
+    expect keeps(found[at], reading) and keeps(reading, found[at])
+  }
+}
+
 test "an empty room has no takes" {
   var studio = Studio(16_000)
   _ = studio.pause(each(0, 1, 5_000))
