@@ -26,6 +26,8 @@
 ## Other rules
 - A take needs a vowel: 60 ms of voice that's 12 dB above the room, and within 30 dB of the session's
   loud sounds. A click, a breath or a whispered word by itself isn't a take.
+- Digital silence counts as the room's noise only if a noise gate left no pauses to hear the room in. That's
+  when most of the sound is in stretches of up to 3 s, with no steady lull of 300 ms.
 - A silence of up to 250 ms can be inside a take. Faint sounds are kept for up to 600 ms from a vowel.
 - A sound that could be an echo doesn't start a take or hold one together. A vowel's echo is taken to be no
   more than 12 dB above the quietest 40 ms since that vowel.

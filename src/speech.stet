@@ -6,15 +6,14 @@
 
 import ./audio { Span, are_in_order }
 import ./bands { Powers, band_count, frame_ms, low_band }
-import ./room { Room, loudest_echoes }
+import ./room { Room, loudest_echoes, vowel_margin }
 
 // How many times the room's power a sound must have in some band. Noise varies most in the low
 // band, since it's the narrowest.
 const sound_margins = [6.0, 2.5, 2.0]
 
-// A vowel is 12 dB above the room, and no more than 30 dB below the session's loud sounds. The
-// second test keeps a breath or a rustle in a very quiet room from being a take.
-const vowel_margin = 16.0
+// A vowel is no more than 30 dB below the session's loud sounds. This keeps a breath or a rustle in
+// a very quiet room from being a take.
 const vowel_range = 1_000.0
 
 // A click or a pop is shorter than this, even after smoothing has spread it.
