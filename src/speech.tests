@@ -337,6 +337,17 @@ test "every take is found whole, wherever there's digital silence and however mu
   }
 }
 
+test "long words keep their opening breath" {
+  var studio = Studio(16_000), said = List<Span>()
+  for _ in 0..2 {
+    said += read_thrice(edit studio, "hamp'atukunamantapas", -20.0, Manner {}, 400)
+  }
+
+  studio.add_room()
+  found = speech_in(studio)
+  expect found.size == 6 and every at in 0..6 { keeps(found[at], said[at]) }
+}
+
 test "an empty room has no takes" {
   var studio = Studio(16_000)
   _ = studio.pause(each(0, 1, 5_000))
