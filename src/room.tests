@@ -1,3 +1,4 @@
+import random
 import ./audio { Span, decibels }
 import ../demo/studio { Studio }
 
@@ -30,6 +31,45 @@ test "speech isn't counted as noise" {
   read_briskly(edit studio, 8)
   studio.add_room()
   expect hiss_db(studio.samples(), each(0, 3 * rate, 7 * rate)).is_near(empty_room_db(), 1.0)
+}
+
+test "speech isn't counted as noise anywhere, in words of up to 3 s" (seed: u64) {
+  var rng = random.new(seed), studio = Studio(rate, seed)
+  syllables = rng.between(1, 10)
+  while studio.whole().size() < 12 * rate {
+    _ = studio.pause(rng.between(400, 700))
+    for _ in 0..syllables { _ = studio.say(["ma", "ha", "si", "ku"][rng.below(4)]) }
+  }
+
+  studio.add_room()
+  frames = bands.measure(studio.samples(), rate)
+  room = Room.estimate(frames)
+  true_db = empty_room_db()
+  for at in 0..frames.size { expect decibels(room.noise_at(at)[2]).is_near(true_db, 3.0) }
+}
+
+test "a recording that fades in and out doesn't make the room seem quieter" {
+  var studio = Studio(rate)
+  _ = studio.pause(700)
+  read_briskly(edit studio, 3)
+  _ = studio.pause(1_000)
+  studio.add_room()
+  samples = studio.samples()
+  fade = rate * 3 / 10
+  faded = List.filled_by(
+    samples.size,
+    at => i16(Int(samples[at]) * min(min(at, samples.size - at), fade) / fade),
+  )
+  expect hiss_db(faded, 2 * rate).is_near(empty_room_db(), 2.0)
+}
+
+test "a brief dip in the noise doesn't make the room seem quieter" {
+  var studio = Studio(rate)
+  _ = studio.pause(4_000)
+  studio.add_room()
+  var samples = studio.samples()
+  for edit sample in samples[2 * rate..2 * rate + rate / 5] { sample /= 8 }
+  expect hiss_db(samples, 2 * rate).is_near(empty_room_db(), 1.0)
 }
 
 test "the estimate follows a fan that starts" {
