@@ -26,6 +26,8 @@
 ## Other rules
 - A take needs a vowel: 60 ms of voice that's 12 dB above the room, and within 30 dB of the session's
   loud sounds. A click, a breath or a whispered word by itself isn't a take.
+- The room's noise is found if words last up to 3 s, and pauses 400 ms or more. With less pause than that,
+  a long word's faint consonants can pass for noise.
 - Digital silence counts as the room's noise only if a noise gate left no pauses to hear the room in. That's
   when most of the sound is in stretches of up to 3 s, with no steady lull of 300 ms.
 - A silence of up to 250 ms can be inside a take. Faint sounds are kept for up to 600 ms from a vowel.

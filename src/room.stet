@@ -78,17 +78,36 @@ fn has_pause(stretch: [Powers]) -> Bool {
   has_voice and lulls.any(lull => lull.size >= shortest_pause_blocks)
 }
 
-// Returns each band's tenth percentile. A window that overhangs the recording is moved inside it.
+// Returns each band's tenth percentile, but no more than its quietest pause, since long words leave
+// less than a tenth in pauses. A window that overhangs the recording is moved inside it.
 fn noise_in_window(blocks: [Powers], wanted_start: Int) -> Powers {
   start = max(min(wanted_start, blocks.size - window_blocks), 0)
   window = blocks[start..].first_items(window_blocks)
+
+  // The pause isn't looked for in the tenth at each end, where a recording may fade in or out.
+  tenth = window.size / 10
+  pause = quietest_pause(window[tenth..window.size - tenth])
+
   var noise = [least_power; band_count]
   for band in 0..band_count {
     powers = window.map(block => block[band]).sorted_by(power => power)
-    noise[band] = max(powers[powers.size / 10], least_power)
+    noise[band] = max(min(powers[tenth], pause[band]), least_power)
   }
 
   noise
+}
+
+// Returns the least power that each band stays under for as long as a pause, which is infinite if
+// there are too few blocks.
+fn quietest_pause(blocks: [Powers]) -> Powers {
+  var peaks = List<Powers>()
+  for end in shortest_pause_blocks..=blocks.size {
+    var peak = [0.0; band_count]
+    for block in blocks[end - shortest_pause_blocks..end] { peak = bands.louder_of(peak, block) }
+    peaks.push(peak)
+  }
+
+  bands.quietest(peaks)
 }
 
 // A bare room's echo starts 10 dB below the sound, and falls by 60 dB in a second.
