@@ -37,6 +37,19 @@ test "a passing noise lowers its take's score, whether it's brief or long" {
   expect noisy.signal_to_noise_db < clean.signal_to_noise_db - 6.0
 }
 
+test "a take with a rustle on both sides isn't the cleanest" {
+  var studio = Studio(rate)
+  said = read(edit studio, [("mama", -20.0), ("mama", -20.0), ("mama", -20.0), ("mama", -20.0)])
+  for at in 0..2 {
+    studio.add_hiss(
+      Span { start: said[at].end + rate / 10, end: said[at + 1].start - rate / 10 },
+      -40.0,
+    )
+  }
+
+  expect takes_in(studio.samples()).find_max_by(found => found.signal_to_noise_db) == 3
+}
+
 test "strong consonants aren't noise" {
   var studio = Studio(rate)
   _ = read(edit studio, [("ana", -20.0), ("sanah", -20.0)])
