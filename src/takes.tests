@@ -50,6 +50,43 @@ test "a take with a rustle on both sides isn't the cleanest" {
   expect takes_in(studio.samples()).find_max_by(found => found.signal_to_noise_db) == 3
 }
 
+test "noise that fills a pause counts against the takes on both sides" (
+  fills_both: Bool,
+  seed: u64,
+) {
+  var rng = random.new(seed), studio = Studio(rate, seed)
+  word = everyday_words[rng.below(everyday_words.size)]
+  said = read(edit studio, [(word, -20.0), (word, -20.0), (word, -20.0)])
+  clean = takes_in(studio.samples())
+
+  filled_count = if fills_both { 2 } else { 1 }
+  for at in 0..filled_count {
+    span = Span {
+      start: said[at].end + rng.below(rate / 5),
+      end: said[at + 1].start - rng.below(rate / 5),
+    }
+
+    noise =
+      studio.noise_in(Band { center_hz: F64(rng.between(3_000, 5_000)), octaves: 1.0 }, span.size())
+    studio.add_sound(span.start, noise, F64(rng.between(-40, -30)))
+  }
+
+  noisy = takes_in(studio.samples())
+  expect noisy.size == 3
+  for at in 0..=filled_count {
+    expect noisy[at].signal_to_noise_db < clean[at].signal_to_noise_db - 3.0
+  }
+}
+
+test "digital silence beside a take doesn't make it seem cleaner" {
+  var studio = Studio(rate)
+  said = read(edit studio, [("mama", -20.0), ("mama", -20.0)])
+  studio.add_hiss(studio.whole(), -50.0)
+  studio.mute(Span { start: 0, end: said[0].start })
+  [beside, other] = takes_in(studio.samples()) else panic("two takes")
+  expect beside.signal_to_noise_db.is_near(other.signal_to_noise_db, 1.0)
+}
+
 test "strong consonants aren't noise" {
   var studio = Studio(rate)
   _ = read(edit studio, [("ana", -20.0), ("sanah", -20.0)])
