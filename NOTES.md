@@ -33,7 +33,8 @@
 - A silence of up to 250 ms can be inside a take. Faint sounds are kept for up to 600 ms from a vowel.
 - A sound that could be an echo doesn't start a take or hold one together. A vowel's echo is taken to be no
   more than 12 dB above the quietest 40 ms since that vowel.
-- If noise fills a pause, the takes on either side get half of it each. So does padding.
+- If noise fills a pause, the takes on either side get half of it each, and it counts against both.
+  Padding is shared in the same way.
 - A word may have any number of takes. Only the number of groups has to match.
 - The word count never steers the grouping, since forcing a match would hide a skipped word.
 - The learned word pause has to give two to four takes a word on average, and the typical pause between

@@ -18,7 +18,7 @@ const pause_range = 4.0
 pub const vowel_margin = 16.0
 
 // About the power of the smallest step of a sample. Anything weaker is digital silence.
-pub const least_power = 1e-10
+const least_power = 1e-10
 
 pub type Room { noise_by_block: List<Powers> }
 

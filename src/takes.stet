@@ -4,7 +4,7 @@ import ./audio { SampleRate, Span, decibels }
 import ./bands { Powers, frame_ms, low_band }
 import ./knocks { Bursts }
 import ./padding
-import ./room { Room, least_power }
+import ./room { Room }
 import ./speech { Utterance }
 
 // One reading of a word. Positions count samples from the start of the recording.
@@ -71,6 +71,9 @@ pub spec fn clipped_count(samples: [i16], span: Span, clip_level: Int) -> Int {
 // Noise is measured for this long before and after the speech.
 const surrounding_frames = 200 / frame_ms
 
+// Where two takes meet, it's measured for only this long, to stay clear of their consonants.
+const seam_frames = 50 / frame_ms
+
 // A noise that's heard this long before the vowels and after them is no consonant.
 const flank_frames = 150 / frame_ms
 
@@ -132,7 +135,7 @@ pub fn find(
       speech: spoken[at],
       voiced: in_samples(voiced, frame_size, samples.size),
       level_db: decibels(level),
-      signal_to_noise_db: decibels(vowels / noise_power(frames, utterances, at)) - penalty_db,
+      signal_to_noise_db: decibels(vowels / noise_power(frames, room, utterances, at)) - penalty_db,
       clipped_samples: samples[bounds.start..bounds.end].count(
         sample => sample.abs() >= clip_level
       ),
@@ -187,16 +190,25 @@ fn clear_vowels(frames: [Powers], voice: [Size], bursts: Bursts, level: F64) -> 
 }
 
 // The consonants are never averaged in, or the take with the weakest ones would seem the cleanest.
-fn noise_power(frames: [Powers], utterances: [Utterance], at: Size) -> F64 {
-  Utterance { whole, voiced, .. } = utterances[at]
-  earliest = if at > 0 { utterances[at - 1].whole.end } else { 0 }
-  latest = if at + 1 < utterances.size { utterances[at + 1].whole.start } else { frames.size }
-  before = frames[earliest..whole.start].last_items(surrounding_frames)
-  after = frames[whole.end..latest].first_items(surrounding_frames)
+fn noise_power(frames: [Powers], room: Room, utterances: [Utterance], at: Size) -> F64 {
+  voiced = utterances[at].voiced
+  before = pause_before(frames, utterances, at).last_items(surrounding_frames)
+  after = pause_before(frames, utterances, at + 1).first_items(surrounding_frames)
+
+  // The room is still heard under the word if its pauses were silenced or cut off.
+  around = bands.louder_of(bands.mean(before + after), room.noise_at(voiced.start))
 
   // A noise that lasts little longer than the word was kept as part of it, and isn't in the pauses.
   // It shows as a floor that the word never drops below.
   flanked = frames[max(voiced.start - flank_frames, 0)..min(voiced.end + flank_frames, frames.size)]
-  noise = bands.louder_of(bands.mean(before + after), bands.quietest(flanked))
-  max(bands.total(noise), least_power)
+  bands.total(bands.louder_of(around, bands.quietest(flanked)))
+}
+
+// Returns the pause before an utterance, or after the last. If noise filled it, and was kept as the
+// speech on either side, this is the noise where the two meet.
+fn pause_before(frames: [Powers], utterances: [Utterance], at: Size) -> [Powers] {
+  start = utterances.get(at - 1)?.whole.end else 0
+  end = utterances.get(at)?.whole.start else frames.size
+  is_filled = start == end and 0 < at < utterances.size
+  if is_filled { frames[..end].last_items(seam_frames) } else { frames[start..end] }
 }

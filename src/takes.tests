@@ -30,11 +30,15 @@ test "the level is that of the vowels, whatever lies between them" {
 
 test "a passing noise lowers its take's score, whether it's brief or long" {
   var studio = Studio(rate)
-  said = read(edit studio, [("t'ika", -20.0), ("t'ika", -20.0)])
+  said = read(edit studio, [("t'ika", -20.0), ("t'ika", -20.0), ("t'ika", -20.0)])
   overhang = rate * each(200, 450, 800) / 1_000
   studio.add_hiss(Span { start: said[0].start - overhang, end: said[0].end + overhang }, -46.0)
-  [noisy, clean] = takes_in(studio.samples()) else panic("two takes")
+  [noisy, next, clean] = takes_in(studio.samples()) else panic("three takes")
   expect noisy.signal_to_noise_db < clean.signal_to_noise_db - 6.0
+
+  // The longest noise fills the pause, so some of it is saved with the next take too.
+  is_shared = next.speech.start < said[0].end + overhang
+  expect noisy.signal_to_noise_db < next.signal_to_noise_db - (if is_shared { 3.0 } else { 6.0 })
 }
 
 test "a take with a rustle on both sides isn't the cleanest" {
@@ -83,6 +87,10 @@ test "digital silence beside a take doesn't make it seem cleaner" {
   said = read(edit studio, [("mama", -20.0), ("mama", -20.0)])
   studio.add_hiss(studio.whole(), -50.0)
   studio.mute(Span { start: 0, end: said[0].start })
+  if each(false, true) {
+    studio.mute(Span { start: said[0].end, end: said[0].end + rate / 3 })
+  }
+
   [beside, other] = takes_in(studio.samples()) else panic("two takes")
   expect beside.signal_to_noise_db.is_near(other.signal_to_noise_db, 1.0)
 }
