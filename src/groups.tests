@@ -22,6 +22,12 @@ expect group_sizes([500, 500, 1_500, 500, 500, 300_000, 500, 500]) == [3, 3, 3]
 // Noise that fills a pause.
 expect group_sizes([0, 500, 1_500, 500, 500, 1_500, 500, 500]) == [3, 3, 3]
 
+// Noise or an echo that fills most of them.
+expect group_sizes([0, 0, 900, 0, 40, 900, 0, 0]) == [3, 3, 3]
+
+// A speaker who needs longer to find some words than others.
+expect group_sizes([500, 500, 1_200, 500, 500, 3_000, 500, 500, 4_000, 500, 500]) == [3, 3, 3, 3]
+
 // An even pace says nothing about where words end.
 expect group_sizes([800, 800, 800, 800, 800]) == [6]
 expect group_sizes([800, 850, 900, 780, 820]) == [6]
