@@ -58,3 +58,15 @@ test "a speaker whose pauses vary is still understood" (seed: u64, words: WordCo
 
   expect group_sizes(pauses) == List.filled(words, 3)
 }
+
+test "a speaker who always pauses twice as long between words is understood" (seed: u64) {
+  var rng = random.new(seed), pauses = List<Size>()
+  (words, filled_share) = (rng.between(2, 12), rng.float())
+  for at in 1..3 * words {
+    between_takes = if rng.chance(filled_share) { 0 } else { rng.between(0, 600) }
+    between_words = rng.between(1_200, 2_000) * [1, 1, 4, 100][rng.below(4)]
+    pauses.push(if at % 3 == 0 { between_words } else { between_takes })
+  }
+
+  expect group_sizes(pauses) == List.filled(words, 3)
+}
