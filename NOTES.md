@@ -38,7 +38,8 @@
 - A word may have any number of takes. Only the number of groups has to match.
 - The word count never steers the grouping, since forcing a match would hide a skipped word.
 - The learned word pause has to give two to four takes a word on average, and the typical pause between
-  words has to be 1.5 times the typical one between takes. Otherwise the session is one group.
+  words has to be 1.5 times the typical one between takes. Otherwise the session is one group. If several
+  lengths of pause are each 1.5 times the next shorter, the one that comes nearest to three takes a word is used.
 - Among unclipped takes, or among clipped ones, a doubtful take loses. That's one that touches an end of
   the recording, or is under 2/3 or over 3/2 of its group's median length. Then fewer clipped samples
   win, then the better signal-to-noise ratio, and then the earlier take.

@@ -12,23 +12,29 @@ const least_contrast = 1.5
 // out.
 //
 // It's at the widest step between two lengths of pause. Only the steps that give two to four takes
-// a word on average are tried, so that a break for tea isn't mistaken for the only new word.
+// a word on average are tried, so that a break for tea isn't mistaken for the only new word. If
+// several of them are clear, it's at the one that comes nearest to three takes in every word.
 pub fn learn_word_pause(pauses: [Size]) -> Int? {
   claim if result is some(shortest) { shortest > 0 }
 
   sorted = pauses.sorted()
   take_count = pauses.size + 1
-  var widest: Size? = none
-  for first_long in 1..sorted.size {
+  steps = List.filled_by(sorted.size, at => at).filter(first_long => {
     group_count = take_count - first_long
-    if not 2 * group_count <= take_count <= 4 * group_count { continue }
-    if widest is some(best) and step_at(sorted, best) >= step_at(sorted, first_long) { continue }
-    widest = first_long
-  }
+    2 * group_count <= take_count <= 4 * group_count
+  })
 
-  at = try widest
+  clear_steps = steps.filter(step => step_at(sorted, step) >= least_contrast)
+  most_regular =
+    clear_steps.min_by(step => (irregularity(pauses, sorted[step]), -step_at(sorted, step)))
+  at = try (most_regular else steps.max_by(step => step_at(sorted, step)))
   contrast = ratio(sorted[(at + sorted.size) / 2], sorted[at / 2])
   if contrast >= least_contrast and sorted[at] > sorted[at - 1] { sorted[at] } else { none }
+}
+
+// Counts the takes that the words would have too many or too few.
+fn irregularity(pauses: [Size], word_pause: Int) -> Int {
+  split(pauses, word_pause).sum(group => (group.size() - 3).abs())
 }
 
 fn step_at(sorted: [Size], at: Size) -> F64 { ratio(sorted[at], sorted[at - 1]) }

@@ -16,6 +16,9 @@ expect group_sizes([1_500, 1_800, 4_000, 1_600, 1_400]) == [3, 3]
 // A retake, and a take that's missing.
 expect group_sizes([500, 600, 550, 2_000, 500, 1_800, 450, 500]) == [4, 2, 3]
 
+// A retake after a moment's thought.
+expect group_sizes([500, 500, 900, 2_500, 500, 500, 2_500, 500, 500]) == [4, 3, 3]
+
 // A break for tea.
 expect group_sizes([500, 500, 1_500, 500, 500, 300_000, 500, 500]) == [3, 3, 3]
 
