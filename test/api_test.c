@@ -112,10 +112,30 @@ static void test_knock(bool is_in_both) {
   free(samples);
 }
 
+// Returns the processor time that it takes to survey 20 minutes of hiss at 16 kHz.
+static clock_t time_to_survey(int peak) {
+  size_t size = 20 * 60 * 16000;
+  int16_t *samples = malloc(size * sizeof *samples);
+  assert(samples);
+  for (size_t at = 0; at < size; at++) samples[at] = (int16_t)(rand() % (2 * peak + 1) - peak);
+
+  wordtrim_Settings settings = wordtrim_default_settings();
+  clock_t began = clock();
+  wordtrim_SurveyOrProblem result = wordtrim_survey((wordtrim_I16Slice){samples, size}, 16000, &settings);
+  clock_t taken = clock() - began;
+  assert(result.kind == wordtrim_SurveyOrProblem_ok && result.ok.takes.size == 0);
+  wordtrim_drop_Survey(&result.ok);
+  free(samples);
+  return taken;
+}
+
+static void test_silence_is_quick(void) { assert(time_to_survey(0) < 4 * time_to_survey(20)); }
+
 int main(void) {
   test_refusals();
   test_knock(false);
   test_knock(true);
+  test_silence_is_quick();
   test_session(1);
   test_session(900);  // This is an hour.
 }
