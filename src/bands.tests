@@ -37,3 +37,11 @@ test "a short last frame is measured too" {
   expect measure(List.filled(80, i16(1)), 8_000).size == 2
   expect measure(List.filled(81, i16(1)), 8_000).size == 3
 }
+
+test "no band decays toward the subnormal numbers in digital silence" (
+  rate: SampleRate,
+  offset: i16,
+) {
+  frames = measure(tone(300.0, rate) + List.filled(rate / 2, offset), rate)
+  expect quietest(frames).all(power => power > 1e-100)
+}
