@@ -58,9 +58,11 @@ pub fn measure(samples: [i16], rate: SampleRate) -> List<Powers> {
   var frames = List<Powers>()
   first = samples.first() else return frames
 
-  // Starting from the first sample keeps a recorder's DC offset from looking like a click. The half
-  // keeps the filters from decaying into subnormal numbers, which are slow, in digital silence.
+  // Starting from the first sample keeps a recorder's DC offset from looking like a click. In
+  // digital silence the filters would decay into subnormal numbers, which are slow. The half keeps
+  // the low cuts from that, and the bias does the same for the high cuts.
   origin = F64(first) + 0.5
+  bias = 1e-20
   var low_cuts = per_band(band => Filter(:above, edges_hz[band], rate))
   var high_cuts = per_band(band => Filter(:below, edges_hz[band + 1], rate))
 
@@ -69,7 +71,7 @@ pub fn measure(samples: [i16], rate: SampleRate) -> List<Powers> {
     for sample in samples[start..min(start + size, samples.size)] {
       input = (F64(sample) - origin) / full_scale
       for band in 0..band_count {
-        output = high_cuts[band].step(low_cuts[band].step(input))
+        output = high_cuts[band].step(low_cuts[band].step(input) + bias)
         sums[band] += output * output
       }
     }
