@@ -61,6 +61,19 @@ class TrimWords(unittest.TestCase):
         self.assert_refused(self.trim("1s"), "whole number", code=2)
         self.assertEqual(self.trim("1000").returncode, 0)
 
+    def assert_session_is_kept(self, path):
+        (self.folder / "words.txt").write_text(WORDS)
+        before = sorted(self.folder.rglob("*"))
+        command = [PROGRAM, path, "words.txt", "."]
+        run = subprocess.run(command, cwd=self.folder, capture_output=True, text=True)
+        self.assertTrue((self.folder / path).read_bytes() == SESSION)
+        self.assert_refused(run, "is the session")
+        self.assertEqual(sorted(self.folder.rglob("*")), before)
+
+    def test_keeps_a_session_that_has_the_name_of_a_word(self):
+        (self.folder / "0003.wav").write_bytes(SESSION)
+        self.assert_session_is_kept("0003.wav")
+
     def test_refuses_other_files(self):
         self.assert_refused(self.trim(session=b"hello"), "isn't a WAV file")
         self.assert_refused(self.trim(session=SESSION[:30]), "cut short")
