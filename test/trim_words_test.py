@@ -1,5 +1,6 @@
 """Runs the C caller on the demo's session. hosts.sh passes the paths of the two."""
 import array
+import os
 import pathlib
 import subprocess
 import sys
@@ -73,6 +74,15 @@ class TrimWords(unittest.TestCase):
     def test_keeps_a_session_that_has_the_name_of_a_word(self):
         (self.folder / "0003.wav").write_bytes(SESSION)
         self.assert_session_is_kept("0003.wav")
+
+    def test_keeps_the_session_under_any_other_name(self):
+        session = self.folder / "in.wav"
+        for name in ["0001.wav", "0002.wav", "0003.wav", "0004.wav"]:
+            for make_link in [os.link, os.symlink]:
+                session.write_bytes(SESSION)
+                make_link(session, self.folder / name)
+                self.assert_session_is_kept("in.wav")
+                (self.folder / name).unlink()
 
     def test_refuses_other_files(self):
         self.assert_refused(self.trim(session=b"hello"), "isn't a WAV file")
