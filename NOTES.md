@@ -58,3 +58,4 @@
 - A word whose peak would pass -1 dB is left softer than the others.
 - A recording with no speech has no groups, and so matches only an empty word list.
 - The C caller skips blank lines in the word list, and replaces files of the same name in its folder.
+  If one of those is the session itself, it saves nothing.

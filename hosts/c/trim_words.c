@@ -4,6 +4,7 @@
 #include "wordtrim.h"
 #include <err.h>
 #include <errno.h>
+#include <limits.h>
 #include <math.h>
 #include <stdio.h>
 #include <stdlib.h>
@@ -72,6 +73,36 @@ static void explain(wordtrim_Problem problem, Wav session, WordList list,
   }
 }
 
+typedef struct {
+  char name[32], path[PATH_MAX];
+} WordFile;
+
+static WordFile word_file(const char *folder, size_t at) {
+  WordFile file;
+  snprintf(file.name, sizeof file.name, "%04zu.wav", at + 1);
+  if (snprintf(file.path, sizeof file.path, "%s/%s", folder, file.name) >= PATH_MAX) {
+    errx(1, "%s: its name is too long", folder);
+  }
+
+  return file;
+}
+
+// Recorders number their files too, so a word's file could be the recording itself.
+static bool spares_session(const char *session_path, const char *folder, size_t word_count) {
+  struct stat session, target;
+  if (stat(session_path, &session) != 0) err(1, "%s", session_path);
+
+  for (size_t at = 0; at < word_count; at++) {
+    WordFile file = word_file(folder, at);
+    if (stat(file.path, &target) == 0 && target.st_dev == session.st_dev && target.st_ino == session.st_ino) {
+      warnx("%s is the session, so nothing was saved", file.path);
+      return false;
+    }
+  }
+
+  return true;
+}
+
 static void save_words(wordtrim_WordList words, Wav session, WordList list, const char *folder) {
   if (mkdir(folder, 0777) != 0 && errno != EEXIST) err(1, "%s", folder);
 
@@ -79,13 +110,10 @@ static void save_words(wordtrim_WordList words, Wav session, WordList list, cons
   for (size_t at = 0; at < words.size; at++) {
     wordtrim_Word word = words.data[at];
     wordtrim_Span bounds = word.chosen.bounds;
-    char name[32], path[strlen(folder) + 1 + sizeof name];
-    snprintf(name, sizeof name, "%04zu.wav", at + 1);
-    snprintf(path, sizeof path, "%s/%s", folder, name);
-
+    WordFile file = word_file(folder, at);
     Wav clip = {session.samples + bounds.start, (size_t)(bounds.end - bounds.start), session.rate};
-    if (!wav_write(path, clip)) err(1, "%s", path);
-    printf("%s\t%s\t%d/%d\t%.2f\t%.2f\t%.0f\t%+.1f\t%lld\n", name, list.words[at],
+    if (!wav_write(file.path, clip)) err(1, "%s", file.path);
+    printf("%s\t%s\t%d/%d\t%.2f\t%.2f\t%.0f\t%+.1f\t%lld\n", file.name, list.words[at],
            (int)word.take_number + 1, (int)word.take_count, (double)bounds.start / session.rate,
            (double)bounds.end / session.rate, word.chosen.signal_to_noise_db,
            20 * log10((double)word.gain / wordtrim_unity_gain),
@@ -112,9 +140,10 @@ int main(int argc, char **argv) {
 
   wordtrim_MutableI16Slice samples = {session.samples, session.size};
   wordtrim_WordListOrProblem result = wordtrim_trim(samples, session.rate, (int64_t)list.size, &settings);
-  bool is_trimmed = result.kind == wordtrim_WordListOrProblem_ok;
-  if (is_trimmed) {
-    save_words(result.ok, session, list, argv[3]);
+  bool is_saved = false;
+  if (result.kind == wordtrim_WordListOrProblem_ok) {
+    is_saved = spares_session(argv[1], argv[3], list.size);
+    if (is_saved) save_words(result.ok, session, list, argv[3]);
     wordtrim_drop_WordList(&result.ok);
   } else {
     explain(result.failed, session, list, &settings);
@@ -123,5 +152,5 @@ int main(int argc, char **argv) {
   for (size_t at = 0; at < list.size; at++) free(list.words[at]);
   free(list.words);
   free(session.samples);
-  return is_trimmed ? 0 : 1;
+  return is_saved ? 0 : 1;
 }
