@@ -21,7 +21,7 @@ class TrimWords(unittest.TestCase):
 
     def trim(self, *more, session=SESSION, words=WORDS):
         (self.folder / "in.wav").write_bytes(session)
-        (self.folder / "words.txt").write_text(words)
+        (self.folder / "words.txt").write_text(words, encoding="utf-8")
         command = [PROGRAM, "in.wav", "words.txt", "out", *more]
         return subprocess.run(command, cwd=self.folder, capture_output=True, text=True)
 
@@ -50,6 +50,11 @@ class TrimWords(unittest.TestCase):
         session = SESSION[:36] + b"LIST\3\0\0\0abc\0" + SESSION[36:]
         run = self.trim(session=session, words=WORDS.replace("\n", "\r\n \r\n"))
         self.assertEqual((run.returncode, run.stdout), (0, self.trim().stdout))
+
+    def test_skips_a_byte_order_mark(self):
+        for start in ["\ufeff", "\ufeff\r\n"]:
+            run = self.trim(words=start + WORDS)
+            self.assertEqual((run.returncode, run.stdout), (0, self.trim().stdout))
 
     def test_shows_the_groups_when_a_word_is_missing(self):
         run = self.trim(words=WORDS + "yaku\n")
