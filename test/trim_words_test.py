@@ -1,5 +1,6 @@
 """Runs the C caller on the demo's session. hosts.sh passes the paths of the two."""
 import array
+import itertools
 import os
 import pathlib
 import subprocess
@@ -55,6 +56,12 @@ class TrimWords(unittest.TestCase):
         for start in ["\ufeff", "\ufeff\r\n"]:
             run = self.trim(words=start + WORDS)
             self.assertEqual((run.returncode, run.stdout), (0, self.trim().stdout))
+
+    def test_reads_the_same_words_from_any_editor(self):
+        table = self.trim().stdout
+        for mark, newline, ends in itertools.product(["", "\ufeff"], ["\n", "\r\n", "\r"], [0, 1]):
+            words = mark + newline.join(WORDS.split()) + newline * ends
+            self.assertEqual(self.trim(words=words).stdout, table, repr(words))
 
     def test_shows_the_groups_when_a_word_is_missing(self):
         run = self.trim(words=WORDS + "yaku\n")
