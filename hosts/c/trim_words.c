@@ -23,10 +23,12 @@ static WordList read_word_list(const char *path) {
   WordList list = {0};
   char *line = NULL;
   for (size_t capacity = 0; getline(&line, &capacity, file) >= 0;) {
-    line[strcspn(line, "\r\n")] = 0;
-    if (line[strspn(line, " \t")] == 0) continue;
-    list.words = realloc(list.words, (list.size + 1) * sizeof *list.words);
-    if (!list.words || !(list.words[list.size++] = strdup(line))) err(1, "%s", path);
+    char *text = strncmp(line, "\xef\xbb\xbf", 3) == 0 ? line + 3 : line;  // A byte order mark.
+    for (char *word = strtok(text, "\r\n"); word; word = strtok(NULL, "\r\n")) {
+      if (word[strspn(word, " \t")] == 0) continue;
+      list.words = realloc(list.words, (list.size + 1) * sizeof *list.words);
+      if (!list.words || !(list.words[list.size++] = strdup(word))) err(1, "%s", path);
+    }
   }
 
   if (ferror(file)) err(1, "%s", path);
