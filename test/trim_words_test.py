@@ -96,6 +96,15 @@ class TrimWords(unittest.TestCase):
                 self.assert_session_is_kept("in.wav")
                 (self.folder / name).unlink()
 
+    def test_fails_if_the_table_is_lost(self):
+        self.trim()
+        command = ["stdbuf", "-oL", PROGRAM, "in.wav", "words.txt", "out"]
+        env = {**os.environ, "ASAN_OPTIONS": "verify_asan_link_order=0:detect_leaks=0"}
+        with open("/dev/full", "w") as full:
+            run = subprocess.run(command, cwd=self.folder, env=env, stdout=full, stderr=subprocess.PIPE)
+        self.assertEqual(run.returncode, 1)
+        self.assertIn(b"standard output", run.stderr)
+
     def test_refuses_other_files(self):
         self.assert_refused(self.trim(session=b"hello"), "isn't a WAV file")
         self.assert_refused(self.trim(session=SESSION[:30]), "cut short")
