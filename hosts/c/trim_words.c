@@ -122,7 +122,7 @@ static void save_words(wordtrim_WordList words, Wav session, WordList list, cons
            (long long)word.chosen.clipped_samples);
   }
 
-  if (fflush(stdout) != 0) err(1, "standard output");
+  if (fflush(stdout) != 0 || ferror(stdout)) err(1, "standard output");
 }
 
 int main(int argc, char **argv) {
