@@ -1,6 +1,16 @@
 # Notes
 
 ## Open questions
+- **Should a session be refused when its groups' sizes suggest that words have shifted?** It isn't, since a
+  word may have any number of takes. But one long hesitation and one hurried word pause cancel out, as in
+  groups of 2, 1, 3 and 6 takes, and each word between them is saved under the wrong entry.
+- **Should a take be divided at a breath?** A breath or a click in a pause of up to 600 ms joins two readings,
+  since it looks like the middle of *misk'i*. If all three are joined, they're saved as one word. Dividing
+  them would split such words, so README.md asks for longer pauses.
+- **Should a rustle that ends with the word, or near it, count as noise?** It passes for a consonant, so its
+  take can win. Comparing a word's takes could show it, but would favor the one with the weakest consonants.
+- **Should a take lose if the sound just before it is a knock that passed for a take or a vowel?** It may have
+  lost its opening to that knock, and `has_knock` stays false. Flagging it would flag whole takes too.
 - **Is rule 1 close enough as it is?** It falls short in two ways, which README.md gives. A consonant needs a
   margin of 6 to 12 dB over the room's noise to be found reliably, and a weak, low one can pass for a room's
   echo. Trusting fainter sounds in an echo made more takes run together, so both were left.
@@ -33,8 +43,8 @@
 - A silence of up to 250 ms can be inside a take. Faint sounds are kept for up to 600 ms from a vowel.
 - A sound that could be an echo doesn't start a take or hold one together. A vowel's echo is taken to be no
   more than 12 dB above the quietest 40 ms since that vowel.
-- If noise fills a pause, the takes on either side get half of it each, and it counts against both.
-  Padding is shared in the same way.
+- If noise fills a pause of over 600 ms from vowel to vowel, the takes on either side get half of it each, and
+  it counts against both. Padding is shared in the same way.
 - A word may have any number of takes. Only the number of groups has to match.
 - The word count never steers the grouping, since forcing a match would hide a skipped word.
 - The learned word pause has to give two to four takes a word on average, and the typical pause between

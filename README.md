@@ -57,10 +57,16 @@ bool print_words(int16_t *samples, size_t size, int rate, int word_count) {
 | `level_db` | -23 | The level that each word's vowels are brought to, if its peak allows |
 | `clip_level` | 32,700 | A sample of this magnitude counts as clipped |
 
-Ask speakers to pause for about half a second between takes, and twice that or more between words. A
-room with a strong echo needs a second between takes, or they run together. Have someone listen to any
-word whose `take_count` isn't 3, whose `clipped_samples` isn't 0 or whose `has_knock` is true. An hour at
-48 kHz takes about 3 s.
+Ask speakers to pause for about three quarters of a second between takes, and twice that or more between
+words. Half a second will do only if it's quiet, since a breath in a pause of up to 600 ms joins two takes. A
+room with a strong echo needs a second between takes, or they run together. An hour at 48 kHz takes about 3 s.
+
+Have someone listen to any word whose `take_count` isn't 3, whose `clipped_samples` isn't 0 or whose
+`has_knock` is true. If one word has too few takes and another too many, listen to those between them too,
+since they may all have moved by one entry.
+
+A take's noise is measured in the pauses around it, or as a floor that lasts from before the word until after
+it. A rustle that starts and ends with the word, or only touches it, passes for a consonant and isn't counted.
 
 ## Faint consonants
 A pop or a breath is kept if it's 6 dB above a room's hiss or rumble, or 12 dB above a noise in its own low
@@ -104,8 +110,8 @@ so are quicker ones, which become clicks.
 | Missed, at most | 20% | 10% | 3% | 2% |
 
 A knock in a word with a stressed vowel, or only one, can leave the level about 2 dB off. If it hides most
-of that vowel, the level can be off by 5 dB, or by nearly as much as the stress. A knock can also split a take,
-join two or pass for one, which `take_count` shows.
+of that vowel, the level can be off by 5 dB or as much as the stress, and rarely by more, up to about 10 dB.
+A knock can also split a take, join two or pass for one, which `take_count` shows.
 
 A sound that's as loud as a knock and never holds steady is taken for one. That can be a breath, the echo of
 a take that was over 20 dB louder, or a stressed vowel of about 80 ms that swells or fades all the way through.
