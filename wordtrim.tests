@@ -443,12 +443,17 @@ fn last_take_after(knock: Knock, is_whole: Bool, seed: u64) -> LastTake {
 
   // The second knock can also cost the last take its opening, and then it's spoiled like the
   // others.
-  if found.takes[2].speech.start > stretch(last.start, 0, 50).end {
-    expect found.takes[2].has_knock
-    return :lacks_its_opening
-  }
+  // It has to be flagged if it lost more than the unfaded padding, and may be from half of that.
+  lost_ms = (found.takes[2].speech.start - last.start) * 1_000 / rate
+  if lost_ms > 50 { expect found.takes[2].has_knock }
+  if lost_ms > 25 and found.takes[2].has_knock { return :lacks_its_opening }
 
   if found.takes[group.best].speech.end >= last.end { :wins } else { :loses }
+}
+
+test "a take that loses 40 ms of its opening to a knock is flagged" {
+  knock = Knock { shape: :rattle, pitch: 10, extra_db: 8 }
+  expect last_take_after(knock, true, 4_616_368_059_780_800_896) == :lacks_its_opening
 }
 
 test "two knocked takes lose to a whole reading, and beat a false start" (

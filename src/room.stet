@@ -8,6 +8,7 @@ const block_frames = 100 / frame_ms
 // Five seconds of reading always has some pauses in it.
 const window_blocks = 50
 
+// Even with many suffixes, a word lasts no more than three seconds.
 const longest_word_blocks = 30
 
 // A pause stays within 6 dB of its quietest for 300 ms.
