@@ -4,24 +4,15 @@
 - **Should a session be refused when its groups' sizes suggest that words have shifted?** It isn't, since a
   word may have any number of takes. But one long hesitation and one hurried word pause cancel out, as in
   groups of 2, 1, 3 and 6 takes, and each word between them is saved under the wrong entry.
-- **Should a take be divided at a breath?** A breath or a click in a pause of up to 600 ms joins two readings,
-  since it looks like the middle of *misk'i*. If all three are joined, they're saved as one word. Dividing
-  them would split such words, so README.md asks for longer pauses.
-- **Should a rustle that ends with the word, or near it, count as noise?** It passes for a consonant, so its
-  take can win. Comparing a word's takes could show it, but would favor the one with the weakest consonants.
-- **Should a take lose if the sound just before it is a knock that passed for a take or a vowel?** It may have
-  lost its opening to that knock, and `has_knock` stays false. Flagging it would flag whole takes too.
-- **Is rule 1 close enough as it is?** It falls short in two ways, which README.md gives. A consonant needs a
-  margin of 6 to 12 dB over the room's noise to be found reliably, and a weak, low one can pass for a room's
-  echo. Trusting fainter sounds in an echo made more takes run together, so both were left.
 - **Should a very strong pop count toward its word's level?** It does, since a word with no knock has to get
   the level that it had before knocks were looked for. But a pop 12 dB above the vowels, or a click that
   passes for one, leaves a brisk word about 7 dB soft. Leaving them out would change the level of such words.
 
 ## Rules that must always hold
-1. A breathy or popped consonant is never trimmed off its word, with two limits. One that's no louder than
-   the room's noise can't be found. And a take's start doesn't move to save one from a knock, so a loud
-   knock just before a word can take its opening pop or breath with it.
+1. A breathy or popped consonant is never trimmed off its word, with three limits. It needs a margin over
+   the room's noise: 6 dB over hiss or rumble, and 12 dB over a noise in its own low band. A weak, low one can
+   pass for a room's echo. And a take's start doesn't move to save one from a knock, so a loud knock just
+   before a word can take its opening pop or breath with it.
 2. Takes never overlap.
 3. Fades touch only the outer half of the padding, never the detected speech.
 4. A clipped take is never preferred to an unclipped one, even one with a knock.

@@ -58,15 +58,17 @@ bool print_words(int16_t *samples, size_t size, int rate, int word_count) {
 | `clip_level` | 32,700 | A sample of this magnitude counts as clipped |
 
 Ask speakers to pause for about three quarters of a second between takes, and twice that or more between
-words. Half a second will do only if it's quiet, since a breath in a pause of up to 600 ms joins two takes. A
-room with a strong echo needs a second between takes, or they run together. An hour at 48 kHz takes about 3 s.
+words. Half a second will do only if it's quiet. A take isn't divided at a breath or a click, so one in a pause
+of up to 600 ms joins two readings, and if all three are joined, they're saved as one word. A room with a strong
+echo needs a second between takes, or they run together. An hour at 48 kHz takes about 3 s.
 
 Have someone listen to any word whose `take_count` isn't 3, whose `clipped_samples` isn't 0 or whose
 `has_knock` is true. If one word has too few takes and another too many, listen to those between them too,
 since they may all have moved by one entry.
 
 A take's noise is measured in the pauses around it, or as a floor that lasts from before the word until after
-it. A rustle that starts and ends with the word, or only touches it, passes for a consonant and isn't counted.
+it. A rustle that starts and ends with the word, or only touches it, passes for a consonant and isn't counted,
+so its take can win.
 
 ## Faint consonants
 A pop or a breath is kept if it's 6 dB above a room's hiss or rumble, or 12 dB above a noise in its own low
@@ -98,7 +100,7 @@ These knocks are missed, so their take can still win:
 - Some that die away by less than about 16 dB in 40 ms, and a few that are quicker, as the table below shows.
 - One in a pause, too far from the word to be part of its speech or to hide its opening.
 - One just before a word that passes for a take, or for a vowel of the take before. The word's opening pop
-  or breath can go with it.
+  or breath can go with it, and `has_knock` stays false.
 
 Low noise swells and dips by chance, so a knock of it can seem steady, or as short as a pop, however it
 dies away. This is how many are missed of those in a band around 80, 150 or 400 Hz, taken together, that start
