@@ -509,3 +509,28 @@ test "the stub of a take that the recording cuts off doesn't beat the only whole
   expect found.takes.size == 2
   expect found.groups.map(group => group.best) == [0]
 }
+
+const entries = ["tanta", "thanta", "t'anta", "misk'i", "yaku"]
+const paced = Settings { word_pause_ms: 1_200 }
+
+// Reads each entry that many times, with 750 ms between takes and 1,800 ms between groups.
+fn session_of(take_counts: [Int]) -> List<i16> {
+  var studio = Studio(rate)
+  for at, count in take_counts {
+    for number in 0..count {
+      _ = studio.pause(if number == 0 { 1_800 } else { 750 })
+      _ = studio.say(entries[at])
+    }
+  }
+
+  _ = studio.pause(750)
+  studio.add_room()
+  studio.samples()
+}
+
+test "a session whose words have shifted is refused" {
+  before = session_of([2, 1, 3, 6])
+  var samples = copy before
+  expect trim(edit samples, rate, 4, paced) fails _
+  expect samples == before
+}
