@@ -26,6 +26,9 @@ pub data Settings {
   // A sample of this magnitude or more counts as clipped, from 1 to 32,767. The default is a little
   // under full scale, which some recorders never quite reach.
   clip_level: Int = 32_700,
+  // Whether to trim a session in which one group has a single take and another has five or more.
+  // Listen to it first, since its words may have shifted. This never excuses a wrong count.
+  accept_uneven: Bool = false,
 }
 
 export fn default_settings() -> Settings { Settings {} }
@@ -171,6 +174,13 @@ export fn trim(
       and settings.are_valid()
       and survey(old samples, sample_rate, settings).groups.size == word_count)
   claim if fails { samples == old samples }
+
+  // Unless it's accepted, no word that was read once is returned with one read five times or more.
+  claim if succeeds and not settings.accept_uneven {
+    every word in result {
+      every other in result { word.take_count != 1 or other.take_count < 5 }
+    }
+  }
 
   // The words are the survey's best takes, so its claims hold of them.
   claim if succeeds {

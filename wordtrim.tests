@@ -78,8 +78,13 @@ test "a setting at either end of its range is accepted" {
   }
 }
 
-expect default_settings()
-  == Settings { word_pause_ms: none, padding_ms: 100, level_db: -23.0, clip_level: 32_700 }
+expect default_settings() == Settings {
+  word_pause_ms: none,
+  padding_ms: 100,
+  level_db: -23.0,
+  clip_level: 32_700,
+  accept_uneven: false,
+}
 
 test "the chosen takes come out whole, at the same level, and nothing else changes" {
   (before, said) = session()
