@@ -1,9 +1,6 @@
 # Notes
 
 ## Open questions
-- **Should a session be refused when its groups' sizes suggest that words have shifted?** It isn't, since a
-  word may have any number of takes. But one long hesitation and one hurried word pause cancel out, as in
-  groups of 2, 1, 3 and 6 takes, and each word between them is saved under the wrong entry.
 - **Should a very strong pop count toward its word's level?** It does, since a word with no knock has to get
   the level that it had before knocks were looked for. But a pop 12 dB above the vowels, or a click that
   passes for one, leaves a brisk word about 7 dB soft. Leaving them out would change the level of such words.
@@ -16,13 +13,16 @@
 2. Takes never overlap.
 3. Fades touch only the outer half of the padding, never the detected speech.
 4. A clipped take is never preferred to an unclipped one, even one with a knock.
-5. If the number of groups differs from the number of words, no sample is changed.
+5. If the number of groups differs from the number of words, the session is refused. A refused session has no
+   sample changed and no file saved.
 6. Nothing outside the chosen takes is changed.
 7. Evening out the levels never makes a word clip.
 8. A loud knock that dies away never makes a take seem cleaner than it would without it, apart from those
    that README.md lists.
 9. Stressing a vowel never makes a take count as knocked, if the word's vowels last 80 ms or more and the
    stressed one is up to 10 dB above the others. A sound that could be either is taken for a vowel.
+10. A session with a group of one take and a group of five or more is never trimmed unless `accept_uneven` is
+    on. No other session is refused for its groups' sizes.
 
 ## Other rules
 - A take needs a vowel: 60 ms of voice that's 12 dB above the room, and within 30 dB of the session's
@@ -36,7 +36,7 @@
   more than 12 dB above the quietest 40 ms since that vowel.
 - If noise fills a pause of over 600 ms from vowel to vowel, the takes on either side get half of it each, and
   it counts against both. Padding is shared in the same way.
-- A word may have any number of takes. Only the number of groups has to match.
+- Apart from rule 10, a word may have any number of takes.
 - The word count never steers the grouping, since forcing a match would hide a skipped word.
 - The learned word pause has to give two to four takes a word on average, and the typical pause between
   words has to be 1.5 times the typical one between takes. Otherwise the session is one group. If several

@@ -23,7 +23,8 @@ file      word      take      start_s   end_s     snr_db    gain_db   clipped
 0003.wav  t'anta    1/3       9.82      10.66     28        +4.8      0
 0004.wav  misk'i    3/3       17.16     18.12     34        -1.2      0
 ```
-If the groups don't match the word list, it saves nothing, and lists where each group starts. A fourth
+If the groups don't match the word list, it saves nothing, and lists where each group starts. It does the
+same if [words may have shifted](#words-that-have-shifted), and names the two groups that show it. A fourth
 argument sets the pause that starts a new word, in milliseconds.
 
 ## Call it
@@ -48,7 +49,7 @@ bool print_words(int16_t *samples, size_t size, int rate, int word_count) {
   return true;
 }
 ```
-`wordtrim_survey` returns every take and group, and changes nothing. Use it to see why a count was wrong.
+`wordtrim_survey` returns every take and group, and changes nothing. Use it to see why a session was refused.
 
 | Setting | Default | Meaning |
 |-|-|-|
@@ -56,6 +57,7 @@ bool print_words(int16_t *samples, size_t size, int rate, int word_count) {
 | `padding_ms` | 100 | How much to keep on each side of the speech. Its outer half is faded |
 | `level_db` | -23 | The level that each word's vowels are brought to, if its peak allows |
 | `clip_level` | 32,700 | A sample of this magnitude counts as clipped |
+| `accept_uneven` | off | Trim a session even if its words may have shifted |
 
 Ask speakers to pause for about three quarters of a second between takes, and twice that or more between
 words. Half a second will do only if it's quiet. A take isn't divided at a breath or a click, so one in a pause
@@ -63,12 +65,23 @@ of up to 600 ms joins two readings, and if all three are joined, they're saved a
 echo needs a second between takes, or they run together. An hour at 48 kHz takes about 3 s.
 
 Have someone listen to any word whose `take_count` isn't 3, whose `clipped_samples` isn't 0 or whose
-`has_knock` is true. If one word has too few takes and another too many, listen to those between them too,
-since they may all have moved by one entry.
+`has_knock` is true.
 
 A take's noise is measured in the pauses around it, or as a floor that lasts from before the word until after
 it. A rustle that starts and ends with the word, or only touches it, passes for a consonant and isn't counted,
 so its take can win.
+
+## Words that have shifted
+A long hesitation splits one word's takes, and a hurried word pause joins two words'. The count then matches,
+but each word between the two would be saved under the wrong entry. So if one group has a single take and
+another has five or more, `trim` fails with `uneven_groups`, and changes no sample. That gives the positions,
+from 0, of the first group with one take (`single`) and of the first with five or more (`crowded`). A bad rate,
+a bad setting and a wrong count are reported ahead of it.
+
+If you've listened and the words are right, turn on `accept_uneven`. It never excuses a wrong count.
+
+**A shift with other sizes isn't caught,** such as groups of 2, 2, 3 and 6 takes. So if one word has too few
+takes and another too many, listen to those between them too, since they may all have moved by one entry.
 
 ## Faint consonants
 A pop or a breath is kept if it's 6 dB above a room's hiss or rumble, or 12 dB above a noise in its own low
@@ -128,7 +141,10 @@ and don't say that it was detected rightly.
   more, from one take's speech to the next's, and nowhere else. If you set that pause, yours is the one used.
 - Every clipped sample of a take is counted. A take with one is chosen only if every take in its group has one.
 - With a valid rate and settings, `trim` succeeds exactly when `survey` finds as many groups as there
-  are words. If it fails, no sample is changed.
+  are words, and either `accept_uneven` is on or there isn't both a group of one take and one of five or more.
+  If it fails, no sample is changed.
+- `uneven_groups` is reported only if the rate, the settings and the count are right, and it gives the first
+  group of each kind.
 - Each word is the take that `survey` calls its group's best. `take_number` is its place in that group, and
   `take_count` is the group's size.
 - No fade touches detected speech or the inner half of the padding: each sample there is the old one times

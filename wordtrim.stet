@@ -40,6 +40,12 @@ pub type Problem =
   | bad_settings
   // The recording has this many groups, which isn't the number of words. `survey` shows them.
   | wrong_group_count(Size)
+  // The count matches, but one group has a single take and another has five or more, so words may
+  // have shifted to the wrong entries. `accept_uneven` trims such a session anyway.
+  | uneven_groups(UnevenGroups)
+
+// The positions, from 0, of the first group with one take and of the first with five or more.
+pub data UnevenGroups { single: Size, crowded: Size }
 
 // The takes of one word. Its numbers are positions in the survey's `takes`.
 pub data Group { takes: Span, best: Size }
@@ -168,12 +174,22 @@ export fn trim(
   word_count: Int,
   settings: Settings,
 ) -> List<Word> fails Problem {
-  // It succeeds exactly when there's a group for each word, and otherwise changes no sample.
+  // It succeeds exactly when there's a group for each word, and the groups aren't uneven or that's
+  // accepted. Otherwise it changes no sample.
   claim succeeds
     == (8_000 <= sample_rate <= 384_000
       and settings.are_valid()
-      and survey(old samples, sample_rate, settings).groups.size == word_count)
+      and survey(old samples, sample_rate, settings).groups.size == word_count
+      and (settings.accept_uneven or not survey(old samples, sample_rate, settings).is_uneven()))
   claim if fails { samples == old samples }
+
+  // Uneven groups are reported only if nothing else is wrong, and by the first of each kind.
+  claim if fails :uneven_groups(uneven) {
+    8_000 <= sample_rate <= 384_000
+      and settings.are_valid()
+      and survey(old samples, sample_rate, settings).groups.size == word_count
+      and uneven.are_first_in(survey(old samples, sample_rate, settings).groups)
+  }
 
   // Unless it's accepted, no word that was read once is returned with one read five times or more.
   claim if succeeds and not settings.accept_uneven {
@@ -212,6 +228,9 @@ export fn trim(
 
   found = survey(samples, sample_rate, settings)
   if found.groups.size != word_count { fail :wrong_group_count(found.groups.size) }
+  if not settings.accept_uneven and find_uneven(found.groups) is some(uneven) {
+    fail :uneven_groups(uneven)
+  }
 
   var words = List<Word>()
   for group in found.groups {
@@ -228,6 +247,28 @@ export fn trim(
 
   words
 }
+
+// A long hesitation and a hurried word pause cancel out in the count, but leave these two groups.
+fn find_uneven(grouped: [Group]) -> UnevenGroups? {
+  UnevenGroups {
+    single: try grouped.find_where(group => group.takes.size() == 1),
+    crowded: try grouped.find_where(group => group.takes.size() >= 5),
+  }
+}
+
+spec fn Survey.is_uneven(self) -> Bool {
+  (any group in @groups { group.take_count() == 1 })
+    and (any group in @groups { group.take_count() >= 5 })
+}
+
+spec fn UnevenGroups.are_first_in(self, grouped: [Group]) -> Bool {
+  @single < grouped.size
+    and @crowded < grouped.size
+    and (every at in 0..=@single { (grouped[at].take_count() == 1) == (at == @single) })
+    and (every at in 0..=@crowded { (grouped[at].take_count() >= 5) == (at == @crowded) })
+}
+
+spec fn Group.take_count(self) -> Int { @takes.end - @takes.start }
 
 // All of the word's speech has the same gain. So does its padding, apart from the fades, and none
 // of its samples is above -1 dB.

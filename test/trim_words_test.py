@@ -1,8 +1,11 @@
-"""Runs the C caller on the demo's session. hosts.sh passes the paths of the two."""
+"""Runs the C caller on the demo's session and a few others. hosts.sh passes the paths of the two."""
 import array
+import io
 import itertools
+import math
 import os
 import pathlib
+import random
 import subprocess
 import sys
 import tempfile
@@ -12,6 +15,24 @@ import wave
 PROGRAM = sys.argv[1]
 SESSION = pathlib.Path(sys.argv[2]).read_bytes()
 WORDS = pathlib.Path("demo/words.txt").read_text()
+
+
+
+def record(take_counts):
+    """Returns a session whose takes are tones of 300 ms, 750 ms apart, with 1,800 ms before each group."""
+    rate = 16000
+    take = [2000 * math.sin(2 * math.pi * 300 * at / rate) for at in range(rate * 3 // 10)]
+    signal = []
+    for count in take_counts:
+        signal += [0] * (rate * 1050 // 1000) + ([0] * (rate * 3 // 4) + take) * count
+    signal += [0] * rate
+
+    hiss = random.Random(1)
+    file = io.BytesIO()
+    with wave.open(file, "wb") as session:
+        session.setparams((1, 2, rate, 0, "NONE", ""))
+        session.writeframes(array.array("h", (round(value + hiss.gauss(0, 10)) for value in signal)))
+    return file.getvalue()
 
 
 class TrimWords(unittest.TestCase):
@@ -67,6 +88,17 @@ class TrimWords(unittest.TestCase):
         run = self.trim(words=WORDS + "yaku\n")
         self.assert_refused(run, "found 4 groups for 5 words")
         self.assertIn("at 1.0 s, takes: 3, word: tanta", run.stderr)
+
+    def test_names_the_uneven_groups(self):
+        run = self.trim("1200", session=record([2, 1, 3, 6]))
+        self.assert_refused(run, "thanta at 4.9 s has one take, and misk'i at 11.2 s has five or more")
+        self.assertEqual(run.stdout, "")
+        self.assertEqual([line for line in run.stderr.splitlines() if line.startswith("  ")], [
+            "  at 1.8 s, takes: 2, word: tanta",
+            "  at 4.9 s, takes: 1, word: thanta",
+            "  at 7.0 s, takes: 3, word: t'anta",
+            "  at 11.2 s, takes: 6, word: misk'i",
+        ])
 
     def test_takes_a_word_pause(self):
         self.assert_refused(self.trim("200"), "found 12 groups for 4 words")

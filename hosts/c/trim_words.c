@@ -37,17 +37,29 @@ static WordList read_word_list(const char *path) {
   return list;
 }
 
-// Lists the groups beside the words, so that someone can find where the two part ways.
-static void show_groups(Wav session, WordList list, const wordtrim_Settings *settings) {
+static double group_start_s(const wordtrim_Survey *survey, size_t at, Wav session) {
+  return (double)survey->takes.data[survey->groups.data[at].takes.start].speech.start / session.rate;
+}
+
+// Lists the groups beside the words, so that someone can find where the two part ways. If they're
+// uneven, it first names the two that show it.
+static void show_groups(Wav session, WordList list, const wordtrim_Settings *settings,
+                        const wordtrim_UnevenGroups *uneven) {
   wordtrim_I16Slice samples = {session.samples, session.size};
   wordtrim_SurveyOrProblem result = wordtrim_survey(samples, session.rate, settings);
   if (result.kind != wordtrim_SurveyOrProblem_ok) abort();  // `trim` accepted the same arguments.
 
   wordtrim_Survey *survey = &result.ok;
+  if (uneven) {
+    size_t single = (size_t)uneven->single, crowded = (size_t)uneven->crowded;
+    warnx("%s at %.1f s has one take, and %s at %.1f s has five or more", list.words[single],
+          group_start_s(survey, single, session), list.words[crowded],
+          group_start_s(survey, crowded, session));
+  }
+
   for (size_t at = 0; at < survey->groups.size; at++) {
     wordtrim_Span takes = survey->groups.data[at].takes;
-    fprintf(stderr, "  at %.1f s, takes: %d, word: %s\n",
-            (double)survey->takes.data[takes.start].speech.start / session.rate,
+    fprintf(stderr, "  at %.1f s, takes: %d, word: %s\n", group_start_s(survey, at, session),
             (int)(takes.end - takes.start), at < list.size ? list.words[at] : "(none)");
   }
 
@@ -70,7 +82,11 @@ static void explain(wordtrim_Problem problem, Wav session, WordList list,
   case wordtrim_Problem_wrong_group_count:
     warnx("found %lld groups for %zu words, so nothing was saved",
           (long long)problem.wrong_group_count, list.size);
-    show_groups(session, list, settings);
+    show_groups(session, list, settings, NULL);
+    break;
+  case wordtrim_Problem_uneven_groups:
+    warnx("words may have shifted to the wrong entries, so nothing was saved");
+    show_groups(session, list, settings, &problem.uneven_groups);
     break;
   }
 }
