@@ -78,7 +78,8 @@ another has five or more, `trim` fails with `uneven_groups`, and changes no samp
 from 0, of the first group with one take (`single`) and of the first with five or more (`crowded`). A bad rate,
 a bad setting and a wrong count are reported ahead of it.
 
-If you've listened and the words are right, turn on `accept_uneven`. It never excuses a wrong count.
+If you've listened and the words are right, turn on `accept_uneven`, or give the C caller `--accept-uneven`
+before its other arguments. It never excuses a wrong count.
 
 **A shift with other sizes isn't caught,** such as groups of 2, 2, 3 and 6 takes. So if one word has too few
 takes and another too many, listen to those between them too, since they may all have moved by one entry.

@@ -41,10 +41,10 @@ class TrimWords(unittest.TestCase):
         self.addCleanup(folder.cleanup)
         self.folder = pathlib.Path(folder.name)
 
-    def trim(self, *more, session=SESSION, words=WORDS):
+    def trim(self, *more, session=SESSION, words=WORDS, flags=()):
         (self.folder / "in.wav").write_bytes(session)
         (self.folder / "words.txt").write_text(words, encoding="utf-8")
-        command = [PROGRAM, "in.wav", "words.txt", "out", *more]
+        command = [PROGRAM, *flags, "in.wav", "words.txt", "out", *more]
         return subprocess.run(command, cwd=self.folder, capture_output=True, text=True)
 
     def assert_refused(self, run, message, code=1):
@@ -99,6 +99,23 @@ class TrimWords(unittest.TestCase):
             "  at 7.0 s, takes: 3, word: t'anta",
             "  at 11.2 s, takes: 6, word: misk'i",
         ])
+
+    def test_saves_uneven_groups_that_are_accepted(self):
+        for word_pause in [["1200"], []]:
+            run = self.trim(*word_pause, session=record([2, 1, 3, 6]), flags=["--accept-uneven"])
+            self.assertEqual((run.returncode, run.stderr), (0, ""))
+            rows = [line.split("\t") for line in run.stdout.splitlines()[1:]]
+            self.assertEqual([row[2].split("/")[1] for row in rows], ["2", "1", "3", "6"])
+            self.assertEqual(len(os.listdir(self.folder / "out")), 4)
+
+    def test_never_accepts_a_wrong_count(self):
+        for flags in [[], ["--accept-uneven"]]:
+            run = self.trim("1200", session=record([2, 1, 3, 6]), words=WORDS + "yaku\n", flags=flags)
+            self.assert_refused(run, "found 4 groups for 5 words")
+
+    def test_takes_the_flag_only_before_the_other_arguments(self):
+        self.assert_refused(self.trim("--accept-uneven"), "whole number", code=2)
+        self.assert_refused(self.trim("1200", "--accept-uneven"), "usage", code=2)
 
     def test_takes_a_word_pause(self):
         self.assert_refused(self.trim("200"), "found 12 groups for 4 words")

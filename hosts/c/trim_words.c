@@ -87,6 +87,7 @@ static void explain(wordtrim_Problem problem, Wav session, WordList list,
   case wordtrim_Problem_uneven_groups:
     warnx("words may have shifted to the wrong entries, so nothing was saved");
     show_groups(session, list, settings, &problem.uneven_groups);
+    warnx("if you've listened and the words are right, pass --accept-uneven first");
     break;
   }
 }
@@ -142,9 +143,17 @@ static void save_words(wordtrim_WordList words, Wav session, WordList list, cons
 }
 
 int main(int argc, char **argv) {
-  if (argc != 4 && argc != 5) errx(2, "usage: trim_words SESSION.wav WORDS.txt FOLDER [WORD_PAUSE_MS]");
-
   wordtrim_Settings settings = wordtrim_default_settings();
+  if (argc > 1 && strcmp(argv[1], "--accept-uneven") == 0) {
+    settings.accept_uneven = true;
+    argc--;
+    argv++;
+  }
+
+  if (argc != 4 && argc != 5) {
+    errx(2, "usage: trim_words [--accept-uneven] SESSION.wav WORDS.txt FOLDER [WORD_PAUSE_MS]");
+  }
+
   if (argc == 5) {
     char *rest;
     settings.word_pause_ms = (wordtrim_IntOrNone){.is_some = true, .value = strtoll(argv[4], &rest, 10)};
