@@ -577,3 +577,34 @@ test "groups of other sizes are trimmed, and accepting uneven ones makes no diff
   expect trim(edit accepted, rate, 3, Settings { ..paced, accept_uneven: true }) == words
   expect accepted == samples
 }
+
+// Trims one brisk word with a pop between its vowels, the first of which is at -30 dB. Returns the
+// samples, the word, and the level that its first vowel is saved at.
+fn trim_popped(pop_db: F64, level_db: F64) -> (List<i16>, Word, F64) {
+  var studio = Studio(rate)
+  _ = studio.pause(1_000)
+  vowel = studio.say("a", -30.0, Manner { vowel_ms: 80 })
+  _ = studio.pause(90)
+  studio.add_hiss(studio.pause(10), pop_db)
+  _ = studio.pause(90)
+  _ = studio.say("a", -40.0, Manner { vowel_ms: 80 })
+  _ = studio.pause(1_000)
+  studio.add_hiss(studio.whole(), -74.0)
+
+  var samples = studio.samples()
+  [word] = trim(edit samples, rate, 1, Settings { level_db }) else panic("one word")
+  vowel_db = mean_square_db(samples, vowel)
+  (samples, word, vowel_db)
+}
+
+test "a brisk word with a very strong pop is saved as loud as with a weak one" {
+  (_, weak, weak_db) = trim_popped(-40.0, level_db: -30.0)
+  (_, strong, strong_db) = trim_popped(-18.0, level_db: -30.0)
+  expect not weak.chosen.has_knock and not strong.chosen.has_knock
+  expect strong_db.is_near(weak_db, 1.5)
+}
+
+test "a very strong pop's peak still stops at -1 dB" {
+  (samples, _, _) = trim_popped(-18.0, level_db: -16.0)
+  expect samples.map(sample => Int(sample).abs()).max() == 29_204
+}
