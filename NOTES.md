@@ -1,6 +1,9 @@
 # Notes
 
 ## Open questions
+- **Should a take be found when a very strong, low pop runs straight into a brisk vowel?** That vowel can pass
+  for the pop's echo. If the word has no other, or only much softer ones, the take is lost, which `take_count`
+  or a wrong count shows. Finding it would change `survey`'s takes and groups.
 - **Should a very strong pop count toward its word's level?** It does, since a word with no knock has to get
   the level that it had before knocks were looked for. But a pop 12 dB above the vowels, or a click that
   passes for one, leaves a brisk word about 7 dB soft. Leaving them out would change the level of such words.

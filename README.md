@@ -92,6 +92,9 @@ fall outside `speech`, which is why the inner half of the padding isn't faded.
 In a room with an echo, a weak, low consonant can pass for the echo of the vowel before it. It can then be
 trimmed off, or a word such as *ruqt'u* can be split in two, which `take_count` shows.
 
+A very strong, low pop that runs straight into a vowel of about 100 ms or less can hide that vowel. If the word
+has no other, or only much softer ones, its take isn't found.
+
 ## Knocks
 A knock is any 20 ms of a take's speech, of any pitch, that's 5 dB above its loudest vowel. A vowel is any
 sound that holds steady, within 3 dB for 55 ms, or else the level that the take keeps up for more than

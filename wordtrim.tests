@@ -1,5 +1,5 @@
 import random
-import ./demo/studio { Manner, Studio }
+import ./demo/studio { Band, Manner, Studio }
 
 const rate = 16_000
 
@@ -607,4 +607,68 @@ test "a brisk word with a very strong pop is saved as loud as with a weak one" {
 test "a very strong pop's peak still stops at -1 dB" {
   (samples, _, _) = trim_popped(-18.0, level_db: -16.0)
   expect samples.map(sample => Int(sample).abs()).max() == 29_204
+}
+
+// The sounds before a pop and after it.
+const popped_words = [
+  ("ta", "'a"),
+  ("mis", "'i"),
+  ("warmi", "'una"),
+  ("la", "a"),
+  ("a", "ha"),
+  ("", "'anta"),
+  ("", "ata"),
+  ("ana", ""),
+]
+
+// Trims a drawn word in a quiet room, to a level that leaves room for any peak. Its pop is `pop_db`
+// above its loudest vowel, and lies in a drawn band or is white. Returns none if it isn't heard.
+fn trim_drawn_pop(pop_db: F64, seed: u64) -> Word? {
+  var rng = random.new(seed), studio = Studio(rate, seed)
+  (before, after) = popped_words[rng.below(popped_words.size)]
+  manner = Manner { ..Manner.draw(edit rng), stressed: 0 }
+  is_stress_after = before == "" or (after != "" and rng.chance(0.5))
+  soft_db = -30.0 - manner.drop_db
+
+  _ = studio.pause(500 + rng.below(5))
+  _ = studio.say(before, if is_stress_after { soft_db } else { -30.0 }, manner)
+  _ = studio.pause(90)
+  pop = studio.pause(10)
+  _ = studio.say(after, if is_stress_after { -30.0 } else { soft_db }, manner)
+  _ = studio.pause(700)
+  studio.add_hiss(studio.whole(), -74.0)
+  if rng.chance(0.25) {
+    studio.add_hiss(pop, -30.0 + pop_db)
+  } else {
+    noise = studio.noise_in(Band.draw(edit rng, 200.0, 4_000.0), pop.size())
+    studio.add_sound(pop.start, noise, -30.0 + pop_db)
+  }
+
+  var samples = studio.samples()
+  words = trim(edit samples, rate, 1, Settings { level_db: -40.0 }) catch :wrong_group_count(0) {
+    return none
+  }
+
+  words[0]
+}
+
+type StrongPopDb = Int where 10 <= it <= 18
+
+test "no very strong pop turns its word down, wherever it is and whatever its pitch" (
+  pop_db: StrongPopDb,
+  seed: u64,
+) {
+  weak = try trim_drawn_pop(-10.0, seed)
+  strong = trim_drawn_pop(F64(pop_db), seed) else return  // The next test bounds how often.
+  change_db = 2.0 * audio.decibels(F64(strong.gain) / F64(weak.gain))
+  expect change_db >= -1.5
+
+  // README.md gives a knock wider limits, since it can hide a vowel.
+  expect strong.chosen.has_knock or change_db <= 2.0
+}
+
+test "a very strong pop seldom hides its whole word" {
+  // This one is low, and runs straight into a brisk vowel. NOTES.md asks about it.
+  expect List.filled_by(1_000, seed => u64(seed)).filter(seed => trim_drawn_pop(14.0, seed) is none)
+    == [445]
 }
