@@ -4,9 +4,6 @@
 - **Should a take be found when a very strong, low pop runs straight into a brisk vowel?** That vowel can pass
   for the pop's echo. If the word has no other, or only much softer ones, the take is lost, which `take_count`
   or a wrong count shows. Finding it would change `survey`'s takes and groups.
-- **Should a very strong pop count toward its word's level?** It does, since a word with no knock has to get
-  the level that it had before knocks were looked for. But a pop 12 dB above the vowels, or a click that
-  passes for one, leaves a brisk word about 7 dB soft. Leaving them out would change the level of such words.
 
 ## Rules that must always hold
 1. A breathy or popped consonant is never trimmed off its word, with three limits. It needs a margin over
@@ -26,6 +23,8 @@
    stressed one is up to 10 dB above the others. A sound that could be either is taken for a vowel.
 10. A session with a group of one take and a group of five or more is never trimmed unless `accept_uneven` is
     on. No other session is refused for its groups' sizes.
+11. A very strong pop doesn't turn its word down, except as far as its peak needs. README.md says how strong
+    that is, and how near the level stays.
 
 ## Other rules
 - A take needs a vowel: 60 ms of voice that's 12 dB above the room, and within 30 dB of the session's
@@ -57,7 +56,7 @@
   README.md gives the limit for a word with a stressed vowel, or only one.
 - A word's own pop or breath is no knock, and weak consonants don't make a take cleaner.
 - A pop that's about 8 dB or more above the loudest vowel adds nothing to its take's score, since it could be
-  a click.
+  a click. It's left out of the level too. A weaker one counts toward both.
 - A clipped sample in the padding makes a take clipped too.
 - A word whose peak would pass -1 dB is left softer than the others.
 - A recording with no speech has no groups, and so matches only an empty word list.

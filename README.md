@@ -92,6 +92,12 @@ fall outside `speech`, which is why the inner half of the padding isn't faded.
 In a room with an echo, a weak, low consonant can pass for the echo of the vowel before it. It can then be
 trimmed off, or a word such as *ruqt'u* can be split in two, which `take_count` shows.
 
+## Strong pops
+A very strong pop, about 8 dB or more above the loudest vowel, is left out of its take's score and its level.
+In a quiet room, its word is saved no more than 1.5 dB softer or 2 dB louder than with a weak pop, unless the
+pop's peak would pass -1 dB. In noise or an echo it can be up to about 4 dB louder. A pop just under that
+strength still counts toward the level, and can leave a brisk word up to about 4 dB soft.
+
 A very strong, low pop that runs straight into a vowel of about 100 ms or less can hide that vowel. If the word
 has no other, or only much softer ones, its take isn't found.
 
@@ -110,7 +116,8 @@ These knocks are missed, so their take can still win:
 - One that's less than 5 dB above the loudest vowel over 20 ms, even if it lands on a softer one. It counts
   as a vowel, and raises the level a little.
 - A click outside the loudest vowel that's as short as a pop, and no louder than one. It moves the score by
-  up to about 3 dB. Like a strong pop it can count toward the level, and leave a brisk word up to 9 dB soft.
+  up to about 3 dB. Like a pop, it can count toward the level if it isn't very strong, and then leaves a
+  brisk word up to about 5 dB soft.
 - One that holds steady as a vowel does, for about 40 ms or more, however loud it is. It passes for the
   stressed vowel, and sets the level. So can a low thump that lands on a vowel of nearly its own pitch and
   blends with it.

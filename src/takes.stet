@@ -15,10 +15,11 @@ pub data Take {
   speech: Span,
   // The part of the speech from its first vowel to its last.
   voiced: Span,
-  // How loud its vowels were as recorded, where a full-scale square wave is 0 dB.
+  // How loud its vowels were as recorded, leaving out any knock or very strong pop. A full-scale
+  // square wave is 0 dB.
   level_db: F64,
-  // How far that is above the noise, leaving out any very strong pop, and less 20 if it has a
-  // knock. Higher is cleaner.
+  // How far its vowels are above the noise, leaving out any very strong pop, and less 20 if it has
+  // a knock. Higher is cleaner.
   signal_to_noise_db: F64,
   // How many samples in its bounds were clipped as recorded.
   clipped_samples: Size,
@@ -117,12 +118,18 @@ pub fn find(
     // A knock just before the speech spoils it too, if a pop or a breath was lost in its echo.
     heard = Span { start: heard_from, end: whole.end }
     bursts = knocks.find(samples, frames, frame_size, heard, room.noise_at(voiced.start))
-    voice = voice_frames(frames, utterances[at], bursts.has_knock)
+    voice = voice_frames(frames, utterances[at], _ => bursts.has_knock)
     vowels = vowel_power(frames, voice, bursts)
 
-    // A take with no knock is leveled with its pops. They don't add to its score, since a click
-    // that passed for one would make the take seem cleaner.
-    level = if bursts.has_knock { vowels } else { vowel_power(frames, voice, Bursts {}) }
+    // A very strong pop adds to neither the score nor the level. But a vowel can pass for its echo,
+    // and the level would be off without that vowel.
+    level = if bursts.has_knock or bursts.spans.is_empty() {
+      vowels
+    } else {
+      around_pops = voice_frames(frames, utterances[at], frame => not bursts.covers(frame))
+      vowel_power(frames, around_pops, bursts)
+    }
+
     surely_voiced = if bursts.has_knock {
       clear_vowels(frames, voice, bursts, vowels)
     } else {
@@ -154,13 +161,17 @@ fn in_samples(frames: Span, frame_size: bands.FrameSize, sample_count: Size) -> 
 }
 
 // Returns the positions of the frames that a take's vowels may be in. A vowel that passed for a
-// knock's echo is missing from `voiced`, so with a knock any low sound counts.
-fn voice_frames(frames: [Powers], utterance: Utterance, has_knock: Bool) -> List<Size> {
+// burst's echo is missing from `voiced`, so any low sound counts where one may have been missed.
+fn voice_frames(
+  frames: [Powers],
+  utterance: Utterance,
+  may_be_missed: fn(Size) -> Bool,
+) -> List<Size> {
   Utterance { whole, voiced, .. } = utterance
   var voice = List<Size>()
   for at in whole.start..whole.end {
     is_low = 2.0 * frames[at][low_band] > bands.total(frames[at])
-    if voiced.start <= at < voiced.end or (has_knock and is_low) { voice.push(at) }
+    if voiced.start <= at < voiced.end or (is_low and may_be_missed(at)) { voice.push(at) }
   }
 
   voice

@@ -137,27 +137,41 @@ test "a strong pop is no knock, and doesn't lower its take's score" (seed: u64) 
   studio.add_hiss(studio.whole(), -74.0)
   weak = only_take(studio, sample_rate)
 
-  studio.add_hiss(pop, -30.0 + F64(rng.below(9)))
+  pop_db = F64(rng.below(9))
+  studio.add_hiss(pop, -30.0 + pop_db)
   strong = only_take(studio, sample_rate)
   expect not strong.has_knock
   expect strong.signal_to_noise_db > weak.signal_to_noise_db - 0.5
+
+  // A pop counts toward the level as far as it counts toward the score. At a higher rate, the hiss
+  // is wider and so stronger.
+  rise_db = strong.level_db - weak.level_db
+  expect rise_db.is_near(strong.signal_to_noise_db - weak.signal_to_noise_db, 0.3)
+  may_be_left_out = pop_db + decibels(F64(sample_rate) / 16_000.0) > 5.0
   expect strong.level_db.is_near(plain_level_db(studio.samples(), sample_rate, strong.voiced), 0.01)
+    or (may_be_left_out and rise_db.abs() <= 1.0)
 }
 
-test "a brisk word with a strong pop is leveled like any other with no knock" {
+test "a brisk word is leveled with a strong pop, but without a very strong one" {
   var studio = Studio(rate)
   _ = studio.pause(900)
   said = studio.say("tata", -24.0, Manner { vowel_ms: 80, drop_db: 10.0 })
   _ = studio.pause(900)
   studio.add_room()
-  studio.add_hiss(Span { start: said.start, end: said.start + rate / 100 }, -15.0)
+  weak = only_take(studio)
+  (pop_db, is_left_out) = each((-18.0, false), (-15.0, true))
+  studio.add_hiss(Span { start: said.start, end: said.start + rate / 100 }, pop_db)
 
   found = only_take(studio)
   expect not found.has_knock
-  expect found.level_db.is_near(plain_level_db(studio.samples(), rate, found.voiced), 0.01)
+  if is_left_out {
+    expect found.level_db.is_near(weak.level_db, 0.5)
+  } else {
+    expect found.level_db.is_near(plain_level_db(studio.samples(), rate, found.voiced), 0.01)
+  }
 }
 
-test "a click that passes for a pop barely moves its take's score" {
+test "a click that passes for a pop barely moves its take's score or its level" {
   var studio = Studio(rate)
   _ = studio.pause(900)
   said = studio.say("tata", -24.0, Manner { vowel_ms: 80, drop_db: each(0.0, 10.0) })
@@ -170,6 +184,7 @@ test "a click that passes for a pop barely moves its take's score" {
   clicked = only_take(studio)
   expect not clicked.has_knock
   expect clicked.signal_to_noise_db.is_near(without.signal_to_noise_db, 1.5)
+  expect clicked.level_db.is_near(without.level_db, 1.5)
 }
 
 test "a breath that's louder than the vowels is no knock" {
@@ -193,7 +208,7 @@ test "a quick or a stressed vowel is no knock" {
   expect not only_take(studio).has_knock
 }
 
-// The level of a take with no knock: the mean of its voiced frames within 15 dB of the loudest.
+// The level of a take with no burst: the mean of its voiced frames within 15 dB of the loudest.
 fn plain_level_db(samples: [i16], sample_rate: SampleRate, voiced: Span) -> F64 {
   size = bands.frame_size(sample_rate)
   frames = bands.smooth(bands.measure(samples, sample_rate))
