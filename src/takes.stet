@@ -121,13 +121,11 @@ pub fn find(
     voice = voice_frames(frames, utterances[at], _ => bursts.has_knock)
     vowels = vowel_power(frames, voice, bursts)
 
-    // A very strong pop adds to neither the score nor the level. But a vowel can pass for its echo,
-    // and the level would be off without that vowel.
-    level = if bursts.has_knock or bursts.spans.is_empty() {
-      vowels
+    has_strong_pop = not bursts.has_knock and not bursts.spans.is_empty()
+    level = if has_strong_pop {
+      popped_level(frames, utterances[at], bursts, vowels)
     } else {
-      around_pops = voice_frames(frames, utterances[at], frame => not bursts.covers(frame))
-      vowel_power(frames, around_pops, bursts)
+      vowels
     }
 
     surely_voiced = if bursts.has_knock {
@@ -189,6 +187,16 @@ fn vowel_power(frames: [Powers], voice: [Size], bursts: Bursts) -> F64 {
   loudest = powers.max_by(power => power) else panic("a take has a vowel")
   vowels = powers.filter(power => power * vowel_spread >= loudest)
   vowels.sum() / F64(vowels.size)
+}
+
+// A very strong pop adds to neither the score nor the level. But a vowel can pass for its echo, and
+// be missing from the score's `vowels`. That vowel is a soft one, or comes straight after the pop.
+fn popped_level(frames: [Powers], utterance: Utterance, bursts: Bursts, vowels: F64) -> F64 {
+  voice = voice_frames(frames, utterance, at => {
+    not bursts.covers(at) and (bands.total(frames[at]) < vowels or bursts.may_ring_at(at))
+  })
+
+  vowel_power(frames, voice, bursts)
 }
 
 // Returns the frames from the first vowel to the last that can't be part of a knock.

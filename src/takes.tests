@@ -171,6 +171,26 @@ test "a brisk word is leveled with a strong pop, but without a very strong one" 
   }
 }
 
+test "a very strong pop doesn't bring a weaker one at the word's edge into the level" {
+  var studio = Studio(rate)
+  _ = studio.pause(900)
+  opening = studio.pause(10)
+  _ = studio.say("'a", -30.0, Manner { vowel_ms: 80 })
+  _ = studio.pause(90)
+  middle = studio.pause(10)
+  _ = studio.say("'a", -40.0, Manner { vowel_ms: 80 })
+  _ = studio.pause(90)
+  closing = studio.pause(10)
+  _ = studio.pause(900)
+  studio.add_hiss(studio.whole(), -74.0)
+  low_pop = studio.noise_in(Band { center_hz: 400.0, octaves: 1.0 }, opening.size())
+  studio.add_sound(each(opening, closing).start, low_pop, -24.0)
+  without = only_take(studio)
+
+  studio.add_hiss(middle, -18.0)
+  expect only_take(studio).level_db.is_near(without.level_db, 1.0)
+}
+
 test "a click that passes for a pop barely moves its take's score or its level" {
   var studio = Studio(rate)
   _ = studio.pause(900)
