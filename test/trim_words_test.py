@@ -18,13 +18,21 @@ WORDS = pathlib.Path("demo/words.txt").read_text()
 
 
 
-def record(take_counts):
-    """Returns a session whose takes are tones of 300 ms, 750 ms apart, with 1,800 ms before each group."""
+def record(take_counts, knocked=()):
+    """Returns a session whose takes are tones of 300 ms, 750 ms apart, with 1,800 ms before each group.
+
+    Every take has a thump in the groups whose positions are in `knocked`.
+    """
     rate = 16000
     take = [2000 * math.sin(2 * math.pi * 300 * at / rate) for at in range(rate * 3 // 10)]
+    thumped = take.copy()
+    for at in range(rate * 120 // 1000):
+        thumped[rate // 50 + at] += 16384 * math.exp(-at / rate / 0.03) * math.sin(2 * math.pi * 150 * at / rate)
+
     signal = []
-    for count in take_counts:
-        signal += [0] * (rate * 1050 // 1000) + ([0] * (rate * 3 // 4) + take) * count
+    for group, count in enumerate(take_counts):
+        sound = thumped if group in knocked else take
+        signal += [0] * (rate * 1050 // 1000) + ([0] * (rate * 3 // 4) + sound) * count
     signal += [0] * rate
 
     hiss = random.Random(1)
@@ -67,6 +75,17 @@ class TrimWords(unittest.TestCase):
                 samples = array.array("h", clip.readframes(clip.getnframes()))
             self.assertTrue(0 <= len(samples) / 44.1 - spoken_ms - 200 <= 60, row)
             self.assertEqual((samples[0], samples[-1]), (0, 0))
+
+    def table(self, run):
+        """Returns each row's fields by their headings."""
+        self.assertEqual((run.returncode, run.stderr), (0, ""))
+        headings, *rows = [line.split("\t") for line in run.stdout.splitlines()]
+        self.assertEqual([len(row) for row in rows], [len(headings)] * len(rows))
+        return [dict(zip(headings, row)) for row in rows]
+
+    def test_shows_a_knock(self):
+        rows = self.table(self.trim(session=record([3, 3], knocked=[0]), words="tanta\nt'anta\n"))
+        self.assertEqual([row.get("knock") for row in rows], ["1", "0"])
 
     def test_skips_blank_lines_and_other_chunks(self):
         session = SESSION[:36] + b"LIST\3\0\0\0abc\0" + SESSION[36:]
