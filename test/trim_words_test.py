@@ -18,10 +18,10 @@ WORDS = pathlib.Path("demo/words.txt").read_text()
 
 
 
-def record(take_counts, knocked=()):
+def record(take_counts, knocked=(), clipped=()):
     """Returns a session whose takes are tones of 300 ms, 750 ms apart, with 1,800 ms before each group.
 
-    Every take has a thump in the groups whose positions are in `knocked`.
+    `knocked` and `clipped` have the positions of the groups in which every take is so.
     """
     rate = 16000
     take = [2000 * math.sin(2 * math.pi * 300 * at / rate) for at in range(rate * 3 // 10)]
@@ -31,7 +31,9 @@ def record(take_counts, knocked=()):
 
     signal = []
     for group, count in enumerate(take_counts):
-        sound = thumped if group in knocked else take
+        sound = (thumped if group in knocked else take).copy()
+        if group in clipped:
+            sound[len(sound) // 2] = 32767
         signal += [0] * (rate * 1050 // 1000) + ([0] * (rate * 3 // 4) + sound) * count
     signal += [0] * rate
 
@@ -39,7 +41,7 @@ def record(take_counts, knocked=()):
     file = io.BytesIO()
     with wave.open(file, "wb") as session:
         session.setparams((1, 2, rate, 0, "NONE", ""))
-        session.writeframes(array.array("h", (round(value + hiss.gauss(0, 10)) for value in signal)))
+        session.writeframes(array.array("h", (min(round(value + hiss.gauss(0, 10)), 32767) for value in signal)))
     return file.getvalue()
 
 
@@ -86,6 +88,15 @@ class TrimWords(unittest.TestCase):
     def test_shows_a_knock(self):
         rows = self.table(self.trim(session=record([3, 3], knocked=[0]), words="tanta\nt'anta\n"))
         self.assertEqual([row.get("knock") for row in rows], ["1", "0"])
+
+    def test_shows_every_reason_to_listen_to_a_word(self):
+        reasons = list(itertools.product([2, 3], [0, 1], [0, 1]))
+        session = record([take_count for take_count, _, _ in reasons],
+                         knocked=[at for at, (_, has_knock, _) in enumerate(reasons) if has_knock],
+                         clipped=[at for at, (_, _, is_clipped) in enumerate(reasons) if is_clipped])
+        rows = self.table(self.trim("1200", session=session, words="tanta\n" * len(reasons)))
+        shown = [(int(row["take"].split("/")[1]), int(row["knock"]), int(row["clipped"])) for row in rows]
+        self.assertEqual(shown, reasons)
 
     def test_skips_blank_lines_and_other_chunks(self):
         session = SESSION[:36] + b"LIST\3\0\0\0abc\0" + SESSION[36:]
