@@ -17,11 +17,11 @@ dist/make_session > dist/session.wav
 dist/trim_words dist/session.wav demo/words.txt dist/words
 ```
 ```text
-file      word      take      start_s   end_s     snr_db    gain_db   clipped
-0001.wav  tanta     2/3       1.98      2.69      40        -7.2      0
-0002.wav  thanta    3/3       7.60      8.44      39        -5.2      0
-0003.wav  t'anta    1/3       9.82      10.66     28        +4.8      0
-0004.wav  misk'i    3/3       17.16     18.12     34        -1.2      0
+file      word      take      start_s   end_s     snr_db    gain_db   clipped   knock
+0001.wav  tanta     2/3       1.98      2.69      40        -7.2      0         0
+0002.wav  thanta    3/3       7.60      8.44      39        -5.2      0         0
+0003.wav  t'anta    1/3       9.82      10.66     28        +4.8      0         0
+0004.wav  misk'i    3/3       17.16     18.12     34        -1.2      0         0
 ```
 If the groups don't match the word list, it saves nothing, and lists where each group starts. It does the
 same if [words may have shifted](#words-that-have-shifted), and names the two groups that show it. A fourth
@@ -65,7 +65,7 @@ of up to 600 ms joins two readings, and if all three are joined, they're saved a
 echo needs a second between takes, or they run together. An hour at 48 kHz takes about 3 s.
 
 Have someone listen to any word whose `take_count` isn't 3, whose `clipped_samples` isn't 0 or whose
-`has_knock` is true.
+`has_knock` is true. The C caller's table has these as `take`, `clipped` and `knock`.
 
 A take's noise is measured in the pauses around it, or as a floor that lasts from before the word until after
 it. A rustle that starts and ends with the word, or only touches it, passes for a consonant and isn't counted,

@@ -125,18 +125,18 @@ static bool spares_session(const char *session_path, const char *folder, size_t 
 static void save_words(wordtrim_WordList words, Wav session, WordList list, const char *folder) {
   if (mkdir(folder, 0777) != 0 && errno != EEXIST) err(1, "%s", folder);
 
-  puts("file\tword\ttake\tstart_s\tend_s\tsnr_db\tgain_db\tclipped");
+  puts("file\tword\ttake\tstart_s\tend_s\tsnr_db\tgain_db\tclipped\tknock");
   for (size_t at = 0; at < words.size; at++) {
     wordtrim_Word word = words.data[at];
     wordtrim_Span bounds = word.chosen.bounds;
     WordFile file = word_file(folder, at);
     Wav clip = {session.samples + bounds.start, (size_t)(bounds.end - bounds.start), session.rate};
     if (!wav_write(file.path, clip)) err(1, "%s", file.path);
-    printf("%s\t%s\t%d/%d\t%.2f\t%.2f\t%.0f\t%+.1f\t%lld\n", file.name, list.words[at],
+    printf("%s\t%s\t%d/%d\t%.2f\t%.2f\t%.0f\t%+.1f\t%lld\t%d\n", file.name, list.words[at],
            (int)word.take_number + 1, (int)word.take_count, (double)bounds.start / session.rate,
            (double)bounds.end / session.rate, word.chosen.signal_to_noise_db,
            20 * log10((double)word.gain / wordtrim_unity_gain),
-           (long long)word.chosen.clipped_samples);
+           (long long)word.chosen.clipped_samples, word.chosen.has_knock ? 1 : 0);
   }
 
   if (fflush(stdout) != 0 || ferror(stdout)) err(1, "standard output");
