@@ -98,6 +98,13 @@ class TrimWords(unittest.TestCase):
         shown = [(int(row["take"].split("/")[1]), int(row["knock"]), int(row["clipped"])) for row in rows]
         self.assertEqual(shown, reasons)
 
+    def test_prints_a_tab_in_a_word_as_a_space(self):
+        run = self.trim(session=record([3, 3], knocked=[0]), words="tanta\tgathering\nt'anta\tbread\n")
+        self.assertEqual([len(line.split("\t")) for line in run.stdout.splitlines()], [9, 9, 9])
+        self.assertEqual([(row["word"], row["knock"]) for row in self.table(run)],
+                         [("tanta gathering", "1"), ("t'anta bread", "0")])
+        self.assertTrue(run.stdout.splitlines()[0].endswith("\tknock"))
+
     def test_skips_blank_lines_and_other_chunks(self):
         session = SESSION[:36] + b"LIST\3\0\0\0abc\0" + SESSION[36:]
         run = self.trim(session=session, words=WORDS.replace("\n", "\r\n \r\n"))
