@@ -55,7 +55,7 @@ class TrimWords(unittest.TestCase):
         (self.folder / "in.wav").write_bytes(session)
         (self.folder / "words.txt").write_text(words, encoding="utf-8")
         command = [PROGRAM, *flags, "in.wav", "words.txt", "out", *more]
-        return subprocess.run(command, cwd=self.folder, capture_output=True, text=True)
+        return subprocess.run(command, cwd=self.folder, capture_output=True, encoding="utf-8")
 
     def assert_refused(self, run, message, code=1):
         self.assertEqual(run.returncode, code)
@@ -104,6 +104,14 @@ class TrimWords(unittest.TestCase):
         self.assertEqual([(row["word"], row["knock"]) for row in self.table(run)],
                          [("tanta gathering", "1"), ("t'anta bread", "0")])
         self.assertTrue(run.stdout.splitlines()[0].endswith("\tknock"))
+
+    def test_no_line_of_the_word_list_moves_a_column(self):
+        lines = ["".join(letters) for size in range(1, 5) for letters in itertools.product("ñ \t", repeat=size)]
+        words = [line for line in lines if line.strip()]
+        session = record([1] * len(words))
+        plain = self.table(self.trim("1200", session=session, words="tanta\n" * len(words)))
+        rows = self.table(self.trim("1200", session=session, words="\n".join(lines)))
+        self.assertEqual(rows, [{**row, "word": word.replace("\t", " ")} for row, word in zip(plain, words)])
 
     def test_skips_blank_lines_and_other_chunks(self):
         session = SESSION[:36] + b"LIST\3\0\0\0abc\0" + SESSION[36:]
