@@ -23,6 +23,8 @@ file      word      take      start_s   end_s     snr_db    gain_db   clipped   
 0003.wav  t'anta    1/3       9.82      10.66     28        +4.8      0         0
 0004.wav  misk'i    3/3       17.16     18.12     34        -1.2      0         0
 ```
+The table's columns are separated by tabs, so a tab in the word list is printed as a space.
+
 If the groups don't match the word list, it saves nothing, and lists where each group starts. It does the
 same if [words may have shifted](#words-that-have-shifted), and names the two groups that show it. A fourth
 argument sets the pause that starts a new word, in milliseconds.

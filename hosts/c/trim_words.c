@@ -25,7 +25,9 @@ static WordList read_word_list(const char *path) {
   for (size_t capacity = 0; getline(&line, &capacity, file) >= 0;) {
     char *text = strncmp(line, "\xef\xbb\xbf", 3) == 0 ? line + 3 : line;  // A byte order mark.
     for (char *word = strtok(text, "\r\n"); word; word = strtok(NULL, "\r\n")) {
-      if (word[strspn(word, " \t")] == 0) continue;
+      // A tab would shift the table's columns.
+      for (char *tab = word; (tab = strchr(tab, '\t'));) *tab = ' ';
+      if (word[strspn(word, " ")] == 0) continue;
       list.words = realloc(list.words, (list.size + 1) * sizeof *list.words);
       if (!list.words || !(list.words[list.size++] = strdup(word))) err(1, "%s", path);
     }
