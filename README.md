@@ -98,7 +98,8 @@ trimmed off, or a word such as *ruqt'u* can be split in two, which `take_count` 
 A very strong pop, about 8 dB or more above the loudest vowel, is left out of its take's score and its level.
 In a quiet room, its word is saved no more than 1.5 dB softer or 2 dB louder than with a weak pop, unless the
 pop's peak would pass -1 dB. In noise or an echo it can be up to about 4 dB louder. A pop just under that
-strength still counts toward the level, and can leave a brisk word up to about 4 dB soft.
+strength still counts toward the level, and can leave a brisk word up to about 4 dB soft. One that's taken for
+a knock has the limits below.
 
 A very strong, low pop that runs straight into a vowel of about 100 ms or less can hide that vowel. If the word
 has no other, or only much softer ones, its take isn't found.
