@@ -1,9 +1,7 @@
 # Notes
 
 ## Open questions
-- **Should a take be found when a very strong, low pop runs straight into a brisk vowel?** That vowel can pass
-  for the pop's echo. If the word has no other, or only much softer ones, the take is lost, which `take_count`
-  or a wrong count shows. Finding it would change `survey`'s takes and groups.
+None.
 
 ## Rules that must always hold
 1. A breathy or popped consonant is never trimmed off its word, with three limits. It needs a margin over

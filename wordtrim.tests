@@ -668,7 +668,7 @@ test "no very strong pop turns its word down, wherever it is and whatever its pi
 }
 
 test "a very strong pop seldom hides its whole word" {
-  // This one is low, and runs straight into a brisk vowel. NOTES.md asks about it.
+  // This one is low, and runs straight into a brisk vowel. README.md gives that limit.
   expect List.filled_by(1_000, seed => u64(seed)).filter(seed => trim_drawn_pop(14.0, seed) is none)
     == [445]
 }
