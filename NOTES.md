@@ -4,13 +4,14 @@
 None.
 
 ## Rules that must always hold
+These hold under any corrections. The groups are the corrected ones, and a dropped take is in none of them.
 1. A breathy or popped consonant is never trimmed off its word, with three limits. It needs a margin over
    the room's noise: 6 dB over hiss or rumble, and 12 dB over a noise in its own low band. A weak, low one can
    pass for a room's echo. And a take's start doesn't move to save one from a knock, so a loud knock just
    before a word can take its opening pop or breath with it.
 2. Takes never overlap.
 3. Fades touch only the outer half of the padding, never the detected speech.
-4. A clipped take is never preferred to an unclipped one, even one with a knock.
+4. A clipped take is never preferred to an unclipped one of its group, even one with a knock, or by a pick.
 5. If the number of groups differs from the number of words, the session is refused. A refused session has no
    sample changed and no file saved.
 6. Nothing outside the chosen takes is changed.
@@ -23,6 +24,10 @@ None.
     on. No other session is refused for its groups' sizes.
 11. A very strong pop doesn't turn its word down, except as far as its peak needs. README.md says how strong
     that is, and how near the level stays.
+12. No correction changes any take's boundaries or measurements, and no sample of a dropped take is changed or
+    saved.
+13. Every correction is obeyed, or the session is refused.
+14. The order of the corrections, and any repeats, don't change what's saved.
 
 ## Other rules
 - A take needs a vowel: 60 ms of voice that's 12 dB above the room, and within 30 dB of the session's
@@ -41,8 +46,8 @@ None.
 - The learned word pause has to give two to four takes a word on average, and the typical pause between
   words has to be 1.5 times the typical one between takes. Otherwise the session is one group. If several
   lengths of pause are each 1.5 times the next shorter, the one that comes nearest to three takes a word is used.
-- Among unclipped takes, or among clipped ones, a doubtful take loses. That's one that touches an end of
-  the recording, or is under 2/3 or over 3/2 of its group's median length. Then fewer clipped samples
+- Among unclipped takes, or among clipped ones, a doubtful take loses unless it's picked. That's one that touches an
+  end of the recording, or is under 2/3 or over 3/2 of its group's median length. Then fewer clipped samples
   win, then the better signal-to-noise ratio, and then the earlier take.
 - The median is the shorter of two takes, or else the longer of the middle pair. It's never less than the
   shortest take that's clear of the recording's ends.
@@ -60,3 +65,8 @@ None.
 - A recording with no speech has no groups, and so matches only an empty word list.
 - The C caller skips blank lines in the word list, and replaces files of the same name in its folder.
   If one of those is the session itself, it saves nothing.
+- A correction's time is plain digits with at most one decimal point, and its action is in lower case. A
+  carriage return by itself ends a line, as it does in the word list.
+- The C caller names the first line that it can't understand or that skips no entry, ahead of any bad correction.
+- `--list` exits with 1, and lists nothing, for a bad rate, setting, line or correction.
+- An option that's given twice is a usage error, so that no file of corrections is passed over.
