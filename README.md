@@ -38,8 +38,9 @@ Samples are one channel of 16-bit PCM, at 8 to 384 kHz. The generated wordtrim.h
 
 bool print_words(int16_t *samples, size_t size, int rate, int word_count) {
   wordtrim_Settings settings = wordtrim_default_settings();
+  wordtrim_CorrectionSlice corrections = {NULL, 0};
   wordtrim_WordListOrProblem result =
-      wordtrim_trim((wordtrim_MutableI16Slice){samples, size}, rate, word_count, &settings);
+      wordtrim_trim((wordtrim_MutableI16Slice){samples, size}, rate, word_count, &settings, corrections);
   if (result.kind != wordtrim_WordListOrProblem_ok) return false;  // result.failed says why.
 
   for (size_t at = 0; at < result.ok.size; at++) {

@@ -5,6 +5,7 @@ pub module
 
 import ./src/audio { SampleRate }
 import ./src/choice
+import ./src/editor
 import ./src/finish
 import ./src/groups
 import ./src/takes { ClipLevel }
@@ -13,6 +14,11 @@ pub type Gain = finish.Gain
 
 pub type Span = audio.Span
 pub type Take = takes.Take
+
+pub type Action = editor.Action
+pub type Correction = editor.Correction
+pub type Reason = editor.Reason
+pub type BadCorrection = editor.BadCorrection
 
 // Start from `default_settings`, and change what you need.
 pub data Settings {
@@ -43,24 +49,41 @@ pub type Problem =
   // The count matches, but one group has a single take and another has five or more, so words may
   // have shifted to the wrong entries. `accept_uneven` trims such a session anyway.
   | uneven_groups(UnevenGroups)
+  // A correction can't be obeyed. This comes after a bad rate or setting, and before a wrong count.
+  | bad_correction(BadCorrection)
 
 // The positions, from 0, of the first group with one take and of the first with five or more.
 pub data UnevenGroups { single: Size, crowded: Size }
 
-// The takes of one word. Its numbers are positions in the survey's `takes`.
-pub data Group { takes: Span, best: Size }
+// The takes of one word, by their positions in the survey's `takes`.
+pub data Group {
+  // From its first take to its last. A dropped take between those isn't one of the group's.
+  takes: Span,
+  take_count: Size,
+  // The take that the word would use.
+  best: Size,
+}
 
 // What a recording holds, in the order that it was spoken.
 pub data Survey {
   takes: List<Take>,
+  // Whether each of those takes was dropped by a correction.
+  is_dropped: List<Bool>,
   groups: List<Group>,
   // The shortest pause that was taken to start a new word, or none if no pauses stood out.
   word_pause_ms: Int?,
 }
 
 // Finds, groups and scores the takes, and changes nothing.
-export fn survey(samples: [i16], sample_rate: Int, settings: Settings) -> Survey fails Problem {
-  claim succeeds == (8_000 <= sample_rate <= 384_000 and settings.are_valid())
+export fn survey(
+  samples: [i16],
+  sample_rate: Int,
+  settings: Settings,
+  corrections: [Correction] = [],
+) -> Survey fails Problem {
+  claim (succeeds or fails :bad_correction(_))
+    == (8_000 <= sample_rate <= 384_000 and settings.are_valid())
+  claim if fails :bad_correction(bad) { bad.position < corrections.size }
 
   // Takes never overlap.
   claim if succeeds { takes.are_apart(result.takes, samples.size) }
@@ -79,17 +102,26 @@ export fn survey(samples: [i16], sample_rate: Int, settings: Settings) -> Survey
   claim if succeeds {
     every i, group in result.groups {
       group.takes.has(group.best)
-        and group.takes.end <= result.takes.size
+        and group.takes.end <= result.takes.size == result.is_dropped.size
+        and not result.is_dropped[group.best]
         and every j in i + 1..result.groups.size { group.takes.end <= result.groups[j].takes.start }
     }
   }
 
-  // No take is left out of the groups.
+  // A group starts and ends with a kept take, and counts only those.
   claim if succeeds {
-    result.takes.size == (result.groups.last()?.takes.end else 0)
-      and every at, group in result.groups {
-        group.takes.start == if at == 0 { 0 } else { result.groups[at - 1].takes.end }
-      }
+    every group in result.groups {
+      not result.is_dropped[group.takes.start]
+        and not result.is_dropped[group.takes.end - 1]
+        and group.take_count == result.kept_count(group.takes.start, group.takes.end)
+    }
+  }
+
+  // No kept take is left out of the groups.
+  claim if succeeds {
+    every at in 0..result.takes.size {
+      result.is_dropped[at] or any group in result.groups { group.takes.has(at) }
+    }
   }
 
   // A word pause that's given is the one that's used, and a learned one would be a valid setting.
@@ -102,8 +134,12 @@ export fn survey(samples: [i16], sample_rate: Int, settings: Settings) -> Survey
   // Groups are divided at every pause of `word_pause_ms` or more, and nowhere else.
   claim if succeeds {
     every group in result.groups {
-      every at in max(group.takes.start, 1)..group.takes.end {
-        result.has_word_pause_before(at, sample_rate) == (at == group.takes.start)
+      every at in group.takes.start..group.takes.end {
+        every before in 0..at {
+          if result.are_neighbors(before, at) {
+            (at == group.takes.start) == result.has_word_pause_between(before, at, sample_rate)
+          }
+        }
       }
     }
   }
@@ -130,27 +166,82 @@ export fn survey(samples: [i16], sample_rate: Int, settings: Settings) -> Survey
   if not settings.are_valid() { fail :bad_settings }
 
   found = takes.find(samples, rate, settings.padding_ms * rate / 1_000, settings.clip_level)
-  if found.is_empty() {
-    return Survey { takes: [], groups: [], word_pause_ms: settings.word_pause_ms }
+  arrange(found, corrections, settings.word_pause_ms, rate, samples.size) catch bad {
+    fail :bad_correction(bad)
+  }
+}
+
+// Groups the takes as corrected, and chooses one from each group.
+fn arrange(
+  take found: List<Take>,
+  corrections: [Correction],
+  given_pause_ms: Int?,
+  rate: SampleRate,
+  recording_size: Size,
+) -> Survey {
+  named = editor.locate(corrections, found)
+  marks = editor.mark(corrections, named, found.size)
+  is_dropped = marks.map(marked => marked.is_dropped)
+  kept = kept_positions(is_dropped)
+  if kept.is_empty() {
+    return Survey { takes: found, is_dropped, groups: [], word_pause_ms: given_pause_ms }
   }
 
-  pauses_ms: List<Size> = List.filled_by(found.size - 1, at => {
-    (found[at + 1].speech.start - found[at].speech.end) * 1_000 / rate
+  pauses_ms: List<Size> = List.filled_by(kept.size - 1, at => {
+    longest_pause(found, kept[at], kept[at + 1]) * 1_000 / rate
   })
 
-  word_pause_ms = settings.word_pause_ms else groups.learn_word_pause(pauses_ms)
-  grouped = groups.split(pauses_ms, word_pause_ms).map(span => {
-    Group { takes: span, best: span.start + choice.best(found[span.start..span.end], samples.size) }
-  })
+  word_pause_ms = given_pause_ms else groups.learn_word_pause(pauses_ms)
+  grouped = groups.split(pauses_ms, word_pause_ms)
+    .map(span => { group_of(kept[span.start..span.end], found, recording_size) })
 
-  Survey { takes: found, groups: grouped, word_pause_ms }
+  Survey { takes: found, is_dropped, groups: grouped, word_pause_ms }
+}
+
+fn kept_positions(is_dropped: [Bool]) -> List<Size> {
+  var kept = List<Size>()
+  for at in 0..is_dropped.size {
+    if not is_dropped[at] { kept.push(at) }
+  }
+
+  kept
+}
+
+// The whole gap between two kept takes won't do, or a dropped cough would start a new word.
+fn longest_pause(found: [Take], from: Size, to: Size) -> Size {
+  var longest = 0
+  for at in from..to {
+    longest = max(longest, found[at + 1].speech.start - found[at].speech.end)
+  }
+
+  longest
+}
+
+fn group_of(members: [Size], found: [Take], recording_size: Size) -> Group {
+  Group {
+    takes: Span { start: members[0], end: members[members.size - 1] + 1 },
+    take_count: members.size,
+    best: members[choice.best(members.map(at => found[at]), recording_size)],
+  }
+}
+
+fn Survey.kept_count(self, from: Size, to: Size) -> Size {
+  @is_dropped[from..to].count(is_dropped => not is_dropped)
+}
+
+// Both takes are kept, and every take between them is dropped.
+spec fn Survey.are_neighbors(self, before: Int, after: Int) -> Bool {
+  0 <= before < after < @is_dropped.size
+    and not @is_dropped[before]
+    and not @is_dropped[after]
+    and every at in before + 1..after { @is_dropped[at] }
 }
 
 // A pause runs from one take's speech to the next's, so padding doesn't shorten it.
-spec fn Survey.has_word_pause_before(self, at: Int, sample_rate: Int) -> Bool {
-  0 < at < @takes.size
-    and @word_pause_ms is some(ms)
-    and (@takes[at].speech.start - @takes[at - 1].speech.end) * 1_000 >= ms * sample_rate
+spec fn Survey.has_word_pause_between(self, before: Int, after: Int, sample_rate: Int) -> Bool {
+  0 <= before < after < @takes.size and @word_pause_ms is some(ms) and any at in before..after {
+    (@takes[at + 1].speech.start - @takes[at].speech.end) * 1_000 >= ms * sample_rate
+  }
 }
 
 // The gain that leaves a sample as it is.
@@ -159,7 +250,7 @@ export const unity_gain = finish.unity
 pub data Word {
   // The take that was chosen, with its measurements from before it was leveled.
   chosen: Take,
-  // Which of the word's takes that is, from 0, and how many it had.
+  // Which of the word's takes that is, from 0, and how many it had. Dropped ones don't count.
   take_number: Size,
   take_count: Size,
   // Each sample of its speech was multiplied by this over `unity_gain`.
@@ -173,22 +264,24 @@ export fn trim(
   sample_rate: Int,
   word_count: Int,
   settings: Settings,
+  corrections: [Correction] = [],
 ) -> List<Word> fails Problem {
   // It succeeds exactly when there's a group for each word, and the groups aren't uneven or that's
   // accepted. Otherwise it changes no sample.
   claim succeeds
     == (8_000 <= sample_rate <= 384_000
       and settings.are_valid()
-      and survey(old samples, sample_rate, settings).groups.size == word_count
-      and (settings.accept_uneven or not survey(old samples, sample_rate, settings).is_uneven()))
+      and survey(old samples, sample_rate, settings, corrections).groups.size == word_count
+      and (settings.accept_uneven
+        or not survey(old samples, sample_rate, settings, corrections).is_uneven()))
   claim if fails { samples == old samples }
 
   // Uneven groups are reported only if nothing else is wrong, and by the first of each kind.
   claim if fails :uneven_groups(uneven) {
     8_000 <= sample_rate <= 384_000
       and settings.are_valid()
-      and survey(old samples, sample_rate, settings).groups.size == word_count
-      and uneven.are_first_in(survey(old samples, sample_rate, settings).groups)
+      and survey(old samples, sample_rate, settings, corrections).groups.size == word_count
+      and uneven.are_first_in(survey(old samples, sample_rate, settings, corrections).groups)
   }
 
   // Unless it's accepted, no word that was read once is returned with one read five times or more.
@@ -201,16 +294,21 @@ export fn trim(
   // The words are the survey's best takes, so its claims hold of them.
   claim if succeeds {
     result.size == word_count
-      and every at, group in survey(old samples, sample_rate, settings).groups {
-        identical(result[at].chosen, survey(old samples, sample_rate, settings).takes[group.best])
+      and every at, group in survey(old samples, sample_rate, settings, corrections).groups {
+        identical(
+          result[at].chosen,
+          survey(old samples, sample_rate, settings, corrections).takes[group.best],
+        )
       }
   }
 
   // `take_count` is the size of the word's group, and `take_number` is its best take's place there.
   claim if succeeds {
-    every at, group in survey(old samples, sample_rate, settings).groups {
-      result[at].take_count == group.takes.end - group.takes.start
-        and group.takes.start + result[at].take_number == group.best
+    every at, group in survey(old samples, sample_rate, settings, corrections).groups {
+      result[at].take_count == group.take_count
+        and result[at].take_number
+          == survey(old samples, sample_rate, settings, corrections)
+            .kept_count(group.takes.start, group.best)
         and result[at].take_number < result[at].take_count
     }
   }
@@ -226,7 +324,7 @@ export fn trim(
     }
   }
 
-  found = survey(samples, sample_rate, settings)
+  found = survey(samples, sample_rate, settings, corrections)
   if found.groups.size != word_count { fail :wrong_group_count(found.groups.size) }
   if not settings.accept_uneven and find_uneven(found.groups) is some(uneven) {
     fail :uneven_groups(uneven)
@@ -239,8 +337,8 @@ export fn trim(
     gain = finish.level_and_fade(edit samples, chosen.bounds, chosen.speech, wanted_db)
     words.push(Word {
       chosen,
-      take_number: group.best - group.takes.start,
-      take_count: group.takes.size(),
+      take_number: found.kept_count(group.takes.start, group.best),
+      take_count: group.take_count,
       gain,
     })
   }
@@ -251,24 +349,22 @@ export fn trim(
 // A long hesitation and a hurried word pause cancel out in the count, but leave these two groups.
 fn find_uneven(grouped: [Group]) -> UnevenGroups? {
   UnevenGroups {
-    single: try grouped.find_where(group => group.takes.size() == 1),
-    crowded: try grouped.find_where(group => group.takes.size() >= 5),
+    single: try grouped.find_where(group => group.take_count == 1),
+    crowded: try grouped.find_where(group => group.take_count >= 5),
   }
 }
 
 spec fn Survey.is_uneven(self) -> Bool {
-  (any group in @groups { group.take_count() == 1 })
-    and (any group in @groups { group.take_count() >= 5 })
+  (any group in @groups { group.take_count == 1 })
+    and (any group in @groups { group.take_count >= 5 })
 }
 
 spec fn UnevenGroups.are_first_in(self, grouped: [Group]) -> Bool {
   @single < grouped.size
     and @crowded < grouped.size
-    and (every at in 0..=@single { (grouped[at].take_count() == 1) == (at == @single) })
-    and (every at in 0..=@crowded { (grouped[at].take_count() >= 5) == (at == @crowded) })
+    and (every at in 0..=@single { (grouped[at].take_count == 1) == (at == @single) })
+    and (every at in 0..=@crowded { (grouped[at].take_count >= 5) == (at == @crowded) })
 }
-
-spec fn Group.take_count(self) -> Int { @takes.end - @takes.start }
 
 // All of the word's speech has the same gain. So does its padding, apart from the fades, and none
 // of its samples is above -1 dB.

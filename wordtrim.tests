@@ -519,12 +519,12 @@ const entries = ["tanta", "thanta", "t'anta", "misk'i", "yaku"]
 const paced = Settings { word_pause_ms: 1_200 }
 
 // Reads each entry that many times, with 750 ms between takes and 1,800 ms between groups.
-fn session_of(take_counts: [Int]) -> List<i16> {
+fn session_of(take_counts: [Int], spoken: [Str] = entries) -> List<i16> {
   var studio = Studio(rate)
   for at, count in take_counts {
     for number in 0..count {
       _ = studio.pause(if number == 0 { 1_800 } else { 750 })
-      _ = studio.say(entries[at])
+      _ = studio.say(spoken[at])
     }
   }
 
@@ -671,4 +671,127 @@ test "a very strong pop seldom hides its whole word" {
   // This one is low, and runs straight into a brisk vowel. README.md gives that limit.
   expect List.filled_by(1_000, seed => u64(seed)).filter(seed => trim_drawn_pop(14.0, seed) is none)
     == [445]
+}
+
+// Makes each correction at the middle of a take's speech. The takes are numbered from 1.
+fn correct(samples: [i16], asked: [(Action, Int)]) -> List<Correction> {
+  found = survey(samples, rate, Settings {}).takes
+  asked.map(((action, number)) => {
+    Span { start, end } = found[number - 1].speech
+    Correction { action, sample: (start + end) / 2 }
+  })
+}
+
+// One word's takes, with these pauses between them.
+fn takes_apart(pauses_ms: [Int]) -> List<i16> {
+  var studio = Studio(rate)
+  _ = studio.pause(1_800)
+  for ms in pauses_ms + [1_800] {
+    _ = studio.say("tanta")
+    _ = studio.pause(ms)
+  }
+
+  studio.add_room()
+  studio.samples()
+}
+
+// The numbers of each group's takes, from 1.
+fn Survey.numbers(self) -> List<List<Int>> {
+  @groups.map(group => {
+    List
+      .filled_by(group.takes.size(), at => group.takes.start + at + 1)
+      .filter(number => not @is_dropped[number - 1])
+  })
+}
+
+test "a session with a slate and a remark is trimmed once they're dropped" {
+  before = session_of([1, 3, 3, 1, 3], ["kunan", "tanta", "thanta", "allinmi", "t'anta"])
+  settings = each(paced, Settings {})
+  var samples = copy before
+  expect trim(edit samples, rate, 3, settings) fails :wrong_group_count(5)
+
+  words = trim(edit samples, rate, 3, settings, correct(before, [(:drop, 1), (:drop, 8)]))
+  expect words.map(word => word.take_count) == [3, 3, 3]
+  found = survey(before, rate, settings).takes
+  for dropped in [found[0].bounds, found[7].bounds] {
+    expect samples[dropped.start..dropped.end] == before[dropped.start..dropped.end]
+  }
+}
+
+test "the pause across a dropped take is the longest of those around it" {
+  for pauses_ms in [[750, 1_800, 750], [1_800, 750, 750]] {
+    samples = takes_apart(pauses_ms)
+    expect survey(samples, rate, paced, correct(samples, [(:drop, 2)])).numbers() == [[1], [3, 4]]
+  }
+
+  even = takes_apart([750, 750, 750])
+  expect survey(even, rate, paced, correct(even, [(:drop, 2)])).numbers() == [[1, 3, 4]]
+}
+
+test "the word pause is learned from the kept takes alone" {
+  samples = session_of([3, 7])
+  expect survey(samples, rate, Settings {}).groups.size == 1
+  corrections = correct(samples, [(:drop, 7), (:drop, 8), (:drop, 9), (:drop, 10)])
+  expect survey(samples, rate, Settings {}, corrections).numbers() == [[1, 2, 3], [4, 5, 6]]
+}
+
+test "dropped takes don't make a whole reading seem too long" {
+  var studio = Studio(rate)
+  for sounds in ["ta", "ta", "tanta", "ta", "tanta"] {
+    _ = studio.pause(750)
+    _ = studio.say(sounds)
+  }
+
+  _ = studio.pause(750)
+  studio.add_room()
+  samples = studio.samples()
+  expect survey(samples, rate, paced).groups[0].best is 0 | 1 | 3
+  expect survey(samples, rate, paced, correct(samples, [
+    (:drop, 2),
+    (:drop, 4),
+  ])).groups[0].best is 2 | 4
+}
+
+test "uneven groups are judged as corrected" {
+  var samples = session_of([2, 3, 5])
+  corrections = correct(samples, [(:drop, 1), (:drop, 10)])
+  expect trim(edit samples, rate, 3, paced, corrections[..1]) fails :uneven_groups(UnevenGroups {
+    single: 0,
+    crowded: 2,
+  })
+
+  expect trim(edit samples, rate, 3, paced, corrections).map(word => word.take_count) == [1, 3, 4]
+}
+
+test "a session whose takes are all dropped has no words" {
+  var samples = session_of([2])
+  corrections = correct(samples, [(:drop, 1), (:drop, 2)])
+  expect survey(samples, rate, Settings {}, corrections).is_dropped == [true, true]
+  expect trim(edit samples, rate, 1, Settings {}, corrections) fails :wrong_group_count(0)
+  expect trim(edit samples, rate, 0, Settings {}, corrections).is_empty()
+}
+
+test "a correction names a take from the first sample of its speech to the last" {
+  samples = session_of([3])
+  Span { start, end } = survey(samples, rate, paced).takes[1].speech
+  for sample in [start, end - 1] {
+    found = survey(samples, rate, paced, [Correction { action: :drop, sample }])
+    expect found.is_dropped == [false, true, false]
+  }
+
+  for sample in [Int.min_value(), -1, 0, start - 1, end, samples.size, Int.max_value()] {
+    corrections = [Correction { action: :drop, sample }]
+    expect survey(samples, rate, paced, corrections) fails :bad_correction(BadCorrection {
+      reason: :no_take,
+      position: 0,
+    })
+  }
+}
+
+test "a bad correction is reported after a bad rate or setting, even in a silent session" {
+  var samples = List<i16>()
+  corrections = [Correction { action: :drop, sample: 0 }]
+  expect trim(edit samples, 7_999, 1, paced, corrections) fails :bad_sample_rate
+  expect trim(edit samples, rate, 1, Settings { padding_ms: -1 }, corrections) fails :bad_settings
+  expect trim(edit samples, rate, each(0, 1), paced, corrections) fails :bad_correction(_)
 }

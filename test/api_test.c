@@ -10,6 +10,8 @@
 // A word is a second of pause, and then three takes of 0.3 s that start a second apart.
 enum { rate = 48000, word_size = 4 * rate, take_size = rate * 3 / 10 };
 
+static const wordtrim_CorrectionSlice uncorrected = {NULL, 0};
+
 static size_t take_start(size_t word, size_t take) { return word * word_size + (take + 1) * rate; }
 
 // Each word has a soft take, a clipped one and the best one, in an order that rotates.
@@ -41,21 +43,21 @@ static void test_refusals(void) {
   wordtrim_MutableI16Slice session = {samples, size};
   wordtrim_Settings settings = wordtrim_default_settings();
 
-  wordtrim_WordListOrProblem result = wordtrim_trim(session, rate, 3, &settings);
+  wordtrim_WordListOrProblem result = wordtrim_trim(session, rate, 3, &settings, uncorrected);
   assert(result.kind == wordtrim_WordListOrProblem_failed);
   assert(result.failed.kind == wordtrim_Problem_wrong_group_count);
   assert(result.failed.wrong_group_count == 2);
 
-  result = wordtrim_trim(session, 0, 2, &settings);
+  result = wordtrim_trim(session, 0, 2, &settings, uncorrected);
   assert(result.kind == wordtrim_WordListOrProblem_failed);
   assert(result.failed.kind == wordtrim_Problem_bad_sample_rate);
 
-  result = wordtrim_trim(session, rate, 2, &(wordtrim_Settings){.clip_level = 0});
+  result = wordtrim_trim(session, rate, 2, &(wordtrim_Settings){.clip_level = 0}, uncorrected);
   assert(result.kind == wordtrim_WordListOrProblem_failed);
   assert(result.failed.kind == wordtrim_Problem_bad_settings);
   assert(memcmp(before, samples, size * sizeof *before) == 0);
 
-  result = wordtrim_trim((wordtrim_MutableI16Slice){NULL, 0}, rate, 0, &settings);
+  result = wordtrim_trim((wordtrim_MutableI16Slice){NULL, 0}, rate, 0, &settings, uncorrected);
   assert(result.kind == wordtrim_WordListOrProblem_ok && result.ok.size == 0);
   wordtrim_drop_WordList(&result.ok);
   free(before);
@@ -67,7 +69,7 @@ static void test_session(size_t word_count) {
   wordtrim_MutableI16Slice session = {samples, word_count * word_size};
   wordtrim_Settings settings = wordtrim_default_settings();
   clock_t began = clock();
-  wordtrim_WordListOrProblem result = wordtrim_trim(session, rate, (int64_t)word_count, &settings);
+  wordtrim_WordListOrProblem result = wordtrim_trim(session, rate, (int64_t)word_count, &settings, uncorrected);
   printf("%zu words in %.2f s\n", word_count, (double)(clock() - began) / CLOCKS_PER_SEC);
   assert(result.kind == wordtrim_WordListOrProblem_ok && result.ok.size == word_count);
 
@@ -104,7 +106,7 @@ static void test_knock(bool is_in_both) {
 
   wordtrim_MutableI16Slice session = {samples, word_size};
   wordtrim_Settings settings = wordtrim_default_settings();
-  wordtrim_WordListOrProblem result = wordtrim_trim(session, rate, 1, &settings);
+  wordtrim_WordListOrProblem result = wordtrim_trim(session, rate, 1, &settings, uncorrected);
   assert(result.kind == wordtrim_WordListOrProblem_ok);
   assert(result.ok.data[0].take_number == (is_in_both ? 0 : 2));
   assert(result.ok.data[0].chosen.has_knock == is_in_both);
@@ -121,7 +123,8 @@ static clock_t time_to_survey(int peak) {
 
   wordtrim_Settings settings = wordtrim_default_settings();
   clock_t began = clock();
-  wordtrim_SurveyOrProblem result = wordtrim_survey((wordtrim_I16Slice){samples, size}, 16000, &settings);
+  wordtrim_SurveyOrProblem result =
+      wordtrim_survey((wordtrim_I16Slice){samples, size}, 16000, &settings, uncorrected);
   clock_t taken = clock() - began;
   assert(result.kind == wordtrim_SurveyOrProblem_ok && result.ok.takes.size == 0);
   wordtrim_drop_Survey(&result.ok);

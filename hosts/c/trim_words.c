@@ -48,7 +48,7 @@ static double group_start_s(const wordtrim_Survey *survey, size_t at, Wav sessio
 static void show_groups(Wav session, WordList list, const wordtrim_Settings *settings,
                         const wordtrim_UnevenGroups *uneven) {
   wordtrim_I16Slice samples = {session.samples, session.size};
-  wordtrim_SurveyOrProblem result = wordtrim_survey(samples, session.rate, settings);
+  wordtrim_SurveyOrProblem result = wordtrim_survey(samples, session.rate, settings, (wordtrim_CorrectionSlice){0});
   if (result.kind != wordtrim_SurveyOrProblem_ok) abort();  // `trim` accepted the same arguments.
 
   wordtrim_Survey *survey = &result.ok;
@@ -91,6 +91,8 @@ static void explain(wordtrim_Problem problem, Wav session, WordList list,
     show_groups(session, list, settings, &problem.uneven_groups);
     warnx("if you've listened and the words are right, pass --accept-uneven first");
     break;
+  case wordtrim_Problem_bad_correction:
+    abort();  // None was given.
   }
 }
 
@@ -168,7 +170,8 @@ int main(int argc, char **argv) {
   WordList list = read_word_list(argv[2]);
 
   wordtrim_MutableI16Slice samples = {session.samples, session.size};
-  wordtrim_WordListOrProblem result = wordtrim_trim(samples, session.rate, (int64_t)list.size, &settings);
+  wordtrim_WordListOrProblem result =
+      wordtrim_trim(samples, session.rate, (int64_t)list.size, &settings, (wordtrim_CorrectionSlice){0});
   bool is_saved = false;
   if (result.kind == wordtrim_WordListOrProblem_ok) {
     is_saved = spares_session(argv[1], argv[3], list.size);
