@@ -131,13 +131,17 @@ export fn survey(
 
   claim if succeeds and result.word_pause_ms is some(ms) { ms > 0 }
 
-  // Groups are divided at every pause of `word_pause_ms` or more, and nowhere else.
+  // Groups are divided at every split, at every pause of `word_pause_ms` or more that isn't joined,
+  // and nowhere else.
   claim if succeeds {
     every group in result.groups {
       every at in group.takes.start..group.takes.end {
         every before in 0..at {
           if result.are_neighbors(before, at) {
-            (at == group.takes.start) == result.has_word_pause_between(before, at, sample_rate)
+            (at == group.takes.start)
+              == (editor.asks(corrections, :split, result.takes[at])
+                or (result.has_word_pause_between(before, at, sample_rate)
+                  and not editor.asks(corrections, :join, result.takes[at])))
           }
         }
       }
@@ -192,7 +196,11 @@ fn arrange(
   })
 
   word_pause_ms = given_pause_ms else groups.learn_word_pause(pauses_ms)
-  grouped = groups.split(pauses_ms, word_pause_ms)
+  ends_word = List.filled_by(pauses_ms.size, at => {
+    marks[kept[at + 1]].starts_word(groups.is_word_pause(pauses_ms[at], word_pause_ms))
+  })
+
+  grouped = groups.divide(ends_word)
     .map(span => { group_of(kept[span.start..span.end], found, recording_size) })
 
   Survey { takes: found, is_dropped, groups: grouped, word_pause_ms }

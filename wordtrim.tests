@@ -795,3 +795,58 @@ test "a bad correction is reported after a bad rate or setting, even in a silent
   expect trim(edit samples, rate, 1, Settings { padding_ms: -1 }, corrections) fails :bad_settings
   expect trim(edit samples, rate, each(0, 1), paced, corrections) fails :bad_correction(_)
 }
+
+test "a join and a split mend words that have shifted, in any order and however often" {
+  before = session_of([2, 1, 3, 6])
+  var mended = copy before
+  joined = correct(before, [(:join, 3)])
+  expect trim(edit mended, rate, 4, paced, joined) fails :wrong_group_count(3)
+  words = trim(edit mended, rate, 4, paced, correct(before, [(:join, 3), (:split, 10)]))
+  expect words.map(word => word.take_count) == [3, 3, 3, 3]
+
+  for corrections in [
+    correct(before, [(:split, 10), (:join, 3)]),
+    correct(before, [(:join, 3), (:join, 3), (:split, 10), (:split, 10)]),
+    correct(before, [(:join, 3), (:split, 10), (:split, 1), (:join, 2)]),
+  ] {
+    var samples = copy before
+    expect trim(edit samples, rate, 4, paced, corrections) == words
+    expect samples == mended
+  }
+}
+
+test "splits and joins don't change the learned word pause" {
+  samples = session_of([3, 3, 3])
+  corrections = correct(samples, [(:split, 2), (:join, 4), (:join, 7)])
+  found = survey(samples, rate, Settings {}, corrections)
+  expect found.groups.map(group => group.take_count) == [1, 8]
+  expect found.word_pause_ms == survey(samples, rate, Settings {}).word_pause_ms
+}
+
+test "a join reaches over a dropped take" {
+  samples = session_of([2, 1, 1])
+  corrections = correct(samples, [(:join, 4), (:drop, 3)])
+  expect survey(samples, rate, paced, corrections).numbers() == [[1, 2, 4]]
+}
+
+// The count is wrong too, since there are five words.
+fn expect_refused(before: [i16], corrections: [Correction], reason: Reason, position: Size) {
+  var samples = copy before
+  expect trim(edit samples, rate, 5, paced, corrections) fails :bad_correction(bad)
+    and bad == BadCorrection { reason, position }
+  expect samples == before
+}
+
+test "a correction of no take is reported ahead of an earlier conflict" {
+  samples = session_of([3, 3])
+  stray = Correction { action: :drop, sample: survey(samples, rate, paced).takes[1].speech.end }
+  expect_refused(samples, correct(samples, [(:join, 1)]) + [stray], :no_take, 1)
+}
+
+test "corrections that conflict are refused" {
+  samples = session_of([3, 3])
+  expect_refused(samples, correct(samples, [(:split, 2), (:drop, 2)]), :conflict, 0)
+  expect_refused(samples, correct(samples, [(:drop, 2), (:join, 2)]), :conflict, 1)
+  expect_refused(samples, correct(samples, [(:split, 4), (:join, 4)]), :conflict, 1)
+  expect_refused(samples, correct(samples, [(:drop, 1), (:join, 2)]), :conflict, 1)
+}

@@ -5,20 +5,37 @@ import ./takes { Take }
 pub type Action =
   // The take is no reading, so it's in no group.
   | drop
+  // The take starts a new word, whatever the pause.
+  | split
+  // The take is the same word as the kept take before it, whatever the pause.
+  | join
 
 // It names a take by the position of any sample inside its speech.
 pub data Correction { action: Action, sample: Int }
+
+pub spec fn asks(corrections: [Correction], action: Action, reading: Take) -> Bool {
+  any correction in corrections {
+    correction.action == action and reading.speech.has(correction.sample)
+  }
+}
 
 // If several of these apply, the first is reported.
 pub type Reason =
   // It isn't inside any take's speech.
   | no_take
+  // It splits or joins a dropped take, joins a take that's also split, or joins the first kept
+  // take.
+  | conflict
 
 // `position` is that of the first correction with this reason, from 0.
 pub data BadCorrection { reason: Reason, position: Size }
 
 // What the corrections say about one take's place in the groups.
-pub data Marks { is_dropped: Bool = false }
+pub data Marks { is_dropped: Bool = false, is_split: Bool = false, is_joined: Bool = false }
+
+pub fn Marks.starts_word(self, follows_word_pause: Bool) -> Bool {
+  @is_split or (follows_word_pause and not @is_joined)
+}
 
 // Returns the position of the take that each correction names.
 pub fn locate(corrections: [Correction], found: [Take]) -> List<Size> {
@@ -41,7 +58,21 @@ pub fn mark(corrections: [Correction], named: [Size], take_count: Size) -> List<
   for position, correction in corrections {
     match correction.action {
       :drop => marks[named[position]].is_dropped = true
+      :split => marks[named[position]].is_split = true
+      :join => marks[named[position]].is_joined = true
     }
+  }
+
+  first_kept = marks.find_where(marked => not marked.is_dropped)
+  for position, correction in corrections {
+    at = named[position]
+    is_conflict = match correction.action {
+      :drop => false
+      :split => marks[at].is_dropped
+      :join => marks[at].is_dropped or marks[at].is_split or first_kept == at
+    }
+
+    if is_conflict { fail BadCorrection { reason: :conflict, position } }
   }
 
   marks

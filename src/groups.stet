@@ -42,33 +42,39 @@ fn step_at(sorted: [Size], at: Size) -> F64 { ratio(sorted[at], sorted[at - 1]) 
 // Noise can leave no pause at all between two takes, so this avoids dividing by zero.
 fn ratio(longer: Size, shorter: Size) -> F64 { F64(longer) / F64(max(shorter, 1)) }
 
-// Returns each group as a span of takes, given the pause after each take but the last.
-pub fn split(pauses: [Size], word_pause: Int?) -> List<Span> {
+pub fn is_word_pause(pause: Size, word_pause: Int?) -> Bool {
+  word_pause is some(shortest) and pause >= shortest
+}
+
+// Returns the groups that the pauses alone make, given the one after each take but the last.
+fn split(pauses: [Size], word_pause: Int?) -> List<Span> {
+  divide(pauses.map(pause => is_word_pause(pause, word_pause)))
+}
+
+// Returns each group as a span of takes, given whether each take but the last ends its word.
+pub fn divide(ends_word: [Bool]) -> List<Span> {
   // Each take is in exactly one group.
-  claim result.size > 0 and result[0].start == 0 and result[result.size - 1].end == pauses.size + 1
+  claim result.size > 0
+    and result[0].start == 0
+    and result[result.size - 1].end == ends_word.size + 1
   claim every at in 1..result.size { result[at].start == result[at - 1].end }
   claim every group in result { group.start < group.end }
-  claim are_in_order(result, pauses.size + 1)
+  claim are_in_order(result, ends_word.size + 1)
 
-  // There's a word pause before each group but the first, and none inside a group.
+  // A word ends before each group but the first, and none ends inside a group.
+  claim every group in result { group.start == 0 or ends_word[group.start - 1] }
   claim every group in result {
-    group.start == 0 or (word_pause is some(shortest) and pauses[group.start - 1] >= shortest)
-  }
-
-  claim if word_pause is some(shortest) {
-    every group in result {
-      every at in group.start..group.end - 1 { pauses[at] < shortest }
-    }
+    every at in group.start..group.end - 1 { not ends_word[at] }
   }
 
   var groups = List<Span>(), start = 0
-  for at, pause in pauses {
-    if word_pause is some(shortest) and pause >= shortest {
+  for at, is_last in ends_word {
+    if is_last {
       groups.push(Span { start, end: at + 1 })
       start = at + 1
     }
   }
 
-  groups.push(Span { start, end: pauses.size + 1 })
+  groups.push(Span { start, end: ends_word.size + 1 })
   groups
 }
