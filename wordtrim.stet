@@ -14,6 +14,7 @@ pub type Gain = finish.Gain
 
 pub type Span = audio.Span
 pub type Take = takes.Take
+pub type Group = groups.Group
 
 pub type Action = editor.Action
 pub type Correction = editor.Correction
@@ -54,15 +55,6 @@ pub type Problem =
 
 // The positions, from 0, of the first group with one take and of the first with five or more.
 pub data UnevenGroups { single: Size, crowded: Size }
-
-// The takes of one word, by their positions in the survey's `takes`.
-pub data Group {
-  // From its first take to its last. A dropped take between those isn't one of the group's.
-  takes: Span,
-  take_count: Size,
-  // The take that the word would use.
-  best: Size,
-}
 
 // What a recording holds, in the order that it was spoken.
 pub data Survey {
@@ -155,12 +147,13 @@ export fn survey(
     }
   }
 
-  // A clipped take is never preferred to a clean one.
+  // A clipped take is never preferred to a clean one of its group, even by a pick.
   claim if succeeds {
     every group in result.groups {
       if takes.is_clipped(samples, result.takes[group.best].bounds, settings.clip_level) {
         every other in group.takes.start..group.takes.end {
-          takes.is_clipped(samples, result.takes[other].bounds, settings.clip_level)
+          result.is_dropped[other]
+            or takes.is_clipped(samples, result.takes[other].bounds, settings.clip_level)
         }
       }
     }
@@ -200,8 +193,9 @@ fn arrange(
     marks[kept[at + 1]].starts_word(groups.is_word_pause(pauses_ms[at], word_pause_ms))
   })
 
-  grouped = groups.divide(ends_word)
+  var grouped = groups.divide(ends_word)
     .map(span => { group_of(kept[span.start..span.end], found, recording_size) })
+  editor.apply_picks(edit grouped, corrections, named, found)
 
   Survey { takes: found, is_dropped, groups: grouped, word_pause_ms }
 }

@@ -845,8 +845,63 @@ test "a correction of no take is reported ahead of an earlier conflict" {
 
 test "corrections that conflict are refused" {
   samples = session_of([3, 3])
+  expect_refused(samples, correct(samples, [(:pick, 2), (:drop, 2)]), :conflict, 0)
   expect_refused(samples, correct(samples, [(:split, 2), (:drop, 2)]), :conflict, 0)
   expect_refused(samples, correct(samples, [(:drop, 2), (:join, 2)]), :conflict, 1)
   expect_refused(samples, correct(samples, [(:split, 4), (:join, 4)]), :conflict, 1)
   expect_refused(samples, correct(samples, [(:drop, 1), (:join, 2)]), :conflict, 1)
+}
+
+test "a second pick in a group is refused, but not a repeat of the first" {
+  samples = session_of([3, 3])
+  expect_refused(samples, correct(samples, [(:pick, 1), (:pick, 4), (:join, 4)]), :second_pick, 1)
+  found = survey(samples, rate, paced, correct(samples, [(:pick, 3), (:pick, 4), (:pick, 3)]))
+  expect found.groups.map(group => group.best) == [2, 3]
+}
+
+test "a picked take's padding still stops halfway to a dropped one" {
+  var samples = session_of([4])
+  settings = Settings { ..paced, padding_ms: 1_000 }
+  found = survey(samples, rate, settings).takes
+  corrections = correct(samples, [(:drop, 2), (:pick, 3)])
+  [word] = trim(edit samples, rate, 1, settings, corrections) else panic("one word")
+  expect (word.take_number, word.take_count) == (1, 3)
+  expect word.chosen == found[2]
+  expect word.chosen.bounds.start == (found[1].speech.end + found[2].speech.start) / 2
+}
+
+// One word, whose first take is clean, whose second has a knock and whose third is clipped.
+fn flawed_takes() -> List<i16> {
+  var studio = Studio(rate), said = List<Span>()
+  for db in [-24.0, -24.0, -3.0] {
+    _ = studio.pause(750)
+    said.push(studio.say("tanta", db))
+  }
+
+  _ = studio.pause(750)
+  studio.add_knock(stretch(said[1].start, 30, 120), thump_hz)
+  studio.add_room()
+  studio.samples()
+}
+
+test "a knocked take can be picked, and still shows its knock" {
+  var samples = flawed_takes()
+  corrections = correct(samples, [(:pick, 2)])
+  [word] = trim(edit samples, rate, 1, paced, corrections) else panic("one word")
+  expect word.take_number == 1 and word.chosen.has_knock
+}
+
+test "a clipped take can be picked only once the unclipped ones are dropped" {
+  var samples = flawed_takes()
+  corrections = correct(samples, [(:pick, 3), (:drop, 1), (:drop, 2)])
+  expect_refused(samples, corrections[..1], :clipped_pick, 0)
+  expect_refused(samples, corrections[..2], :clipped_pick, 0)
+
+  [word] = trim(edit samples, rate, 1, paced, corrections) else panic("one word")
+  expect (word.take_number, word.take_count) == (0, 1) and word.chosen.clipped_samples > 0
+}
+
+test "a second pick is reported ahead of an earlier clipped one" {
+  samples = flawed_takes()
+  expect_refused(samples, correct(samples, [(:pick, 3), (:pick, 1)]), :second_pick, 1)
 }

@@ -1,5 +1,6 @@
 // Checks an editor's corrections, and works out what they ask of each take.
 
+import ./groups { Group }
 import ./takes { Take }
 
 pub type Action =
@@ -9,6 +10,8 @@ pub type Action =
   | split
   // The take is the same word as the kept take before it, whatever the pause.
   | join
+  // The take is used for its word, even if it's noisier, doubtful or knocked.
+  | pick
 
 // It names a take by the position of any sample inside its speech.
 pub data Correction { action: Action, sample: Int }
@@ -23,9 +26,13 @@ pub spec fn asks(corrections: [Correction], action: Action, reading: Take) -> Bo
 pub type Reason =
   // It isn't inside any take's speech.
   | no_take
-  // It splits or joins a dropped take, joins a take that's also split, or joins the first kept
-  // take.
+  // It splits, joins or picks a dropped take, joins a take that's also split, or joins the first
+  // kept take.
   | conflict
+  // An earlier pick names another take of the same group.
+  | second_pick
+  // It picks a clipped take, and its group has an unclipped one.
+  | clipped_pick
 
 // `position` is that of the first correction with this reason, from 0.
 pub data BadCorrection { reason: Reason, position: Size }
@@ -60,6 +67,7 @@ pub fn mark(corrections: [Correction], named: [Size], take_count: Size) -> List<
       :drop => marks[named[position]].is_dropped = true
       :split => marks[named[position]].is_split = true
       :join => marks[named[position]].is_joined = true
+      :pick => {}
     }
   }
 
@@ -68,7 +76,7 @@ pub fn mark(corrections: [Correction], named: [Size], take_count: Size) -> List<
     at = named[position]
     is_conflict = match correction.action {
       :drop => false
-      :split => marks[at].is_dropped
+      :split | :pick => marks[at].is_dropped
       :join => marks[at].is_dropped or marks[at].is_split or first_kept == at
     }
 
@@ -76,4 +84,37 @@ pub fn mark(corrections: [Correction], named: [Size], take_count: Size) -> List<
   }
 
   marks
+}
+
+// Makes each picked take its group's best, in place of the cleanest.
+pub fn apply_picks(edit grouped: [Group], corrections: [Correction], named: [Size], found: [Take]) {
+  var picks: List<Size?> = List.filled(grouped.size, none)
+  for position, correction in corrections {
+    if correction.action is not :pick { continue }
+    word = find_group(grouped, named[position])
+    if picks[word] is some(earlier) and earlier != named[position] {
+      fail BadCorrection { reason: :second_pick, position }
+    }
+
+    picks[word] = named[position]
+  }
+
+  for position, correction in corrections {
+    if correction.action is not :pick { continue }
+
+    // If the group has an unclipped take, its cleanest is one.
+    cleanest = grouped[find_group(grouped, named[position])].best
+    if found[named[position]].clipped_samples > 0 and found[cleanest].clipped_samples == 0 {
+      fail BadCorrection { reason: :clipped_pick, position }
+    }
+  }
+
+  for word, pick in picks {
+    if pick is some(at) { grouped[word].best = at }
+  }
+}
+
+// Returns the position of a kept take's group.
+fn find_group(grouped: [Group], at: Size) -> Size {
+  grouped.partition_point(group => group.takes.end <= at)
 }

@@ -5,6 +5,15 @@
 
 import ./audio { Span, are_in_order }
 
+// The takes of one word, by their positions in the survey's `takes`.
+pub data Group {
+  // From its first take to its last. A dropped take between those isn't one of the group's.
+  takes: Span,
+  take_count: Size,
+  // The take that the word would use.
+  best: Size,
+}
+
 // How much longer the typical pause between words has to be than the one between takes.
 const least_contrast = 1.5
 
