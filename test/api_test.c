@@ -114,6 +114,29 @@ static void test_knock(bool is_in_both) {
   free(samples);
 }
 
+static void test_corrections(void) {
+  int16_t *samples = record(1);
+  wordtrim_MutableI16Slice session = {samples, word_size};
+  wordtrim_Settings settings = wordtrim_default_settings();
+  wordtrim_Correction corrections[] = {
+      {.action = wordtrim_Action_drop, .sample = (int64_t)take_start(0, 0)},
+      {.action = wordtrim_Action_pick, .sample = (int64_t)take_start(0, 1)},
+  };
+
+  wordtrim_WordListOrProblem result =
+      wordtrim_trim(session, rate, 1, &settings, (wordtrim_CorrectionSlice){corrections, 2});
+  assert(result.kind == wordtrim_WordListOrProblem_failed);
+  assert(result.failed.kind == wordtrim_Problem_bad_correction);
+  assert(result.failed.bad_correction.reason == wordtrim_Reason_clipped_pick);
+  assert(result.failed.bad_correction.position == 1);
+
+  result = wordtrim_trim(session, rate, 1, &settings, (wordtrim_CorrectionSlice){corrections, 1});
+  assert(result.kind == wordtrim_WordListOrProblem_ok);
+  assert(result.ok.data[0].take_number == 1 && result.ok.data[0].take_count == 2);
+  wordtrim_drop_WordList(&result.ok);
+  free(samples);
+}
+
 // Returns the processor time that it takes to survey 20 minutes of hiss at 16 kHz.
 static clock_t time_to_survey(int peak) {
   size_t size = 20 * 60 * 16000;
@@ -138,6 +161,7 @@ int main(void) {
   test_refusals();
   test_knock(false);
   test_knock(true);
+  test_corrections();
   test_silence_is_quick();
   test_session(1);
   test_session(900);  // This is an hour.

@@ -45,13 +45,22 @@ def record(take_counts, knocked=(), clipped=()):
     return file.getvalue()
 
 
+def middles(take_counts):
+    """Returns the time of the middle of each take that `record` makes, by its number from 1."""
+    groups = [group for group, count in enumerate(take_counts, 1) for _ in range(count)]
+    return {number: f"{1.05 * (group + number) - 0.15:.2f}" for number, group in enumerate(groups, 1)}
+
+
 class TrimWords(unittest.TestCase):
     def setUp(self):
         folder = tempfile.TemporaryDirectory()
         self.addCleanup(folder.cleanup)
         self.folder = pathlib.Path(folder.name)
 
-    def trim(self, *more, session=SESSION, words=WORDS, flags=()):
+    def trim(self, *more, session=SESSION, words=WORDS, flags=(), corrections=None):
+        if corrections is not None:
+            (self.folder / "fixes.txt").write_bytes(corrections.encode())
+            flags = [*flags, "--corrections", "fixes.txt"]
         (self.folder / "in.wav").write_bytes(session)
         (self.folder / "words.txt").write_text(words, encoding="utf-8")
         command = [PROGRAM, *flags, "in.wav", "words.txt", "out", *more]
@@ -205,6 +214,52 @@ class TrimWords(unittest.TestCase):
         self.assert_refused(self.trim(session=SESSION[:-100]), "cut short")
         self.assert_refused(self.trim(session=SESSION[:22] + b"\2" + SESSION[23:]), "one channel")
         self.assert_refused(self.trim(session=SESSION[:24] + bytes(4) + SESSION[28:]), "rate of 0")
+
+    def test_obeys_each_kind_of_correction(self):
+        at = middles([2, 1, 3, 6])
+        corrections = f"join {at[3]}\nsplit {at[10]}\ndrop {at[4]}\n"
+        corrections += "".join(f"pick {at[number]}\n" for number in [3, 5, 8, 10])
+        rows = self.table(self.trim("1200", session=record([2, 1, 3, 6]), corrections=corrections))
+        self.assertEqual([row["take"] for row in rows], ["3/3", "1/2", "2/3", "1/3"])
+
+    def test_an_empty_file_corrects_nothing(self):
+        self.assertEqual(self.table(self.trim(corrections="")), self.table(self.trim()))
+
+    def test_reads_the_same_corrections_from_any_editor(self):
+        session, at = record([4]), middles([4])
+        lines = [f"drop {at[1]}# a cough", "", "# drop 0", f" \tpick\t {at[3]} "]
+        texts = [mark + newline.join(lines) + newline * ends
+                 for mark, newline, ends in itertools.product(["", "\ufeff"], ["\n", "\r\n", "\r"], [0, 1])]
+        for text in texts:
+            run = self.trim("1200", session=session, words="tanta", corrections=text.replace(at[3], at[1]))
+            self.assert_refused(run, "line 4: conflict")
+        for text in texts:
+            rows = self.table(self.trim("1200", session=session, words="tanta", corrections=text))
+            self.assertEqual([row["take"] for row in rows], ["2/3"], repr(text))
+
+    def test_names_a_line_that_it_cannot_understand(self):
+        for line in ["drop soon", "drop 1,5", "drop", "drop 1.2 2.3", "drop 1.2s", "drop 1.2.3", "drop .", "drop nan",
+                     "drop inf", "drop 0x1.4", "drop -1.2", "keep 1.2", "1.2", "drop 1.2\0 3", "\0drop 1.2"]:
+            self.assert_refused(self.trim(corrections=f"# Monday\n\n{line}\noops\n"), "line 3: not understood")
+
+    def test_names_the_line_and_the_reason_of_a_bad_correction(self):
+        session, at = record([2, 1], clipped=[1]), middles([2, 1])
+        for line, reason in [("drop 9999", "no take"), ("drop " + "9" * 400, "no take"), (f"join {at[1]}", "conflict"),
+                             (f"pick {at[3]}", "clipped pick")]:
+            run = self.trim("1200", session=session, corrections=f"join {at[3]}\n\n{line}\n")
+            self.assert_refused(run, f"fixes.txt, line 3: {reason}")
+        run = self.trim("1200", session=session, corrections=f"pick {at[1]}\n# Or else:\npick {at[2]}\n")
+        self.assert_refused(run, "line 3: second pick")
+
+    def test_shows_the_groups_as_corrected(self):
+        run = self.trim("1200", session=record([4, 3]), corrections="drop {0[1]}\ndrop {0[3]}".format(middles([4, 3])))
+        self.assert_refused(run, "at 2.8 s, takes: 2, word: tanta")
+
+    def test_needs_one_file_of_corrections_that_it_can_read(self):
+        self.assert_refused(self.trim(flags=["--corrections", "lost.txt"]), "lost.txt")
+        self.assert_refused(self.trim(flags=["--corrections", "."]), "directory")
+        self.assert_refused(self.trim(flags=["--corrections"]), "usage", code=2)
+        self.assert_refused(self.trim(flags=["--corrections", "fixes.txt"], corrections=""), "usage", code=2)
 
 
 unittest.main(argv=sys.argv[:1])

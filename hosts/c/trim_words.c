@@ -16,6 +16,8 @@ typedef struct {
   size_t size;
 } WordList;
 
+static char *after_byte_order_mark(char *line) { return strncmp(line, "\xef\xbb\xbf", 3) == 0 ? line + 3 : line; }
+
 static WordList read_word_list(const char *path) {
   FILE *file = fopen(path, "r");
   if (!file) err(1, "%s", path);
@@ -23,7 +25,7 @@ static WordList read_word_list(const char *path) {
   WordList list = {0};
   char *line = NULL;
   for (size_t capacity = 0; getline(&line, &capacity, file) >= 0;) {
-    char *text = strncmp(line, "\xef\xbb\xbf", 3) == 0 ? line + 3 : line;  // A byte order mark.
+    char *text = after_byte_order_mark(line);
     for (char *word = strtok(text, "\r\n"); word; word = strtok(NULL, "\r\n")) {
       // A tab would shift the table's columns.
       for (char *tab = word; (tab = strchr(tab, '\t'));) *tab = ' ';
@@ -39,6 +41,90 @@ static WordList read_word_list(const char *path) {
   return list;
 }
 
+typedef struct {
+  const char *path;
+  wordtrim_Correction *items;
+  size_t *line_numbers;  // Each item's line in the file, from 1.
+  size_t size;
+} Corrections;
+
+static wordtrim_CorrectionSlice slice_of(Corrections corrections) {
+  return (wordtrim_CorrectionSlice){corrections.items, corrections.size};
+}
+
+static bool parse_action(const char *text, wordtrim_Action *action) {
+  static const char *const names[] = {[wordtrim_Action_drop] = "drop", [wordtrim_Action_split] = "split",
+                                      [wordtrim_Action_join] = "join", [wordtrim_Action_pick] = "pick"};
+  for (*action = 0; *action < sizeof names / sizeof *names; ++*action) {
+    if (strcmp(text, names[*action]) == 0) return true;
+  }
+
+  return false;
+}
+
+static bool parse_time(const char *text, Wav session, int64_t *sample) {
+  char *rest;
+  double seconds = strtod(text, &rest);
+  if (*rest || text[strspn(text, "0123456789.")]) return false;  // strtod also reads "nan" and hex.
+
+  // A time past the end names no take, and may not fit in an integer.
+  *sample = llround(fmin(seconds * session.rate, (double)session.size));
+  return true;
+}
+
+// Adds what a line asks for, if anything. Returns NULL, or else a message that says what's wrong.
+static const char *add_line(char *text, size_t line_number, Wav session, Corrections *corrections) {
+  char *name = strtok(text, " \t");
+  if (!name) return NULL;
+  char *value = strtok(NULL, " \t");
+  bool has_one_value = value && !strtok(NULL, " \t");
+
+  wordtrim_Correction item;
+  if (!parse_action(name, &item.action)) return "not understood: it has to start with drop, split, join or pick";
+  if (!has_one_value || !parse_time(value, session, &item.sample)) {
+    return "not understood: it needs one time in seconds, such as 83.25";
+  }
+
+  size_t size = ++corrections->size;
+  corrections->items = realloc(corrections->items, size * sizeof *corrections->items);
+  corrections->line_numbers = realloc(corrections->line_numbers, size * sizeof *corrections->line_numbers);
+  if (!corrections->items || !corrections->line_numbers) err(1, "%s", corrections->path);
+  corrections->items[size - 1] = item;
+  corrections->line_numbers[size - 1] = line_number;
+  return NULL;
+}
+
+// Reads the file at `corrections->path`. Returns false, and says why, if a line is wrong.
+static bool read_corrections(Corrections *corrections, Wav session) {
+  FILE *file = fopen(corrections->path, "r");
+  if (!file) err(1, "%s", corrections->path);
+
+  const char *problem = NULL;
+  char *buffer = NULL;
+  size_t capacity = 0, line_number = 0;
+  for (ssize_t size; !problem && (size = getline(&buffer, &capacity, file)) >= 0;) {
+    // A carriage return by itself ends a line too, or a comment would hide the lines after it.
+    for (char *line = buffer, *next; !problem && line < buffer + size; line = next) {
+      char *end = line;
+      while (end < buffer + size && *end != '\r' && *end != '\n') end++;
+      next = end == buffer + size ? end : end + (strncmp(end, "\r\n", 2) == 0 ? 2 : 1);
+      line_number++;
+
+      char *comment = memchr(line, '#', (size_t)(end - line));
+      if (comment) end = comment;
+      *end = 0;
+      problem = line + strlen(line) < end ? "not understood: it isn't UTF-8 text"
+                                          : add_line(after_byte_order_mark(line), line_number, session, corrections);
+    }
+  }
+
+  if (!problem && !feof(file)) err(1, "%s", corrections->path);
+  if (problem) warnx("%s, line %zu: %s", corrections->path, line_number, problem);
+  free(buffer);
+  fclose(file);
+  return !problem;
+}
+
 static double group_start_s(const wordtrim_Survey *survey, size_t at, Wav session) {
   return (double)survey->takes.data[survey->groups.data[at].takes.start].speech.start / session.rate;
 }
@@ -46,9 +132,9 @@ static double group_start_s(const wordtrim_Survey *survey, size_t at, Wav sessio
 // Lists the groups beside the words, so that someone can find where the two part ways. If they're
 // uneven, it first names the two that show it.
 static void show_groups(Wav session, WordList list, const wordtrim_Settings *settings,
-                        const wordtrim_UnevenGroups *uneven) {
+                        Corrections corrections, const wordtrim_UnevenGroups *uneven) {
   wordtrim_I16Slice samples = {session.samples, session.size};
-  wordtrim_SurveyOrProblem result = wordtrim_survey(samples, session.rate, settings, (wordtrim_CorrectionSlice){0});
+  wordtrim_SurveyOrProblem result = wordtrim_survey(samples, session.rate, settings, slice_of(corrections));
   if (result.kind != wordtrim_SurveyOrProblem_ok) abort();  // `trim` accepted the same arguments.
 
   wordtrim_Survey *survey = &result.ok;
@@ -60,9 +146,8 @@ static void show_groups(Wav session, WordList list, const wordtrim_Settings *set
   }
 
   for (size_t at = 0; at < survey->groups.size; at++) {
-    wordtrim_Span takes = survey->groups.data[at].takes;
     fprintf(stderr, "  at %.1f s, takes: %d, word: %s\n", group_start_s(survey, at, session),
-            (int)(takes.end - takes.start), at < list.size ? list.words[at] : "(none)");
+            (int)survey->groups.data[at].take_count, at < list.size ? list.words[at] : "(none)");
   }
 
   if (survey->word_pause_ms.is_some) {
@@ -72,8 +157,15 @@ static void show_groups(Wav session, WordList list, const wordtrim_Settings *set
   wordtrim_drop_Survey(survey);
 }
 
+static const char *const reasons[] = {
+    [wordtrim_Reason_no_take] = "no take: that time isn't inside any take's speech",
+    [wordtrim_Reason_conflict] = "conflict: that take is dropped, or can't be joined since it's split or the first kept",
+    [wordtrim_Reason_second_pick] = "second pick: an earlier line picks another take of that word",
+    [wordtrim_Reason_clipped_pick] = "clipped pick: that take is clipped, and its word has one that isn't",
+};
+
 static void explain(wordtrim_Problem problem, Wav session, WordList list,
-                    const wordtrim_Settings *settings) {
+                    const wordtrim_Settings *settings, Corrections corrections) {
   switch (problem.kind) {
   case wordtrim_Problem_bad_sample_rate:
     warnx("a sample rate of %u isn't supported", session.rate);
@@ -84,15 +176,17 @@ static void explain(wordtrim_Problem problem, Wav session, WordList list,
   case wordtrim_Problem_wrong_group_count:
     warnx("found %lld groups for %zu words, so nothing was saved",
           (long long)problem.wrong_group_count, list.size);
-    show_groups(session, list, settings, NULL);
+    show_groups(session, list, settings, corrections, NULL);
     break;
   case wordtrim_Problem_uneven_groups:
     warnx("words may have shifted to the wrong entries, so nothing was saved");
-    show_groups(session, list, settings, &problem.uneven_groups);
+    show_groups(session, list, settings, corrections, &problem.uneven_groups);
     warnx("if you've listened and the words are right, pass --accept-uneven first");
     break;
   case wordtrim_Problem_bad_correction:
-    abort();  // None was given.
+    warnx("%s, line %zu: %s", corrections.path, corrections.line_numbers[problem.bad_correction.position],
+          reasons[problem.bad_correction.reason]);
+    break;
   }
 }
 
@@ -146,17 +240,44 @@ static void save_words(wordtrim_WordList words, Wav session, WordList list, cons
   if (fflush(stdout) != 0 || ferror(stdout)) err(1, "standard output");
 }
 
-int main(int argc, char **argv) {
-  wordtrim_Settings settings = wordtrim_default_settings();
-  if (argc > 1 && strcmp(argv[1], "--accept-uneven") == 0) {
-    settings.accept_uneven = true;
-    argc--;
-    argv++;
+// Returns whether the words were saved.
+static bool trim_session(Wav session, WordList list, const wordtrim_Settings *settings, Corrections corrections,
+                         const char *session_path, const char *folder) {
+  wordtrim_MutableI16Slice samples = {session.samples, session.size};
+  wordtrim_WordListOrProblem result =
+      wordtrim_trim(samples, session.rate, (int64_t)list.size, settings, slice_of(corrections));
+  if (result.kind != wordtrim_WordListOrProblem_ok) {
+    explain(result.failed, session, list, settings, corrections);
+    return false;
   }
 
-  if (argc != 4 && argc != 5) {
-    errx(2, "usage: trim_words [--accept-uneven] SESSION.wav WORDS.txt FOLDER [WORD_PAUSE_MS]");
+  bool is_saved = spares_session(session_path, folder, list.size);
+  if (is_saved) save_words(result.ok, session, list, folder);
+  wordtrim_drop_WordList(&result.ok);
+  return is_saved;
+}
+
+static _Noreturn void usage(void) {
+  errx(2, "usage: trim_words [--accept-uneven] [--corrections FILE] SESSION.wav WORDS.txt FOLDER [WORD_PAUSE_MS]");
+}
+
+int main(int argc, char **argv) {
+  wordtrim_Settings settings = wordtrim_default_settings();
+  Corrections corrections = {0};
+  for (; argc > 1; argc--, argv++) {
+    if (strcmp(argv[1], "--accept-uneven") == 0) {
+      if (settings.accept_uneven) usage();
+      settings.accept_uneven = true;
+    } else if (strcmp(argv[1], "--corrections") == 0) {
+      if (corrections.path || argc == 2) usage();
+      corrections.path = argv[2];
+      argc--, argv++;
+    } else {
+      break;
+    }
   }
+
+  if (argc != 4 && argc != 5) usage();
 
   if (argc == 5) {
     char *rest;
@@ -169,20 +290,13 @@ int main(int argc, char **argv) {
   if (problem) errx(1, "%s: %s", argv[1], problem);
   WordList list = read_word_list(argv[2]);
 
-  wordtrim_MutableI16Slice samples = {session.samples, session.size};
-  wordtrim_WordListOrProblem result =
-      wordtrim_trim(samples, session.rate, (int64_t)list.size, &settings, (wordtrim_CorrectionSlice){0});
-  bool is_saved = false;
-  if (result.kind == wordtrim_WordListOrProblem_ok) {
-    is_saved = spares_session(argv[1], argv[3], list.size);
-    if (is_saved) save_words(result.ok, session, list, argv[3]);
-    wordtrim_drop_WordList(&result.ok);
-  } else {
-    explain(result.failed, session, list, &settings);
-  }
+  bool is_done = (!corrections.path || read_corrections(&corrections, session)) &&
+                 trim_session(session, list, &settings, corrections, argv[1], argv[3]);
 
+  free(corrections.items);
+  free(corrections.line_numbers);
   for (size_t at = 0; at < list.size; at++) free(list.words[at]);
   free(list.words);
   free(session.samples);
-  return is_saved ? 0 : 1;
+  return is_done ? 0 : 1;
 }
