@@ -177,10 +177,10 @@ class TrimWords(unittest.TestCase):
         self.assert_refused(self.trim("1s"), "whole number", code=2)
         self.assertEqual(self.trim("1000").returncode, 0)
 
-    def assert_session_is_kept(self, path):
+    def assert_session_is_kept(self, path, flags=()):
         (self.folder / "words.txt").write_text(WORDS)
         before = sorted(self.folder.rglob("*"))
-        command = [PROGRAM, path, "words.txt", "."]
+        command = [PROGRAM, *flags, path, "words.txt", "."]
         run = subprocess.run(command, cwd=self.folder, capture_output=True, text=True)
         self.assertTrue((self.folder / path).read_bytes() == SESSION)
         self.assert_refused(run, "is the session")
@@ -260,6 +260,45 @@ class TrimWords(unittest.TestCase):
         self.assert_refused(self.trim(flags=["--corrections", "."]), "directory")
         self.assert_refused(self.trim(flags=["--corrections"]), "usage", code=2)
         self.assert_refused(self.trim(flags=["--corrections", "fixes.txt"], corrections=""), "usage", code=2)
+
+    def test_skips_an_entry_that_was_not_read(self):
+        for corrections in ["# She missed one.\n\nskip 2\n", "skip 2\nskip 2"]:
+            rows = self.table(self.trim("1200", session=record([3, 3, 3]), corrections=corrections))
+            self.assertEqual([(row["file"], row["word"]) for row in rows],
+                             [("0001.wav", "tanta"), ("0003.wav", "t'anta"), ("0004.wav", "misk'i")])
+            self.assertEqual(sorted(os.listdir(self.folder / "out")), ["0001.wav", "0003.wav", "0004.wav"])
+
+    def test_numbers_entries_without_blank_lines_or_other_skips(self):
+        run = self.trim(session=record([3, 3]), words=WORDS.replace("\n", "\n\n"), corrections="skip 1\nskip 4")
+        self.assertEqual([(row["file"], row["word"]) for row in self.table(run)],
+                         [("0002.wav", "thanta"), ("0003.wav", "t'anta")])
+
+    def test_names_a_bad_line_in_place_of_a_skip(self):
+        session = record([3, 3, 3])
+        for line, reason in [("skip 5", "no entry"), ("skip 0", "no entry"), (f"skip {2**64 + 2}", "no entry"),
+                             ("skip", "not understood"), ("skip 2 3", "not understood"), ("skip 2.5", "not understood"),
+                             ("drop soon", "not understood"), ("drop 1,5", "not understood"), ("drop 9999", "no take")]:
+            run = self.trim("1200", session=session, corrections=f"# She missed one.\n\n{line}\n")
+            self.assert_refused(run, f"line 3: {reason}")
+
+    def test_names_the_right_words_and_lines_after_a_skip(self):
+        session = record([1, 3, 6])
+        self.assert_refused(self.trim("1200", session=session, corrections="skip 1"),
+                            "thanta at 1.8 s has one take, and misk'i at 8.1 s has five or more")
+        run = self.trim("1200", session=session, corrections="skip 1\nskip 3")
+        self.assert_refused(run, "found 3 groups for 2 words")
+        self.assertIn("takes: 3, word: misk'i", run.stderr)
+        self.assert_refused(self.trim("1200", session=session, corrections="skip 1\ndrop 0"), "line 2: no take")
+
+    def test_keeps_the_session_and_the_file_of_a_skipped_entry(self):
+        (self.folder / "fixes.txt").write_text("skip 1\ndrop 1.2\ndrop 2.3\ndrop 3.4")
+        (self.folder / "0004.wav").write_bytes(SESSION)
+        self.assert_session_is_kept("0004.wav", flags=["--corrections", "fixes.txt"])
+
+        (self.folder / "0004.wav").rename(self.folder / "0001.wav")
+        command = [PROGRAM, "--corrections", "fixes.txt", "0001.wav", "words.txt", "."]
+        self.assertEqual(len(self.table(subprocess.run(command, cwd=self.folder, capture_output=True, text=True))), 3)
+        self.assertTrue((self.folder / "0001.wav").read_bytes() == SESSION)
 
 
 unittest.main(argv=sys.argv[:1])

@@ -12,7 +12,13 @@
 #include <sys/stat.h>
 
 typedef struct {
-  char **words;
+  char *word;
+  size_t number;  // From 1. It stays the same when another entry is skipped.
+  bool is_skipped;
+} Entry;
+
+typedef struct {
+  Entry *entries;
   size_t size;
 } WordList;
 
@@ -30,8 +36,10 @@ static WordList read_word_list(const char *path) {
       // A tab would shift the table's columns.
       for (char *tab = word; (tab = strchr(tab, '\t'));) *tab = ' ';
       if (word[strspn(word, " ")] == 0) continue;
-      list.words = realloc(list.words, (list.size + 1) * sizeof *list.words);
-      if (!list.words || !(list.words[list.size++] = strdup(word))) err(1, "%s", path);
+      Entry entry = {.word = strdup(word), .number = list.size + 1};
+      list.entries = realloc(list.entries, (list.size + 1) * sizeof *list.entries);
+      if (!list.entries || !entry.word) err(1, "%s", path);
+      list.entries[list.size++] = entry;
     }
   }
 
@@ -39,6 +47,20 @@ static WordList read_word_list(const char *path) {
   free(line);
   fclose(file);
   return list;
+}
+
+// Leaves one entry for each word that was read.
+static void remove_skipped(WordList *list) {
+  size_t size = 0;
+  for (size_t at = 0; at < list->size; at++) {
+    if (list->entries[at].is_skipped) {
+      free(list->entries[at].word);
+    } else {
+      list->entries[size++] = list->entries[at];
+    }
+  }
+
+  list->size = size;
 }
 
 typedef struct {
@@ -73,14 +95,22 @@ static bool parse_time(const char *text, Wav session, int64_t *sample) {
 }
 
 // Adds what a line asks for, if anything. Returns NULL, or else a message that says what's wrong.
-static const char *add_line(char *text, size_t line_number, Wav session, Corrections *corrections) {
+static const char *add_line(char *text, size_t line_number, Wav session, Corrections *corrections, WordList *list) {
   char *name = strtok(text, " \t");
   if (!name) return NULL;
   char *value = strtok(NULL, " \t");
   bool has_one_value = value && !strtok(NULL, " \t");
 
+  if (strcmp(name, "skip") == 0) {
+    if (!has_one_value || value[strspn(value, "0123456789")]) return "not understood: it needs one entry's number";
+    unsigned long long number = strtoull(value, NULL, 10);
+    if (number < 1 || number > list->size) return "no entry: the word list has none with that number";
+    list->entries[number - 1].is_skipped = true;
+    return NULL;
+  }
+
   wordtrim_Correction item;
-  if (!parse_action(name, &item.action)) return "not understood: it has to start with drop, split, join or pick";
+  if (!parse_action(name, &item.action)) return "not understood: it has to start with drop, split, join, pick or skip";
   if (!has_one_value || !parse_time(value, session, &item.sample)) {
     return "not understood: it needs one time in seconds, such as 83.25";
   }
@@ -94,8 +124,9 @@ static const char *add_line(char *text, size_t line_number, Wav session, Correct
   return NULL;
 }
 
-// Reads the file at `corrections->path`. Returns false, and says why, if a line is wrong.
-static bool read_corrections(Corrections *corrections, Wav session) {
+// Reads the file at `corrections->path`, and takes the entries that it skips out of the list. Returns
+// false, and says why, if a line is wrong.
+static bool read_corrections(Corrections *corrections, WordList *list, Wav session) {
   FILE *file = fopen(corrections->path, "r");
   if (!file) err(1, "%s", corrections->path);
 
@@ -113,8 +144,9 @@ static bool read_corrections(Corrections *corrections, Wav session) {
       char *comment = memchr(line, '#', (size_t)(end - line));
       if (comment) end = comment;
       *end = 0;
-      problem = line + strlen(line) < end ? "not understood: it isn't UTF-8 text"
-                                          : add_line(after_byte_order_mark(line), line_number, session, corrections);
+      problem = line + strlen(line) < end
+                    ? "not understood: it isn't UTF-8 text"
+                    : add_line(after_byte_order_mark(line), line_number, session, corrections, list);
     }
   }
 
@@ -122,6 +154,7 @@ static bool read_corrections(Corrections *corrections, Wav session) {
   if (problem) warnx("%s, line %zu: %s", corrections->path, line_number, problem);
   free(buffer);
   fclose(file);
+  remove_skipped(list);
   return !problem;
 }
 
@@ -140,14 +173,14 @@ static void show_groups(Wav session, WordList list, const wordtrim_Settings *set
   wordtrim_Survey *survey = &result.ok;
   if (uneven) {
     size_t single = (size_t)uneven->single, crowded = (size_t)uneven->crowded;
-    warnx("%s at %.1f s has one take, and %s at %.1f s has five or more", list.words[single],
-          group_start_s(survey, single, session), list.words[crowded],
+    warnx("%s at %.1f s has one take, and %s at %.1f s has five or more", list.entries[single].word,
+          group_start_s(survey, single, session), list.entries[crowded].word,
           group_start_s(survey, crowded, session));
   }
 
   for (size_t at = 0; at < survey->groups.size; at++) {
     fprintf(stderr, "  at %.1f s, takes: %d, word: %s\n", group_start_s(survey, at, session),
-            (int)survey->groups.data[at].take_count, at < list.size ? list.words[at] : "(none)");
+            (int)survey->groups.data[at].take_count, at < list.size ? list.entries[at].word : "(none)");
   }
 
   if (survey->word_pause_ms.is_some) {
@@ -194,9 +227,9 @@ typedef struct {
   char name[32], path[PATH_MAX];
 } WordFile;
 
-static WordFile word_file(const char *folder, size_t at) {
+static WordFile word_file(const char *folder, Entry entry) {
   WordFile file;
-  snprintf(file.name, sizeof file.name, "%04zu.wav", at + 1);
+  snprintf(file.name, sizeof file.name, "%04zu.wav", entry.number);
   if (snprintf(file.path, sizeof file.path, "%s/%s", folder, file.name) >= PATH_MAX) {
     errx(1, "%s: its name is too long", folder);
   }
@@ -205,12 +238,12 @@ static WordFile word_file(const char *folder, size_t at) {
 }
 
 // Recorders number their files too, so a word's file could be the recording itself.
-static bool spares_session(const char *session_path, const char *folder, size_t word_count) {
+static bool spares_session(const char *session_path, const char *folder, WordList list) {
   struct stat session, target;
   if (stat(session_path, &session) != 0) err(1, "%s", session_path);
 
-  for (size_t at = 0; at < word_count; at++) {
-    WordFile file = word_file(folder, at);
+  for (size_t at = 0; at < list.size; at++) {
+    WordFile file = word_file(folder, list.entries[at]);
     if (stat(file.path, &target) == 0 && target.st_dev == session.st_dev && target.st_ino == session.st_ino) {
       warnx("%s is the session, so nothing was saved", file.path);
       return false;
@@ -227,10 +260,10 @@ static void save_words(wordtrim_WordList words, Wav session, WordList list, cons
   for (size_t at = 0; at < words.size; at++) {
     wordtrim_Word word = words.data[at];
     wordtrim_Span bounds = word.chosen.bounds;
-    WordFile file = word_file(folder, at);
+    WordFile file = word_file(folder, list.entries[at]);
     Wav clip = {session.samples + bounds.start, (size_t)(bounds.end - bounds.start), session.rate};
     if (!wav_write(file.path, clip)) err(1, "%s", file.path);
-    printf("%s\t%s\t%d/%d\t%.2f\t%.2f\t%.0f\t%+.1f\t%lld\t%d\n", file.name, list.words[at],
+    printf("%s\t%s\t%d/%d\t%.2f\t%.2f\t%.0f\t%+.1f\t%lld\t%d\n", file.name, list.entries[at].word,
            (int)word.take_number + 1, (int)word.take_count, (double)bounds.start / session.rate,
            (double)bounds.end / session.rate, word.chosen.signal_to_noise_db,
            20 * log10((double)word.gain / wordtrim_unity_gain),
@@ -251,7 +284,7 @@ static bool trim_session(Wav session, WordList list, const wordtrim_Settings *se
     return false;
   }
 
-  bool is_saved = spares_session(session_path, folder, list.size);
+  bool is_saved = spares_session(session_path, folder, list);
   if (is_saved) save_words(result.ok, session, list, folder);
   wordtrim_drop_WordList(&result.ok);
   return is_saved;
@@ -290,13 +323,13 @@ int main(int argc, char **argv) {
   if (problem) errx(1, "%s: %s", argv[1], problem);
   WordList list = read_word_list(argv[2]);
 
-  bool is_done = (!corrections.path || read_corrections(&corrections, session)) &&
+  bool is_done = (!corrections.path || read_corrections(&corrections, &list, session)) &&
                  trim_session(session, list, &settings, corrections, argv[1], argv[3]);
 
   free(corrections.items);
   free(corrections.line_numbers);
-  for (size_t at = 0; at < list.size; at++) free(list.words[at]);
-  free(list.words);
+  for (size_t at = 0; at < list.size; at++) free(list.entries[at].word);
+  free(list.entries);
   free(session.samples);
   return is_done ? 0 : 1;
 }
