@@ -201,12 +201,13 @@ class TrimWords(unittest.TestCase):
 
     def test_fails_if_the_table_is_lost(self):
         self.trim()
-        command = ["stdbuf", "-oL", PROGRAM, "in.wav", "words.txt", "out"]
         env = {**os.environ, "ASAN_OPTIONS": "verify_asan_link_order=0:detect_leaks=0"}
-        with open("/dev/full", "w") as full:
-            run = subprocess.run(command, cwd=self.folder, env=env, stdout=full, stderr=subprocess.PIPE)
-        self.assertEqual(run.returncode, 1)
-        self.assertIn(b"standard output", run.stderr)
+        for flags in [[], ["--list"]]:
+            command = ["stdbuf", "-oL", PROGRAM, *flags, "in.wav", "words.txt", "out"]
+            with open("/dev/full", "w") as full:
+                run = subprocess.run(command, cwd=self.folder, env=env, stdout=full, stderr=subprocess.PIPE)
+            self.assertEqual(run.returncode, 1)
+            self.assertIn(b"standard output", run.stderr)
 
     def test_refuses_other_files(self):
         self.assert_refused(self.trim(session=b"hello"), "isn't a WAV file")
@@ -299,6 +300,66 @@ class TrimWords(unittest.TestCase):
         command = [PROGRAM, "--corrections", "fixes.txt", "0001.wav", "words.txt", "."]
         self.assertEqual(len(self.table(subprocess.run(command, cwd=self.folder, capture_output=True, text=True))), 3)
         self.assertTrue((self.folder / "0001.wav").read_bytes() == SESSION)
+
+    def test_a_refused_session_is_listed_corrected_and_saved(self):
+        given = {"session": record([1, 3, 3, 1, 3]), "words": "tanta\nthanta\nt'anta\n"}
+        self.assert_refused(self.trim("1200", **given), "found 5 groups for 3 words")
+        rows = self.table(self.trim("1200", **given, flags=["--list"]))
+        self.assertEqual([row["entry"] for row in rows], list("1222333----"))
+        self.assertEqual([row["word"] for row in rows], ["tanta"] + ["thanta"] * 3 + ["t'anta"] * 3 + ["-"] * 4)
+        self.assertEqual(sorted(row["use"] for row in rows), ["chosen"] * 5 + ["spare"] * 6)
+
+        given["corrections"] = f"drop {rows[0]['at_s']}\ndrop {rows[7]['at_s']}\n"
+        rows = self.table(self.trim("1200", **given, flags=["--list"]))
+        self.assertEqual([row["entry"] for row in rows], list("-111222-333"))
+        self.assertEqual([(at, row["word"]) for at, row in enumerate(rows, 1) if row["use"] == "dropped"],
+                         [(1, "-"), (8, "-")])
+        chosen = [row for row in rows if row["use"] == "chosen"]
+        self.assertEqual([row["entry"] for row in chosen], ["1", "2", "3"])
+        self.assertFalse((self.folder / "out").exists())
+
+        saved = self.table(self.trim("1200", **given))
+        self.assertEqual(sorted(os.listdir(self.folder / "out")), ["0001.wav", "0002.wav", "0003.wav"])
+        for row, take in zip(saved, chosen, strict=True):
+            self.assertEqual(row["word"], take["word"])
+            self.assertTrue(float(row["start_s"]) < float(take["at_s"]) < float(row["end_s"]))
+
+    def test_lists_the_times_and_the_faults_of_each_take(self):
+        rows = self.table(self.trim("1200", session=record([1, 1, 1], knocked=[1], clipped=[2]), flags=["--list"]))
+        self.assertEqual(list(rows[0]), "at_s start_s end_s entry word use snr_db clipped knock".split())
+        self.assertEqual([(row["clipped"], row["knock"]) for row in rows], [("0", "0"), ("0", "1"), ("1", "0")])
+        self.assertAlmostEqual(int(rows[0]["snr_db"]), int(rows[1]["snr_db"]) + 20, delta=1)
+        for row, middle in zip(rows, middles([1, 1, 1]).values()):
+            for heading, offset in [("at_s", 0), ("start_s", -0.15), ("end_s", 0.15)]:
+                self.assertRegex(row[heading], r"^\d+\.\d\d$")
+                self.assertAlmostEqual(float(row[heading]), float(middle) + offset, delta=0.03)
+
+    def test_lists_with_the_options_in_any_order(self):
+        (self.folder / "fixes.txt").write_text("skip 2")
+        session = record([1, 2, 5])
+        options = [["--list"], ["--corrections", "fixes.txt"], ["--accept-uneven"]]
+        for order in [*itertools.permutations(options[:2]), *itertools.permutations(options)]:
+            rows = self.table(self.trim("1200", session=session, flags=sum(order, [])))
+            self.assertEqual([row["entry"] for row in rows], list("13344444"))
+
+    def test_lists_nothing_for_a_bad_setting_or_correction(self):
+        for word_pause, corrections, message in [("0", "drop 0", "has to be positive"),
+                                                 ("1000", "drop 0", "line 1: no take"),
+                                                 ("1000", "skip 5", "line 1: no entry")]:
+            run = self.trim(word_pause, flags=["--list"], corrections=corrections)
+            self.assert_refused(run, message)
+            self.assertEqual(run.stdout, "")
+
+    def test_lists_a_session_with_no_groups(self):
+        self.assertEqual(self.table(self.trim(session=record([]), flags=["--list"])), [])
+        rows = self.table(self.trim(session=record([1]), flags=["--list"], corrections=f"drop {middles([1])[1]}"))
+        self.assertEqual([row["use"] for row in rows], ["dropped"])
+
+    def test_rounds_a_time_to_the_nearest_sample(self):
+        session, start = record([1]), 28640  # The first sample of the take's speech.
+        self.table(self.trim(session=session, words="tanta", corrections=f"pick {(start - 0.4) / 16000}"))
+        run = self.trim(session=session, words="tanta", corrections=f"pick {(start - 0.6) / 16000}")
+        self.assertIn("no take", run.stderr)
 
 
 unittest.main(argv=sys.argv[:1])

@@ -1,5 +1,6 @@
 // Saves the best take of each word in a session as 0001.wav, 0002.wav and so on, and prints a table
-// of them. The word list has one word on each line.
+// of them. The word list has one word on each line. With --list, it prints a table of every take
+// instead, from which an editor can write a file for --corrections.
 #include "wav.h"
 #include "wordtrim.h"
 #include <err.h>
@@ -253,6 +254,10 @@ static bool spares_session(const char *session_path, const char *folder, WordLis
   return true;
 }
 
+static void finish_table(void) {
+  if (fflush(stdout) != 0 || ferror(stdout)) err(1, "standard output");
+}
+
 static void save_words(wordtrim_WordList words, Wav session, WordList list, const char *folder) {
   if (mkdir(folder, 0777) != 0 && errno != EEXIST) err(1, "%s", folder);
 
@@ -270,7 +275,7 @@ static void save_words(wordtrim_WordList words, Wav session, WordList list, cons
            (long long)word.chosen.clipped_samples, word.chosen.has_knock ? 1 : 0);
   }
 
-  if (fflush(stdout) != 0 || ferror(stdout)) err(1, "standard output");
+  finish_table();
 }
 
 // Returns whether the words were saved.
@@ -290,13 +295,52 @@ static bool trim_session(Wav session, WordList list, const wordtrim_Settings *se
   return is_saved;
 }
 
+static void print_takes(const wordtrim_Survey *survey, Wav session, WordList list) {
+  puts("at_s\tstart_s\tend_s\tentry\tword\tuse\tsnr_db\tclipped\tknock");
+  for (size_t at = 0, group = 0; at < survey->takes.size; at++) {
+    wordtrim_Take take = survey->takes.data[at];
+    double start_s = (double)take.speech.start / session.rate, end_s = (double)take.speech.end / session.rate;
+    printf("%.2f\t%.2f\t%.2f\t", (start_s + end_s) / 2, start_s, end_s);
+
+    bool is_dropped = survey->is_dropped.data[at];
+    if (!is_dropped && (int64_t)at >= survey->groups.data[group].takes.end) group++;
+    if (is_dropped || group >= list.size) {
+      printf("-\t-\t");
+    } else {
+      printf("%zu\t%s\t", list.entries[group].number, list.entries[group].word);
+    }
+
+    const char *use = is_dropped ? "dropped" : (int64_t)at == survey->groups.data[group].best ? "chosen" : "spare";
+    printf("%s\t%.0f\t%lld\t%d\n", use, take.signal_to_noise_db, (long long)take.clipped_samples,
+           take.has_knock ? 1 : 0);
+  }
+
+  finish_table();
+}
+
+// Returns whether the takes were listed, which they are whatever the groups' count and sizes.
+static bool list_session(Wav session, WordList list, const wordtrim_Settings *settings, Corrections corrections) {
+  wordtrim_I16Slice samples = {session.samples, session.size};
+  wordtrim_SurveyOrProblem result = wordtrim_survey(samples, session.rate, settings, slice_of(corrections));
+  if (result.kind != wordtrim_SurveyOrProblem_ok) {
+    explain(result.failed, session, list, settings, corrections);
+    return false;
+  }
+
+  print_takes(&result.ok, session, list);
+  wordtrim_drop_Survey(&result.ok);
+  return true;
+}
+
 static _Noreturn void usage(void) {
-  errx(2, "usage: trim_words [--accept-uneven] [--corrections FILE] SESSION.wav WORDS.txt FOLDER [WORD_PAUSE_MS]");
+  errx(2, "usage: trim_words [--accept-uneven] [--corrections FILE] [--list] "
+          "SESSION.wav WORDS.txt FOLDER [WORD_PAUSE_MS]");
 }
 
 int main(int argc, char **argv) {
   wordtrim_Settings settings = wordtrim_default_settings();
   Corrections corrections = {0};
+  bool only_lists = false;
   for (; argc > 1; argc--, argv++) {
     if (strcmp(argv[1], "--accept-uneven") == 0) {
       if (settings.accept_uneven) usage();
@@ -305,6 +349,9 @@ int main(int argc, char **argv) {
       if (corrections.path || argc == 2) usage();
       corrections.path = argv[2];
       argc--, argv++;
+    } else if (strcmp(argv[1], "--list") == 0) {
+      if (only_lists) usage();
+      only_lists = true;
     } else {
       break;
     }
@@ -324,7 +371,8 @@ int main(int argc, char **argv) {
   WordList list = read_word_list(argv[2]);
 
   bool is_done = (!corrections.path || read_corrections(&corrections, &list, session)) &&
-                 trim_session(session, list, &settings, corrections, argv[1], argv[3]);
+                 (only_lists ? list_session(session, list, &settings, corrections)
+                             : trim_session(session, list, &settings, corrections, argv[1], argv[3]));
 
   free(corrections.items);
   free(corrections.line_numbers);
