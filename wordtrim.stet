@@ -5,7 +5,7 @@ pub module
 
 import ./src/audio { SampleRate }
 import ./src/choice
-import ./src/editor
+import ./src/editor { Marks }
 import ./src/finish
 import ./src/groups
 import ./src/takes { ClipLevel }
@@ -176,8 +176,22 @@ fn arrange(
   rate: SampleRate,
   recording_size: Size,
 ) -> Survey {
-  named = editor.locate(corrections, found)
-  marks = editor.mark(corrections, named, found.size)
+  requests = editor.locate(corrections, found)
+  marks = editor.mark(requests, found.size)
+  editor.refuse_conflicts(requests, marks)
+  unpicked = group_takes(found, marks, given_pause_ms, rate, recording_size)
+  picked = editor.apply_picks(requests, unpicked.groups, unpicked.takes)
+  Survey { ..unpicked, groups: picked }
+}
+
+// Groups the kept takes, and chooses the cleanest of each group.
+fn group_takes(
+  take found: List<Take>,
+  marks: [Marks],
+  given_pause_ms: Int?,
+  rate: SampleRate,
+  recording_size: Size,
+) -> Survey {
   is_dropped = marks.map(marked => marked.is_dropped)
   kept = kept_positions(is_dropped)
   if kept.is_empty() {
@@ -193,10 +207,8 @@ fn arrange(
     marks[kept[at + 1]].starts_word(groups.is_word_pause(pauses_ms[at], word_pause_ms))
   })
 
-  var grouped = groups.divide(ends_word)
-    .map(span => { group_of(kept[span.start..span.end], found, recording_size) })
-  editor.apply_picks(edit grouped, corrections, named, found)
-
+  spans = groups.divide(ends_word)
+  grouped = spans.map(span => group_of(kept[span.start..span.end], found, recording_size))
   Survey { takes: found, is_dropped, groups: grouped, word_pause_ms }
 }
 

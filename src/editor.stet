@@ -44,74 +44,85 @@ pub fn Marks.starts_word(self, follows_word_pause: Bool) -> Bool {
   @is_split or (follows_word_pause and not @is_joined)
 }
 
-// Returns the position of the take that each correction names.
-pub fn locate(corrections: [Correction], found: [Take]) -> List<Size> {
-  var named = List<Size>()
+// A correction, with the position of the take that it names.
+pub data Request { action: Action, at: Size }
+
+pub fn locate(corrections: [Correction], found: [Take]) -> List<Request> {
+  var requests = List<Request>()
   for position, correction in corrections {
     at = found.partition_point(reading => reading.speech.end <= correction.sample)
     if at == found.size or correction.sample < found[at].speech.start {
       fail BadCorrection { reason: :no_take, position }
     }
 
-    named.push(at)
+    requests.push(Request { action: correction.action, at })
   }
 
-  named
+  requests
 }
 
-// Returns each take's marks, given the take that each correction names.
-pub fn mark(corrections: [Correction], named: [Size], take_count: Size) -> List<Marks> {
+// Returns each take's marks.
+pub fn mark(requests: [Request], take_count: Size) -> List<Marks> {
   var marks = List.filled(take_count, Marks {})
-  for position, correction in corrections {
-    match correction.action {
-      :drop => marks[named[position]].is_dropped = true
-      :split => marks[named[position]].is_split = true
-      :join => marks[named[position]].is_joined = true
+  for request in requests {
+    match request.action {
+      :drop => marks[request.at].is_dropped = true
+      :split => marks[request.at].is_split = true
+      :join => marks[request.at].is_joined = true
       :pick => {}
     }
-  }
-
-  first_kept = marks.find_where(marked => not marked.is_dropped)
-  for position, correction in corrections {
-    at = named[position]
-    is_conflict = match correction.action {
-      :drop => false
-      :split | :pick => marks[at].is_dropped
-      :join => marks[at].is_dropped or marks[at].is_split or first_kept == at
-    }
-
-    if is_conflict { fail BadCorrection { reason: :conflict, position } }
   }
 
   marks
 }
 
-// Makes each picked take its group's best, in place of the cleanest.
-pub fn apply_picks(edit grouped: [Group], corrections: [Correction], named: [Size], found: [Take]) {
-  var picks: List<Size?> = List.filled(grouped.size, none)
-  for position, correction in corrections {
-    if correction.action is not :pick { continue }
-    word = find_group(grouped, named[position])
-    if picks[word] is some(earlier) and earlier != named[position] {
-      fail BadCorrection { reason: :second_pick, position }
+pub fn refuse_conflicts(requests: [Request], marks: [Marks]) {
+  first_kept = marks.find_where(marked => not marked.is_dropped)
+  for position, request in requests {
+    marked = marks[request.at]
+    is_conflict = match request.action {
+      :drop => false
+      :split | :pick => marked.is_dropped
+      :join => marked.is_dropped or marked.is_split or first_kept == request.at
     }
 
-    picks[word] = named[position]
+    if is_conflict { fail BadCorrection { reason: :conflict, position } }
   }
+}
 
-  for position, correction in corrections {
-    if correction.action is not :pick { continue }
+// Returns the groups with each picked take as its group's best, in place of the cleanest.
+pub fn apply_picks(requests: [Request], grouped: [Group], found: [Take]) -> List<Group> {
+  picks = find_picks(requests, grouped)
+  for position, request in requests {
+    if request.action is not :pick { continue }
 
     // If the group has an unclipped take, its cleanest is one.
-    cleanest = grouped[find_group(grouped, named[position])].best
-    if found[named[position]].clipped_samples > 0 and found[cleanest].clipped_samples == 0 {
+    cleanest = grouped[find_group(grouped, request.at)].best
+    if found[request.at].clipped_samples > 0 and found[cleanest].clipped_samples == 0 {
       fail BadCorrection { reason: :clipped_pick, position }
     }
   }
 
-  for word, pick in picks {
-    if pick is some(at) { grouped[word].best = at }
+  List.filled_by(grouped.size, word => Group {
+    ..grouped[word],
+    best: picks[word] else grouped[word].best,
+  })
+}
+
+// Returns the take that's picked in each group, if any.
+fn find_picks(requests: [Request], grouped: [Group]) -> List<Size?> {
+  var picks: List<Size?> = List.filled(grouped.size, none)
+  for position, request in requests {
+    if request.action is not :pick { continue }
+    word = find_group(grouped, request.at)
+    if picks[word] is some(earlier) and earlier != request.at {
+      fail BadCorrection { reason: :second_pick, position }
+    }
+
+    picks[word] = request.at
   }
+
+  picks
 }
 
 // Returns the position of a kept take's group.
