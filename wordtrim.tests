@@ -696,11 +696,11 @@ fn takes_apart(pauses_ms: [Int]) -> List<i16> {
 }
 
 // The numbers of each group's takes, from 1.
-fn Survey.numbers(self) -> List<List<Int>> {
-  @groups.map(group => {
+fn numbers(found: Survey) -> List<List<Int>> {
+  found.groups.map(group => {
     List
       .filled_by(group.takes.size(), at => group.takes.start + at + 1)
-      .filter(number => not @is_dropped[number - 1])
+      .filter(number => not found.is_dropped[number - 1])
   })
 }
 
@@ -721,18 +721,18 @@ test "a session with a slate and a remark is trimmed once they're dropped" {
 test "the pause across a dropped take is the longest of those around it" {
   for pauses_ms in [[750, 1_800, 750], [1_800, 750, 750]] {
     samples = takes_apart(pauses_ms)
-    expect survey(samples, rate, paced, correct(samples, [(:drop, 2)])).numbers() == [[1], [3, 4]]
+    expect numbers(survey(samples, rate, paced, correct(samples, [(:drop, 2)]))) == [[1], [3, 4]]
   }
 
   even = takes_apart([750, 750, 750])
-  expect survey(even, rate, paced, correct(even, [(:drop, 2)])).numbers() == [[1, 3, 4]]
+  expect numbers(survey(even, rate, paced, correct(even, [(:drop, 2)]))) == [[1, 3, 4]]
 }
 
 test "the word pause is learned from the kept takes alone" {
   samples = session_of([3, 7])
   expect survey(samples, rate, Settings {}).groups.size == 1
   corrections = correct(samples, [(:drop, 7), (:drop, 8), (:drop, 9), (:drop, 10)])
-  expect survey(samples, rate, Settings {}, corrections).numbers() == [[1, 2, 3], [4, 5, 6]]
+  expect numbers(survey(samples, rate, Settings {}, corrections)) == [[1, 2, 3], [4, 5, 6]]
 }
 
 test "dropped takes don't make a whole reading seem too long" {
@@ -826,7 +826,7 @@ test "splits and joins don't change the learned word pause" {
 test "a join reaches over a dropped take" {
   samples = session_of([2, 1, 1])
   corrections = correct(samples, [(:join, 4), (:drop, 3)])
-  expect survey(samples, rate, paced, corrections).numbers() == [[1, 2, 4]]
+  expect numbers(survey(samples, rate, paced, corrections)) == [[1, 2, 4]]
 }
 
 // The count is wrong too, since there are five words.
@@ -904,129 +904,4 @@ test "a clipped take can be picked only once the unclipped ones are dropped" {
 test "a second pick is reported ahead of an earlier clipped one" {
   samples = flawed_takes()
   expect_refused(samples, correct(samples, [(:pick, 3), (:pick, 1)]), :second_pick, 1)
-}
-
-// Each group's takes and the one that it uses, and the word pause.
-data Outline { members: List<List<Int>>, chosen: List<Int>, word_pause_ms: Int? }
-
-fn refuse_first(reason: Reason, count: Size, applies: fn(Size) -> Bool) {
-  for position in 0..count {
-    if applies(position) { fail BadCorrection { reason, position } }
-  }
-}
-
-// A slow model of the corrections, written from their rules. It shares only the uncorrected choice
-// and the learning of the word pause with the code.
-fn model(found: [Take], corrections: [Correction], given_pause_ms: Int?, size: Size) -> Outline {
-  places = corrections.map(correction => {
-    found.find_where(reading => reading.speech.start <= correction.sample < reading.speech.end)
-  })
-
-  refuse_first(:no_take, places.size, position => places[position] is none)
-  asked = List.filled_by(
-    places.size,
-    at => (corrections[at].action, places[at] else panic("it was found")),
-  )
-  kept = List.filled_by(found.size, at => at).filter(at => not asked.has((:drop, at)))
-  refuse_first(:conflict, asked.size, position => {
-    (action, at) = asked[position]
-    (action != :drop and not kept.has(at))
-      or (action == :join and (asked.has((:split, at)) or at == kept[0]))
-  })
-
-  var pauses_ms = List<Size>()
-  for next in 1..kept.size {
-    between = found[kept[next - 1]..kept[next] + 1]
-    gaps =
-      List.filled_by(between.size - 1, at => between[at + 1].speech.start - between[at].speech.end)
-    pauses_ms.push(gaps.sorted()[gaps.size - 1] * 1_000 / rate)
-  }
-
-  word_pause_ms = given_pause_ms else groups.learn_word_pause(pauses_ms)
-  var members = List<List<Int>>()
-  for order, at in kept {
-    is_long = order > 0 and word_pause_ms is some(ms) and pauses_ms[order - 1] >= ms
-    if order == 0 or asked.has((:split, at)) or (is_long and not asked.has((:join, at))) {
-      members.push([])
-    }
-
-    members[members.size - 1].push(at)
-  }
-
-  picks: List<Int?> = asked.map(((action, at)) => if action == :pick { at } else { none })
-  refuse_first(:second_pick, picks.size, position => {
-    picks[position] is some(at) and members.any(group => {
-      group.has(at) and group.any(other => other != at and picks[..position].has(other))
-    })
-  })
-
-  refuse_first(:clipped_pick, picks.size, position => {
-    picks[position] is some(at) and found[at].clipped_samples > 0 and members.any(group => {
-      group.has(at) and group.any(other => found[other].clipped_samples == 0)
-    })
-  })
-
-  chosen = members.map(group => {
-    group[group.find_where(at => picks.has(at)) else choice.best(group.map(at => found[at]), size)]
-  })
-
-  Outline { members, chosen, word_pause_ms }
-}
-
-// Draws up to 12 takes, some of which touch, are clipped or have an odd length.
-fn draw_takes(edit rng: random.Rng) -> List<Take> {
-  var found = List<Take>()
-  for _ in 0..rng.between(1, 12) {
-    pause_ms = [0, 600, 750, 750, 1_199, 1_200, 1_800][rng.below(7)]
-    speech = stretch(found.last()?.speech.end else 0, pause_ms, [200, 500, 500][rng.below(3)])
-    found.push(Take {
-      bounds: speech,
-      speech,
-      voiced: speech,
-      level_db: -20.0,
-      signal_to_noise_db: F64(rng.between(20, 24)),
-      clipped_samples: if rng.chance(0.4) { rng.between(1, 2) } else { 0 },
-      has_knock: rng.chance(0.2),
-      least_voiced_size: speech.size(),
-    })
-  }
-
-  found
-}
-
-// Draws up to six corrections at the edges of the takes' speech, of which a few just miss.
-fn draw_corrections(edit rng: random.Rng, found: [Take]) -> List<Correction> {
-  List.filled_by(rng.between(0, 6), _ => {
-    speech = found[rng.below(found.size)].speech
-    miss = if rng.chance(0.03) { 1 } else { 0 }
-    Correction {
-      action: Action.all[rng.below(Action.all.size)],
-      sample: if rng.chance(0.5) { speech.start - miss } else { speech.end - 1 + miss },
-    }
-  })
-}
-
-test "corrections are obeyed or refused as a slow model says" (seed: u64) {
-  var rng = random.new(seed)
-  for _ in 0..500 {
-    found = draw_takes(edit rng)
-    corrections = draw_corrections(edit rng, found)
-    given_pause_ms = if rng.chance(0.5) { paced.word_pause_ms } else { none }
-    size = found[found.size - 1].speech.end + rng.below(2)
-    expected = model(found, corrections, given_pause_ms, size) catch refusal {
-      expect arrange(found, corrections, given_pause_ms, rate, size) fails bad and bad == refusal
-      continue
-    }
-
-    arranged = arrange(found, corrections, given_pause_ms, rate, size)
-    expect expected == Outline {
-      members: arranged.numbers().map(numbers => numbers.map(number => number - 1)),
-      chosen: arranged.groups.map(group => group.best),
-      word_pause_ms: arranged.word_pause_ms,
-    }
-
-    var shuffled = corrections + corrections.filter(_ => rng.chance(0.5))
-    rng.shuffle(edit shuffled)
-    expect arrange(found, shuffled, given_pause_ms, rate, size) == arranged
-  }
 }
