@@ -24,6 +24,8 @@ pub fn arrange(
   rate: SampleRate,
   recording_size: Size,
 ) -> Survey {
+  proved require takes.are_apart(found, recording_size)
+
   requests = editor.locate(corrections, found)
   marks = editor.mark(requests, found.size)
   editor.refuse_conflicts(requests, marks)

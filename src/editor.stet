@@ -47,7 +47,25 @@ pub fn Marks.starts_word(self, follows_word_pause: Bool) -> Bool {
 // A correction, with the position of the take that it names.
 pub data Request { action: Action, at: Size }
 
+// Finds the take that each correction names.
 pub fn locate(corrections: [Correction], found: [Take]) -> List<Request> {
+  proved require takes.are_apart(found, Int.max_value())
+  claim if succeeds {
+    result.size == corrections.size and every position, request in result {
+      request.action == corrections[position].action
+        and request.at < found.size
+        and found[request.at].speech.has(corrections[position].sample)
+    }
+  }
+
+  claim if fails bad {
+    bad.reason == :no_take
+      and bad.position < corrections.size
+      and every position in 0..=bad.position {
+        names_a_take(corrections[position], found) == (position != bad.position)
+      }
+  }
+
   var requests = List<Request>()
   for position, correction in corrections {
     at = found.partition_point(reading => reading.speech.end <= correction.sample)
@@ -61,8 +79,23 @@ pub fn locate(corrections: [Correction], found: [Take]) -> List<Request> {
   requests
 }
 
+spec fn names_a_take(correction: Correction, found: [Take]) -> Bool {
+  any reading in found { reading.speech.has(correction.sample) }
+}
+
+pub spec fn is_requested(requests: [Request], action: Action, at: Int) -> Bool {
+  any request in requests { request.action == action and request.at == at }
+}
+
 // Returns each take's marks.
 pub fn mark(requests: [Request], take_count: Size) -> List<Marks> {
+  claim result.size == take_count
+  claim every at, marked in result {
+    marked.is_dropped == is_requested(requests, :drop, at)
+      and marked.is_split == is_requested(requests, :split, at)
+      and marked.is_joined == is_requested(requests, :join, at)
+  }
+
   var marks = List.filled(take_count, Marks {})
   for request in requests {
     match request.action {
@@ -77,6 +110,19 @@ pub fn mark(requests: [Request], take_count: Size) -> List<Marks> {
 }
 
 pub fn refuse_conflicts(requests: [Request], marks: [Marks]) {
+  proved require every request in requests { request.at < marks.size }
+  claim if succeeds {
+    every request in requests { not conflicts(request, marks) }
+  }
+
+  claim if fails bad {
+    bad.reason == :conflict
+      and bad.position < requests.size
+      and every position in 0..=bad.position {
+        conflicts(requests[position], marks) == (position == bad.position)
+      }
+  }
+
   first_kept = marks.find_where(marked => not marked.is_dropped)
   for position, request in requests {
     marked = marks[request.at]
@@ -90,8 +136,45 @@ pub fn refuse_conflicts(requests: [Request], marks: [Marks]) {
   }
 }
 
+spec fn conflicts(request: Request, marks: [Marks]) -> Bool {
+  require request.at < marks.size
+
+  if marks[request.at].is_dropped { return request.action != :drop }
+  request.action == :join
+    and (marks[request.at].is_split or every earlier in 0..request.at { marks[earlier].is_dropped })
+}
+
 // Returns the groups with each picked take as its group's best, in place of the cleanest.
 pub fn apply_picks(requests: [Request], grouped: [Group], found: [Take]) -> List<Group> {
+  proved require groups.are_apart(grouped, found.size) and are_picks_in(requests, grouped)
+
+  // Each pick is obeyed, and nothing else changes.
+  claim if succeeds {
+    result.size == grouped.size and every word, group in result {
+      group.takes == grouped[word].takes
+        and group.take_count == grouped[word].take_count
+        and group.takes.has(group.best)
+        and (group.best == grouped[word].best or is_requested(requests, :pick, group.best))
+        and (every request in requests {
+          if request.picks_from(group) { group.best == request.at }
+        })
+    }
+  }
+
+  claim if succeeds {
+    every request in requests { not is_clipped_pick(request, grouped, found) }
+  }
+
+  claim if fails bad {
+    (find_picks(requests, grouped) fails earlier and earlier == bad)
+      or (find_picks(requests, grouped) succeeds
+        and bad.reason == :clipped_pick
+        and bad.position < requests.size
+        and every position in 0..=bad.position {
+          is_clipped_pick(requests[position], grouped, found) == (position == bad.position)
+        })
+  }
+
   picks = find_picks(requests, grouped)
   for position, request in requests {
     if request.action is not :pick { continue }
@@ -109,8 +192,53 @@ pub fn apply_picks(requests: [Request], grouped: [Group], found: [Take]) -> List
   })
 }
 
+spec fn Request.picks_from(self, group: Group) -> Bool { @action == :pick and group.takes.has(@at) }
+
+pub spec fn are_picks_in(requests: [Request], grouped: [Group]) -> Bool {
+  every request in requests { request.action != :pick or groups.cover(grouped, request.at) }
+}
+
+spec fn is_clipped_pick(request: Request, grouped: [Group], found: [Take]) -> Bool {
+  any group in grouped {
+    request.picks_from(group)
+      and group.best < group.takes.end <= found.size
+      and found[request.at].clipped_samples > 0
+      and found[group.best].clipped_samples == 0
+  }
+}
+
+spec fn is_second_pick(requests: [Request], position: Int, grouped: [Group]) -> Bool {
+  require 0 <= position < requests.size
+
+  any group in grouped {
+    requests[position].picks_from(group) and any earlier in 0..position {
+      requests[earlier].picks_from(group) and requests[earlier].at != requests[position].at
+    }
+  }
+}
+
 // Returns the take that's picked in each group, if any.
 fn find_picks(requests: [Request], grouped: [Group]) -> List<Size?> {
+  proved require groups.are_apart(grouped, Int.max_value()) and are_picks_in(requests, grouped)
+  claim if succeeds {
+    result.size == grouped.size and every word, group in grouped {
+      (every request in requests {
+        if request.picks_from(group) { result[word] == request.at }
+      })
+        and if result[word] is some(at) {
+          group.takes.has(at) and is_requested(requests, :pick, at)
+        }
+    }
+  }
+
+  claim if fails bad {
+    bad.reason == :second_pick
+      and bad.position < requests.size
+      and every position in 0..=bad.position {
+        is_second_pick(requests, position, grouped) == (position == bad.position)
+      }
+  }
+
   var picks: List<Size?> = List.filled(grouped.size, none)
   for position, request in requests {
     if request.action is not :pick { continue }
@@ -127,5 +255,9 @@ fn find_picks(requests: [Request], grouped: [Group]) -> List<Size?> {
 
 // Returns the position of a kept take's group.
 fn find_group(grouped: [Group], at: Size) -> Size {
+  proved require groups.are_apart(grouped, Int.max_value()) and groups.cover(grouped, at)
+  claim result < grouped.size
+  claim every word, group in grouped { group.takes.has(at) == (word == result) }
+
   grouped.partition_point(group => group.takes.end <= at)
 }

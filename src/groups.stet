@@ -14,6 +14,19 @@ pub data Group {
   best: Size,
 }
 
+// The groups are in order without overlapping, and each one's best take is one of its own.
+pub spec fn are_apart(grouped: [Group], take_count: Int) -> Bool {
+  every i, group in grouped {
+    group.takes.has(group.best)
+      and group.takes.end <= take_count
+      and every j in i + 1..grouped.size { group.takes.end <= grouped[j].takes.start }
+  }
+}
+
+pub spec fn cover(grouped: [Group], at: Int) -> Bool {
+  any group in grouped { group.takes.has(at) }
+}
+
 // How much longer the typical pause between words has to be than the one between takes.
 const least_contrast = 1.5
 
