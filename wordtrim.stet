@@ -68,6 +68,26 @@ export fn survey(
     == (8_000 <= sample_rate <= 384_000 and settings.are_valid())
   claim if fails :bad_correction(bad) { bad.position < corrections.size }
 
+  // No correction changes a take's boundaries or measurements.
+  claim if succeeds {
+    identical(
+      result.takes,
+      takes.find(
+        samples,
+        sample_rate,
+        settings.padding_ms * sample_rate / 1_000,
+        settings.clip_level,
+      ),
+    )
+  }
+
+  // Every correction is obeyed, and no take is dropped without one.
+  claim if succeeds {
+    every correction in corrections { result.obeys(correction) }
+  }
+
+  claim if succeeds { result.drops_just(corrections) }
+
   // Takes never overlap.
   claim if succeeds { takes.are_apart(result.takes, samples.size) }
 
@@ -82,30 +102,10 @@ export fn survey(
   }
 
   // Each group's best take is one of its own, and no two groups share a take.
-  claim if succeeds {
-    every i, group in result.groups {
-      group.takes.has(group.best)
-        and group.takes.end <= result.takes.size == result.is_dropped.size
-        and not result.is_dropped[group.best]
-        and every j in i + 1..result.groups.size { group.takes.end <= result.groups[j].takes.start }
-    }
-  }
+  claim if succeeds { groups.are_apart(result.groups, result.takes.size) }
 
-  // A group starts and ends with a kept take, and counts only those.
-  claim if succeeds {
-    every group in result.groups {
-      not result.is_dropped[group.takes.start]
-        and not result.is_dropped[group.takes.end - 1]
-        and group.take_count == result.kept_count(group.takes.start, group.takes.end)
-    }
-  }
-
-  // No kept take is left out of the groups.
-  claim if succeeds {
-    every at in 0..result.takes.size {
-      result.is_dropped[at] or any group in result.groups { group.takes.has(at) }
-    }
-  }
+  // No kept take is left out of the groups, and no dropped one is counted or chosen.
+  claim if succeeds { result.groups_the_kept_takes() }
 
   // A word pause that's given is the one that's used, and a learned one would be a valid setting.
   claim if succeeds and settings.word_pause_ms is not none {
@@ -116,20 +116,7 @@ export fn survey(
 
   // Groups are divided at every split, at every pause of `word_pause_ms` or more that isn't joined,
   // and nowhere else.
-  claim if succeeds {
-    every group in result.groups {
-      every at in group.takes.start..group.takes.end {
-        every before in 0..at {
-          if result.are_neighbors(before, at) {
-            (at == group.takes.start)
-              == (editor.asks(corrections, :split, result.takes[at])
-                or (result.has_word_pause_between(before, at, sample_rate)
-                  and not editor.asks(corrections, :join, result.takes[at])))
-          }
-        }
-      }
-    }
-  }
+  claim if succeeds { result.is_divided_by(corrections, sample_rate) }
 
   // Every clipped sample of a take is counted.
   claim if succeeds {
@@ -181,22 +168,24 @@ export fn trim(
   settings: Settings,
   corrections: [Correction] = [],
 ) -> List<Word> fails Problem {
-  // It succeeds exactly when there's a group for each word, and the groups aren't uneven or that's
-  // accepted. Otherwise it changes no sample.
+  // It succeeds exactly when the survey does, there's a group for each word, and the groups aren't
+  // uneven or that's accepted. Otherwise it changes no sample.
   claim succeeds
-    == (8_000 <= sample_rate <= 384_000
-      and settings.are_valid()
-      and survey(old samples, sample_rate, settings, corrections).groups.size == word_count
-      and (settings.accept_uneven
-        or not survey(old samples, sample_rate, settings, corrections).is_uneven()))
+    == (survey(old samples, sample_rate, settings, corrections) returns surveyed
+      and surveyed.groups.size == word_count
+      and (settings.accept_uneven or not surveyed.is_uneven()))
   claim if fails { samples == old samples }
+
+  // A bad rate, setting or correction is reported ahead of a wrong count.
+  claim if survey(old samples, sample_rate, settings, corrections) fails first {
+    fails problem and problem == first
+  }
 
   // Uneven groups are reported only if nothing else is wrong, and by the first of each kind.
   claim if fails :uneven_groups(uneven) {
-    8_000 <= sample_rate <= 384_000
-      and settings.are_valid()
-      and survey(old samples, sample_rate, settings, corrections).groups.size == word_count
-      and uneven.are_first_in(survey(old samples, sample_rate, settings, corrections).groups)
+    survey(old samples, sample_rate, settings, corrections) returns surveyed
+      and surveyed.groups.size == word_count
+      and uneven.are_first_in(surveyed.groups)
   }
 
   // Unless it's accepted, no word that was read once is returned with one read five times or more.
@@ -222,8 +211,12 @@ export fn trim(
     every at, group in survey(old samples, sample_rate, settings, corrections).groups {
       result[at].take_count == group.take_count
         and result[at].take_number
-          == survey(old samples, sample_rate, settings, corrections)
-            .kept_count(group.takes.start, group.best)
+          == survey(
+            old samples,
+            sample_rate,
+            settings,
+            corrections,
+          ).is_dropped[group.takes.start..group.best].count(is_dropped => not is_dropped)
         and result[at].take_number < result[at].take_count
     }
   }
@@ -239,6 +232,18 @@ export fn trim(
     }
   }
 
+  // No sample of a dropped take is saved or changed.
+  claim if succeeds {
+    every reading in survey(old samples, sample_rate, settings, corrections).takes {
+      if editor.asks(corrections, :drop, reading) {
+        every at in reading.bounds.start..reading.bounds.end {
+          samples[at] == (old samples)[at]
+            and every word in result { not word.chosen.bounds.has(at) }
+        }
+      }
+    }
+  }
+
   found = survey(samples, sample_rate, settings, corrections)
   if found.groups.size != word_count { fail :wrong_group_count(found.groups.size) }
   if not settings.accept_uneven and find_uneven(found.groups) is some(uneven) {
@@ -246,7 +251,18 @@ export fn trim(
   }
 
   var words = List<Word>()
-  for group in found.groups {
+  for done, group in found.groups {
+    invariant words.size == done
+      and every at, word in words { identical(word.chosen, found.takes[found.groups[at].best]) }
+    invariant every word in words { word.is_finished(samples, old samples) }
+    invariant every at in 0..samples.size {
+      samples[at] == (old samples)[at] or any word in words { word.chosen.bounds.has(at) }
+    }
+
+    prove every word in words {
+      word.chosen.bounds.end <= found.takes[group.best].bounds.start
+    }
+
     chosen = found.takes[group.best]
     wanted_db = settings.level_db - chosen.level_db
     gain = finish.level_and_fade(edit samples, chosen.bounds, chosen.speech, wanted_db)
