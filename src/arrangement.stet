@@ -49,8 +49,6 @@ pub fn arrange(
   proof splits_and_joins_hold(unpicked, marks, rate)
   prove every position, correction in corrections {
     arranged.obeys_at(correction.action, requests[position].at)
-  } by {
-    cases correction.action
   }
 
   Survey { ..unpicked, groups: picked }

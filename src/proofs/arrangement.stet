@@ -120,8 +120,6 @@ proof fn splits_and_joins_hold(found: Survey, marks: [Marks], rate: Int) {
   claim every group in found.groups {
     marks[group.takes.start].starts_word(true)
       or every at in 0..group.takes.start { found.is_dropped[at] }
-  } by {
-    has_a_neighbor(found, group.takes.start)
   }
 }
 
@@ -130,8 +128,4 @@ proof fn has_a_neighbor(found: Survey, at: Int) {
   claim found.is_dropped[at]
     or (every before in 0..at { found.is_dropped[before] })
     or any before in 0..at { found.are_neighbors(before, at) }
-
-  if found.is_dropped[..at].find_last_where(is_gone => not is_gone) is some(before) {
-    prove found.is_dropped[at] or found.are_neighbors(before, at)
-  }
 }
