@@ -29,6 +29,86 @@ If the groups don't match the word list, it saves nothing, and lists where each 
 same if [words may have shifted](#words-that-have-shifted), and names the two groups that show it. A fourth
 argument sets the pause that starts a new word, in milliseconds.
 
+## Correct a session
+A cough, a remark, a spoken slate or a hesitation can get a session refused. Say that the first word of the
+session above was only a test of the microphone, and isn't on the list.
+
+```sh
+tail -n 3 demo/words.txt > dist/three.txt
+dist/trim_words dist/session.wav dist/three.txt dist/three
+```
+```text
+trim_words: found 4 groups for 3 words, so nothing was saved
+  at 1.0 s, takes: 3, word: thanta
+  at 5.3 s, takes: 3, word: t'anta
+  at 9.9 s, takes: 3, word: misk'i
+  at 14.6 s, takes: 3, word: (none)
+trim_words: a pause of 1576 ms started a new word
+```
+`--list` shows every take, and saves nothing. It exits with 0 even for a wrong count or uneven groups.
+
+```sh
+dist/trim_words --list dist/session.wav dist/three.txt dist/three
+```
+```text
+at_s      start_s   end_s     entry     word      use       snr_db    clipped   knock
+1.24      0.99      1.50      1         thanta    spare     32        0         0
+2.33      2.08      2.59      1         thanta    chosen    40        0         0
+3.42      3.17      3.68      1         thanta    spare     35        0         0
+5.58      5.26      5.91      2         t'anta    spare     51        2550      0
+6.80      6.48      7.12      2         t'anta    spare     32        0         0
+8.02      7.70      8.34      2         t'anta    chosen    39        0         0
+10.24     9.92      10.56     3         misk'i    chosen    28        0         0
+11.46     11.14     11.78     3         misk'i    spare     24        0         0
+12.68     12.36     13.00     3         misk'i    spare     26        0         0
+14.96     14.58     15.34     -         -         spare     32        0         0
+16.30     15.72     16.88     -         -         spare     25        0         0
+17.64     17.26     18.02     -         -         chosen    34        0         0
+```
+The times are the middle, start and end of each take's speech. Listen, and copy `at_s` into a correction for
+each take that's wrong. List it again with the corrections to check them, or save it.
+
+```sh
+cat > dist/fixes.txt <<END
+# Testing the microphone.
+drop 1.24
+drop 2.33
+drop 3.42
+pick 6.80  # Its breath is clearer.
+END
+dist/trim_words --corrections dist/fixes.txt dist/session.wav dist/three.txt dist/three
+```
+```text
+file      word      take      start_s   end_s     snr_db    gain_db   clipped   knock
+0001.wav  thanta    2/3       6.38      7.22      32        +0.9      0         0
+0002.wav  t'anta    1/3       9.82      10.66     28        +4.8      0         0
+0003.wav  misk'i    3/3       17.16     18.12     34        -1.2      0         0
+```
+
+| Line | Meaning |
+|-|-|
+| `drop 83.25` | The take at that many seconds is no reading. It's in no group, isn't counted and has no say in the choice |
+| `split 83.25` | It starts a new word, whatever the pause |
+| `join 83.25` | It's the same word as the kept take before it, whatever the pause |
+| `pick 83.25` | It's used for its word, even if it's noisier, doubtful or knocked |
+| `skip 7` | The word list's seventh entry wasn't read. It gets no row or file, an old file of its name is left alone, and the others keep their numbers |
+
+Their order and any repeats don't change what's saved. Blank lines, and anything from a `#` on, are ignored.
+`--corrections`, `--list` and `--accept-uneven` go before the other arguments, in any order.
+
+The pause between two kept takes is the longest of the pauses between them. The word pause is learned from
+those alone, and splits and joins don't change it. The count and uneven groups are judged as corrected.
+
+A bad correction is refused for the first of these reasons that applies to any of them:
+1. **No take:** it isn't inside any take's speech.
+2. **Conflict:** it splits, joins or picks a dropped take, joins a take that's also split, or joins the first
+   kept take.
+3. **Second pick:** an earlier pick names another take of the same group.
+4. **Clipped pick:** it picks a clipped take, and its group has an unclipped one.
+
+For one of those, a line that it can't understand or a skip of no entry, the caller gives the line's number
+and the reason, saves nothing and exits with 1.
+
 ## Call it
 Samples are one channel of 16-bit PCM, at 8 to 384 kHz. The generated wordtrim.h describes each field.
 
@@ -53,6 +133,12 @@ bool print_words(int16_t *samples, size_t size, int rate, int word_count) {
 }
 ```
 `wordtrim_survey` returns every take and group, and changes nothing. Use it to see why a session was refused.
+
+Both take a list of [corrections](#correct-a-session). Each names a take by any sample inside its `speech`, as in
+`{.action = wordtrim_Action_drop, .sample = 54684}`. A bad one fails with `bad_correction`, after a bad rate or
+setting and ahead of a wrong count. That gives the `reason`, and the `position`, from 0, of the first correction
+with that reason. A survey still has every take, and `is_dropped` says which were dropped. A group's `takes` runs
+from its first take to its last, so pass over any dropped one between them, as its `take_count` does.
 
 | Setting | Default | Meaning |
 |-|-|-|
@@ -147,19 +233,25 @@ A sound that's as loud as a knock and never holds steady is taken for one. That 
 a take that was over 20 dB louder, or a stressed vowel of about 80 ms that swells or fades all the way through.
 
 ## What's proved
-These hold for every call that returns, whatever the samples are. They're about the speech that was detected,
-and don't say that it was detected rightly.
+These hold for every call that returns, whatever the samples and the corrections are. They're about the speech
+that was detected, and don't say that it was detected rightly.
 - Takes never overlap, padding included, and lie inside the recording. Each one's `voiced` is inside its
   `speech`.
 - A take keeps `padding_ms` on each side, or stops at the middle of a pause or an end of the recording.
-- Each take is in exactly one group. Groups are divided at every pause of the survey's `word_pause_ms` or
-  more, from one take's speech to the next's, and nowhere else. If you set that pause, yours is the one used.
+- No correction changes any take's boundaries or measurements.
+- If `survey` succeeds, every correction is obeyed, and no take is dropped without one.
+- No sample of a dropped take is changed, or lies inside a word's `bounds`.
+- Each kept take is in exactly one group, and a dropped one is never counted or chosen. Groups are divided at
+  every split, at every pause of the survey's `word_pause_ms` or more that isn't joined, and nowhere else. A
+  pause runs from one take's speech to the next's, and the longest between two kept takes counts. If you set
+  that pause, yours is the one used.
 - Every clipped sample of a take is counted. A take with one is chosen only if every take in its group has one.
-- With a valid rate and settings, `trim` succeeds exactly when `survey` finds as many groups as there
-  are words, and either `accept_uneven` is on or there isn't both a group of one take and one of five or more.
-  If it fails, no sample is changed.
-- `uneven_groups` is reported only if the rate, the settings and the count are right, and it gives the first
-  group of each kind.
+- With a valid rate and settings, `survey` fails only with `bad_correction`, and never if it's given none.
+- `trim` succeeds exactly when `survey` does and finds as many groups as there are words, and either
+  `accept_uneven` is on or there isn't both a group of one take and one of five or more. If `survey` fails,
+  `trim` reports the same problem. If `trim` fails, no sample is changed.
+- `uneven_groups` is reported only if the rate, the settings, the corrections and the count are right, and it
+  gives the first group of each kind.
 - Each word is the take that `survey` calls its group's best. `take_number` is its place in that group, and
   `take_count` is the group's size.
 - No fade touches detected speech or the inner half of the padding: each sample there is the old one times
@@ -168,6 +260,10 @@ and don't say that it was detected rightly.
 
 The step that ranks a word's takes is also proved to follow the order in NOTES.md. The scores and the lengths
 that it's given, and that `survey` uses its answer, are only tested.
+
+The four steps that look for bad corrections are each proved to refuse just the first with their reason. Which
+reason `survey` reports, that it refuses no good list, and that order and repeats don't matter are only tested,
+against a slow model.
 
 ## What's only tested
 Finding the speech and its faint consonants, finding knocks, estimating noise, learning the word pause, the
