@@ -52,7 +52,7 @@ These hold under any corrections. The groups are the corrected ones, and a dropp
 - The median is the shorter of two takes, or else the longer of the middle pair. It's never less than the
   shortest take that's clear of the recording's ends.
 - A take with a knock loses to an unclipped one that isn't doubtful, has no knock and is up to 3 dB
-  softer. It still beats a doubtful one, which may not be the whole word.
+  softer, unless it's picked. It still beats a doubtful one, which may not be the whole word.
 - A knock hides its take's length, so that counts as the group's longest that its speech is at least 2/3 of.
   Knocked takes are left out of the median if three others remain.
 - A knocked take's vowels end up within 1.5 dB of where they would without the knock, if its peak allows.

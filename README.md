@@ -262,8 +262,8 @@ The step that ranks a word's takes is also proved to follow the order in NOTES.m
 that it's given, and that `survey` uses its answer, are only tested.
 
 The four steps that look for bad corrections are each proved to refuse just the first with their reason. Which
-reason `survey` reports, that it refuses no good list, and that order and repeats don't matter are only tested,
-against a slow model.
+reason and position `survey` reports, that it refuses no good list, that a dropped take has no say in the choice,
+and that order and repeats don't matter are only tested, against a slow model.
 
 ## What's only tested
 Finding the speech and its faint consonants, finding knocks, estimating noise, learning the word pause, the

@@ -57,7 +57,7 @@ pub type Problem =
 // The positions, from 0, of the first group with one take and of the first with five or more.
 pub data UnevenGroups { single: Size, crowded: Size }
 
-// Finds, groups and scores the takes, and changes nothing.
+// Finds, groups and scores the takes, with any corrections, and changes nothing.
 export fn survey(
   samples: [i16],
   sample_rate: Int,
@@ -208,17 +208,13 @@ export fn trim(
 
   // `take_count` is the size of the word's group, and `take_number` is its best take's place there.
   claim if succeeds {
-    every at, group in survey(old samples, sample_rate, settings, corrections).groups {
-      result[at].take_count == group.take_count
-        and result[at].take_number
-          == survey(
-            old samples,
-            sample_rate,
-            settings,
-            corrections,
-          ).is_dropped[group.takes.start..group.best].count(is_dropped => not is_dropped)
-        and result[at].take_number < result[at].take_count
-    }
+    survey(old samples, sample_rate, settings, corrections) returns surveyed
+      and every at, group in surveyed.groups {
+        earlier = surveyed.is_dropped[group.takes.start..group.best]
+        result[at].take_count == group.take_count
+          and result[at].take_number == earlier.count(is_dropped => not is_dropped)
+          and result[at].take_number < result[at].take_count
+      }
   }
 
   // Only the outer half of the padding is faded, no word clips, and nothing else changes.
