@@ -28,6 +28,9 @@ These hold under any corrections. The groups are the corrected ones, and a dropp
     saved.
 13. Every correction is obeyed, or the session is refused.
 14. The order of the corrections, and any repeats, don't change what's saved.
+15. A minimum length of 0 changes nothing. No minimum moves a take's start later or its end earlier, or adds
+    more than that length needs.
+16. The speech that's found, and its grouping into words, don't depend on the minimum length.
 
 ## Other rules
 - A take needs a vowel: 60 ms of voice that's 12 dB above the room, and within 30 dB of the session's
@@ -62,11 +65,16 @@ These hold under any corrections. The groups are the corrected ones, and a dropp
   a click. It's left out of the level too. A weaker one counts toward both.
 - A clipped sample in the padding makes a take clipped too.
 - A word whose peak would pass -1 dB is left softer than the others.
+- The minimum length applies to every take, chosen or not. A side runs out at the middle of a pause, even one
+  beside a spare or a dropped take, since rules 2 and 12 have to hold.
+- What the minimum adds is padding in every way. A clipped sample there makes its take clipped, which can change
+  the choice or get a pick refused, and a peak there can leave its word softer.
 - A recording with no speech has no groups, and so matches only an empty word list.
 - The C caller skips blank lines in the word list, and replaces files of the same name in its folder.
   If one of those is the session itself, it saves nothing.
 - A correction's time is plain digits with at most one decimal point, and its action is in lower case. A
   carriage return by itself ends a line, as it does in the word list.
 - The C caller names the first line that it can't understand or that skips no entry, ahead of any bad correction.
-- `--list` exits with 1, and lists nothing, for a bad rate, setting, line or correction.
+- `--list` exits with 1, and lists nothing, for a bad rate, word pause, line or correction.
+- The value of `--min-length` is plain digits, with no sign or space. A bad one exits with 2, even with `--list`.
 - An option that's given twice is a usage error, so that no file of corrections is passed over.
