@@ -144,6 +144,7 @@ from its first take to its last, so pass over any dropped one between them, as i
 |-|-|-|
 | `word_pause_ms` | learned from the speaker | A pause at least this long starts a new word |
 | `padding_ms` | 100 | How much to keep on each side of the speech. Its outer half is faded |
+| `min_length_ms` | 0 | The [minimum length](#short-words) of a saved word, padding included, from 0 to 10,000 |
 | `level_db` | -23 | The level that each word's vowels are brought to, if its peak allows |
 | `clip_level` | 32,700 | A sample of this magnitude counts as clipped |
 | `accept_uneven` | off | Trim a session even if its words may have shifted |
@@ -159,6 +160,17 @@ Have someone listen to any word whose `take_count` isn't 3, whose `clipped_sampl
 A take's noise is measured in the pauses around it, or as a floor that lasts from before the word until after
 it. A rustle that starts and ends with the word, or only touches it, passes for a consonant and isn't counted,
 so its take can win.
+
+## Short words
+Short words can feel rushed when they're played among long ones. A word that would be shorter than
+`min_length_ms`, rounded up to a whole sample, keeps just enough more of the recording to reach it. Half of the
+extra goes on each side, and an odd sample goes at the end. A side runs out at an end of the recording, or at
+the middle of the pause between two takes, and then the other makes up the rest. A word that still falls short
+is saved as long as it can be, with no silence added.
+
+The speech that's found and its grouping stay the same. The extra is padding, so the outer half of all of a
+side's padding is faded. Like any padding, it can take in a noise from the pause. If that's clipped, so is the
+take, and another may be chosen. If it's loud, its peak can leave the word softer.
 
 ## Words that have shifted
 A long hesitation splits one word's takes, and a hurried word pause joins two words'. The count then matches,

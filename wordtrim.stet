@@ -37,6 +37,9 @@ pub data Settings {
   // Whether to trim a session in which one group has a single take and another has five or more.
   // Listen to it first, since its words may have shifted. This never excuses a wrong count.
   accept_uneven: Bool = false,
+  // The minimum length of a saved word, padding included, from 0 to 10,000. A take that would be
+  // shorter gets more padding, as far as the middle of a pause or an end of the recording.
+  min_length_ms: Int = 0,
 }
 
 export fn default_settings() -> Settings { Settings {} }
@@ -76,6 +79,7 @@ export fn survey(
         samples,
         sample_rate,
         settings.padding_ms * sample_rate / 1_000,
+        (settings.min_length_ms * sample_rate + 999) / 1_000,
         settings.clip_level,
       ),
     )
@@ -91,9 +95,15 @@ export fn survey(
   // Takes never overlap.
   claim if succeeds { takes.are_apart(result.takes, samples.size) }
 
-  // Each take keeps `padding_ms` on either side of its speech, or as much as there's room for.
+  // Each take keeps `padding_ms` on either side of its speech, and just enough more to reach
+  // `min_length_ms`, or as much as there's room for.
   claim if succeeds {
-    takes.are_padded(result.takes, settings.padding_ms * sample_rate / 1_000, samples.size)
+    takes.are_padded(
+      result.takes,
+      settings.padding_ms * sample_rate / 1_000,
+      (settings.min_length_ms * sample_rate + 999) / 1_000,
+      samples.size,
+    )
   }
 
   // Each take's vowels lie inside its speech.
@@ -140,7 +150,9 @@ export fn survey(
   rate = SampleRate.of(sample_rate) else fail :bad_sample_rate
   if not settings.are_valid() { fail :bad_settings }
 
-  found = takes.find(samples, rate, settings.padding_ms * rate / 1_000, settings.clip_level)
+  padding_size = settings.padding_ms * rate / 1_000
+  min_size = (settings.min_length_ms * rate).ceil_div(1_000)
+  found = takes.find(samples, rate, padding_size, min_size, settings.clip_level)
   arrangement.arrange(found, corrections, settings.word_pause_ms, rate, samples.size) catch bad {
     fail :bad_correction(bad)
   }
@@ -303,5 +315,8 @@ spec fn Word.is_finished(self, after: [i16], before: [i16]) -> Bool {
 
 fn Settings.are_valid(self) -> Bool {
   if @word_pause_ms is some(ms) and ms <= 0 { return false }
-  0 <= @padding_ms <= 10_000 and -60.0 <= @level_db <= 0.0 and ClipLevel.of(@clip_level) is not none
+  0 <= @padding_ms <= 10_000
+    and 0 <= @min_length_ms <= 10_000
+    and -60.0 <= @level_db <= 0.0
+    and ClipLevel.of(@clip_level) is not none
 }

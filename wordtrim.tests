@@ -84,6 +84,7 @@ expect default_settings() == Settings {
   level_db: -23.0,
   clip_level: 32_700,
   accept_uneven: false,
+  min_length_ms: 0,
 }
 
 test "the chosen takes come out whole, at the same level, and nothing else changes" {
@@ -904,4 +905,110 @@ test "a clipped take can be picked only once the unclipped ones are dropped" {
 test "a second pick is reported ahead of an earlier clipped one" {
   samples = flawed_takes()
   expect_refused(samples, correct(samples, [(:pick, 3), (:pick, 1)]), :second_pick, 1)
+}
+
+const short_word = "huk"
+const long_word = "yachachiq"
+
+fn at_least(min_length_ms: Int) -> Settings { Settings { word_pause_ms: 3_000, min_length_ms } }
+
+// Reads each word three times in a quiet room, with 2 s between takes and 4 s between words.
+fn unhurried(words: [Str], sample_rate: SampleRate = rate) -> List<i16> {
+  var studio = Studio(sample_rate)
+  for word in words {
+    for _ in 0..3 {
+      _ = studio.pause(2_000)
+      _ = studio.say(word)
+    }
+
+    _ = studio.pause(2_000)
+  }
+
+  studio.add_hiss(studio.whole(), -68.0)
+  studio.samples()
+}
+
+// One take of the short word, with this much of a quiet room on either side.
+fn lone_take(before_ms: Size, after_ms: Size) -> List<i16> {
+  var studio = Studio(rate)
+  _ = studio.pause(before_ms)
+  _ = studio.say(short_word)
+  _ = studio.pause(after_ms)
+  studio.add_hiss(studio.whole(), -68.0)
+  studio.samples()
+}
+
+fn only_word(before: [i16], settings: Settings, sample_rate: Int = rate) -> Word {
+  var samples = copy before
+  trim(edit samples, sample_rate, 1, settings)[0]
+}
+
+// How much longer a take's padding is at its end than at its start.
+fn padding_difference(reading: Take) -> Int {
+  (reading.bounds.end - reading.speech.end) - (reading.speech.start - reading.bounds.start)
+}
+
+test "a short word reaches the minimum length, with the same take, speech and gain" {
+  samples = unhurried([short_word])
+  plain = only_word(samples, at_least(0))
+  expect 500 <= plain.chosen.bounds.size() * 1_000 / rate <= 800
+
+  word = only_word(samples, at_least(1_000))
+  expect word.chosen.bounds.size() == 16_000
+  expect word == Word { ..plain, chosen: Take { ..plain.chosen, bounds: word.chosen.bounds } }
+  expect padding_difference(word.chosen) is 0 | 1
+}
+
+test "a word that's over the minimum length is saved as it would be without one" {
+  var samples = unhurried([short_word, long_word]), plain_samples = copy samples
+  plain = trim(edit plain_samples, rate, 2, at_least(0))
+  words = trim(edit samples, rate, 2, at_least(1_000))
+  expect words[0].chosen.bounds.size() == 16_000
+  expect words[1] == plain[1]
+
+  Span { start, end } = words[1].chosen.bounds
+  expect end - start > 16_000 and samples[start..end] == plain_samples[start..end]
+}
+
+test "the minimum length is rounded up to a whole sample, and an odd one goes at the end" {
+  samples = unhurried([short_word], 11_025)
+  saved = [1_000, 1_002].map(ms => only_word(samples, at_least(ms), 11_025).chosen)
+  expect saved.map(reading => reading.bounds.size()) == [11_025, 11_048]
+  expect saved.map(padding_difference).sorted() == [0, 1]
+}
+
+test "at an end of the recording, the other side makes up the minimum length" {
+  expect only_word(lone_take(150, 2_000), at_least(1_500)).chosen.bounds
+    == Span { start: 0, end: 24_000 }
+
+  samples = lone_take(2_000, 150)
+  expect only_word(samples, at_least(1_500)).chosen.bounds
+    == Span { start: samples.size - 24_000, end: samples.size }
+}
+
+test "a word that can't reach the minimum length is as long as it can be" {
+  samples = lone_take(1_000, 1_000)
+  expect only_word(samples, at_least(10_000)).chosen.bounds == Span { start: 0, end: samples.size }
+}
+
+test "only the outer half of what the minimum length adds is faded" {
+  before = unhurried([short_word])
+  var samples = copy before
+  settings = Settings { ..at_least(1_000), padding_ms: 0 }
+  [word] = trim(edit samples, rate, 1, settings) else panic("one word")
+  Take { bounds, speech, .. } = word.chosen
+  expect bounds.size() == 16_000
+  expect samples[bounds.start] == 0 and samples[bounds.end - 1] == 0
+  expect every at in (bounds.start + speech.start).ceil_div(2)..(speech.end + bounds.end) / 2 {
+    F64(samples[at]).is_near(F64(before[at]) * F64(word.gain) / F64(unity_gain), 0.5)
+  }
+}
+
+test "a minimum length that's out of range is a bad setting" {
+  before = unhurried([short_word])
+  var samples = copy before
+  settings = at_least(each(-1, 10_001, Int.min_value(), Int.max_value()))
+  expect survey(samples, rate, settings) fails :bad_settings
+  expect trim(edit samples, rate, 1, settings) fails :bad_settings
+  expect samples == before
 }

@@ -44,8 +44,9 @@ pub spec fn are_apart(found: [Take], recording_size: Int) -> Bool {
 }
 
 // Each take has `size` samples of padding on either side, unless that would pass the middle of a
-// pause or an end of the recording, and then its padding stops there.
-pub spec fn are_padded(found: [Take], size: Int, recording_size: Int) -> Bool {
+// pause or an end of the recording, and then its padding stops there. A take that this leaves under
+// `min_size` has just enough more to reach that, or else all that it can have.
+pub spec fn are_padded(found: [Take], size: Int, min_size: Int, recording_size: Int) -> Bool {
   every at in 0..found.size {
     Span { start, end } = found[at].speech
     earliest = if at == 0 { 0 } else { (found[at - 1].speech.end + start) / 2 }
@@ -55,8 +56,19 @@ pub spec fn are_padded(found: [Take], size: Int, recording_size: Int) -> Bool {
       (end + found[at + 1].speech.start) / 2
     }
 
-    found[at].bounds.start == max(start - size, earliest)
-      and found[at].bounds.end == min(end + size, latest)
+    bounds = found[at].bounds
+    extra_before = max(start - size, earliest) - bounds.start
+    extra_after = bounds.end - min(end + size, latest)
+
+    // Apart from an odd sample at the end, a side only gets less of the extra if it has run out.
+    earliest <= bounds.start
+      and bounds.end <= latest
+      and extra_before >= 0
+      and extra_after >= 0
+      and bounds.size() >= min(min_size, latest - earliest)
+      and (bounds.size() <= min_size or extra_before + extra_after == 0)
+      and (extra_before + 1 >= extra_after or bounds.start == earliest)
+      and (extra_after >= extra_before or bounds.end == latest)
   }
 }
 
@@ -84,15 +96,17 @@ const vowel_spread = 32.0
 // Every knock costs the same, so that noise still decides between takes that all have one.
 const knock_penalty_db = 20.0
 
-// Returns the takes in order, each with up to `padding_size` samples on either side.
+// Returns the takes in order, each with up to `padding_size` samples on either side, or more if it
+// needs them to reach `min_size`.
 pub fn find(
   samples: [i16],
   rate: SampleRate,
   padding_size: Size,
+  min_size: Size,
   clip_level: ClipLevel,
 ) -> List<Take> {
   claim are_apart(result, samples.size)
-  claim are_padded(result, padding_size, samples.size)
+  claim are_padded(result, padding_size, min_size, samples.size)
   claim every found in result { found.speech.holds(found.voiced) }
   claim every found in result {
     (found.clipped_samples > 0) == is_clipped(samples, found.bounds, clip_level)
@@ -109,7 +123,7 @@ pub fn find(
 
   frame_size = bands.frame_size(rate)
   spoken = utterances.map(utterance => in_samples(utterance.whole, frame_size, samples.size))
-  padded = padding.pad(spoken, padding_size, samples.size)
+  padded = padding.pad(spoken, padding_size, min_size, samples.size)
 
   List.filled_by(utterances.size, at => {
     bounds = padded[at]

@@ -3,7 +3,7 @@ import ../demo/studio { Band, Manner, Studio }
 
 const rate = 16_000
 
-fn takes_in(samples: [i16]) -> List<Take> { find(samples, rate, 1_600, 32_700) }
+fn takes_in(samples: [i16]) -> List<Take> { find(samples, rate, 1_600, 0, 32_700) }
 
 // Says each word at its level in an ordinary room, and returns where each lies.
 fn read(edit studio: Studio, words: [(Str, F64)]) -> List<Span> {
@@ -119,7 +119,7 @@ test "a take that the recording cuts off ends at the last sample" {
 }
 
 fn only_take(studio: Studio, sample_rate: SampleRate = rate) -> Take {
-  [found] = find(studio.samples(), sample_rate, 1_600, 32_700) else panic("one take")
+  [found] = find(studio.samples(), sample_rate, 1_600, 0, 32_700) else panic("one take")
   found
 }
 
@@ -343,7 +343,7 @@ fn is_noisy_knock_missed(fall_db: F64, seed: u64) -> Bool {
   }
 
   studio.add_sound(said.start + rng.below(said.size()), knock, -18.0 - decibels(loudest))
-  not find(studio.samples(), 8_000, 800, 32_700).any(found => found.has_knock)
+  not find(studio.samples(), 8_000, 800, 0, 32_700).any(found => found.has_knock)
 }
 
 test "knocks of low noise are missed no more often than README.md says" {
