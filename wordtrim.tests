@@ -1012,3 +1012,68 @@ test "a minimum length that's out of range is a bad setting" {
   expect trim(edit samples, rate, 1, settings) fails :bad_settings
   expect samples == before
 }
+
+test "the minimum length stops halfway to the next take, even a dropped one" {
+  var samples = unhurried([short_word])
+  found = survey(samples, rate, at_least(0)).takes
+  corrections = correct(samples, [(:drop, 1), (:pick, 2)])
+  [word] = trim(edit samples, rate, 1, at_least(10_000), corrections) else panic("one word")
+  expect word.chosen.bounds.start == (found[0].speech.end + found[1].speech.start) / 2
+  expect word.chosen.bounds.end == (found[1].speech.end + found[2].speech.start) / 2
+}
+
+// Two takes of the short word. The first is the cleaner, but has a click 700 ms before it.
+fn clicked_pause(click: i16) -> List<i16> {
+  (studio, said) = one_word(short_word, [-30.0, -33.0])
+  var samples = studio.samples()
+  samples[stretch(said[0].start, -700, 0).start] = click
+  samples
+}
+
+test "a take is clipped if the minimum length takes in a clipped sample" {
+  samples = clicked_pause(32_767)
+  expect only_word(samples, at_least(0)).take_number == 0
+  expect only_word(samples, at_least(2_000)).take_number == 1
+  expect survey(
+    samples,
+    rate,
+    at_least(2_000),
+    correct(samples, [(:pick, 1)]),
+  ) fails :bad_correction(BadCorrection { reason: :clipped_pick, position: 0 })
+}
+
+test "a click that the minimum length takes in isn't raised past -1 dB" {
+  var samples = clicked_pause(20_000)
+  expect only_word(samples, at_least(0)).gain > 2 * unity_gain
+
+  [word] = trim(edit samples, rate, 1, at_least(2_000)) else panic("one word")
+  expect word.take_number == 0 and word.gain == 29_204 * unity_gain / 20_000
+}
+
+type PauseMs = Int where 0 <= it <= 2_000
+type FewPauses = List<PauseMs> where it.size <= 6
+type MinLengthMs = Int where 0 <= it <= 10_000
+
+test "a minimum length only widens the takes, and by no more than it needs" (
+  pauses_ms: FewPauses,
+  padding_ms: u8,
+  min_length_ms: MinLengthMs,
+) {
+  var studio = Studio(rate)
+  for at, ms in pauses_ms {
+    _ = studio.pause(ms)
+    _ = studio.say(if at % 2 == 0 { short_word } else { long_word })
+  }
+
+  studio.add_room()
+  samples = studio.samples()
+  plain = survey(samples, rate, Settings { padding_ms })
+  found = survey(samples, rate, Settings { padding_ms, min_length_ms })
+  expect numbers(found) == numbers(plain) and found.word_pause_ms == plain.word_pause_ms
+  for at, reading in found.takes {
+    padded = plain.takes[at].bounds
+    expect Take { ..reading, bounds: padded } == plain.takes[at]
+    expect reading.bounds.start <= padded.start and padded.end <= reading.bounds.end
+    expect reading.bounds.size() <= max(padded.size(), min_length_ms * rate / 1_000)
+  }
+}
