@@ -27,7 +27,8 @@ The table's columns are separated by tabs, so a tab in the word list is printed 
 
 If the groups don't match the word list, it saves nothing, and lists where each group starts. It does the
 same if [words may have shifted](#words-that-have-shifted), and names the two groups that show it. A fourth
-argument sets the pause that starts a new word, in milliseconds.
+argument sets the pause that starts a new word, in milliseconds. `--min-length MS`, before the other arguments,
+gives [short words](#short-words) a minimum length.
 
 ## Correct a session
 A cough, a remark, a spoken slate or a hesitation can get a session refused. Say that the first word of the
@@ -94,7 +95,7 @@ file      word      take      start_s   end_s     snr_db    gain_db   clipped   
 | `skip 7` | The word list's seventh entry wasn't read. It gets no row or file, an old file of its name is left alone, and the others keep their numbers |
 
 Their order and any repeats don't change what's saved. Blank lines, and anything from a `#` on, are ignored.
-`--corrections`, `--list` and `--accept-uneven` go before the other arguments, in any order.
+`--corrections`, `--list`, `--accept-uneven` and `--min-length` go before the other arguments, in any order.
 
 The pause between two kept takes is the longest of the pauses between them. The word pause is learned from
 those alone, and splits and joins don't change it. The count and uneven groups are judged as corrected.
@@ -171,6 +172,9 @@ is saved as long as it can be, with no silence added.
 The speech that's found and its grouping stay the same. The extra is padding, so the outer half of all of a
 side's padding is faded. Like any padding, it can take in a noise from the pause. If that's clipped, so is the
 take, and another may be chosen. If it's loud, its peak can leave the word softer.
+
+The C caller sets it with `--min-length MS`, as in `--min-length 1000`. If that isn't a whole number from 0 to
+10,000, or is given twice, the caller names the option, saves nothing and exits with 2.
 
 ## Words that have shifted
 A long hesitation splits one word's takes, and a hurried word pause joins two words'. The count then matches,

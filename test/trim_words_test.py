@@ -17,14 +17,17 @@ SESSION = pathlib.Path(sys.argv[2]).read_bytes()
 WORDS = pathlib.Path("demo/words.txt").read_text()
 
 
+def tone(ms):
+    return [2000 * math.sin(2 * math.pi * 300 * at / 16000) for at in range(16 * ms)]
+
 
 def record(take_counts, knocked=(), clipped=()):
     """Returns a session whose takes are tones of 300 ms, 750 ms apart, with 1,800 ms before each group.
 
-    `knocked` and `clipped` have the positions of the groups in which every take is so.
+    `knocked`, `clipped` and `long` have the positions of the groups in which every take is so.
     """
     rate = 16000
-    take = [2000 * math.sin(2 * math.pi * 300 * at / rate) for at in range(rate * 3 // 10)]
+    take = tone(300)
     thumped = take.copy()
     for at in range(rate * 120 // 1000):
         thumped[rate // 50 + at] += 16384 * math.exp(-at / rate / 0.03) * math.sin(2 * math.pi * 150 * at / rate)
@@ -35,12 +38,15 @@ def record(take_counts, knocked=(), clipped=()):
         if group in clipped:
             sound[len(sound) // 2] = 32767
         signal += [0] * (rate * 1050 // 1000) + ([0] * (rate * 3 // 4) + sound) * count
-    signal += [0] * rate
+    return in_quiet_room(signal + [0] * rate)
 
+
+def in_quiet_room(signal):
+    """Returns a WAV file of the signal at 16 kHz, with a faint hiss."""
     hiss = random.Random(1)
     file = io.BytesIO()
     with wave.open(file, "wb") as session:
-        session.setparams((1, 2, rate, 0, "NONE", ""))
+        session.setparams((1, 2, 16000, 0, "NONE", ""))
         session.writeframes(array.array("h", (min(round(value + hiss.gauss(0, 10)), 32767) for value in signal)))
     return file.getvalue()
 
@@ -360,6 +366,51 @@ class TrimWords(unittest.TestCase):
         self.table(self.trim(session=session, words="tanta", corrections=f"pick {(start - 0.4) / 16000}"))
         run = self.trim(session=session, words="tanta", corrections=f"pick {(start - 0.6) / 16000}")
         self.assertIn("no take", run.stderr)
+
+    def saved(self, **given):
+        """Trims a session, and returns the samples of each file."""
+        clips = []
+        for row in self.table(self.trim("3000", **given)):
+            with wave.open(str(self.folder / "out" / row["file"])) as clip:
+                clips.append(array.array("h", clip.readframes(clip.getnframes())))
+        return clips
+
+    def test_gives_only_a_short_word_the_minimum_length(self):
+        pause = [0] * 32000
+        session = in_quiet_room((pause + tone(400)) * 3 + pause + (pause + tone(900)) * 3 + pause)
+        given = {"session": session, "words": "huk\nyachachiq\n"}
+        plain = self.saved(**given)
+        self.assertTrue(8000 <= len(plain[0]) <= 12800 and len(plain[1]) > 16000)
+        self.assertEqual(self.saved(**given, flags=["--min-length", "0"]), plain)
+
+        option = ["--min-length", "1000"]
+        for flags in [option, [*option, "--accept-uneven"], ["--accept-uneven", *option]]:
+            short, long = self.saved(**given, flags=flags)
+            self.assertEqual((len(short), long), (16000, plain[1]))
+
+    def test_saves_a_word_that_cannot_reach_the_minimum_length(self):
+        [clip] = self.saved(session=record([1]), words="huk", flags=["--min-length", "10000"])
+        self.assertEqual(len(clip), 16 * (1800 + 300 + 1000))
+
+    def test_lists_with_a_minimum_length(self):
+        (self.folder / "fixes.txt").write_text("skip 1")
+        session = record([3])
+        options = [["--list"], ["--corrections", "fixes.txt"]]
+        plain = self.table(self.trim(session=session, flags=sum(options, [])))
+        for order in itertools.permutations([*options, ["--min-length", "1000"]]):
+            self.assertEqual(self.table(self.trim(session=session, flags=sum(order, []))), plain)
+
+    def test_names_a_bad_minimum_length(self):
+        for value in ["soon", "1.5", "10001", "-1", "", " 5", "+5", "1e3", "0x10", "1,000", str(2**64 + 5), "--list"]:
+            self.assert_refused(self.trim(flags=["--min-length", value]), "--min-length needs", code=2)
+        self.assert_refused(self.trim(flags=["--list", "--min-length"]), "--min-length needs", code=2)
+        run = subprocess.run([PROGRAM, "--min-length"], cwd=self.folder, capture_output=True, text=True)
+        self.assert_refused(run, "--min-length needs", code=2)
+
+    def test_takes_only_one_minimum_length(self):
+        for first, second in itertools.product(["0", "1000"], repeat=2):
+            run = self.trim(flags=["--min-length", first, "--min-length", second])
+            self.assert_refused(run, "--min-length can be given only once", code=2)
 
 
 unittest.main(argv=sys.argv[:1])

@@ -332,15 +332,24 @@ static bool list_session(Wav session, WordList list, const wordtrim_Settings *se
   return true;
 }
 
+static int64_t parse_min_length(const char *text) {
+  long long ms = strtoll(text, NULL, 10);
+  if (!*text || text[strspn(text, "0123456789")] || ms > 10000) {
+    errx(2, "--min-length needs a whole number of milliseconds from 0 to 10000");
+  }
+
+  return ms;
+}
+
 static _Noreturn void usage(void) {
-  errx(2, "usage: trim_words [--accept-uneven] [--corrections FILE] [--list] "
+  errx(2, "usage: trim_words [--accept-uneven] [--corrections FILE] [--list] [--min-length MS] "
           "SESSION.wav WORDS.txt FOLDER [WORD_PAUSE_MS]");
 }
 
 int main(int argc, char **argv) {
   wordtrim_Settings settings = wordtrim_default_settings();
   Corrections corrections = {0};
-  bool only_lists = false;
+  bool only_lists = false, has_min_length = false;
   for (; argc > 1; argc--, argv++) {
     if (strcmp(argv[1], "--accept-uneven") == 0) {
       if (settings.accept_uneven) usage();
@@ -352,6 +361,11 @@ int main(int argc, char **argv) {
     } else if (strcmp(argv[1], "--list") == 0) {
       if (only_lists) usage();
       only_lists = true;
+    } else if (strcmp(argv[1], "--min-length") == 0) {
+      if (has_min_length) errx(2, "--min-length can be given only once");
+      has_min_length = true;
+      settings.min_length_ms = parse_min_length(argc > 2 ? argv[2] : "");
+      argc--, argv++;
     } else {
       break;
     }
