@@ -254,6 +254,10 @@ that was detected, and don't say that it was detected rightly.
 - Takes never overlap, padding included, and lie inside the recording. Each one's `voiced` is inside its
   `speech`.
 - A take keeps `padding_ms` on each side, or stops at the middle of a pause or an end of the recording.
+  If that leaves it under `min_length_ms`, it keeps just enough more, shared as [described](#short-words), or
+  else all that there is up to those limits. Otherwise it keeps no more.
+- If `survey` succeeds both with a minimum length and without, it finds the same speech, and the minimum moves no
+  take's start later or its end earlier.
 - No correction changes any take's boundaries or measurements.
 - If `survey` succeeds, every correction is obeyed, and no take is dropped without one.
 - No sample of a dropped take is changed, or lies inside a word's `bounds`.
@@ -283,10 +287,10 @@ and that order and repeats don't matter are only tested, against a slow model.
 
 ## What's only tested
 Finding the speech and its faint consonants, finding knocks, estimating noise, learning the word pause, the
-level that's reached, and the settings' defaults and ranges are only tested, as is the C caller. **The tests
-use synthetic speech,** at many paces and pitches, with stress, consonants in narrow bands, hiss, hum, rumble,
-echo and knocks, so listen to the first real session. The thresholds are at the top of src/speech.stet and
-src/knocks.stet.
+level that's reached, that the minimum length changes no grouping or signal-to-noise score, and the settings'
+defaults and ranges are only tested, as is the C caller. **The tests use synthetic speech,** at many paces and
+pitches, with stress, consonants in narrow bands, hiss, hum, rumble, echo and knocks, so listen to the first real
+session. The thresholds are at the top of src/speech.stet and src/knocks.stet.
 
 Indexes and arithmetic that aren't proved safe are checked at run time. A failed check, or running out of
 memory, aborts the process unless the call is inside `wordtrim_TRY`.

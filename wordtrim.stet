@@ -158,6 +158,29 @@ export fn survey(
   }
 }
 
+// Asking for a minimum length never costs a take a sample, changes its speech or overshoots.
+pub proof fn min_length_only_widens(
+  samples: [i16],
+  sample_rate: Int,
+  settings: Settings,
+  corrections: [Correction],
+) {
+  claim if survey(samples, sample_rate, settings, corrections) returns found
+      and survey(
+        samples,
+        sample_rate,
+        Settings { ..settings, min_length_ms: 0 },
+        corrections,
+      ) returns plain {
+    found.takes.size == plain.takes.size and every at, reading in found.takes {
+      reading.speech == plain.takes[at].speech
+        and reading.bounds.holds(plain.takes[at].bounds)
+        and (reading.bounds == plain.takes[at].bounds
+          or (reading.bounds.size() - 1) * 1_000 < settings.min_length_ms * sample_rate)
+    }
+  }
+}
+
 // The gain that leaves a sample as it is.
 export const unity_gain = finish.unity
 
