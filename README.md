@@ -249,41 +249,49 @@ A sound that's as loud as a knock and never holds steady is taken for one. That 
 a take that was over 20 dB louder, or a stressed vowel of about 80 ms that swells or fades all the way through.
 
 ## What's proved
-These hold for every call that returns, whatever the samples and the corrections are. They're about the speech
-that was detected, and don't say that it was detected rightly.
+These hold for every call that returns, whatever the samples and the corrections are. They're about the takes
+that were detected. They don't say that a take is a reading, or that it has the whole word.
+
+Boundaries:
 - Takes never overlap, padding included, and lie inside the recording. Each one's `voiced` is inside its
   `speech`.
-- A take keeps `padding_ms` on each side, or stops at the middle of a pause or an end of the recording.
-  If that leaves it under `min_length_ms`, it keeps just enough more, shared as [described](#short-words), or
-  else all that there is up to those limits. Otherwise it keeps no more.
-- If `survey` succeeds both with a minimum length and without, it finds the same speech, and the minimum moves no
-  take's start later or its end earlier.
-- No correction changes any take's boundaries or measurements.
+- A take keeps `padding_ms` on each side, but never passes the middle of a pause or an end of the recording.
+  It keeps more only to reach `min_length_ms`, and then just enough, shared as [described](#short-words).
+  If there isn't room for that, it keeps all that there is within those limits.
+- A minimum length changes no take's speech, and moves no take's start later or its end earlier. It can still
+  change which take is chosen, or get a pick refused.
+
+Groups and corrections:
+- Each kept take is in exactly one group. A new group starts at every split, at every pause of the survey's
+  `word_pause_ms` or more that isn't joined, and nowhere else. If you set that pause, yours is the one used.
+  A pause runs from one take's speech to the next's, and the longest between two kept takes counts.
 - If `survey` succeeds, every correction is obeyed, and no take is dropped without one.
-- No sample of a dropped take is changed, or lies inside a word's `bounds`.
-- Each kept take is in exactly one group, and a dropped one is never counted or chosen. Groups are divided at
-  every split, at every pause of the survey's `word_pause_ms` or more that isn't joined, and nowhere else. A
-  pause runs from one take's speech to the next's, and the longest between two kept takes counts. If you set
-  that pause, yours is the one used.
-- Every clipped sample of a take is counted. A take with one is chosen only if every take in its group has one.
-- With a valid rate and settings, `survey` fails only with `bad_correction`, and never if it's given none.
-- `trim` succeeds exactly when `survey` does and finds as many groups as there are words, and either
-  `accept_uneven` is on or there isn't both a group of one take and one of five or more. If `survey` fails,
-  `trim` reports the same problem. If `trim` fails, no sample is changed.
-- `uneven_groups` is reported only if the rate, the settings, the corrections and the count are right, and it
-  gives the first group of each kind.
-- Each word is the take that `survey` calls its group's best. `take_number` is its place in that group, and
-  `take_count` is the group's size.
+- No correction changes any take's boundaries or measurements.
+- A dropped take is never counted or chosen. None of its samples is changed, or lies inside a word's `bounds`.
+
+The saved words:
+- Each word is the take that `survey` calls its group's best. `take_number` is its place among the group's kept
+  takes, and `take_count` is how many those are.
+- Every clipped sample of a take is counted, padding included. A clipped take is chosen only if every kept take
+  in its group is clipped.
 - No fade touches detected speech or the inner half of the padding: each sample there is the old one times
   that word's gain, rounded. The outer half fades in a straight line to zero, give or take rounding.
 - No sample of a chosen take ends up above -1 dB, and no sample outside those takes is changed.
 
-The step that ranks a word's takes is also proved to follow the order in NOTES.md. The scores and the lengths
-that it's given, and that `survey` uses its answer, are only tested.
+Refusals:
+- With a valid rate and settings, `survey` fails only with `bad_correction`, and never if it's given none.
+- `trim` succeeds exactly when `survey` does, there are as many groups as words, and the groups aren't uneven or
+  `accept_uneven` is on. They're uneven if one has a single take and another has five or more.
+- If `survey` fails, `trim` reports the same problem. If `trim` fails, no sample is changed.
+- `uneven_groups` is reported only if the rate, the settings, the corrections and the count are right, and it
+  gives the first group of each kind.
 
-The four steps that look for bad corrections are each proved to refuse just the first with their reason. Which
-reason and position `survey` reports, that it refuses no good list, that a dropped take has no say in the choice,
-and that order and repeats don't matter are only tested, against a slow model.
+Two rules are proved only in part:
+- **The cleanest take is chosen.** Given each take's score, and which takes are too long or too short, the ranking
+  is proved to follow the order in NOTES.md. Working those out, and that `survey` uses the winner, are only tested.
+- **A bad correction is refused for the right reason.** The check for each of the four reasons is proved to find
+  the first correction that has it. Which reason and position `survey` reports, and that it refuses no good list,
+  are only tested. So is that a dropped take has no say in the choice, and that order and repeats don't matter.
 
 ## What's only tested
 Finding the speech and its faint consonants, finding knocks, estimating noise, learning the word pause, the
