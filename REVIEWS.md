@@ -65,3 +65,66 @@ README.md or NOTES.md names each of these gaps. Each was seen, and the caller ex
   - Clicks in pauses of 500 ms get three readings saved as one word.
   - A take with a rustle that lasts just as long as the word can win.
   - A steady thump of 56 ms wins, with `knock` at 0, and leaves its word 13 to 14 dB soft.
+
+## 2027-01-08, a second review, of ca23d23
+Four more bugs. Two cut off part of a word, and two choose the wrong take. None is in a proved rule.
+
+Tried, with synthetic sound only, from demo/studio.stet and a formant synthesizer:
+- Long, stressed words in noise and after a louder speaker, consonants that vary from take to take, a noise gate
+  with a threshold and a hold, and sessions with only some pauses silenced. These gave the bugs.
+- Voices of 55 to 650 Hz, rates up to 384 kHz, DC offsets, inverted samples, and hum of 15 to 60 Hz over one take.
+  None gave a wrong take.
+- 3,000 sessions of 2 to 61 words, with pauses that vary or drift. 2,635 were grouped rightly, and 362 had a wrong
+  count, none of them with its two kinds of pause 1.5 times apart. Three had the right count with wrong groups,
+  which `take_count` shows.
+- Eight threads trimming at once, an empty buffer, extreme counts and positions, WAVs with extra chunks or wrong
+  sizes, odd word lists, and a word's file that's a link to the session. No bug.
+
+### Bugs
+The inputs use demo/studio.stet at 16 kHz, `add_room` and the default settings. Each starts with 1 s of pause, and
+each take is followed by 750 ms, unless a pause is given. The figures are for seed 1, and seeds 2 to 5 fail alike.
+
+1. **A long, soft word is saved without its first syllable, even when another take is whole.**
+   - Input: *t'antakunamanta* with `Manner { stressed: 4, drop_db: 10.0 }`, at -30, -36 and -36 dB.
+   - Right: take 1. It's found whole (990 to 2,645 ms), lasts as long as the other readings, and scores 19 dB
+     against 14 and 14.
+   - Got: take 2 of 3, saved from 3,850 ms though it starts at 3,390. It says *akunamanta*, and nothing marks it.
+   - It happens in a very quiet room too. Use `add_hiss` at -80 dB in place of `add_room`. Read three words of
+     *tanta* at -12 dB, three takes each and 3 s after each word, and then the long word three times at -34 dB. It's
+     saved from 19,370 ms though it starts at 18,910. Without the loud words, it's whole.
+   - That pop is 18 dB above the hiss, so none of the three limits in rule 1 of NOTES.md applies. NOTES.md does keep
+     faint sounds for only 600 ms from a vowel, but what's lost here includes a vowel 34 dB above the hiss.
+2. **If an editor has silenced the pauses of only some words, a breathy consonant is trimmed off.**
+   - Input: ten words at -20 dB, three takes each and 2 s after each word. The first five are *tanta*, and then come
+     *mama*, *wawa*, *qhari*, *nina* and *sara*. `mute` the whole pause after each of the last 12 takes.
+   - Right: all of *qhari*, as without the muting, by rule 1 of NOTES.md.
+   - Got: take 1 of 3, which starts at 35,490 ms, has its speech from 35,630 and is saved from 35,530. The pop is
+     gone, over half of the breath is cut or faded, and nothing marks it.
+   - If 20 ms is left at each end of those pauses, the session is refused with 6 groups for 10 words. With 50 ms
+     left, it's right.
+3. **Behind a noise gate, the noisiest take can win, and so can a knocked one.**
+   - Input: *thanta* twice at -14 dB with `consonant_ms: 180`, and then at -28 dB with `consonant_ms: 100`. `mute`
+     everything but the takes and the 200 ms after each, as a gate with that hold does.
+   - Right: take 1 or 2, which are 14 dB further above the same room. Without the gate, the scores are 40, 40 and 26.
+   - Got: scores of 43, 43 and 65, so take 3 of 3, with nothing to mark it.
+   - With levels of -20, -20 and -23 dB, and `add_knock` at 150 Hz from 130 to 250 ms into take 3, the knocked take
+     wins, by 51 to 37 and 37. `has_knock` shows it, but NOTES.md says that it loses.
+   - With the other synthesizer, a gate at -48 dB and consonants of 100 to 180 ms, a take that was 4 or 8 dB softer
+     won 40 of 240 words, and a knocked one won 12 of 240. Without the gate, neither ever won.
+4. **A word that starts and ends with a hissed sound is scored as noisy when it's read carefully.**
+   - Input: *saras* twice at -12 dB with `consonant_ms: 180`, and then at -24 dB with `consonant_ms: 130`.
+   - Right: take 1 or 2, which are 12 dB further above the same room. NOTES.md says that "weak consonants don't make
+     a take cleaner". *Sara*, read in the same way, scores 43, 42 and 31.
+   - Got: scores of 29, 29 and 30, so take 3 of 3, with nothing to mark it.
+   - With the other synthesizer, and the last *q* as a fricative, *sumaq* and *hamuq* lose 12 to 15 dB once their
+     consonants last 160 ms, and a take that's 8 dB softer wins.
+
+### For the owner to decide
+README.md or NOTES.md gives the rule behind each of these. Each was seen, with three takes and nothing to mark it.
+- **Should an ejective keep its pop across a closure of over 250 ms?** With *t'anta* at -20, -20 and -18 dB, and
+  closures of 200, 200 and 280 ms, take 3 is saved as *anta*. Rule 1 doesn't name that limit.
+- **Should a reading that stops a syllable short lose to two whole ones?** *Yachachi* was chosen over two readings
+  of *yachachikuq* at the same level. It's over 2/3 of their length, so it isn't doubtful.
+- **Should clipping be found in a session that was turned down afterward?** At -1 dB, as after normalizing, a take
+  that had 323 clipped samples beats two clean ones, with `clipped` at 0. The library has `clip_level` for that,
+  but the C caller can't set it.
