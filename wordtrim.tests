@@ -1077,3 +1077,53 @@ test "a minimum length only widens the takes, and by no more than it needs" (
     expect reading.bounds.size() <= max(padded.size(), min_length_ms * rate / 1_000)
   }
 }
+
+// Starts a session with a pause, once with each of five seeds.
+fn each_studio(pause_ms: Size = 1_000) -> Studio {
+  var studio = Studio(rate, u64(each(1..=5)))
+  _ = studio.pause(pause_ms)
+  studio
+}
+
+// Reads a word once at each level, with 750 ms between the takes, and returns where each lies.
+fn read_word(
+  edit studio: Studio,
+  word: Str,
+  levels: [F64] = [-20.0, -20.0, -20.0],
+  manner: Manner = Manner {},
+  last_pause_ms: Size = 750,
+) -> List<Span> {
+  var said = List<Span>()
+  for number, db in levels {
+    said.push(studio.say(word, db, manner))
+    _ = studio.pause(if number == levels.size - 1 { last_pause_ms } else { 750 })
+  }
+
+  said
+}
+
+test "a take isn't chosen if the recorder was started just after its pop" {
+  var studio = each_studio(pause_ms: 0)
+  _ = read_word(edit studio, "t'anta", [-18.0, -20.0, -20.0])
+  studio.add_room()
+  expect only_word(studio.samples()[rate * 40 / 1_000..], Settings {}).take_number is 1 | 2
+}
+
+test "a take isn't chosen if the recorder was stopped just before its pop" {
+  var studio = each_studio()
+  said = read_word(edit studio, "huk", [-20.0, -20.0, -18.0], last_pause_ms: 0)
+  studio.add_room()
+  end = said[2].end - rate * 30 / 1_000
+  expect only_word(studio.samples()[..end], Settings {}).take_number is 0 | 1
+}
+
+test "a take that comes 200 ms after the recorder was started only beats clipped ones" {
+  (pause_ms, others_db, is_chosen) =
+    each((200, -20.0, false), (300, -20.0, true), (200, -2.0, true))
+  var studio = each_studio(pause_ms)
+  _ = read_word(edit studio, "tanta", [-18.0, others_db, others_db])
+  studio.add_room()
+  samples = studio.samples()
+  expect (only_word(samples, Settings {}).take_number == 0) == is_chosen
+  expect survey(samples, rate, Settings {}, correct(samples, [(:pick, 1)])).groups[0].best == 0
+}
