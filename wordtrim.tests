@@ -1127,3 +1127,21 @@ test "a take that comes 200 ms after the recorder was started only beats clipped
   expect (only_word(samples, Settings {}).take_number == 0) == is_chosen
   expect survey(samples, rate, Settings {}, correct(samples, [(:pick, 1)])).groups[0].best == 0
 }
+
+// All of a reading is saved with this take, and none of it is faded.
+fn holds_whole(reading: Take, said: Span) -> Bool {
+  Take { bounds, speech, .. } = reading
+  bounds.start + speech.start <= 2 * said.start and 2 * said.end <= speech.end + bounds.end
+}
+
+test "a whole take is saved, wherever the recording cuts into the others" (seed: u64) {
+  var rng = random.new(seed), studio = Studio(rate, seed)
+  word = ["t'anta", "huk", "q'ah", "misk'i", "qhapaq", "p'unchaw"][rng.below(6)]
+  said = read_word(edit studio, word, [-12.0, -16.0, -12.0], Manner.draw(edit rng))
+  studio.add_room()
+
+  start = said[0].start + rng.between(1, said[0].size())
+  end = said[2].end - rng.between(1, said[2].size())
+  saved = only_word(studio.samples()[start..end], Settings {}).chosen
+  expect holds_whole(saved, Span { start: said[1].start - start, end: said[1].end - start })
+}
