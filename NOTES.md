@@ -49,11 +49,11 @@ These hold under any corrections. The groups are the corrected ones, and a dropp
 - The learned word pause has to give two to four takes a word on average, and the typical pause between
   words has to be 1.5 times the typical one between takes. Otherwise the session is one group. If several
   lengths of pause are each 1.5 times the next shorter, the one that comes nearest to three takes a word is used.
-- Among unclipped takes, or among clipped ones, a doubtful take loses unless it's picked. That's one that touches an
-  end of the recording, or is under 2/3 or over 3/2 of its group's median length. Then fewer clipped samples
-  win, then the better signal-to-noise ratio, and then the earlier take.
+- Among unclipped takes, or among clipped ones, a doubtful take loses unless it's picked. That's one whose
+  speech comes within 250 ms of an end of the recording, or that's under 2/3 or over 3/2 of its group's median
+  length. Then fewer clipped samples win, then the better signal-to-noise ratio, and then the earlier take.
 - The median is the shorter of two takes, or else the longer of the middle pair. It's never less than the
-  shortest take that's clear of the recording's ends.
+  shortest take that's over 250 ms from both of the recording's ends.
 - A take with a knock loses to an unclipped one that isn't doubtful, has no knock and is up to 3 dB
   softer, unless it's picked. It still beats a doubtful one, which may not be the whole word.
 - A knock hides its take's length, so that counts as the group's longest that its speech is at least 2/3 of.

@@ -155,6 +155,9 @@ words. Half a second will do only if it's quiet. A take isn't divided at a breat
 of up to 600 ms joins two readings, and if all three are joined, they're saved as one word. A room with a strong
 echo needs a second between takes, or they run together. An hour at 48 kHz takes about 3 s.
 
+Start the recorder a second early, and stop it a second late. A take whose speech comes within 250 ms of either
+end may have lost a pop, so it's doubtful. It's only saved if it's picked, or there's no better.
+
 Have someone listen to any word whose `take_count` isn't 3, whose `clipped_samples` isn't 0 or whose
 `has_knock` is true. The C caller's table has these as `take`, `clipped` and `knock`.
 

@@ -3,7 +3,7 @@
 part proofs/arrangement
 
 import ./audio { SampleRate, Span }
-import ./choice
+import ./choice { Recording }
 import ./editor { Action, Correction, Marks }
 import ./groups { Group }
 import ./takes { Take }
@@ -83,7 +83,8 @@ fn group_takes(
   })
 
   spans = groups.divide(ends_word)
-  grouped = spans.map(span => group_of(span, kept, found, recording_size))
+  recording = Recording { size: recording_size, rate }
+  grouped = spans.map(span => group_of(span, kept, found, recording))
 
   spec surveyed = Survey { takes: found, is_dropped, groups: grouped, word_pause_ms }
   prove every order, is_last in ends_word {
@@ -132,14 +133,14 @@ fn longest_pause(found: [Take], from: Size, to: Size) -> Size {
 }
 
 // Returns the group of a span of the kept takes.
-fn group_of(span: Span, kept: [Size], found: [Take], recording_size: Size) -> Group {
+fn group_of(span: Span, kept: [Size], found: [Take], recording: Recording) -> Group {
   claim is_group_of(result, span, kept, found)
 
   members = List.filled_by(span.size(), at => found[kept[span.start + at]])
   Group {
     takes: Span { start: kept[span.start], end: kept[span.end - 1] + 1 },
     take_count: members.size,
-    best: kept[span.start + choice.best(members, recording_size)],
+    best: kept[span.start + choice.best(members, recording)],
   }
 }
 

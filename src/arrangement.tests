@@ -64,7 +64,8 @@ fn model(found: [Take], corrections: [Correction], given_pause_ms: Int?, size: S
   })
 
   chosen = members.map(group => {
-    group[group.find_where(at => picks.has(at)) else choice.best(group.map(at => found[at]), size)]
+    cleanest = choice.best(group.map(at => found[at]), Recording { size, rate })
+    group[group.find_where(at => picks.has(at)) else cleanest]
   })
 
   Outline { members, chosen, word_pause_ms }

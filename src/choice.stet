@@ -1,23 +1,30 @@
 // Picks the cleanest take of a word.
 
+import ./audio { SampleRate }
 import ./takes { Take }
 
+// How many samples a recording has, and how many of those make a second.
+pub data Recording { size: Size, rate: SampleRate }
+
+// A closure can last this long, so a pop may lie just beyond a silence like it.
+const end_margin_ms = 250
+
 // Returns the position of the best of one word's takes. Of equals, it's the first.
-pub fn best(group: [Take], recording_size: Size) -> Size {
+pub fn best(group: [Take], recording: Recording) -> Size {
   require not group.is_empty()
   claim result < group.size
   claim if group[result].clipped_samples > 0 {
     every other in group { other.clipped_samples > 0 }
   }
 
-  most_preferred(group, find_odd_lengths(group, recording_size), recording_size)
+  most_preferred(group, find_odd_lengths(group, recording), recording)
 }
 
-fn most_preferred(group: [Take], has_odd_length: [Bool], recording_size: Size) -> Size {
+fn most_preferred(group: [Take], has_odd_length: [Bool], recording: Recording) -> Size {
   require not group.is_empty(), has_odd_length.size == group.size
   claim result < group.size
   claim every at in 0..group.size {
-    not is_preferred(group, has_odd_length, recording_size, at, over: result)
+    not is_preferred(group, has_odd_length, recording, at, over: result)
   }
 
   var winner = 0
@@ -26,11 +33,11 @@ fn most_preferred(group: [Take], has_odd_length: [Bool], recording_size: Size) -
 
     // The winner is the best of the takes so far.
     invariant every earlier in 0..at {
-      not is_preferred(group, has_odd_length, recording_size, earlier, over: winner)
+      not is_preferred(group, has_odd_length, recording, earlier, over: winner)
     }
 
-    rank = faults(candidate, has_odd_length[at], recording_size)
-    winning_rank = faults(group[winner], has_odd_length[winner], recording_size)
+    rank = faults(candidate, has_odd_length[at], recording)
+    winning_rank = faults(group[winner], has_odd_length[winner], recording)
 
     // The score is kept out of the tuple, where a NaN would override the faults.
     is_cleaner = candidate.signal_to_noise_db > group[winner].signal_to_noise_db
@@ -44,7 +51,7 @@ fn most_preferred(group: [Take], has_odd_length: [Bool], recording_size: Size) -
 spec fn is_preferred(
   group: [Take],
   has_odd_length: [Bool],
-  recording_size: Int,
+  recording: Recording,
   at: Int,
   over: Int,
 ) -> Bool {
@@ -53,9 +60,8 @@ spec fn is_preferred(
   (one, other) = (group[at], group[over])
   if (one.clipped_samples == 0) != (other.clipped_samples == 0) { return one.clipped_samples == 0 }
 
-  is_whole = not has_odd_length[at] and one.speech.start != 0 and one.speech.end != recording_size
-  other_is_whole =
-    not has_odd_length[over] and other.speech.start != 0 and other.speech.end != recording_size
+  is_whole = not has_odd_length[at] and is_clear_of_ends(one, recording)
+  other_is_whole = not has_odd_length[over] and is_clear_of_ends(other, recording)
   if is_whole != other_is_whole { return is_whole }
   if one.clipped_samples != other.clipped_samples {
     return one.clipped_samples < other.clipped_samples
@@ -68,19 +74,25 @@ spec fn is_preferred(
   at < over
 }
 
+spec fn is_clear_of_ends(reading: Take, recording: Recording) -> Bool {
+  1_000 * reading.speech.start > 250 * recording.rate
+    and 1_000 * (recording.size - reading.speech.end) > 250 * recording.rate
+}
+
 // What's wrong with a take, with the worst fault first.
-fn faults(candidate: Take, has_odd_length: Bool, recording_size: Size) -> (Bool, Bool, Size) {
-  is_doubtful = is_cut_off(candidate, recording_size) or has_odd_length
+fn faults(candidate: Take, has_odd_length: Bool, recording: Recording) -> (Bool, Bool, Size) {
+  is_doubtful = may_be_cut_off(candidate, recording) or has_odd_length
   (candidate.clipped_samples > 0, is_doubtful, candidate.clipped_samples)
 }
 
-fn is_cut_off(candidate: Take, recording_size: Size) -> Bool {
-  candidate.speech.start == 0 or candidate.speech.end == recording_size
+fn may_be_cut_off(candidate: Take, recording: Recording) -> Bool {
+  margin = end_margin_ms * recording.rate / 1_000
+  candidate.speech.start <= margin or recording.size - candidate.speech.end <= margin
 }
 
 // A cough, a false start or two readings that ran together can be loud and clean, but aren't the
 // word.
-fn find_odd_lengths(group: [Take], recording_size: Size) -> List<Bool> {
+fn find_odd_lengths(group: [Take], recording: Recording) -> List<Bool> {
   sure_lengths = group.map(reading => reading.least_voiced_size).sorted()
 
   // A knock can split a take in two, so knocked takes have no vote if three others can decide.
@@ -93,7 +105,7 @@ fn find_odd_lengths(group: [Take], recording_size: Size) -> List<Bool> {
   median = votes[if votes.size == 2 { 0 } else { votes.size / 2 }]
 
   // A take that's cut off doesn't show how short the word is.
-  uncut = group.filter(reading => not is_cut_off(reading, recording_size))
+  uncut = group.filter(reading => not may_be_cut_off(reading, recording))
   shortest_uncut = uncut.map(reading => length_of(reading, sure_lengths)).min()
   usual_length = max(median, shortest_uncut else median)
   group.map(reading => {

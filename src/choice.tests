@@ -1,9 +1,9 @@
 import random
 import ./audio { Span }
 
-const recording_size = 1_000
+const recording = Recording { size: 10_000, rate: 8_000 }
 
-fn scored(db: F64, clipped: Size = 0, start: Size = 100, length: Size = 300) -> Take {
+fn scored(db: F64, clipped: Size = 0, start: Size = 4_000, length: Size = 300) -> Take {
   span = Span { start, end: start + length }
   Take {
     bounds: span,
@@ -17,7 +17,7 @@ fn scored(db: F64, clipped: Size = 0, start: Size = 100, length: Size = 300) -> 
   }
 }
 
-fn best_of(group: [Take]) -> Size { best(group, recording_size) }
+fn best_of(group: [Take]) -> Size { best(group, recording) }
 
 test "the take that's furthest above its noise wins, and the first of equals" {
   expect best_of([scored(30.0), scored(42.0), scored(41.0)]) == 1
@@ -46,7 +46,12 @@ test "a single reading beats two that ran together" {
 }
 
 test "a take that the recording cuts off loses to a noisier one" {
-  expect best_of([scored(60.0, start: 0), scored(30.0), scored(60.0, start: 700)]) == 1
+  expect best_of([scored(60.0, start: 0), scored(30.0), scored(60.0, start: 9_700)]) == 1
+}
+
+test "so does one that's 250 ms from an end, but not one that's a sample further" {
+  expect best_of([scored(60.0, start: each(2_000, 7_700)), scored(30.0)]) == 1
+  expect best_of([scored(60.0, start: each(2_001, 7_699)), scored(30.0)]) == 0
 }
 
 // What can go wrong with three readings, and leave at least one of them whole.
@@ -60,7 +65,7 @@ test "a whole reading wins after any one mishap, though it's the noisiest" (
   readings = List.filled_by(3, _ => scored(30.0, length: rng.between(280, 320)))
   (first, second) = (rng.between(20, 180), rng.between(20, 180))
   opening_stub = scored(60.0, start: 0, length: rng.between(20, 320))
-  closing_stub = scored(60.0, start: recording_size - second, length: second)
+  closing_stub = scored(60.0, start: recording.size - second, length: second)
 
   var group: List<Take> = match mishap {
     :split => [scored(60.0, length: first), scored(60.0, length: second), readings[1], readings[2]]
