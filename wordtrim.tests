@@ -1145,3 +1145,26 @@ test "a whole take is saved, wherever the recording cuts into the others" (seed:
   saved = only_word(studio.samples()[start..end], Settings {}).chosen
   expect holds_whole(saved, Span { start: said[1].start - start, end: said[1].end - start })
 }
+
+test "a breath after a word is no take, even if every reading is clipped" {
+  (word_db, breath_db) = each((-2.0, -22.0), (-20.0, -40.0))
+  var studio = each_studio()
+  said = read_word(edit studio, "tanta", [word_db; 3])
+  studio.add_breath(studio.pause(300), breath_db)
+  _ = studio.pause(1_500)
+  studio.add_room()
+
+  word = only_word(studio.samples(), Settings {})
+  expect word.take_count == 3 and holds_whole(word.chosen, said[word.take_number])
+  found = survey(studio.samples(), rate, Settings {})
+  expect found.takes.map(reading => reading.clipped_samples).min() == word.chosen.clipped_samples
+}
+
+test "a hoarse speaker, with a breath over each take, loses no reading" {
+  var studio = each_studio()
+  said = read_word(edit studio, "tanta", manner: Manner { pitch_hz: each(70.0, 140.0, 380.0) })
+  for reading in said { studio.add_breath(reading, -28.0) }
+  studio.add_room()
+  word = only_word(studio.samples(), Settings {})
+  expect word.take_count == 3 and holds_whole(word.chosen, said[word.take_number])
+}

@@ -128,6 +128,11 @@ pub fn Studio.add_sound(edit self, start: Size, sound: [F64], db: F64) {
   for at, value in sound { @signal[start + at] += gain * value }
 }
 
+// Adds a breath, which is low enough to pass for a vowel but has no pitch.
+pub fn Studio.add_breath(edit self, span: Span, db: F64) {
+  @add_sound(span.start, @noise_in(Band { center_hz: 800.0, octaves: 1.0 }, span.size()), db)
+}
+
 // Adds a sine that starts at `height` of full scale, and falls by a factor of e every `decay_ms`.
 pub fn Studio.add_knock(edit self, span: Span, hz: F64, height: F64 = 0.5, decay_ms: F64 = 30.0) {
   for at in span.start..span.end {
