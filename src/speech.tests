@@ -71,6 +71,53 @@ test "a click or a breath by itself isn't a take" {
   expect found.size == 1 and fits(found[0], said)
 }
 
+// Whether a noise by itself, of any loudness, passes for a take. It's an octave wide, or else
+// white.
+fn is_noise_a_take(center_hz: F64?, seed: u64) -> Bool {
+  var rng = random.new(seed)
+  rate = [8_000, 11_025, 16_000][rng.below(3)]
+  var studio = Studio(rate, seed)
+  _ = studio.pause(400)
+  span = studio.pause(rng.between(80, 600))
+  _ = studio.pause(400)
+  db = F64(rng.between(-40, -15))
+  if center_hz is some(hz) {
+    studio.add_sound(
+      span.start,
+      studio.noise_in(Band { center_hz: hz, octaves: 1.0 }, span.size()),
+      db,
+    )
+  } else {
+    studio.add_hiss(span, db)
+  }
+
+  // This room's hum has a pitch.
+  studio.add_room()
+  studio.add_voice(studio.whole(), -58.0, Manner { pitch_hz: 120.0 })
+  not speech_in(studio, rate).is_empty()
+}
+
+test "a noise is a take no more often than README.md says" {
+  set_time_limit(120s)
+  limits: List<(F64?, Int)> = [(none, 0), (1_600.0, 1), (800.0, 1), (400.0, 50)]
+  (center_hz, most_percent) = limits[each(0..limits.size)]
+  taken = List.filled_by(300, seed => is_noise_a_take(center_hz, u64(seed)))
+  expect taken.count(is_taken => is_taken) <= 3 * most_percent
+}
+
+test "a voice is a take at any pitch, even under a breath that's as loud" (seed: u64) {
+  var rng = random.new(seed)
+  rate = [8_000, 11_025, 16_000, 44_100][rng.below(4)]
+  manner = Manner { ..Manner.draw(edit rng), stressed: 0, pitch_hz: F64(rng.between(55, 650)) }
+  var studio = Studio(rate, seed)
+  _ = studio.pause(400)
+  said = studio.say(["a", "huk", "tanta", "mama"][rng.below(4)], -20.0, manner)
+  _ = studio.pause(400)
+  if manner.pitch_hz <= 380.0 { studio.add_breath(said, F64(rng.between(-40, -20))) }
+  studio.add_room()
+  expect speech_in(studio, rate).size == 1
+}
+
 test "a soft take is found beside a loud one" {
   var studio = Studio(16_000)
   _ = say_between_pauses(edit studio, "mama", -8.0)
