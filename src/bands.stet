@@ -22,9 +22,14 @@ pub type FrameSize = Int where 40 <= it <= 1_920
 
 pub fn frame_size(rate: SampleRate) -> FrameSize { rate * frame_ms / 1_000 }
 
+// Returns the samples that a span of frames covers.
+pub fn samples_in(samples: [i16], rate: SampleRate, span: Span) -> [i16] {
+  samples[span.start * frame_size(rate)..].first_items(span.size() * frame_size(rate))
+}
+
 // A second-order Butterworth filter. Its numerator is `scale` times (1, middle, 1).
 type Filter { scale: F64, middle: F64, a1: F64, a2: F64, state1: F64 = 0.0, state2: F64 = 0.0 }
-type Side = above | below
+pub type Side = above | below
 
 // Makes a filter that keeps one side of `edge_hz`.
 fn Filter.new(keep: Side, edge_hz: F64, rate: SampleRate) -> Filter {
@@ -50,6 +55,14 @@ inline fn Filter.step(edit self, input: F64) -> F64 {
   @state1 = @middle * scaled + @state2 - @a1 * output
   @state2 = scaled - @a2 * output
   output
+}
+
+// Keeps one side of `edge_hz`, and cuts the other by 12 dB an octave.
+pub fn filter(edit signal: [F64], keep: Side, edge_hz: F64, rate: SampleRate) {
+  var cut = Filter(keep, edge_hz, rate)
+
+  // The bias keeps digital silence from decaying into subnormal numbers, which are slow.
+  for edit value in signal { value = cut.step(value + 1e-20) }
 }
 
 // Returns the powers of each frame. The last frame may be short.
