@@ -33,8 +33,9 @@ These hold under any corrections. The groups are the corrected ones, and a dropp
 16. The speech that's found, and its grouping into words, don't depend on the minimum length.
 
 ## Other rules
-- A take needs a vowel: 60 ms of voice that's 12 dB above the room, and within 30 dB of the session's
-  loud sounds. A click, a breath or a whispered word by itself isn't a take.
+- A take needs a vowel: 60 ms of low sound that's 12 dB above the room, and within 30 dB of the session's
+  loud sounds. It also needs a pitch somewhere in it, other than the room's hum. So a click, a breath or a
+  whispered word by itself isn't a take, within the limit that README.md gives.
 - The room's noise is found if words last up to 3 s, and pauses 400 ms or more. With less pause than that,
   a long word's faint consonants can pass for noise.
 - Digital silence counts as the room's noise only if a noise gate left no pauses to hear the room in. That's

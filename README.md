@@ -200,6 +200,15 @@ fall outside `speech`, which is why the inner half of the padding isn't faded.
 In a room with an echo, a weak, low consonant can pass for the echo of the vowel before it. It can then be
 trimmed off, or a word such as *ruqt'u* can be split in two, which `take_count` shows.
 
+## Breaths
+A sound with no pitch anywhere in it is no take. A breath within 250 ms of a word stays with that word.
+
+A sound has a pitch if any 60 ms of it nearly repeats itself, as a whole or in its lowest harmonics. **One that
+could be either a voice or a noise is taken for a voice,** so a hoarse speaker is found even under a breath
+that's as loud. But noise can repeat by chance, and more often the lower and narrower it is. Of breaths that
+are an octave wide and last up to 600 ms, under 1% pass for a take around 800 Hz, and up to half around 400 Hz.
+So can a knock that rings, or a sigh with some voice in it. `take_count` shows that.
+
 ## Strong pops
 A very strong pop, about 8 dB or more above the loudest vowel, is left out of its take's score and its level.
 In a quiet room, its word is saved no more than 1.5 dB softer or 2 dB louder than with a weak pop, unless the

@@ -17,9 +17,9 @@ const rumble_hz = 100.0
 const hiss_hz = 2_500.0
 
 // A rough voice may repeat only in its lowest harmonics, so those are tried by themselves too. If
-// they're 27 dB below the rest, they're only what the filter lets through.
-const low_harmonics_hz = 250.0
-const low_harmonics_range = 500.0
+// they're 24 dB below the rest, they're only what the filter lets through.
+const low_harmonics_hz = 300.0
+const low_harmonics_range = 250.0
 
 // A room's hum has a pitch, so a voice has to have this many times the room's power.
 const room_margin = 1.5

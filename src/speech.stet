@@ -4,8 +4,9 @@
 // sound nearby, even across a short silence, since that's how an ejective's pop is joined to its
 // word.
 
-import ./audio { Span, are_in_order }
+import ./audio { SampleRate, Span, are_in_order }
 import ./bands { Powers, band_count, frame_ms, low_band }
+import ./pitch
 import ./room { Room, loudest_echoes, vowel_margin }
 
 // How many times the room's power a sound must have in some band. Noise varies most in the low
@@ -37,8 +38,8 @@ const harmless_loss = 40 / frame_ms
 // starts, unless its first consonants passed for the echo of an earlier sound, which starts there.
 pub data Utterance { whole: Span, voiced: Span, heard_from: Size }
 
-// Returns the utterances in order, given the smoothed frames.
-pub fn find(frames: [Powers], room: Room) -> List<Utterance> {
+// Returns the utterances in order, given the recording's samples and smoothed frames.
+pub fn find(samples: [i16], rate: SampleRate, frames: [Powers], room: Room) -> List<Utterance> {
   claim every found in result {
     found.whole.holds(found.voiced) and found.whole.end <= frames.size
   }
@@ -57,7 +58,12 @@ pub fn find(frames: [Powers], room: Room) -> List<Utterance> {
   // be an echo, so it doesn't link that word to the next.
   is_fresh = find_fresh(frames, room, at => may_be_knock[at])
   is_fresh_but_for_knocks = find_fresh(frames, room, _ => false)
-  voiced_spans = join_vowels(vowels, is_fresh)
+  voiced_spans = keep_pitched(
+    join_vowels(vowels, is_fresh),
+    is_fresh,
+    is_sound,
+    span => pitch.is_heard_in(samples, rate, room, span),
+  )
 
   var utterances = List<Utterance>(), earliest = 0
   for at, voiced in voiced_spans {
@@ -174,6 +180,31 @@ fn join_vowels(vowels: [Span], is_sound: [Bool]) -> List<Span> {
   }
 
   joined
+}
+
+// A breath can be as loud as a vowel, but it's no take unless a voice goes with it. That may be
+// outside the span, where it passed for the echo of a knock.
+fn keep_pitched(
+  joined: [Span],
+  is_fresh: [Bool],
+  is_sound: [Bool],
+  is_pitched: fn(Span) -> Bool,
+) -> List<Span> {
+  proved require are_in_order(joined, is_sound.size)
+  claim are_in_order(result, is_sound.size)
+
+  var kept = List<Span>()
+  for at, span in joined {
+    reach = Span {
+      start: reach_back(is_fresh, span.start, joined.get(at - 1)?.end else 0),
+      end: reach_forward(is_sound, span.end, joined.get(at + 1)?.start else is_sound.size),
+    }
+
+    // The span by itself is tried first because that's quicker.
+    if is_pitched(span) or is_pitched(reach) { kept.push(span) }
+  }
+
+  kept
 }
 
 // Returns where the sounds that follow on from a vowel end, which is no later than `limit`.

@@ -3,9 +3,10 @@ import ../demo/studio { Band, Manner, Studio }
 
 // Returns the speech that's found, in samples.
 fn speech_in(studio: Studio, rate: Int = 16_000) -> List<Span> {
-  frames = bands.measure(studio.samples(), rate)
+  samples = studio.samples()
+  frames = bands.measure(samples, rate)
   size = bands.frame_size(rate)
-  find(bands.smooth(frames), Room.estimate(frames)).map(found => {
+  find(samples, rate, bands.smooth(frames), Room.estimate(frames)).map(found => {
     Span { start: found.whole.start * size, end: found.whole.end * size }
   })
 }

@@ -119,7 +119,7 @@ pub fn find(
   raw_frames = bands.measure(samples, rate)
   frames = bands.smooth(raw_frames)
   room = Room.estimate(raw_frames)
-  utterances = speech.find(frames, room)
+  utterances = speech.find(samples, rate, frames, room)
 
   frame_size = bands.frame_size(rate)
   spoken = utterances.map(utterance => in_samples(utterance.whole, frame_size, samples.size))
