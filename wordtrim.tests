@@ -1168,3 +1168,32 @@ test "a hoarse speaker, with a breath over each take, loses no reading" {
   word = only_word(studio.samples(), Settings {})
   expect word.take_count == 3 and holds_whole(word.chosen, said[word.take_number])
 }
+
+// Expects a group for every three readings, and each word to be saved whole.
+fn expect_whole_words(studio: Studio, said: [Span]) {
+  var samples = studio.samples()
+  for at, word in trim(edit samples, rate, said.size / 3, Settings {}) {
+    expect word.take_count == 3 and holds_whole(word.chosen, said[3 * at + word.take_number])
+  }
+}
+
+const late_stress = Manner { stressed: 4, drop_db: 10.0 }
+
+test "a long, soft word keeps its first syllable, and its cleanest take wins" {
+  var studio = each_studio()
+  said = read_word(edit studio, "t'antakunamanta", [-30.0, -36.0, -36.0], late_stress)
+  studio.add_room()
+  expect_whole_words(studio, said)
+  expect only_word(studio.samples(), Settings {}).take_number == 0
+}
+
+test "a long, soft word keeps its first syllable after a louder speaker" {
+  var studio = each_studio(), said = List<Span>()
+  for _ in 0..3 {
+    said += read_word(edit studio, "tanta", [-12.0; 3], last_pause_ms: 3_000)
+  }
+
+  said += read_word(edit studio, "t'antakunamanta", [-34.0; 3], late_stress)
+  studio.add_hiss(studio.whole(), -80.0)
+  expect_whole_words(studio, said)
+}
