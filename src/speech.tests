@@ -396,6 +396,63 @@ test "long words keep their opening breath" {
   expect found.size == 6 and every at in 0..6 { keeps(found[at], said[at]) }
 }
 
+const long_words = [
+  "t'antakunamantaq", "hamp'atukunamantapas", "qhawachikunanchik", "hamuranallamanqh",
+]
+
+type Softness = near_the_room | after_a_louder_speaker
+
+test "a take keeps its soft syllables and their consonants, wherever its stress is" (
+  softness: Softness,
+  seed: u64,
+) {
+  var rng = random.new(seed), studio = Studio(16_000, seed), said = List<Span>()
+  word = long_words[rng.below(long_words.size)]
+  manner = Manner {
+    ..Manner.draw(edit rng),
+    vowel_ms: rng.between(80, 170),
+    stressed: rng.below(6),
+    drop_db: F64(rng.between(7, 10)),
+  }
+
+  match softness {
+    :near_the_room => {
+      least_db = Noise.rumble.db + Noise.rumble.margin_db
+      said += read_thrice(edit studio, word, least_db + manner.drop_db, manner, 600)
+      studio.add_rumble(studio.whole(), -52.0)
+
+      // The consonants at its ends need their margin too.
+      for reading in said {
+        for start in [reading.start, reading.end - 160] {
+          studio.add_hiss(Span { start, end: start + 160 }, -55.0)
+        }
+      }
+    }
+    :after_a_louder_speaker => {
+      for _ in 0..4 {
+        said += read_thrice(edit studio, "tanta", -12.0, Manner {}, 600)
+      }
+
+      said += read_thrice(edit studio, word, F64(rng.between(-35, -31)), manner, 600)
+    }
+  }
+
+  studio.add_hiss(studio.whole(), -80.0)
+  found = speech_in(studio)
+  expect found.size == said.size
+  for at, reading in said {
+    expect keeps(found[at], reading) and keeps(reading, found[at])
+  }
+}
+
+test "a faint breath in a pause isn't a soft syllable that joins two takes" {
+  var studio = Studio(16_000, u64(each(1..=20)))
+  said = read_thrice(edit studio, "mama", -36.0, Manner {}, 750)
+  studio.add_breath(Span { start: said[0].end + 3_600, end: said[1].start - 3_600 }, -48.0)
+  studio.add_room()
+  expect speech_in(studio).size == 3
+}
+
 test "an empty room has no takes" {
   var studio = Studio(16_000)
   _ = studio.pause(each(0, 1, 5_000))
