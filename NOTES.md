@@ -5,10 +5,12 @@ None.
 
 ## Rules that must always hold
 These hold under any corrections. The groups are the corrected ones, and a dropped take is in none of them.
-1. A breathy or popped consonant is never trimmed off its word, with three limits. It needs a margin over
-   the room's noise: 6 dB over hiss or rumble, and 12 dB over a noise in its own low band. A weak, low one can
-   pass for a room's echo. And a take's start doesn't move to save one from a knock, so a loud knock just
-   before a word can take its opening pop or breath with it.
+1. A take that's found never loses a breathy or popped consonant, or a syllable that's up to 10 dB below its
+   stressed one, however far from the stress it is and however loud the other words are. There are four limits.
+   The sound needs a margin over the room's noise: 6 dB over hiss or rumble, and 12 dB over a noise in its own
+   low band. A pop is kept across a closure of up to 250 ms, and consonants for up to 600 ms from a vowel. A
+   weak, low sound can pass for a room's echo. And a take's start doesn't move to save one from a knock, so a
+   loud knock just before a word can take its opening pop or breath with it.
 2. Takes never overlap.
 3. Fades touch only the outer half of the padding, never the detected speech.
 4. A clipped take is never preferred to an unclipped one of its group, even one with a knock, or by a pick.
@@ -36,11 +38,12 @@ These hold under any corrections. The groups are the corrected ones, and a dropp
 - A take needs a vowel: 60 ms of low sound that's 12 dB above the room, and within 30 dB of the session's
   loud sounds. It also needs a pitch somewhere in it, other than the room's hum. So a click, a breath or a
   whispered word by itself isn't a take, within the limit that README.md gives.
+- A take's other vowels need only a pitch, a faint consonant's margin, and 60 ms within 20 dB of such a vowel.
+  A soft syllable with no pitch counts as a consonant.
 - The room's noise is found if words last up to 3 s, and pauses 400 ms or more. With less pause than that,
   a long word's faint consonants can pass for noise.
 - Digital silence counts as the room's noise only if a noise gate left no pauses to hear the room in. That's
   when most of the sound is in stretches of up to 3 s, with no steady lull of 300 ms.
-- A silence of up to 250 ms can be inside a take. Faint sounds are kept for up to 600 ms from a vowel.
 - A sound that could be an echo doesn't start a take or hold one together. A vowel's echo is taken to be no
   more than 12 dB above the quietest 40 ms since that vowel.
 - If noise fills a pause of over 600 ms from vowel to vowel, the takes on either side get half of it each, and

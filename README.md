@@ -197,6 +197,10 @@ A pop or a breath is kept if it's 6 dB above a room's hiss or rumble, or 12 dB a
 band, such as a fan's. A high one only has to be above the hiss, not the rumble. The very edge of a breath can
 fall outside `speech`, which is why the inner half of the padding isn't faded.
 
+An unstressed syllable, up to 10 dB below the stressed one, needs only the same margin. It's kept with its
+consonants however far it is from the stress, and however loud the other words are. A pop is lost across a
+closure of over 250 ms.
+
 In a room with an echo, a weak, low consonant can pass for the echo of the vowel before it. It can then be
 trimmed off, or a word such as *ruqt'u* can be split in two, which `take_count` shows.
 

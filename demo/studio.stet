@@ -33,6 +33,8 @@ pub data Manner {
   ramp_ms: F64 = 15.0,
   // Where its pops and breaths lie. If it's none, they're white hiss.
   consonant_band: Band? = none,
+  // How much stronger than usual they are.
+  consonant_boost_db: F64 = 0.0,
 }
 
 // Draws a pace, a stress and a pitch.
@@ -83,7 +85,8 @@ pub fn Studio.say(edit self, word: Str, db: F64 = -20.0, manner: Manner = Manner
   Span { start, end: @signal.size }
 }
 
-fn Studio.add_consonant(edit self, span: Span, db: F64, manner: Manner) {
+fn Studio.add_consonant(edit self, span: Span, usual_db: F64, manner: Manner) {
+  db = usual_db + manner.consonant_boost_db
   if manner.consonant_band is some(band) {
     @add_sound(span.start, @noise_in(band, span.size()), db)
   } else {

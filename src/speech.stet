@@ -17,6 +17,10 @@ const sound_margins = [6.0, 2.5, 2.0]
 // a very quiet room from being a take.
 const vowel_range = 1_000.0
 
+// Beside a vowel like that, a softer one only has to stand out from the room. It can be 10 dB
+// softer for lack of stress, and 10 dB more where it starts and stops.
+const soft_vowel_range = 100.0
+
 // A click or a pop is shorter than this, even after smoothing has spread it.
 const shortest_vowel = 60 / frame_ms
 
@@ -49,15 +53,24 @@ pub fn find(samples: [i16], rate: SampleRate, frames: [Powers], room: Room) -> L
   }
 
   is_sound = List.filled_by(frames.size, at => stands_out(frames[at], room.noise_at(at)))
+  is_fresh_but_for_knocks = find_fresh(frames, room, _ => false)
 
   // Until the vowels are known, any sound may be a knock.
-  vowels = find_vowels(frames, room, loudest_echoes(frames, _ => true))
+  echoes = loudest_echoes(frames, _ => true)
+  loud_vowels = find_loud_vowels(frames, room, echoes)
+  vowels = add_soft_vowels(loud_vowels, frames, is_fresh_but_for_knocks, (span, weakest) => {
+    is_audible = every at in span.start..span.end {
+      is_sound[at] and frames[at][low_band] >= max(weakest, echoes[at][low_band])
+    }
+
+    is_audible and pitch.is_heard_in(samples, rate, room, span)
+  })
+
   may_be_knock = find_louder_than_vowels(frames, vowels)
 
   // A sound that's dying away may be a word's last breath, so it stays with that word. But it may
   // be an echo, so it doesn't link that word to the next.
   is_fresh = find_fresh(frames, room, at => may_be_knock[at])
-  is_fresh_but_for_knocks = find_fresh(frames, room, _ => false)
   voiced_spans = keep_pitched(
     join_vowels(vowels, is_fresh),
     is_fresh,
@@ -116,7 +129,8 @@ fn stands_out(frame: Powers, noise: Powers, echo: Powers = [0.0; band_count]) ->
   }
 }
 
-fn find_vowels(frames: [Powers], room: Room, echoes: [Powers]) -> List<Span> {
+// Returns the vowels that are loud enough to make a take.
+fn find_loud_vowels(frames: [Powers], room: Room, echoes: [Powers]) -> List<Span> {
   claim are_in_order(result, frames.size)
 
   var loud = List<F64>()
@@ -143,6 +157,77 @@ fn find_vowels(frames: [Powers], room: Room, echoes: [Powers]) -> List<Span> {
   }
 
   vowels
+}
+
+// Widens each loud vowel over the soft ones that lead up to it and follow it, however many there
+// are. `is_vowel` is given a span, and the least power that a vowel there can have.
+fn add_soft_vowels(
+  loud_vowels: [Span],
+  frames: [Powers],
+  is_sound: [Bool],
+  is_vowel: fn(Span, F64) -> Bool,
+) -> List<Span> {
+  proved require are_in_order(loud_vowels, frames.size)
+  claim are_in_order(result, frames.size)
+
+  var widened = List<Span>(), earliest = 0
+  for at, vowel in loud_vowels {
+    var peak = 0.0
+    for frame in frames[vowel.start..vowel.end] { peak = max(peak, frame[low_band]) }
+
+    weakest = peak / soft_vowel_range
+    latest = loud_vowels.get(at + 1)?.start else frames.size
+    start = follow_vowels_back(is_sound, vowel, earliest, span => is_vowel(span, weakest))
+    end = follow_vowels_forward(is_sound, vowel, latest, span => is_vowel(span, weakest))
+    widened.push(Span { start, end })
+    earliest = end
+  }
+
+  widened
+}
+
+// Steps back from vowel to vowel, across their consonants, but not past `limit`.
+fn follow_vowels_back(
+  is_sound: [Bool],
+  loud: Span,
+  limit: Size,
+  is_vowel: fn(Span) -> Bool,
+) -> Size {
+  claim min(loud.start, limit) <= result <= loud.start
+
+  var start = loud.start, reach = reach_back(is_sound, start, limit)
+  for at in reverse limit..=loud.start - shortest_vowel {
+    span = Span { start: at, end: at + shortest_vowel }
+    if span.end <= reach { break }
+    if is_vowel(span) {
+      start = span.start
+      reach = reach_back(is_sound, start, limit)
+    }
+  }
+
+  start
+}
+
+// Steps forward in the same way.
+fn follow_vowels_forward(
+  is_sound: [Bool],
+  loud: Span,
+  limit: Size,
+  is_vowel: fn(Span) -> Bool,
+) -> Size {
+  claim loud.end <= result <= max(loud.end, limit)
+
+  var end = loud.end, reach = reach_forward(is_sound, end, limit)
+  for at in loud.end..=limit - shortest_vowel {
+    span = Span { start: at, end: at + shortest_vowel }
+    if span.start >= reach { break }
+    if is_vowel(span) {
+      end = span.end
+      reach = reach_forward(is_sound, end, limit)
+    }
+  }
+
+  end
 }
 
 pub fn is_loud(frame: Powers, noise: Powers) -> Bool {

@@ -417,16 +417,10 @@ test "a take keeps its soft syllables and their consonants, wherever its stress 
 
   match softness {
     :near_the_room => {
-      least_db = Noise.rumble.db + Noise.rumble.margin_db
-      said += read_thrice(edit studio, word, least_db + manner.drop_db, manner, 600)
+      // The soft syllables have just their margin. The consonants need a boost to have theirs.
+      db = Noise.rumble.db + Noise.rumble.margin_db + manner.drop_db
+      said += read_thrice(edit studio, word, db, Manner { ..manner, consonant_boost_db: 8.0 }, 600)
       studio.add_rumble(studio.whole(), -52.0)
-
-      // The consonants at its ends need their margin too.
-      for reading in said {
-        for start in [reading.start, reading.end - 160] {
-          studio.add_hiss(Span { start, end: start + 160 }, -55.0)
-        }
-      }
     }
     :after_a_louder_speaker => {
       for _ in 0..4 {
