@@ -1197,3 +1197,31 @@ test "a long, soft word keeps its first syllable after a louder speaker" {
   studio.add_hiss(studio.whole(), -80.0)
   expect_whole_words(studio, said)
 }
+
+// Silences a pause as an editor would, but for `left_ms` at each end.
+fn silence(edit studio: Studio, pause: Span, left_ms: Size) {
+  left = left_ms * rate / 1_000
+  if pause.size() > 2 * left {
+    studio.mute(Span { start: pause.start + left, end: pause.end - left })
+  }
+}
+
+// Returns the pause before each reading, and the one after the last.
+fn pauses_around(studio: Studio, said: [Span]) -> List<Span> {
+  List.filled_by(said.size + 1, at => Span {
+    start: said.get(at - 1)?.end else 0,
+    end: said.get(at)?.start else studio.whole().end,
+  })
+}
+
+test "a word keeps its breath if only the last words' pauses were silenced" {
+  var studio = each_studio(), said = List<Span>()
+  for word in "tanta tanta tanta tanta tanta mama wawa qhari nina sara".words() {
+    said += read_word(edit studio, word, last_pause_ms: 2_000)
+  }
+
+  studio.add_room()
+  left_ms = each(0, 20, 50)
+  for pause in pauses_around(studio, said).last_items(12) { silence(edit studio, pause, left_ms) }
+  expect_whole_words(studio, said)
+}
