@@ -1225,3 +1225,59 @@ test "a word keeps its breath if only the last words' pauses were silenced" {
   for pause in pauses_around(studio, said).last_items(12) { silence(edit studio, pause, left_ms) }
   expect_whole_words(studio, said)
 }
+
+// Some have no closure to hear the room in, and some have a breath or a hum that's as long as a
+// pause.
+const words_to_edit = [
+  "tanta", "mama", "qhari", "saras", "sisas", "hamuh", "wasqha", "yachachiq", "chhalla", "ruqt'u",
+  "hamuranallamanah",
+]
+
+type Edit = all | first_ones | last_ones | scattered
+
+test "the groups are the same and every take is whole, whichever pauses were silenced" (
+  edited: Edit,
+  seed: u64,
+) {
+  var rng = random.new(seed), studio = Studio(rate, seed), said = List<Span>()
+  manner = Manner { ..Manner.draw(edit rng), consonant_ms: rng.between(60, 250) }
+  db = F64(rng.between(-20, -12))
+  _ = studio.pause(1_000)
+  for _ in 0..rng.between(1, 5) {
+    said += read_word(
+      edit studio,
+      words_to_edit[rng.below(words_to_edit.size)],
+      [db; 3],
+      manner,
+      2_000,
+    )
+  }
+
+  studio.add_room()
+  left_ms = [0, 20, 50, rng.below(100)][rng.below(4)]
+  turn = rng.below(said.size + 1)
+  for at, pause in pauses_around(studio, said) {
+    is_silenced = match edited {
+      :all => true
+      :first_ones => at < turn
+      :last_ones => at > turn
+      :scattered => rng.below(said.size + 1) < turn
+    }
+
+    if is_silenced { silence(edit studio, pause, left_ms) }
+  }
+
+  found = survey(studio.samples(), rate, Settings {})
+  expect found.groups.map(group => group.take_count) == List.filled(said.size / 3, 3)
+  for at, reading in found.takes { expect holds_whole(reading, said[at]) }
+}
+
+test "a fan in the only pauses that weren't silenced doesn't hide a later word's breath" {
+  var studio = each_studio()
+  var said = read_word(edit studio, "mama", last_pause_ms: 2_000)
+  studio.add_hiss(studio.whole(), -48.0)
+  said += read_word(edit studio, each("thanta", "hamu"))
+  studio.add_room()
+  for pause in pauses_around(studio, said)[3..] { silence(edit studio, pause, 0) }
+  expect_whole_words(studio, said)
+}
