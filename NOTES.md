@@ -6,8 +6,8 @@ None.
 ## Rules that must always hold
 These hold under any corrections. The groups are the corrected ones, and a dropped take is in none of them.
 1. A take that's found never loses a breathy or popped consonant, or a syllable that's up to 10 dB below its
-   stressed one, however far from the stress it is and however loud the other words are. There are four limits.
-   The sound needs a margin over the room's noise: 6 dB over hiss or rumble, and 12 dB over a noise in its own
+   stressed one, however far from the stress it is, however loud the other words are and whichever pauses were
+   set to zeros. There are four limits. The sound needs a margin over the room's noise: 6 dB over hiss or rumble, and 12 dB over a noise in its own
    low band. A pop is kept across a closure of up to 250 ms, and consonants for up to 600 ms from a vowel. A
    weak, low sound can pass for a room's echo. And a take's start doesn't move to save one from a knock, so a
    loud knock just before a word can take its opening pop or breath with it.
@@ -42,8 +42,8 @@ These hold under any corrections. The groups are the corrected ones, and a dropp
   A soft syllable with no pitch counts as a consonant.
 - The room's noise is found if words last up to 3 s, and pauses 400 ms or more. With less pause than that,
   a long word's faint consonants can pass for noise.
-- Digital silence counts as the room's noise only if a noise gate left no pauses to hear the room in. That's
-  when most of the sound is in stretches of up to 3 s, with no steady lull of 300 ms.
+- A word whose pauses were silenced gets the room's noise from the nearest pauses that weren't. If there are
+  none, or the word is ever 6 dB quieter than they are, silence is its room, and all of its sound is kept.
 - A sound that could be an echo doesn't start a take or hold one together. A vowel's echo is taken to be no
   more than 12 dB above the quietest 40 ms since that vowel.
 - If noise fills a pause of over 600 ms from vowel to vowel, the takes on either side get half of it each, and

@@ -204,6 +204,12 @@ closure of over 250 ms.
 In a room with an echo, a weak, low consonant can pass for the echo of the vowel before it. It can then be
 trimmed off, or a word such as *ruqt'u* can be split in two, which `take_count` shows.
 
+## Silenced pauses
+An editor or a noise gate may set all of the pauses to zeros, or only some. The groups stay the same, and each
+word stays whole. If no pause is left to hear the room in, what remains at a pause's ends counts as speech. So
+then make each silence at least 300 ms long, or two takes may be joined, and allow for the shorter pauses if you
+set `word_pause_ms`. A scrap of a humming room between two silences can then pass for a take, too.
+
 ## Breaths
 A sound with no pitch anywhere in it is no take. A breath within 250 ms of a word stays with that word.
 

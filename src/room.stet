@@ -1,83 +1,46 @@
 // Estimates the room's noise, and follows it as it changes during a session.
 
-import ./bands { Powers, band_count, frame_ms, low_band }
-
-// Noise is measured in blocks that are short enough to fit in the pause between two takes.
-const block_frames = 100 / frame_ms
+import ./audio { Span }
+import ./bands { Powers, band_count, frame_ms }
+import ./stretches { block_frames, least_power, shortest_pause_blocks, silence }
 
 // Five seconds of reading always has some pauses in it.
 const window_blocks = 50
 
-// Even with many suffixes, a word lasts no more than three seconds.
-const longest_word_blocks = 30
-
-// A pause stays within 6 dB of its quietest for 300 ms.
-const shortest_pause_blocks = 3
-const pause_range = 4.0
-
-// A vowel is 12 dB above the room.
-pub const vowel_margin = 16.0
-
-// About the power of the smallest step of a sample. Anything weaker is digital silence.
-const least_power = 1e-10
-
 pub type Room { noise_by_block: List<Powers> }
 
-// A block's mean powers, and whether any of it is digital silence.
-type Block { powers: Powers, has_silence: Bool }
-
 pub fn Room.estimate(frames: [Powers]) -> Room {
-  blocks = frames.chunks(block_frames).map(block => Block {
-    powers: bands.mean(block),
-    has_silence: block.any(frame => bands.total(frame) < least_power),
-  })
-
-  // Digital silence from a recorder or an editor says nothing about the room. But if a noise gate
-  // has left no pauses to hear the room in, silence is what they sound like.
-  is_gated = not has_audible_pauses(blocks)
-  heard = blocks.filter(block => is_gated or not block.has_silence).map(block => block.powers)
+  blocks = stretches.measure_blocks(frames)
+  found = stretches.find(frames, blocks)
+  is_heard = stretches.mark_heard(found, blocks.size)
+  var heard = List<Powers>()
+  for at, block in blocks {
+    if is_heard[at] { heard.push(block) }
+  }
 
   var noise_by_block = List<Powers>(), heard_so_far = 0
-  for block in blocks {
+  for at in 0..blocks.size {
     // When a fan starts or stops, the noisier side counts, or the fan would be taken for speech.
     before = noise_in_window(heard, heard_so_far - window_blocks)
     after = noise_in_window(heard, heard_so_far)
     noise_by_block.push(bands.louder_of(before, after))
-    if is_gated or not block.has_silence { heard_so_far += 1 }
+    if is_heard[at] { heard_so_far += 1 }
+  }
+
+  // A stretch with no pause was given the noise of other times, which is wrong if it's ever
+  // quieter.
+  for stretch in found {
+    Span { start, end } = stretch.blocks
+    if is_heard[start..end].has(true) { continue }
+    if stretches.rises_above(noise_by_block[start], bands.quietest(blocks[start..end])) {
+      noise_by_block[max(start - 1, 0)..min(end + 1, blocks.size)].fill(silence)
+    }
   }
 
   Room { noise_by_block }
 }
 
 pub fn Room.noise_at(self, frame: Size) -> Powers { @noise_by_block[frame / block_frames] }
-
-// Whether most of the sound is in stretches, between one silence and the next, that have a pause.
-fn has_audible_pauses(blocks: [Block]) -> Bool {
-  var with_pause = 0, without_pause = 0
-  for stretch in blocks.split_where(block => block.has_silence) {
-    if has_pause(stretch.map(block => block.powers)) {
-      with_pause += stretch.size
-    } else {
-      without_pause += stretch.size
-    }
-  }
-
-  with_pause > without_pause
-}
-
-// A stretch has a pause if it's too long for one word, or if it stays near its quietest for longer
-// than a closure does and a voice is heard above that.
-fn has_pause(stretch: [Powers]) -> Bool {
-  if stretch.size > longest_word_blocks { return true }
-
-  floor = bands.quietest(stretch)
-  has_voice = stretch.any(block => block[low_band] > vowel_margin * floor[low_band])
-  lulls = stretch.split_where(block => any band in 0..band_count {
-    block[band] > pause_range * floor[band]
-  })
-
-  has_voice and lulls.any(lull => lull.size >= shortest_pause_blocks)
-}
 
 // Returns each band's tenth percentile, but no more than its quietest pause, since long words leave
 // less than a tenth in pauses. A window that overhangs the recording is moved inside it.

@@ -7,7 +7,8 @@
 import ./audio { SampleRate, Span, are_in_order }
 import ./bands { Powers, band_count, frame_ms, low_band }
 import ./pitch
-import ./room { Room, loudest_echoes, vowel_margin }
+import ./room { Room, loudest_echoes }
+import ./stretches { vowel_margin }
 
 // How many times the room's power a sound must have in some band. Noise varies most in the low
 // band, since it's the narrowest.
