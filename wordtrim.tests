@@ -1281,3 +1281,22 @@ test "a fan in the only pauses that weren't silenced doesn't hide a later word's
   for pause in pauses_around(studio, said)[3..] { silence(edit studio, pause, 0) }
   expect_whole_words(studio, said)
 }
+
+// Reads a word carefully twice, and then hurriedly and 12 dB softer.
+fn careful_then_hurried(take studio: Studio, word: Str, consonant_ms: Size) -> Survey {
+  _ = read_word(edit studio, word, [-12.0, -12.0], Manner { consonant_ms })
+  _ = read_word(edit studio, word, [-24.0], Manner { consonant_ms: 130 })
+  studio.add_room()
+  survey(studio.samples(), rate, Settings {})
+}
+
+test "a careful reading, with a long hiss at each end, isn't scored as noisy" {
+  studio = each_studio()
+  consonant_ms = each(180, 240)
+  hissed = careful_then_hurried(studio, "saras", consonant_ms)
+  plain = careful_then_hurried(studio, "sara", consonant_ms)
+  expect hissed.groups.size == 1 and hissed.groups[0].best is 0 | 1
+  for at in 0..3 {
+    expect hissed.takes[at].signal_to_noise_db.is_near(plain.takes[at].signal_to_noise_db, 3.0)
+  }
+}
