@@ -123,6 +123,73 @@ fn only_take(studio: Studio, sample_rate: SampleRate = rate) -> Take {
   found
 }
 
+// Each has a hiss or a breath at both ends. Some have a closure too, and some have a third hiss.
+const hissed_words = [
+  "saras", "sumah", "hamuh", "qharis", "chas", "sapas", "hatus", "sisas", "hasah", "hahah",
+]
+
+type ConsonantMs = Int where 80 <= it <= 250
+
+// A take of the word with a second of pause on each side, and no room yet.
+fn said_alone(
+  word: Str,
+  db: F64,
+  manner: Manner,
+  seed: u64,
+  sample_rate: SampleRate = rate,
+) -> (Studio, Span) {
+  var studio = Studio(sample_rate, seed)
+  _ = studio.pause(1_000)
+  said = studio.say(word, db, manner)
+  _ = studio.pause(1_000)
+  (studio, said)
+}
+
+test "drawing out a word's consonants doesn't lower its score" (
+  consonant_ms: ConsonantMs,
+  has_rumble: Bool,
+  seed: u64,
+) {
+  var rng = random.new(seed)
+  sample_rate = [8_000, 16_000, 44_100][rng.below(3)]
+  word = hissed_words[rng.below(hissed_words.size)]
+  manner = Manner.draw(edit rng)
+  scores = [80, consonant_ms].map(ms => {
+    var (studio, _) =
+      said_alone(word, -12.0, Manner { ..manner, consonant_ms: ms }, seed, sample_rate)
+    if has_rumble { studio.add_room() } else { studio.add_hiss(studio.whole(), -80.0) }
+    only_take(studio, sample_rate).signal_to_noise_db
+  })
+
+  expect scores[1] > scores[0] - 3.0
+}
+
+// How far a hiss that outlasts a drawn reading by these times lowers its score.
+fn rustle_cost_db(word: Str, before_ms: Size, after_ms: Size, hiss_db: F64, seed: u64) -> F64 {
+  var rng = random.new(seed)
+  var (studio, said) = said_alone(word, -20.0, Manner.draw(edit rng), seed)
+  studio.add_room()
+  clean = only_take(studio)
+  span = Span {
+    start: said.start - rate * before_ms / 1_000,
+    end: said.end + rate * after_ms / 1_000,
+  }
+
+  studio.add_hiss(span, hiss_db)
+  clean.signal_to_noise_db - only_take(studio).signal_to_noise_db
+}
+
+test "a rustle that's as short as consonants counts if it fills the closures" {
+  word = each("tanta", "t'ika", "misk'i", "sapas", "hatun")
+  expect rustle_cost_db(word, 200, 200, -42.0, u64(each(0..20))) > 6.0
+}
+
+test "a rustle over a word with no closures counts if it's too long for a consonant at either end" {
+  (before_ms, after_ms) = each((170, 350), (350, 170), (350, 350))
+  expect rustle_cost_db(each("mama", "wasi", "saras"), before_ms, after_ms, -42.0, u64(each(0..10)))
+    > 6.0
+}
+
 test "a strong pop is no knock, and doesn't lower its take's score" (seed: u64) {
   var rng = random.new(seed)
   sample_rate = [8_000, 16_000, 44_100][rng.below(3)]
