@@ -161,9 +161,15 @@ end may have lost a pop, so it's doubtful. It's only saved if it's picked, or th
 Have someone listen to any word whose `take_count` isn't 3, whose `clipped_samples` isn't 0 or whose
 `has_knock` is true. The C caller's table has these as `take`, `clipped` and `knock`.
 
-A take's noise is measured in the pauses around it, or as a floor that lasts from before the word until after
-it. A rustle that starts and ends with the word, or only touches it, passes for a consonant and isn't counted,
-so its take can win.
+## Noise
+A take's noise is measured in the pauses around it, or as a floor that lasts from 150 ms before its vowels until
+150 ms after them. The word's own hissed or breathed consonants, of up to 250 ms at each end, don't count. So a
+floor is only noise if it fills a closure between the vowels, or goes on for about 300 ms at one end.
+
+**A sound that could be either is taken for a consonant,** so its take can win. That's a rustle that starts and
+ends with the word, or only touches it, or outlasts a word with no such closure, like *mama*, by less than 300 ms.
+The exception is a word like *hahah*, whose breaths can look just like a filled closure if they're as low as
+the voice. They then count as noise.
 
 ## Short words
 Short words can feel rushed when they're played among long ones. A word that would be shorter than

@@ -5,6 +5,7 @@ import ./bands { Powers, frame_ms, low_band }
 import ./knocks { Bursts }
 import ./padding
 import ./room { Room }
+import ./rustle
 import ./speech { Utterance }
 
 // One reading of a word. Positions count samples from the start of the recording.
@@ -87,9 +88,6 @@ const surrounding_frames = 200 / frame_ms
 // Where two takes meet, it's measured for only this long, to stay clear of their consonants.
 const seam_frames = 50 / frame_ms
 
-// A noise that's heard this long before the vowels and after them is no consonant.
-const flank_frames = 150 / frame_ms
-
 // A take's vowels are within 15 dB of each other.
 const vowel_spread = 32.0
 
@@ -148,13 +146,15 @@ pub fn find(
       voiced
     }
 
+    around = noise_around(frames, room, utterances, at)
+    noise = bands.total(rustle.noise_under(samples, rate, frames, room, voiced, around))
     penalty_db = if bursts.has_knock { knock_penalty_db } else { 0.0 }
     Take {
       bounds,
       speech: spoken[at],
       voiced: in_samples(voiced, frame_size, samples.size),
       level_db: decibels(level),
-      signal_to_noise_db: decibels(vowels / noise_power(frames, room, utterances, at)) - penalty_db,
+      signal_to_noise_db: decibels(vowels / noise) - penalty_db,
       clipped_samples: samples[bounds.start..bounds.end].count(
         sample => sample.abs() >= clip_level
       ),
@@ -223,18 +223,12 @@ fn clear_vowels(frames: [Powers], voice: [Size], bursts: Bursts, level: F64) -> 
 }
 
 // The consonants are never averaged in, or the take with the weakest ones would seem the cleanest.
-fn noise_power(frames: [Powers], room: Room, utterances: [Utterance], at: Size) -> F64 {
-  voiced = utterances[at].voiced
+fn noise_around(frames: [Powers], room: Room, utterances: [Utterance], at: Size) -> Powers {
   before = pause_before(frames, utterances, at).last_items(surrounding_frames)
   after = pause_before(frames, utterances, at + 1).first_items(surrounding_frames)
 
   // The room is still heard under the word if its pauses were silenced or cut off.
-  around = bands.louder_of(bands.mean(before + after), room.noise_at(voiced.start))
-
-  // A noise that lasts little longer than the word was kept as part of it, and isn't in the pauses.
-  // It shows as a floor that the word never drops below.
-  flanked = frames[max(voiced.start - flank_frames, 0)..min(voiced.end + flank_frames, frames.size)]
-  bands.total(bands.louder_of(around, bands.quietest(flanked)))
+  bands.louder_of(bands.mean(before + after), room.noise_at(utterances[at].voiced.start))
 }
 
 // Returns the pause before an utterance, or after the last. If noise filled it, and was kept as the
