@@ -43,7 +43,8 @@ These hold under any corrections. The groups are the corrected ones, and a dropp
 - The room's noise is found if words last up to 3 s, and pauses 400 ms or more. With less pause than that,
   a long word's faint consonants can pass for noise.
 - A word whose pauses were silenced gets the room's noise from the nearest pauses that weren't. If there are
-  none, or the word is ever 6 dB quieter than they are, silence is its room, and all of its sound is kept.
+  none, or the word is ever 6 dB quieter than they are, all of its sound is kept. It's then scored against the
+  session's faintest sound, so a session with no closure anywhere gets low scores.
 - A sound that could be an echo doesn't start a take or hold one together. A vowel's echo is taken to be no
   more than 12 dB above the quietest 40 ms since that vowel.
 - If noise fills a pause of over 600 ms from vowel to vowel, the takes on either side get half of it each, and

@@ -1300,3 +1300,35 @@ test "a careful reading, with a long hiss at each end, isn't scored as noisy" {
     expect hissed.takes[at].signal_to_noise_db.is_near(plain.takes[at].signal_to_noise_db, 3.0)
   }
 }
+
+// Keeps only the readings and the 200 ms after each, as a noise gate does.
+fn gate(edit studio: Studio, said: [Span]) {
+  for at, pause in pauses_around(studio, said) {
+    studio.mute(Span { start: if at == 0 { 0 } else { pause.start + rate / 5 }, end: pause.end })
+  }
+}
+
+test "behind a noise gate, a careful reading still beats a softer, hurried one" {
+  var studio = each_studio()
+  word = each("thanta", "saras", "hamuh")
+  var said = read_word(edit studio, word, [-12.0, -12.0], Manner { consonant_ms: each(180, 250) })
+  said += read_word(edit studio, word, [-18.0], Manner { consonant_ms: 100 })
+  studio.add_room()
+  if each(true, false) {
+    gate(edit studio, said)
+  } else {
+    for pause in pauses_around(studio, said) { silence(edit studio, pause, 100) }
+  }
+
+  expect only_word(studio.samples(), Settings {}).take_number is 0 | 1
+}
+
+test "behind a noise gate, a hurried take with a knock still loses" {
+  var studio = each_studio()
+  var said = read_word(edit studio, "thanta", [-20.0, -20.0], Manner { consonant_ms: 180 })
+  said += read_word(edit studio, "thanta", [-23.0], Manner { consonant_ms: 100 })
+  studio.add_knock(stretch(said[2].start, 130, 120), thump_hz)
+  studio.add_room()
+  gate(edit studio, said)
+  expect only_word(studio.samples(), Settings {}).take_number is 0 | 1
+}

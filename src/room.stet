@@ -7,7 +7,7 @@ import ./stretches { block_frames, least_power, shortest_pause_blocks, silence }
 // Five seconds of reading always has some pauses in it.
 const window_blocks = 50
 
-pub type Room { noise_by_block: List<Powers> }
+pub type Room { noise_by_block: List<Powers>, faintest_sound: Powers }
 
 pub fn Room.estimate(frames: [Powers]) -> Room {
   blocks = stretches.measure_blocks(frames)
@@ -37,10 +37,16 @@ pub fn Room.estimate(frames: [Powers]) -> Room {
     }
   }
 
-  Room { noise_by_block }
+  Room { noise_by_block, faintest_sound: stretches.faintest_sound(frames) }
 }
 
 pub fn Room.noise_at(self, frame: Size) -> Powers { @noise_by_block[frame / block_frames] }
+
+// Where only silence is left of the room, it's still under the words, and may be as loud as the
+// faintest sound in them. Otherwise it would count against just the takes that held a gate open.
+pub fn Room.noise_under_speech_at(self, frame: Size) -> Powers {
+  if @noise_at(frame) == silence { @faintest_sound } else { @noise_at(frame) }
+}
 
 // Returns each band's tenth percentile, but no more than its quietest pause, since long words leave
 // less than a tenth in pauses. A window that overhangs the recording is moved inside it.

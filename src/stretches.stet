@@ -133,6 +133,13 @@ pub fn rises_above(sound: Powers, floor: Powers) -> Bool {
   any band in 0..band_count { sound[band] > pause_range * floor[band] }
 }
 
+// Returns each band's least power over as long as a closure, leaving out digital silence.
+pub fn faintest_sound(frames: [Powers]) -> Powers {
+  sounds = runs(Span { start: 0, end: frames.size }, at => not is_silent(frames[at]))
+  faintest = bands.quietest(sounds.map(sound => quietest_moment(frames[sound.start..sound.end])))
+  if bands.total(faintest).is_finite() { faintest } else { silence }
+}
+
 // Returns each band's least power over as long as a closure, which is infinite if there are too few
 // frames.
 fn quietest_moment(frames: [Powers]) -> Powers {

@@ -228,7 +228,8 @@ fn noise_around(frames: [Powers], room: Room, utterances: [Utterance], at: Size)
   after = pause_before(frames, utterances, at + 1).first_items(surrounding_frames)
 
   // The room is still heard under the word if its pauses were silenced or cut off.
-  bands.louder_of(bands.mean(before + after), room.noise_at(utterances[at].voiced.start))
+  under = room.noise_under_speech_at(utterances[at].voiced.start)
+  bands.louder_of(bands.mean(before + after), under)
 }
 
 // Returns the pause before an utterance, or after the last. If noise filled it, and was kept as the
