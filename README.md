@@ -169,7 +169,8 @@ floor is only noise if it fills a closure between the vowels, or goes on for abo
 **A sound that could be either is taken for a consonant,** so its take can win. That's a rustle that starts and
 ends with the word, or only touches it, or outlasts a word with no such closure, like *mama*, by less than 300 ms.
 The exception is a word like *hahah*, whose breaths can look just like a filled closure if they're as low as
-the voice. They then count as noise.
+the voice. They then count as noise. A strong *s* between two vowels, within 15 dB of them, is averaged with
+them, so drawing it out can cost 1 or 2 dB.
 
 ## Short words
 Short words can feel rushed when they're played among long ones. A word that would be shorter than

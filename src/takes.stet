@@ -4,6 +4,7 @@ import ./audio { SampleRate, Span, decibels }
 import ./bands { Powers, frame_ms, low_band }
 import ./knocks { Bursts }
 import ./padding
+import ./pitch
 import ./room { Room }
 import ./rustle
 import ./speech { Utterance }
@@ -88,6 +89,9 @@ const surrounding_frames = 200 / frame_ms
 // Where two takes meet, it's measured for only this long, to stay clear of their consonants.
 const seam_frames = 50 / frame_ms
 
+// A loud consonant is told from a vowel over this long.
+const consonant_window = 60 / frame_ms
+
 // A take's vowels are within 15 dB of each other.
 const vowel_spread = 32.0
 
@@ -146,15 +150,22 @@ pub fn find(
       voiced
     }
 
+    core = without_consonants(frames, voiced, span => pitch.is_heard_in(samples, rate, room, span))
+    signal = if bursts.has_knock {
+      vowels
+    } else {
+      vowel_power(frames, voice.filter(frame => core.start <= frame < core.end), bursts)
+    }
+
     around = noise_around(frames, room, utterances, at)
-    noise = bands.total(rustle.noise_under(samples, rate, frames, room, voiced, around))
+    noise = bands.total(rustle.noise_under(samples, rate, frames, room, core, around))
     penalty_db = if bursts.has_knock { knock_penalty_db } else { 0.0 }
     Take {
       bounds,
       speech: spoken[at],
       voiced: in_samples(voiced, frame_size, samples.size),
       level_db: decibels(level),
-      signal_to_noise_db: decibels(vowels / noise) - penalty_db,
+      signal_to_noise_db: decibels(signal / noise) - penalty_db,
       clipped_samples: samples[bounds.start..bounds.end].count(
         sample => sample.abs() >= clip_level
       ),
@@ -187,6 +198,32 @@ fn voice_frames(
   }
 
   voice
+}
+
+// A hiss or a breath at either end of a word is part of `voiced` if it's loud enough for a vowel.
+// This leaves it out, or drawing it out would lower the score.
+fn without_consonants(frames: [Powers], voiced: Span, is_pitched: fn(Span) -> Bool) -> Span {
+  var peak = 0.0
+  for frame in frames[voiced.start..voiced.end] { peak = max(peak, bands.total(frame)) }
+
+  var start = voiced.start, end = voiced.end
+  for at in voiced.start + consonant_window / 2..=voiced.end - consonant_window {
+    if not is_consonant_at(frames, at, peak, is_pitched) { break }
+    start = at
+  }
+
+  for at in reverse start + consonant_window..=voiced.end - consonant_window / 2 {
+    if not is_consonant_at(frames, at, peak, is_pitched) { break }
+    end = at
+  }
+
+  Span { start, end }
+}
+
+// A consonant has no pitch. Nor may a rough vowel, so it has to be 6 dB below the peak too.
+fn is_consonant_at(frames: [Powers], at: Size, peak: F64, is_pitched: fn(Span) -> Bool) -> Bool {
+  window = Span { start: at - consonant_window / 2, end: at + consonant_window / 2 }
+  4.0 * bands.total(bands.mean(frames[window.start..window.end])) < peak and not is_pitched(window)
 }
 
 // Averages only the frames near the loudest, so that a word with many closures doesn't seem soft.

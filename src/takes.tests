@@ -164,6 +164,27 @@ test "drawing out a word's consonants doesn't lower its score" (
   expect scores[1] > scores[0] - 3.0
 }
 
+// The score of a drawn "ara" or "apa" that has a strong breath or hiss of this length at each end.
+fn score_with_strong_ends(ms: Size, seed: u64) -> F64 {
+  var rng = random.new(seed)
+  word = ["ara", "apa"][rng.below(2)]
+  var (studio, said) = said_alone(word, -12.0, Manner.draw(edit rng), seed)
+  band = Band { center_hz: [800.0, 1_500.0, 4_000.0][rng.below(3)], octaves: 1.0 }
+  db = F64(rng.between(-40, -22))
+  size = rate * ms / 1_000
+  for start in [said.start - size, said.end] {
+    studio.add_sound(start, studio.noise_in(band, size), db)
+  }
+
+  studio.add_room()
+  only_take(studio).signal_to_noise_db
+}
+
+test "nor does drawing out ones that are strong enough to pass for vowels" {
+  seed = u64(each(0..150))
+  expect score_with_strong_ends(250, seed) > score_with_strong_ends(80, seed) - 2.0
+}
+
 // How far a hiss that outlasts a drawn reading by these times lowers its score.
 fn rustle_cost_db(word: Str, before_ms: Size, after_ms: Size, hiss_db: F64, seed: u64) -> F64 {
   var rng = random.new(seed)
@@ -181,7 +202,7 @@ fn rustle_cost_db(word: Str, before_ms: Size, after_ms: Size, hiss_db: F64, seed
 
 test "a rustle that's as short as consonants counts if it fills the closures" {
   word = each("tanta", "t'ika", "misk'i", "sapas", "hatun")
-  expect rustle_cost_db(word, 200, 200, -42.0, u64(each(0..20))) > 6.0
+  expect rustle_cost_db(word, 200, 200, each(-42.0, -32.0), u64(each(0..20))) > 6.0
 }
 
 test "a rustle over a word with no closures counts if it's too long for a consonant at either end" {
