@@ -173,6 +173,9 @@ fn add_soft_vowels(
 
   var widened = List<Span>(), earliest = 0
   for at, vowel in loud_vowels {
+    invariant are_in_order(widened, earliest)
+    invariant earliest <= if at < loud_vowels.size { loud_vowels[at].start } else { frames.size }
+
     var peak = 0.0
     for frame in frames[vowel.start..vowel.end] { peak = max(peak, frame[low_band]) }
 
