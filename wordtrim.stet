@@ -286,6 +286,8 @@ export fn trim(
     invariant words.size == done
       and every at, word in words { identical(word.chosen, found.takes[found.groups[at].best]) }
     invariant every word in words { word.is_finished(samples, old samples) }
+
+    // Only the words so far have been changed.
     invariant every at in 0..samples.size {
       samples[at] == (old samples)[at] or any word in words { word.chosen.bounds.has(at) }
     }
