@@ -79,10 +79,18 @@ fn least_correlation(period_ms: F64) -> F64 { 0.78 + 0.011 * max(9.0 - period_ms
 
 // Whether the signal's change over a period has less energy than `limit`.
 fn changes_less_than(signal: [F64], period: Size, limit: F64) -> Bool {
+  (earlier, later) = (signal[..signal.size - period], signal[period..])
   var energy = 0.0
-  for at in period..signal.size {
-    change = signal[at] - signal[at - period]
-    energy += change * change
+
+  // Short sums that don't depend on each other are several times quicker than one long one.
+  for start in 0..later.size by 16 {
+    var part = 0.0
+    for at in start..min(start + 16, later.size) {
+      change = later[at] - earlier[at]
+      part += change * change
+    }
+
+    energy += part
     if energy >= limit { return false }
   }
 

@@ -18,8 +18,10 @@ const past_consonant = 300 / frame_ms
 // Sounds are compared over this long, which fits inside a closure.
 const moment = 40 / frame_ms
 
-// One moment is clearly louder than another if it's 3 dB above it.
+// A sound is clearly louder than another if it's 3 dB above it. A rustle that would add under 1 dB
+// isn't worth looking for.
 const clearly_louder = 2.0
+const barely_louder = 1.26
 
 // A hiss or a breath is clearly louder than the voice above one of these.
 const treble_edges_hz = [1_500.0, 2_400.0, 3_500.0]
@@ -35,9 +37,12 @@ pub fn noise_under(
 ) -> Powers {
   most = bands.louder_of(around, floor(frames, voiced, shortest_overhang))
   var noise = bands.louder_of(around, floor(frames, voiced, past_consonant))
-  if noise == most or stops_for_voice(samples, rate, frames.size, voiced) { return noise }
+  if bands.total(most) < barely_louder * bands.total(noise) { return noise }
 
-  for at in rustling_moments(samples, rate, frames, room, voiced) {
+  moments = rustling_moments(samples, rate, frames, room, voiced)
+  if moments.is_empty() or stops_for_voice(samples, rate, frames.size, voiced) { return noise }
+
+  for at in moments {
     noise = bands.louder_of(noise, bands.quietest([most, sound_at(frames, at)]))
   }
 
@@ -67,12 +72,14 @@ fn rustling_moments(
   closing = bands.mean(frames[voiced.end..near.end])
   ends = bands.quietest([opening, closing])
 
-  // A weak "m" or a vowel's echo can look like a filled closure, but it has a pitch of its own.
-  is_hum = pitch.is_heard_in(samples, rate, room, Span { start: near.start, end: voiced.start })
+  // A weak "m" or a vowel's echo can look like a filled closure, but it has a pitch that the
+  // opening lacks.
   var moments = filled_closures(frames, voiced, ends).filter(at => {
-    is_hum or not pitch.is_heard_in(samples, rate, room, Span { start: at, end: at + moment })
+    not pitch.is_heard_in(samples, rate, room, Span { start: at, end: at + moment })
+      or pitch.is_heard_in(samples, rate, room, Span { start: near.start, end: voiced.start })
   })
 
+  // No consonant reaches this far out.
   for middle in [voiced.start - past_consonant, voiced.end + past_consonant] {
     at = middle - moment / 2
     if 0 <= at <= frames.size - moment and not rises_above(ends, sound_at(frames, at)) {

@@ -89,8 +89,9 @@ const surrounding_frames = 200 / frame_ms
 // Where two takes meet, it's measured for only this long, to stay clear of their consonants.
 const seam_frames = 50 / frame_ms
 
-// A loud consonant is told from a vowel over this long.
+// A loud consonant is told from a vowel over 60 ms, which is tried every 15 ms.
 const consonant_window = 60 / frame_ms
+const consonant_step = 15 / frame_ms
 
 // A take's vowels are within 15 dB of each other.
 const vowel_spread = 32.0
@@ -207,14 +208,14 @@ fn without_consonants(frames: [Powers], voiced: Span, is_pitched: fn(Span) -> Bo
   for frame in frames[voiced.start..voiced.end] { peak = max(peak, bands.total(frame)) }
 
   var start = voiced.start, end = voiced.end
-  for at in voiced.start + consonant_window / 2..=voiced.end - consonant_window {
-    if not is_consonant_at(frames, at, peak, is_pitched) { break }
-    start = at
+  for depth in consonant_window / 2..=voiced.size() - consonant_window by consonant_step {
+    if not is_consonant_at(frames, voiced.start + depth, peak, is_pitched) { break }
+    start = voiced.start + depth
   }
 
-  for at in reverse start + consonant_window..=voiced.end - consonant_window / 2 {
-    if not is_consonant_at(frames, at, peak, is_pitched) { break }
-    end = at
+  for depth in consonant_window / 2..=voiced.end - start - consonant_window by consonant_step {
+    if not is_consonant_at(frames, voiced.end - depth, peak, is_pitched) { break }
+    end = voiced.end - depth
   }
 
   Span { start, end }
