@@ -1,16 +1,18 @@
 # Notes
 
 ## Open questions
-None.
+- Should a word like *hahah* be let off, at the price of missing a low rustle over *tanta*? Low breaths at both
+  ends and between the vowels look just like a noise that outlasts a word and fills its closures. One mustn't count
+  as noise and the other must. Today both do.
 
 ## Rules that must always hold
 These hold under any corrections. The groups are the corrected ones, and a dropped take is in none of them.
 1. A take that's found never loses a breathy or popped consonant, or a syllable that's up to 10 dB below its
-   stressed one, however far from the stress it is, however loud the other words are and whichever pauses were
-   set to zeros. There are four limits. The sound needs a margin over the room's noise: 6 dB over hiss or rumble, and 12 dB over a noise in its own
-   low band. A pop is kept across a closure of up to 250 ms, and consonants for up to 600 ms from a vowel. A
-   weak, low sound can pass for a room's echo. And a take's start doesn't move to save one from a knock, so a
-   loud knock just before a word can take its opening pop or breath with it.
+   stressed one, however far from the stress it is, however loud the other words are and whichever pauses were set
+   to zeros. There are four limits. The sound needs a margin over the room's noise: 6 dB over hiss or rumble, and
+   12 dB over a noise in its own low band. A pop is kept across a closure of up to 250 ms, and consonants for up
+   to 600 ms from a vowel. A weak, low sound can pass for a room's echo. And a take's start doesn't move to save
+   one from a knock, so a loud knock just before a word can take its opening pop or breath with it.
 2. Takes never overlap.
 3. Fades touch only the outer half of the padding, never the detected speech.
 4. A clipped take is never preferred to an unclipped one of its group, even one with a knock, or by a pick.
@@ -20,7 +22,7 @@ These hold under any corrections. The groups are the corrected ones, and a dropp
 7. Evening out the levels never makes a word clip.
 8. A loud knock that dies away never makes a take seem cleaner than it would without it, apart from those
    that README.md lists.
-9. Stressing a vowel never makes a take count as knocked, if the word's vowels last 80 ms or more and the
+9. Stressing a vowel never makes a take count as knocked, if the word's vowels hold steady for 80 ms or more and the
    stressed one is up to 10 dB above the others. A sound that could be either is taken for a vowel.
 10. A session with a group of one take and a group of five or more is never trimmed unless `accept_uneven` is
     on. No other session is refused for its groups' sizes.
@@ -33,6 +35,8 @@ These hold under any corrections. The groups are the corrected ones, and a dropp
 15. A minimum length of 0 changes nothing. No minimum moves a take's start later or its end earlier, or adds
     more than that length needs.
 16. The speech that's found, and its grouping into words, don't depend on the minimum length.
+17. A word's own hissed or breathed consonants, of up to 250 ms at each end, don't count as its noise, apart from
+    those in the open question.
 
 ## Other rules
 - A take needs a vowel: 60 ms of low sound that's 12 dB above the room, and within 30 dB of the session's
@@ -41,14 +45,14 @@ These hold under any corrections. The groups are the corrected ones, and a dropp
 - A take's other vowels need only a pitch, a faint consonant's margin, and 60 ms within 20 dB of such a vowel.
   A soft syllable with no pitch counts as a consonant.
 - The room's noise is found if words last up to 3 s, and pauses 400 ms or more. With less pause than that,
-  a long word's faint consonants can pass for noise.
+  a long word's faint consonants can pass for noise. A silence that was dithered passes for a quieter room.
 - A word whose pauses were silenced gets the room's noise from the nearest pauses that weren't. If there are
   none, or the word is ever 6 dB quieter than they are, all of its sound is kept. It's then scored against the
   session's faintest sound, so a session with no closure anywhere gets low scores.
 - A sound that could be an echo doesn't start a take or hold one together. A vowel's echo is taken to be no
   more than 12 dB above the quietest 40 ms since that vowel.
-- If noise fills a pause of over 600 ms from vowel to vowel, the takes on either side get half of it each, and
-  it counts against both. Padding is shared in the same way.
+- If a noise that's too faint for a vowel fills a pause of over 600 ms from vowel to vowel, the takes on either
+  side get half of it each, and it counts against both. Padding is shared in the same way.
 - Apart from rule 10, a word may have any number of takes.
 - The word count never steers the grouping, since forcing a match would hide a skipped word.
 - The learned word pause has to give two to four takes a word on average, and the typical pause between
@@ -57,6 +61,7 @@ These hold under any corrections. The groups are the corrected ones, and a dropp
 - Among unclipped takes, or among clipped ones, a doubtful take loses unless it's picked. That's one whose
   speech comes within 250 ms of an end of the recording, or that's under 2/3 or over 3/2 of its group's median
   length. Then fewer clipped samples win, then the better signal-to-noise ratio, and then the earlier take.
+- A take's length runs from its first vowel to its last, and a breath or a noise that's loud enough counts as one.
 - The median is the shorter of two takes, or else the longer of the middle pair. It's never less than the
   shortest take that's over 250 ms from both of the recording's ends.
 - A take with a knock loses to an unclipped one that isn't doubtful, has no knock and is up to 3 dB

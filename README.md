@@ -217,6 +217,9 @@ word stays whole. If no pause is left to hear the room in, what remains at a pau
 then make each silence at least 300 ms long, or two takes may be joined, and allow for the shorter pauses if you
 set `word_pause_ms`. A scrap of a humming room between two silences can then pass for a take, too.
 
+Export without dither: a dithered silence passes for a very quiet room, so a word between two of them can keep
+up to 600 ms of the real room on each side, and its takes can run together.
+
 ## Breaths
 A sound with no pitch anywhere in it is no take. A breath within 250 ms of a word stays with that word.
 
@@ -225,6 +228,10 @@ could be either a voice or a noise is taken for a voice,** so a hoarse speaker i
 that's as loud. But noise can repeat by chance, and more often the lower and narrower it is. Of breaths that
 are an octave wide and last up to 600 ms, under 1% pass for a take around 800 Hz, and up to half around 400 Hz.
 So can a knock that rings, or a sigh with some voice in it. `take_count` shows that.
+
+A word's own strong breath counts toward its length, so if noise hides that breath in two takes, the one clean
+take can seem too long, and lose. A noise that's as loud as a faint vowel joins all the takes that it runs across,
+if it's too brief to pass for the room.
 
 ## Strong pops
 A very strong pop, about 8 dB or more above the loudest vowel, is left out of its take's score and its level.
@@ -323,11 +330,12 @@ Two rules are proved only in part:
   are only tested. So is that a dropped take has no say in the choice, and that order and repeats don't matter.
 
 ## What's only tested
-Finding the speech and its faint consonants, finding knocks, estimating noise, learning the word pause, the
-level that's reached, that the minimum length changes no grouping or signal-to-noise score, and the settings'
-defaults and ranges are only tested, as is the C caller. **The tests use synthetic speech,** at many paces and
-pitches, with stress, consonants in narrow bands, hiss, hum, rumble, echo and knocks, so listen to the first real
-session. The thresholds are at the top of src/speech.stet and src/knocks.stet.
+Finding the speech with its soft syllables and faint consonants, telling a voice from a breath, finding knocks,
+estimating noise, learning the word pause, the level that's reached, that the minimum length changes no grouping
+or signal-to-noise score, and the settings' defaults and ranges are only tested, as is the C caller. **The tests
+use synthetic speech,** at many paces and pitches, with stress, consonants in narrow bands, hiss, hum, rumble,
+echo, breaths, silenced pauses and knocks, so listen to the first real session. The thresholds are at the top of
+src/speech.stet, src/pitch.stet, src/rustle.stet and src/knocks.stet.
 
 Indexes and arithmetic that aren't proved safe are checked at run time. A failed check, or running out of
 memory, aborts the process unless the call is inside `wordtrim_TRY`.
