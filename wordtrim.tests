@@ -308,10 +308,22 @@ test "no knock makes its take seem cleaner or louder" (knock: Knock, seed: u64) 
 
   found = survey(studio.samples(), rate, Settings {})
   expect found.takes.map(reading => reading.clipped_samples) == [0, 0]
-  expect found.takes.map(reading => reading.has_knock) == [true, false]
   expect found.takes[0].signal_to_noise_db <= without.signal_to_noise_db
   expect found.takes[0].level_db.is_near(without.level_db, 1.5)
-  expect found.groups.map(group => group.best) == [1]
+
+  // The other take wins, unless the knock cost it its opening, as in the next test.
+  lacks_opening = not holds_whole(found.takes[1], said[1])
+  expect found.takes.map(reading => reading.has_knock) == [true, lacks_opening]
+  expect found.groups.size == 1 and (lacks_opening or found.groups[0].best == 1)
+}
+
+test "a knock at the end of one take is flagged in the next too, if it hid its opening" {
+  var (studio, said) = one_word("qhapaq", [-30.0, -33.0], seed: 6)
+  knock = Knock { shape: :thud, pitch: 12, extra_db: 7 }
+  knock.add_to(edit studio, stretch(said[0].start, 620, 0).start, -30.0)
+  found = survey(studio.samples(), rate, Settings {}).takes
+  expect not holds_whole(found[1], said[1])
+  expect found.map(reading => reading.has_knock) == [true, true]
 }
 
 type VowelMs = Int where 80 <= it <= 200
