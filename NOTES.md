@@ -1,10 +1,5 @@
 # Notes
 
-## Open questions
-- Should a word like *hahah* be let off, at the price of missing a low rustle over *tanta*? Low breaths at both
-  ends and between the vowels look just like a noise that outlasts a word and fills its closures. One mustn't count
-  as noise and the other must. Today both do.
-
 ## Rules that must always hold
 These hold under any corrections. The groups are the corrected ones, and a dropped take is in none of them.
 1. A take that's found never loses a breathy or popped consonant, or a syllable that's up to 10 dB below its
@@ -35,8 +30,8 @@ These hold under any corrections. The groups are the corrected ones, and a dropp
 15. A minimum length of 0 changes nothing. No minimum moves a take's start later or its end earlier, or adds
     more than that length needs.
 16. The speech that's found, and its grouping into words, don't depend on the minimum length.
-17. A word's own hissed or breathed consonants, of up to 250 ms at each end, don't count as its noise, apart from
-    those in the open question.
+17. A word's own hissed or breathed consonants, of up to 250 ms at each end, don't count as its noise. The limit is
+    a word like *hahah*, with low breaths at both ends and between its vowels. Those count as noise.
 
 ## Other rules
 - A take needs a vowel: 60 ms of low sound that's 12 dB above the room, and within 30 dB of the session's
