@@ -13,11 +13,7 @@ const levels = [[-22.0, -14.0, -20.0], [-3.0, -22.0, -16.0], [-26.0, -30.0, -29.
 fn main() {
   var studio = Studio(rate), said = List<Span>()
   for at, word in word_list.utf8_lossy().lines() {
-    _ = studio.pause(1_000)
-    for db in levels[at % levels.size] {
-      said.push(studio.say(word, db))
-      _ = studio.pause(600)
-    }
+    said += studio.read(word, levels[at % levels.size])
   }
 
   // Something rustles during the last word's loudest take.

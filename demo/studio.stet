@@ -60,6 +60,26 @@ pub fn Band.draw(edit rng: random.Rng, lowest_hz: F64, highest_hz: F64) -> Band 
   }
 }
 
+// Waits for `lead_ms`, and then says a word once at each level, with `pause_ms` after each. Returns
+// where each reading lies.
+pub fn Studio.read(
+  edit self,
+  word: Str,
+  levels_db: [F64],
+  manner: Manner = Manner {},
+  lead_ms: Size = 1_000,
+  pause_ms: Size = 600,
+) -> List<Span> {
+  _ = @pause(lead_ms)
+  var said = List<Span>()
+  for db in levels_db {
+    said.push(@say(word, db, manner))
+    _ = @pause(pause_ms)
+  }
+
+  said
+}
+
 // Says a word in Quechua's spelling, with its stressed vowel at `db`, and returns where it lies.
 pub fn Studio.say(edit self, word: Str, db: F64 = -20.0, manner: Manner = Manner {}) -> Span {
   start = @signal.size
@@ -170,9 +190,12 @@ pub fn Studio.add_echo(edit self, decay_ms: F64) {
   }
 }
 
+// Adds a faint hiss to the whole session.
+pub fn Studio.add_quiet_room(edit self) { @add_hiss(@whole(), -68.0) }
+
 // Adds an ordinary room to the whole session. Its rumble is louder than a speaker's breath.
 pub fn Studio.add_room(edit self) {
-  @add_hiss(@whole(), -68.0)
+  @add_quiet_room()
   @add_rumble(@whole(), -52.0)
 }
 

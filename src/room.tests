@@ -19,16 +19,9 @@ fn empty_room_db(fan_db: F64? = none) -> F64 {
   decibels(bands.mean(bands.measure(studio.samples(), rate))[2])
 }
 
-fn read_briskly(edit studio: Studio, takes: Size) {
-  for _ in 0..takes {
-    _ = studio.say("sisa")
-    _ = studio.pause(350)
-  }
-}
-
 test "speech isn't counted as noise" {
   var studio = Studio(rate)
-  read_briskly(edit studio, 8)
+  _ = studio.read("sisa", [-20.0; 8], lead_ms: 0, pause_ms: 350)
   studio.add_room()
   expect hiss_db(studio.samples(), each(0, 3 * rate, 7 * rate)).is_near(empty_room_db(), 1.0)
 }
@@ -50,8 +43,7 @@ test "speech isn't counted as noise anywhere, in words of up to 3 s" (seed: u64)
 
 test "a recording that fades in and out doesn't make the room seem quieter" {
   var studio = Studio(rate)
-  _ = studio.pause(700)
-  read_briskly(edit studio, 3)
+  _ = studio.read("sisa", [-20.0; 3], lead_ms: 700, pause_ms: 350)
   _ = studio.pause(1_000)
   studio.add_room()
   samples = studio.samples()
@@ -74,7 +66,7 @@ test "a brief dip in the noise doesn't make the room seem quieter" {
 
 test "the estimate follows a fan that starts" {
   var studio = Studio(rate)
-  read_briskly(edit studio, 16)
+  _ = studio.read("sisa", [-20.0; 16], lead_ms: 0, pause_ms: 350)
   studio.add_room()
   studio.add_hiss(Span { start: 8 * rate, end: studio.whole().end }, -50.0)
   samples = studio.samples()
@@ -84,7 +76,7 @@ test "the estimate follows a fan that starts" {
 
 test "a recorder's leading zeros aren't the room" {
   var studio = Studio(rate)
-  read_briskly(edit studio, 6)
+  _ = studio.read("sisa", [-20.0; 6], lead_ms: 0, pause_ms: 350)
   studio.add_room()
   expect hiss_db(List.filled(rate, i16(0)) + studio.samples(), 2 * rate)
     .is_near(empty_room_db(), 1.0)
@@ -92,7 +84,7 @@ test "a recorder's leading zeros aren't the room" {
 
 test "a noise gate's zeros are the room" {
   var studio = Studio(rate)
-  read_briskly(edit studio, 6)
+  _ = studio.read("sisa", [-20.0; 6], lead_ms: 0, pause_ms: 350)
   _ = studio.pause(1_500)
   expect hiss_db(studio.samples(), rate) < -95.0
 }
