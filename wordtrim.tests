@@ -1,7 +1,6 @@
 import random
 import ./demo/studio { Band, Manner, Studio }
-
-const rate = 16_000
+import ./test/helpers { is_saved_whole, only_word, paced, rate, session_of, stretch }
 
 // Reads a word once at each level, and returns where each take lies.
 fn read(edit studio: Studio, word: Str, levels: [F64]) -> List<Span> {
@@ -164,12 +163,6 @@ fn one_word(
   (studio, said)
 }
 
-// The `ms` that start `delay_ms` after the sample at `origin`.
-fn stretch(origin: Size, delay_ms: Int, ms: Size) -> Span {
-  start = origin + delay_ms * rate / 1_000
-  Span { start, end: start + ms * rate / 1_000 }
-}
-
 // Reads "tanta" at each level, with a knock 20 ms into the first vowel of some takes, and trims it.
 // Returns the chosen take's number, and the level that its last vowel ends up at.
 fn trim_knocked(levels: [F64], hz: F64, knocked: [Int]) -> (Size, F64) {
@@ -242,13 +235,6 @@ test "a take that's simply spoken louder is cleaner" {
   expect trim_knocked([-30.0, -20.0, -30.0], thump_hz, knocked: []).0 == 1
 }
 
-test "a take that either end of the recording cuts off isn't chosen" {
-  (studio, said) = one_word("mama", [-20.0, -26.0, -20.0])
-  samples = studio.samples()
-  found = survey(samples[said[0].start + rate / 20..said[2].end - rate / 20], rate, Settings {})
-  expect found.groups.map(group => group.best) == [1]
-}
-
 // Reads "tata" three times with the stress on its first vowel, with a thump in some takes. Only
 // those may have a knock, and the first take has to win, with that vowel at `wanted_db`.
 fn expect_stressed(vowel_ms: Size, drop_db: F64, thumped: [Int], wanted_db: F64) {
@@ -312,7 +298,7 @@ test "no knock makes its take seem cleaner or louder" (knock: Knock, seed: u64) 
   expect found.takes[0].level_db.is_near(without.level_db, 1.5)
 
   // The other take wins, unless the knock cost it its opening, as in the next test.
-  lacks_opening = not holds_whole(found.takes[1], said[1])
+  lacks_opening = not is_saved_whole(found.takes[1], said[1])
   expect found.takes.map(reading => reading.has_knock) == [true, lacks_opening]
   expect found.groups.size == 1 and (lacks_opening or found.groups[0].best == 1)
 }
@@ -322,7 +308,7 @@ test "a knock at the end of one take is flagged in the next too, if it hid its o
   knock = Knock { shape: :thud, pitch: 12, extra_db: 7 }
   knock.add_to(edit studio, stretch(said[0].start, 620, 0).start, -30.0)
   found = survey(studio.samples(), rate, Settings {}).takes
-  expect not holds_whole(found[1], said[1])
+  expect not is_saved_whole(found[1], said[1])
   expect found.map(reading => reading.has_knock) == [true, true]
 }
 
@@ -500,95 +486,6 @@ test "knocks in or near two takes seldom change which takes there are" {
   }
 
   expect changed <= most_in_1_000 and spoiled <= 10
-}
-
-test "half of a reading with a hesitation in it doesn't beat two whole ones" {
-  var studio = Studio(rate)
-  _ = studio.pause(1_000)
-  for (sounds, pause_ms) in [
-    ("warmi", 300),
-    ("kuna", 600),
-    ("warmikuna", 600),
-    ("warmikuna", 600),
-  ] {
-    _ = studio.say(sounds)
-    _ = studio.pause(pause_ms)
-  }
-
-  studio.add_room()
-  found = survey(studio.samples(), rate, Settings { word_pause_ms: 1_000 })
-  expect found.takes.size == 4
-  expect found.groups[0].best >= 2
-}
-
-test "the stub of a take that the recording cuts off doesn't beat the only whole one" {
-  (studio, said) = one_word("tanta", [-24.0, -20.0])
-  found = survey(studio.samples()[..stretch(said[1].start, 0, 150).end], rate, Settings {})
-  expect found.takes.size == 2
-  expect found.groups.map(group => group.best) == [0]
-}
-
-const entries = ["tanta", "thanta", "t'anta", "misk'i", "yaku"]
-const paced = Settings { word_pause_ms: 1_200 }
-
-// Reads each entry that many times, with 750 ms between takes and 1,800 ms between groups.
-fn session_of(take_counts: [Int], spoken: [Str] = entries) -> List<i16> {
-  var studio = Studio(rate)
-  for at, count in take_counts {
-    for number in 0..count {
-      _ = studio.pause(if number == 0 { 1_800 } else { 750 })
-      _ = studio.say(spoken[at])
-    }
-  }
-
-  _ = studio.pause(750)
-  studio.add_room()
-  studio.samples()
-}
-
-test "a session whose words have shifted is refused" {
-  before = session_of([2, 1, 3, 6])
-  var samples = copy before
-  expect trim(edit samples, rate, 4, paced) fails :uneven_groups(UnevenGroups {
-    single: 1,
-    crowded: 3,
-  })
-
-  expect samples == before
-}
-
-test "the first group of one take is named, and the first of five or more" {
-  var samples = session_of([3, 5, 1, 6, 1])
-  expect trim(edit samples, rate, 5, paced) fails :uneven_groups(UnevenGroups {
-    single: 2,
-    crowded: 1,
-  })
-}
-
-test "an uneven session that's accepted is trimmed like any other" {
-  var samples = session_of([2, 1, 3, 6])
-  words = trim(edit samples, rate, 4, Settings { ..paced, accept_uneven: true })
-  expect words.map(word => (word.take_number, word.take_count, word.gain))
-    == [(0, 2, 57_138), (0, 1, 57_600), (0, 3, 57_601), (1, 6, 56_885)]
-}
-
-test "any other problem is reported ahead of uneven groups, even if they're accepted" {
-  before = session_of([2, 1, 3, 6])
-  var samples = copy before
-  settings = Settings { ..paced, accept_uneven: each(false, true) }
-  expect trim(edit samples, 7_999, 4, settings) fails :bad_sample_rate
-  expect trim(edit samples, rate, 4, Settings { ..settings, padding_ms: -1 }) fails :bad_settings
-  expect trim(edit samples, rate, 5, settings) fails :wrong_group_count(4)
-  expect samples == before
-}
-
-test "groups of other sizes are trimmed, and accepting uneven ones makes no difference" {
-  take_counts = each([1, 3, 4], [2, 3, 6], [1, 1, 1], [5, 5, 5])
-  var samples = session_of(take_counts), accepted = copy samples
-  words = trim(edit samples, rate, 3, paced)
-  expect words.map(word => word.take_count) == take_counts
-  expect trim(edit accepted, rate, 3, Settings { ..paced, accept_uneven: true }) == words
-  expect accepted == samples
 }
 
 // Trims one brisk word with a pop between its vowels, the first of which is at -30 dB. Returns the
@@ -950,11 +847,6 @@ fn lone_take(before_ms: Size, after_ms: Size) -> List<i16> {
   studio.samples()
 }
 
-fn only_word(before: [i16], settings: Settings, sample_rate: Int = rate) -> Word {
-  var samples = copy before
-  trim(edit samples, sample_rate, 1, settings)[0]
-}
-
 // How much longer a take's padding is at its end than at its start.
 fn padding_difference(reading: Take) -> Int {
   (reading.bounds.end - reading.speech.end) - (reading.speech.start - reading.bounds.start)
@@ -1114,21 +1006,6 @@ fn read_word(
   said
 }
 
-test "a take isn't chosen if the recorder was started just after its pop" {
-  var studio = each_studio(pause_ms: 0)
-  _ = read_word(edit studio, "t'anta", [-18.0, -20.0, -20.0])
-  studio.add_room()
-  expect only_word(studio.samples()[rate * 40 / 1_000..], Settings {}).take_number is 1 | 2
-}
-
-test "a take isn't chosen if the recorder was stopped just before its pop" {
-  var studio = each_studio()
-  said = read_word(edit studio, "huk", [-20.0, -20.0, -18.0], last_pause_ms: 0)
-  studio.add_room()
-  end = said[2].end - rate * 30 / 1_000
-  expect only_word(studio.samples()[..end], Settings {}).take_number is 0 | 1
-}
-
 test "a take that comes 200 ms after the recorder was started only beats clipped ones" {
   (pause_ms, others_db, is_chosen) =
     each((200, -20.0, false), (300, -20.0, true), (200, -2.0, true))
@@ -1140,24 +1017,6 @@ test "a take that comes 200 ms after the recorder was started only beats clipped
   expect survey(samples, rate, Settings {}, correct(samples, [(:pick, 1)])).groups[0].best == 0
 }
 
-// All of a reading is saved with this take, and none of it is faded.
-fn holds_whole(reading: Take, said: Span) -> Bool {
-  Take { bounds, speech, .. } = reading
-  bounds.start + speech.start <= 2 * said.start and 2 * said.end <= speech.end + bounds.end
-}
-
-test "a whole take is saved, wherever the recording cuts into the others" (seed: u64) {
-  var rng = random.new(seed), studio = Studio(rate, seed)
-  word = ["t'anta", "huk", "q'ah", "misk'i", "qhapaq", "p'unchaw"][rng.below(6)]
-  said = read_word(edit studio, word, [-12.0, -16.0, -12.0], Manner.draw(edit rng))
-  studio.add_room()
-
-  start = said[0].start + rng.between(1, said[0].size())
-  end = said[2].end - rng.between(1, said[2].size())
-  saved = only_word(studio.samples()[start..end], Settings {}).chosen
-  expect holds_whole(saved, Span { start: said[1].start - start, end: said[1].end - start })
-}
-
 test "a breath after a word is no take, even if every reading is clipped" {
   (word_db, breath_db) = each((-2.0, -22.0), (-20.0, -40.0))
   var studio = each_studio()
@@ -1167,7 +1026,7 @@ test "a breath after a word is no take, even if every reading is clipped" {
   studio.add_room()
 
   word = only_word(studio.samples(), Settings {})
-  expect word.take_count == 3 and holds_whole(word.chosen, said[word.take_number])
+  expect word.take_count == 3 and is_saved_whole(word.chosen, said[word.take_number])
   found = survey(studio.samples(), rate, Settings {})
   expect found.takes.map(reading => reading.clipped_samples).min() == word.chosen.clipped_samples
 }
@@ -1178,14 +1037,14 @@ test "a hoarse speaker, with a breath over each take, loses no reading" {
   for reading in said { studio.add_breath(reading, -28.0) }
   studio.add_room()
   word = only_word(studio.samples(), Settings {})
-  expect word.take_count == 3 and holds_whole(word.chosen, said[word.take_number])
+  expect word.take_count == 3 and is_saved_whole(word.chosen, said[word.take_number])
 }
 
 // Expects a group for every three readings, and each word to be saved whole.
 fn expect_whole_words(studio: Studio, said: [Span]) {
   var samples = studio.samples()
   for at, word in trim(edit samples, rate, said.size / 3, Settings {}) {
-    expect word.take_count == 3 and holds_whole(word.chosen, said[3 * at + word.take_number])
+    expect word.take_count == 3 and is_saved_whole(word.chosen, said[3 * at + word.take_number])
   }
 }
 
@@ -1281,7 +1140,7 @@ test "the groups are the same and every take is whole, whichever pauses were sil
 
   found = survey(studio.samples(), rate, Settings {})
   expect found.groups.map(group => group.take_count) == List.filled(said.size / 3, 3)
-  for at, reading in found.takes { expect holds_whole(reading, said[at]) }
+  for at, reading in found.takes { expect is_saved_whole(reading, said[at]) }
 }
 
 test "a fan in the only pauses that weren't silenced doesn't hide a later word's breath" {

@@ -49,7 +49,7 @@ test "a take that the recording cuts off loses to a noisier one" {
   expect best_of([scored(60.0, start: 0), scored(30.0), scored(60.0, start: 9_700)]) == 1
 }
 
-test "so does one that's 250 ms from an end, but not one that's a sample further" {
+test "a take that's 250 ms from an end loses to a noisier one, but not if it's a sample further" {
   expect best_of([scored(60.0, start: each(2_000, 7_700)), scored(30.0)]) == 1
   expect best_of([scored(60.0, start: each(2_001, 7_699)), scored(30.0)]) == 0
 }

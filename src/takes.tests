@@ -111,13 +111,6 @@ test "one clipped sample counts, of either sign, even in the padding" {
   expect takes_in(samples).map(found => found.clipped_samples) == [count, 0]
 }
 
-test "a take that the recording cuts off ends at the last sample" {
-  var studio = Studio(rate)
-  said = read(edit studio, [("mama", -20.0)])
-  size = said[0].end - 777
-  expect takes_in(studio.samples()[..size]).map(found => found.bounds.end) == [size]
-}
-
 fn only_take(studio: Studio, sample_rate: SampleRate = rate) -> Take {
   [found] = find(studio.samples(), sample_rate, 1_600, 0, 32_700) else panic("one take")
   found

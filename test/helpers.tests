@@ -1,0 +1,58 @@
+// What the tests of whole sessions share. Each subject has a file of its own in this folder.
+//
+// A test builds its session in a `Studio`. It reads the words, adds a room and any mishap, and
+// hands the samples to the library:
+//
+//   var studio = Studio(rate)
+//   said = studio.read("tanta", [-20.0, -24.0, -22.0])
+//   studio.add_room()
+//   studio.add_knock(stretch(said[0].start, 30, 120), thump_hz)
+//   found = takes_in(studio.samples())
+//
+// Takes count from 0, as they do in the library.
+
+import wordtrim { Settings, Span, Take, Word, survey, trim }
+import ../demo/studio { Studio }
+
+pub const rate = 16_000
+
+// Runs the test once with each of five seeds.
+pub fn each_seed() -> u64 { u64(each(1..=5)) }
+
+// The `ms` that start `delay_ms` after the sample at `origin`.
+pub fn stretch(origin: Size, delay_ms: Int, ms: Size) -> Span {
+  start = origin + delay_ms * rate / 1_000
+  Span { start, end: start + ms * rate / 1_000 }
+}
+
+// Divides a `session_of` into its groups, whatever their sizes.
+pub const paced = Settings { word_pause_ms: 1_200 }
+const entries = ["tanta", "thanta", "t'anta", "misk'i", "yaku"]
+
+// Reads each entry that many times, with 750 ms between takes and 1,800 ms between groups.
+pub fn session_of(take_counts: [Int], spoken: [Str] = entries) -> List<i16> {
+  var studio = Studio(rate)
+  _ = studio.pause(750)
+  for at, count in take_counts {
+    _ = studio.read(spoken[at], List.filled(count, -20.0), lead_ms: 1_050, pause_ms: 750)
+  }
+
+  studio.add_room()
+  studio.samples()
+}
+
+pub fn takes_in(samples: [i16], sample_rate: Int = rate) -> List<Take> {
+  survey(samples, sample_rate, Settings {}).takes
+}
+
+// Trims a copy of a session that has one word.
+pub fn only_word(before: [i16], settings: Settings, sample_rate: Int = rate) -> Word {
+  var samples = copy before
+  trim(edit samples, sample_rate, 1, settings)[0]
+}
+
+// All of a reading is saved with this take, and none of it is faded.
+pub fn is_saved_whole(reading: Take, said: Span) -> Bool {
+  Take { bounds, speech, .. } = reading
+  bounds.start + speech.start <= 2 * said.start and 2 * said.end <= speech.end + bounds.end
+}
