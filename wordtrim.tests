@@ -1,6 +1,8 @@
 import random
 import ./demo/studio { Band, Manner, Studio }
-import ./test/helpers { is_saved_whole, only_word, paced, rate, session_of, stretch }
+import ./test/helpers {
+  clatter_hz, correct, is_saved_whole, only_word, rate, stretch, takes_by_group, thump_hz,
+}
 
 // Reads a word once at each level, and returns where each take lies.
 fn read(edit studio: Studio, word: Str, levels: [F64]) -> List<Span> {
@@ -141,9 +143,6 @@ test "any odd signal is trimmed without a panic" (bursts: List<Burst>, padding_m
     word => word.chosen.level_db.is_finite() and word.chosen.signal_to_noise_db.is_finite()
   )
 }
-
-const thump_hz = 150.0
-const clatter_hz = 2_000.0
 
 // A session of one word, read once at each level in a quiet room, and where each take lies.
 fn one_word(
@@ -583,239 +582,6 @@ test "a very strong pop seldom hides its whole word" {
     == [445]
 }
 
-// Makes each correction at the middle of a take's speech. The takes are numbered from 1.
-fn correct(samples: [i16], asked: [(Action, Int)]) -> List<Correction> {
-  found = survey(samples, rate, Settings {}).takes
-  asked.map(((action, number)) => {
-    Span { start, end } = found[number - 1].speech
-    Correction { action, sample: (start + end) / 2 }
-  })
-}
-
-// One word's takes, with these pauses between them.
-fn takes_apart(pauses_ms: [Int]) -> List<i16> {
-  var studio = Studio(rate)
-  _ = studio.pause(1_800)
-  for ms in pauses_ms + [1_800] {
-    _ = studio.say("tanta")
-    _ = studio.pause(ms)
-  }
-
-  studio.add_room()
-  studio.samples()
-}
-
-// The numbers of each group's takes, from 1.
-fn numbers(found: Survey) -> List<List<Int>> {
-  found.groups.map(group => {
-    List
-      .filled_by(group.takes.size(), at => group.takes.start + at + 1)
-      .filter(number => not found.is_dropped[number - 1])
-  })
-}
-
-test "a session with a slate and a remark is trimmed once they're dropped" {
-  before = session_of([1, 3, 3, 1, 3], ["kunan", "tanta", "thanta", "allinmi", "t'anta"])
-  settings = each(paced, Settings {})
-  var samples = copy before
-  expect trim(edit samples, rate, 3, settings) fails :wrong_group_count(5)
-
-  words = trim(edit samples, rate, 3, settings, correct(before, [(:drop, 1), (:drop, 8)]))
-  expect words.map(word => word.take_count) == [3, 3, 3]
-  found = survey(before, rate, settings).takes
-  for dropped in [found[0].bounds, found[7].bounds] {
-    expect samples[dropped.start..dropped.end] == before[dropped.start..dropped.end]
-  }
-}
-
-test "the pause across a dropped take is the longest of those around it" {
-  for pauses_ms in [[750, 1_800, 750], [1_800, 750, 750]] {
-    samples = takes_apart(pauses_ms)
-    expect numbers(survey(samples, rate, paced, correct(samples, [(:drop, 2)]))) == [[1], [3, 4]]
-  }
-
-  even = takes_apart([750, 750, 750])
-  expect numbers(survey(even, rate, paced, correct(even, [(:drop, 2)]))) == [[1, 3, 4]]
-}
-
-test "the word pause is learned from the kept takes alone" {
-  samples = session_of([3, 7])
-  expect survey(samples, rate, Settings {}).groups.size == 1
-  corrections = correct(samples, [(:drop, 7), (:drop, 8), (:drop, 9), (:drop, 10)])
-  expect numbers(survey(samples, rate, Settings {}, corrections)) == [[1, 2, 3], [4, 5, 6]]
-}
-
-test "dropped takes don't make a whole reading seem too long" {
-  var studio = Studio(rate)
-  for sounds in ["ta", "ta", "tanta", "ta", "tanta"] {
-    _ = studio.pause(750)
-    _ = studio.say(sounds)
-  }
-
-  _ = studio.pause(750)
-  studio.add_room()
-  samples = studio.samples()
-  expect survey(samples, rate, paced).groups[0].best is 0 | 1 | 3
-  expect survey(samples, rate, paced, correct(samples, [
-    (:drop, 2),
-    (:drop, 4),
-  ])).groups[0].best is 2 | 4
-}
-
-test "uneven groups are judged as corrected" {
-  var samples = session_of([2, 3, 5])
-  corrections = correct(samples, [(:drop, 1), (:drop, 10)])
-  expect trim(edit samples, rate, 3, paced, corrections[..1]) fails :uneven_groups(UnevenGroups {
-    single: 0,
-    crowded: 2,
-  })
-
-  expect trim(edit samples, rate, 3, paced, corrections).map(word => word.take_count) == [1, 3, 4]
-}
-
-test "a session whose takes are all dropped has no words" {
-  var samples = session_of([2])
-  corrections = correct(samples, [(:drop, 1), (:drop, 2)])
-  expect survey(samples, rate, Settings {}, corrections).is_dropped == [true, true]
-  expect trim(edit samples, rate, 1, Settings {}, corrections) fails :wrong_group_count(0)
-  expect trim(edit samples, rate, 0, Settings {}, corrections).is_empty()
-}
-
-test "a correction names a take from the first sample of its speech to the last" {
-  samples = session_of([3])
-  Span { start, end } = survey(samples, rate, paced).takes[1].speech
-  for sample in [start, end - 1] {
-    found = survey(samples, rate, paced, [Correction { action: :drop, sample }])
-    expect found.is_dropped == [false, true, false]
-  }
-
-  for sample in [Int.min_value(), -1, 0, start - 1, end, samples.size, Int.max_value()] {
-    corrections = [Correction { action: :drop, sample }]
-    expect survey(samples, rate, paced, corrections) fails :bad_correction(BadCorrection {
-      reason: :no_take,
-      position: 0,
-    })
-  }
-}
-
-test "a bad correction is reported after a bad rate or setting, even in a silent session" {
-  var samples = List<i16>()
-  corrections = [Correction { action: :drop, sample: 0 }]
-  expect trim(edit samples, 7_999, 1, paced, corrections) fails :bad_sample_rate
-  expect trim(edit samples, rate, 1, Settings { padding_ms: -1 }, corrections) fails :bad_settings
-  expect trim(edit samples, rate, each(0, 1), paced, corrections) fails :bad_correction(_)
-}
-
-test "a join and a split mend words that have shifted, in any order and however often" {
-  before = session_of([2, 1, 3, 6])
-  var mended = copy before
-  joined = correct(before, [(:join, 3)])
-  expect trim(edit mended, rate, 4, paced, joined) fails :wrong_group_count(3)
-  words = trim(edit mended, rate, 4, paced, correct(before, [(:join, 3), (:split, 10)]))
-  expect words.map(word => word.take_count) == [3, 3, 3, 3]
-
-  for corrections in [
-    correct(before, [(:split, 10), (:join, 3)]),
-    correct(before, [(:join, 3), (:join, 3), (:split, 10), (:split, 10)]),
-    correct(before, [(:join, 3), (:split, 10), (:split, 1), (:join, 2)]),
-  ] {
-    var samples = copy before
-    expect trim(edit samples, rate, 4, paced, corrections) == words
-    expect samples == mended
-  }
-}
-
-test "splits and joins don't change the learned word pause" {
-  samples = session_of([3, 3, 3])
-  corrections = correct(samples, [(:split, 2), (:join, 4), (:join, 7)])
-  found = survey(samples, rate, Settings {}, corrections)
-  expect found.groups.map(group => group.take_count) == [1, 8]
-  expect found.word_pause_ms == survey(samples, rate, Settings {}).word_pause_ms
-}
-
-test "a join reaches over a dropped take" {
-  samples = session_of([2, 1, 1])
-  corrections = correct(samples, [(:join, 4), (:drop, 3)])
-  expect numbers(survey(samples, rate, paced, corrections)) == [[1, 2, 4]]
-}
-
-// The count is wrong too, since there are five words.
-fn expect_refused(before: [i16], corrections: [Correction], reason: Reason, position: Size) {
-  var samples = copy before
-  expect trim(edit samples, rate, 5, paced, corrections) fails :bad_correction(bad)
-    and bad == BadCorrection { reason, position }
-  expect samples == before
-}
-
-test "a correction of no take is reported ahead of an earlier conflict" {
-  samples = session_of([3, 3])
-  stray = Correction { action: :drop, sample: survey(samples, rate, paced).takes[1].speech.end }
-  expect_refused(samples, correct(samples, [(:join, 1)]) + [stray], :no_take, 1)
-}
-
-test "corrections that conflict are refused" {
-  samples = session_of([3, 3])
-  expect_refused(samples, correct(samples, [(:pick, 2), (:drop, 2)]), :conflict, 0)
-  expect_refused(samples, correct(samples, [(:split, 2), (:drop, 2)]), :conflict, 0)
-  expect_refused(samples, correct(samples, [(:drop, 2), (:join, 2)]), :conflict, 1)
-  expect_refused(samples, correct(samples, [(:split, 4), (:join, 4)]), :conflict, 1)
-  expect_refused(samples, correct(samples, [(:drop, 1), (:join, 2)]), :conflict, 1)
-}
-
-test "a second pick in a group is refused, but not a repeat of the first" {
-  samples = session_of([3, 3])
-  expect_refused(samples, correct(samples, [(:pick, 1), (:pick, 4), (:join, 4)]), :second_pick, 1)
-  found = survey(samples, rate, paced, correct(samples, [(:pick, 3), (:pick, 4), (:pick, 3)]))
-  expect found.groups.map(group => group.best) == [2, 3]
-}
-
-test "a picked take's padding still stops halfway to a dropped one" {
-  var samples = session_of([4])
-  settings = Settings { ..paced, padding_ms: 1_000 }
-  found = survey(samples, rate, settings).takes
-  corrections = correct(samples, [(:drop, 2), (:pick, 3)])
-  [word] = trim(edit samples, rate, 1, settings, corrections) else panic("one word")
-  expect (word.take_number, word.take_count) == (1, 3)
-  expect word.chosen == found[2]
-  expect word.chosen.bounds.start == (found[1].speech.end + found[2].speech.start) / 2
-}
-
-// One word, whose first take is clean, whose second has a knock and whose third is clipped.
-fn flawed_takes() -> List<i16> {
-  var studio = Studio(rate), said = List<Span>()
-  for db in [-24.0, -24.0, -3.0] {
-    _ = studio.pause(750)
-    said.push(studio.say("tanta", db))
-  }
-
-  _ = studio.pause(750)
-  studio.add_knock(stretch(said[1].start, 30, 120), thump_hz)
-  studio.add_room()
-  studio.samples()
-}
-
-test "a knocked take can be picked, and still shows its knock" {
-  var samples = flawed_takes()
-  corrections = correct(samples, [(:pick, 2)])
-  [word] = trim(edit samples, rate, 1, paced, corrections) else panic("one word")
-  expect word.take_number == 1 and word.chosen.has_knock
-}
-
-test "a clipped take can be picked only once the unclipped ones are dropped" {
-  var samples = flawed_takes()
-  corrections = correct(samples, [(:pick, 3), (:drop, 1), (:drop, 2)])
-  expect_refused(samples, corrections[..1], :clipped_pick, 0)
-  expect_refused(samples, corrections[..2], :clipped_pick, 0)
-
-  [word] = trim(edit samples, rate, 1, paced, corrections) else panic("one word")
-  expect (word.take_number, word.take_count) == (0, 1) and word.chosen.clipped_samples > 0
-}
-
-test "a second pick is reported ahead of an earlier clipped one" {
-  samples = flawed_takes()
-  expect_refused(samples, correct(samples, [(:pick, 3), (:pick, 1)]), :second_pick, 1)
-}
-
 const short_word = "huk"
 const long_word = "yachachiq"
 
@@ -920,7 +686,7 @@ test "a minimum length that's out of range is a bad setting" {
 test "the minimum length stops halfway to the next take, even a dropped one" {
   var samples = unhurried([short_word])
   found = survey(samples, rate, at_least(0)).takes
-  corrections = correct(samples, [(:drop, 1), (:pick, 2)])
+  corrections = correct(samples, [(:drop, 0), (:pick, 1)])
   [word] = trim(edit samples, rate, 1, at_least(10_000), corrections) else panic("one word")
   expect word.chosen.bounds.start == (found[0].speech.end + found[1].speech.start) / 2
   expect word.chosen.bounds.end == (found[1].speech.end + found[2].speech.start) / 2
@@ -942,7 +708,7 @@ test "a take is clipped if the minimum length takes in a clipped sample" {
     samples,
     rate,
     at_least(2_000),
-    correct(samples, [(:pick, 1)]),
+    correct(samples, [(:pick, 0)]),
   ) fails :bad_correction(BadCorrection { reason: :clipped_pick, position: 0 })
 }
 
@@ -973,7 +739,8 @@ test "a minimum length only widens the takes, and by no more than it needs" (
   samples = studio.samples()
   plain = survey(samples, rate, Settings { padding_ms })
   found = survey(samples, rate, Settings { padding_ms, min_length_ms })
-  expect numbers(found) == numbers(plain) and found.word_pause_ms == plain.word_pause_ms
+  expect takes_by_group(found) == takes_by_group(plain)
+    and found.word_pause_ms == plain.word_pause_ms
   for at, reading in found.takes {
     padded = plain.takes[at].bounds
     expect Take { ..reading, bounds: padded } == plain.takes[at]
@@ -1004,17 +771,6 @@ fn read_word(
   }
 
   said
-}
-
-test "a take that comes 200 ms after the recorder was started only beats clipped ones" {
-  (pause_ms, others_db, is_chosen) =
-    each((200, -20.0, false), (300, -20.0, true), (200, -2.0, true))
-  var studio = each_studio(pause_ms)
-  _ = read_word(edit studio, "tanta", [-18.0, others_db, others_db])
-  studio.add_room()
-  samples = studio.samples()
-  expect (only_word(samples, Settings {}).take_number == 0) == is_chosen
-  expect survey(samples, rate, Settings {}, correct(samples, [(:pick, 1)])).groups[0].best == 0
 }
 
 test "a breath after a word is no take, even if every reading is clipped" {

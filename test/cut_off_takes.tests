@@ -4,7 +4,7 @@
 import random
 import wordtrim { Settings, Span, survey }
 import ../demo/studio { Manner, Studio }
-import ./helpers { each_seed, is_saved_whole, only_word, rate, stretch, takes_in }
+import ./helpers { correct, each_seed, is_saved_whole, only_word, rate, stretch, takes_in }
 
 test "a take that the recording cuts off ends at the last sample" {
   var studio = Studio(rate)
@@ -46,6 +46,16 @@ test "a take isn't chosen if the recorder was stopped just before its pop" {
   studio.add_room()
   end = last.end - rate * 30 / 1_000
   expect only_word(studio.samples()[..end], Settings {}).take_number is 0 | 1
+}
+
+test "a take that comes 200 ms after the recorder was started only beats clipped ones" {
+  (lead_ms, others_db, is_chosen) = each((200, -20.0, false), (300, -20.0, true), (200, -2.0, true))
+  var studio = Studio(rate, each_seed())
+  _ = studio.read("tanta", [-18.0, others_db, others_db], lead_ms: lead_ms, pause_ms: 750)
+  studio.add_room()
+  samples = studio.samples()
+  expect (only_word(samples, Settings {}).take_number == 0) == is_chosen
+  expect survey(samples, rate, Settings {}, correct(samples, [(:pick, 0)])).groups[0].best == 0
 }
 
 test "a whole take is saved, wherever the recording cuts into the others" (seed: u64) {

@@ -11,10 +11,14 @@
 //
 // Takes count from 0, as they do in the library.
 
-import wordtrim { Settings, Span, Take, Word, survey, trim }
+import wordtrim { Action, Correction, Settings, Span, Survey, Take, Word, survey, trim }
 import ../demo/studio { Studio }
 
 pub const rate = 16_000
+
+// The pitches of a low knock and a high one.
+pub const thump_hz = 150.0
+pub const clatter_hz = 2_000.0
 
 // Runs the test once with each of five seeds.
 pub fn each_seed() -> u64 { u64(each(1..=5)) }
@@ -55,4 +59,22 @@ pub fn only_word(before: [i16], settings: Settings, sample_rate: Int = rate) -> 
 pub fn is_saved_whole(reading: Take, said: Span) -> Bool {
   Take { bounds, speech, .. } = reading
   bounds.start + speech.start <= 2 * said.start and 2 * said.end <= speech.end + bounds.end
+}
+
+// Makes each correction at the middle of a take's speech.
+pub fn correct(samples: [i16], asked: [(Action, Int)]) -> List<Correction> {
+  found = takes_in(samples)
+  asked.map(((action, at)) => {
+    Span { start, end } = found[at].speech
+    Correction { action, sample: (start + end) / 2 }
+  })
+}
+
+// The positions of each group's kept takes.
+pub fn takes_by_group(found: Survey) -> List<List<Int>> {
+  found.groups.map(group => {
+    List
+      .filled_by(group.takes.size(), at => group.takes.start + at)
+      .filter(at => not found.is_dropped[at])
+  })
 }
