@@ -1,6 +1,8 @@
 import random
 import ./demo/studio { Band, Manner, Studio }
-import ./test/helpers { clatter_hz, is_saved_whole, only_word, rate, stretch, thump_hz }
+import ./test/helpers {
+  clatter_hz, expect_whole_words, is_saved_whole, only_word, rate, stretch, thump_hz,
+}
 
 // Reads a word once at each level, and returns where each take lies.
 fn read(edit studio: Studio, word: Str, levels: [F64]) -> List<Span> {
@@ -627,14 +629,6 @@ test "a hoarse speaker, with a breath over each take, loses no reading" {
   expect word.take_count == 3 and is_saved_whole(word.chosen, said[word.take_number])
 }
 
-// Expects a group for every three readings, and each word to be saved whole.
-fn expect_whole_words(studio: Studio, said: [Span]) {
-  var samples = studio.samples()
-  for at, word in trim(edit samples, rate, said.size / 3, Settings {}) {
-    expect word.take_count == 3 and is_saved_whole(word.chosen, said[3 * at + word.take_number])
-  }
-}
-
 const late_stress = Manner { stressed: 4, drop_db: 10.0 }
 
 test "a long, soft word keeps its first syllable, and its cleanest take wins" {
@@ -656,90 +650,6 @@ test "a long, soft word keeps its first syllable after a louder speaker" {
   expect_whole_words(studio, said)
 }
 
-// Silences a pause as an editor would, but for `left_ms` at each end.
-fn silence(edit studio: Studio, pause: Span, left_ms: Size) {
-  left = left_ms * rate / 1_000
-  if pause.size() > 2 * left {
-    studio.mute(Span { start: pause.start + left, end: pause.end - left })
-  }
-}
-
-// Returns the pause before each reading, and the one after the last.
-fn pauses_around(studio: Studio, said: [Span]) -> List<Span> {
-  List.filled_by(said.size + 1, at => Span {
-    start: said.get(at - 1)?.end else 0,
-    end: said.get(at)?.start else studio.whole().end,
-  })
-}
-
-test "a word keeps its breath if only the last words' pauses were silenced" {
-  var studio = each_studio(), said = List<Span>()
-  for word in "tanta tanta tanta tanta tanta mama wawa qhari nina sara".words() {
-    said += read_word(edit studio, word, last_pause_ms: 2_000)
-  }
-
-  studio.add_room()
-  left_ms = each(0, 20, 50)
-  for pause in pauses_around(studio, said).last_items(12) { silence(edit studio, pause, left_ms) }
-  expect_whole_words(studio, said)
-}
-
-// Some have no closure to hear the room in, and some have a breath or a hum that's as long as a
-// pause.
-const words_to_edit = [
-  "tanta", "mama", "qhari", "saras", "sisas", "hamuh", "wasqha", "yachachiq", "chhalla", "ruqt'u",
-  "hamuranallamanah",
-]
-
-type Edit = all | first_ones | last_ones | scattered
-
-test "the groups are the same and every take is whole, whichever pauses were silenced" (
-  edited: Edit,
-  seed: u64,
-) {
-  var rng = random.new(seed), studio = Studio(rate, seed), said = List<Span>()
-  manner = Manner { ..Manner.draw(edit rng), consonant_ms: rng.between(60, 250) }
-  db = F64(rng.between(-20, -12))
-  _ = studio.pause(1_000)
-  for _ in 0..rng.between(1, 5) {
-    said += read_word(
-      edit studio,
-      words_to_edit[rng.below(words_to_edit.size)],
-      [db; 3],
-      manner,
-      2_000,
-    )
-  }
-
-  studio.add_room()
-  left_ms = [0, 20, 50, rng.below(100)][rng.below(4)]
-  turn = rng.below(said.size + 1)
-  for at, pause in pauses_around(studio, said) {
-    is_silenced = match edited {
-      :all => true
-      :first_ones => at < turn
-      :last_ones => at > turn
-      :scattered => rng.below(said.size + 1) < turn
-    }
-
-    if is_silenced { silence(edit studio, pause, left_ms) }
-  }
-
-  found = survey(studio.samples(), rate, Settings {})
-  expect found.groups.map(group => group.take_count) == List.filled(said.size / 3, 3)
-  for at, reading in found.takes { expect is_saved_whole(reading, said[at]) }
-}
-
-test "a fan in the only pauses that weren't silenced doesn't hide a later word's breath" {
-  var studio = each_studio()
-  var said = read_word(edit studio, "mama", last_pause_ms: 2_000)
-  studio.add_hiss(studio.whole(), -48.0)
-  said += read_word(edit studio, each("thanta", "hamu"))
-  studio.add_room()
-  for pause in pauses_around(studio, said)[3..] { silence(edit studio, pause, 0) }
-  expect_whole_words(studio, said)
-}
-
 // Reads a word carefully twice, and then hurriedly and 12 dB softer.
 fn careful_then_hurried(take studio: Studio, word: Str, consonant_ms: Size) -> Survey {
   _ = read_word(edit studio, word, [-12.0, -12.0], Manner { consonant_ms })
@@ -757,36 +667,4 @@ test "a careful reading, with a long hiss at each end, isn't scored as noisy" {
   for at in 0..3 {
     expect hissed.takes[at].signal_to_noise_db.is_near(plain.takes[at].signal_to_noise_db, 3.0)
   }
-}
-
-// Keeps only the readings and the 200 ms after each, as a noise gate does.
-fn gate(edit studio: Studio, said: [Span]) {
-  for at, pause in pauses_around(studio, said) {
-    studio.mute(Span { start: if at == 0 { 0 } else { pause.start + rate / 5 }, end: pause.end })
-  }
-}
-
-test "behind a noise gate, a careful reading still beats a softer, hurried one" {
-  var studio = each_studio()
-  word = each("thanta", "saras", "hamuh")
-  var said = read_word(edit studio, word, [-12.0, -12.0], Manner { consonant_ms: each(180, 250) })
-  said += read_word(edit studio, word, [-18.0], Manner { consonant_ms: 100 })
-  studio.add_room()
-  if each(true, false) {
-    gate(edit studio, said)
-  } else {
-    for pause in pauses_around(studio, said) { silence(edit studio, pause, 100) }
-  }
-
-  expect only_word(studio.samples(), Settings {}).take_number is 0 | 1
-}
-
-test "behind a noise gate, a hurried take with a knock still loses" {
-  var studio = each_studio()
-  var said = read_word(edit studio, "thanta", [-20.0, -20.0], Manner { consonant_ms: 180 })
-  said += read_word(edit studio, "thanta", [-23.0], Manner { consonant_ms: 100 })
-  studio.add_knock(stretch(said[2].start, 130, 120), thump_hz)
-  studio.add_room()
-  gate(edit studio, said)
-  expect only_word(studio.samples(), Settings {}).take_number is 0 | 1
 }

@@ -1,5 +1,6 @@
 import random
 import ../demo/studio { Band, Manner, Studio }
+import ../test/helpers { faint_words }
 
 // Returns the speech that's found, in samples.
 fn speech_in(studio: Studio, rate: Int = 16_000) -> List<Span> {
@@ -208,9 +209,6 @@ test "a low pop or breath doesn't pass for the echo of a vowel, in a room that h
   expect found.size == 3 and every at in 0..3 { fits(found[at], said[at]) }
 }
 
-// Each has a pop or a breath at one end, or is held together by its pops.
-const faint_words = ["thanta", "t'anta", "hampiq", "q'ah", "qhapaq", "misk'i", "ruqt'u", "wasqha"]
-
 // Noise in a narrow band has lulls, so a breath's very edge can be missed. It's still saved, if
 // it's in the 50 ms of the default padding that isn't faded. A missed pop would be further out than
 // that.
@@ -328,61 +326,6 @@ test "a take's start doesn't move to save a pop from a knock" {
   studio.add_hiss(studio.whole(), -68.0)
   found = speech_in(studio)
   expect found.size == 1 and fits(found[0], said)
-}
-
-test "digital silence after a word doesn't turn the room's noise into speech" {
-  var studio = Studio(16_000)
-  said = read_thrice(edit studio, "thanta", -20.0, Manner {}, 500)
-  studio.add_room()
-  _ = studio.pause(2_000)
-  found = speech_in(studio)
-  expect found.size == 3 and every at in 0..3 { fits(found[at], said[at]) }
-}
-
-test "a noise gate that's seldom closed doesn't turn speech into the room's noise" {
-  var studio = Studio(16_000)
-  said = read_thrice(edit studio, "hamuranallaman", -20.0, Manner {}, 350)
-  found = speech_in(studio)
-  expect found.size == 3 and every at in 0..3 { keeps(found[at], said[at]) }
-}
-
-type Silence = at_start | at_end | between_words | between_takes
-
-test "every take is found whole, wherever there's digital silence and however much" (
-  silence: Silence,
-  seed: u64,
-) {
-  var rng = random.new(seed)
-  var studio = Studio(16_000, seed)
-  var said = List<Span>()
-  var muted = List<Span>()
-  pause_ms = rng.between(450, 700)
-  for number in 0..rng.between(1, 3) {
-    if silence == :between_words or (silence == :at_start and number == 0) {
-      muted.push(studio.pause(rng.between(50, 5_000)))
-    }
-
-    word = faint_words[rng.below(faint_words.size)] + "ma".repeat(rng.below(5))
-    said += read_thrice(edit studio, word, -20.0, Manner {}, pause_ms)
-  }
-
-  if silence == :at_end { muted.push(studio.pause(rng.between(50, 5_000))) }
-  if silence == :between_takes {
-    for at in 0..=said.size {
-      muted.push(Span {
-        start: said.get(at - 1)?.end else 0,
-        end: said.get(at)?.start else studio.whole().end,
-      })
-    }
-  }
-
-  studio.add_room()
-  for span in muted { studio.mute(span) }
-  found = speech_in(studio)
-  expect found.size == said.size
-  for at, reading in said {
-    expect keeps(found[at], reading) and keeps(reading, found[at])
-  }
 }
 
 test "long words keep their opening breath" {

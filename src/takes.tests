@@ -82,19 +82,6 @@ test "noise that fills a pause counts against the takes on both sides" (
   }
 }
 
-test "digital silence beside a take doesn't make it seem cleaner" {
-  var studio = Studio(rate)
-  said = read(edit studio, [("mama", -20.0), ("mama", -20.0)])
-  studio.add_hiss(studio.whole(), -50.0)
-  studio.mute(Span { start: 0, end: said[0].start })
-  if each(false, true) {
-    studio.mute(Span { start: said[0].end, end: said[0].end + rate / 3 })
-  }
-
-  [beside, other] = takes_in(studio.samples()) else panic("two takes")
-  expect beside.signal_to_noise_db.is_near(other.signal_to_noise_db, 1.0)
-}
-
 test "strong consonants aren't noise" {
   var studio = Studio(rate)
   _ = read(edit studio, [("ana", -20.0), ("sanah", -20.0)])

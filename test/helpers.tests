@@ -55,7 +55,8 @@ pub fn only_word(before: [i16], settings: Settings, sample_rate: Int = rate) -> 
   trim(edit samples, sample_rate, 1, settings)[0]
 }
 
-// All of a reading is saved with this take, and none of it is faded.
+// All of a reading is saved with this take, and none of it is faded. This allows for the very edge
+// of a breath, which can be missed but is then in the padding. A missed pop would be further out.
 pub fn is_saved_whole(reading: Take, said: Span) -> Bool {
   Take { bounds, speech, .. } = reading
   bounds.start + speech.start <= 2 * said.start and 2 * said.end <= speech.end + bounds.end
@@ -78,3 +79,28 @@ pub fn takes_by_group(found: Survey) -> List<List<Int>> {
       .filter(at => not found.is_dropped[at])
   })
 }
+
+// The take's speech runs no more than 50 ms past either end of the reading.
+pub fn is_trimmed_closely(reading: Take, said: Span) -> Bool {
+  spare = rate * 50 / 1_000
+  said.start - spare <= reading.speech.start and reading.speech.end <= said.end + spare
+}
+
+// The take's speech has all of the reading, with no more than 30 ms to spare at either end.
+pub fn fits(reading: Take, said: Span, sample_rate: Int = rate) -> Bool {
+  spare = sample_rate * 30 / 1_000
+  0 <= said.start - reading.speech.start <= spare and 0 <= reading.speech.end - said.end <= spare
+}
+
+// Expects a group for every three readings, and each word to be saved whole.
+pub fn expect_whole_words(studio: Studio, said: [Span]) {
+  var samples = studio.samples()
+  for at, word in trim(edit samples, rate, said.size / 3, Settings {}) {
+    expect word.take_count == 3 and is_saved_whole(word.chosen, said[3 * at + word.take_number])
+  }
+}
+
+// Each has a pop or a breath at one end, or is held together by its pops.
+pub const faint_words = [
+  "thanta", "t'anta", "hampiq", "q'ah", "qhapaq", "misk'i", "ruqt'u", "wasqha",
+]
