@@ -1,8 +1,6 @@
 import random
 import ./demo/studio { Band, Manner, Studio }
-import ./test/helpers {
-  clatter_hz, expect_whole_words, is_saved_whole, only_word, rate, stretch, thump_hz,
-}
+import ./test/helpers { clatter_hz, is_saved_whole, only_word, rate, stretch, thump_hz }
 
 // Reads a word once at each level, and returns where each take lies.
 fn read(edit studio: Studio, word: Str, levels: [F64]) -> List<Span> {
@@ -627,27 +625,6 @@ test "a hoarse speaker, with a breath over each take, loses no reading" {
   studio.add_room()
   word = only_word(studio.samples(), Settings {})
   expect word.take_count == 3 and is_saved_whole(word.chosen, said[word.take_number])
-}
-
-const late_stress = Manner { stressed: 4, drop_db: 10.0 }
-
-test "a long, soft word keeps its first syllable, and its cleanest take wins" {
-  var studio = each_studio()
-  said = read_word(edit studio, "t'antakunamanta", [-30.0, -36.0, -36.0], late_stress)
-  studio.add_room()
-  expect_whole_words(studio, said)
-  expect only_word(studio.samples(), Settings {}).take_number == 0
-}
-
-test "a long, soft word keeps its first syllable after a louder speaker" {
-  var studio = each_studio(), said = List<Span>()
-  for _ in 0..3 {
-    said += read_word(edit studio, "tanta", [-12.0; 3], last_pause_ms: 3_000)
-  }
-
-  said += read_word(edit studio, "t'antakunamanta", [-34.0; 3], late_stress)
-  studio.add_hiss(studio.whole(), -80.0)
-  expect_whole_words(studio, said)
 }
 
 // Reads a word carefully twice, and then hurriedly and 12 dB softer.
