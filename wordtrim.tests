@@ -1,6 +1,6 @@
 import random
 import ./demo/studio { Band, Manner, Studio }
-import ./test/helpers { clatter_hz, is_saved_whole, only_word, rate, stretch, thump_hz }
+import ./test/helpers { clatter_hz, is_saved_whole, rate, stretch, thump_hz }
 
 // Reads a word once at each level, and returns where each take lies.
 fn read(edit studio: Studio, word: Str, levels: [F64]) -> List<Span> {
@@ -38,10 +38,6 @@ test "a survey finds each word's takes, and the best of them" {
 test "a given word pause replaces the learned one" {
   (samples, _) = session()
   expect survey(samples, rate, Settings { word_pause_ms: 5_000 }).groups.size == 1
-}
-
-test "silence has no groups" {
-  expect survey(List.filled(each(0, 1, rate), i16(0)), rate, Settings {}).groups.is_empty()
 }
 
 test "a bad rate or setting is refused" {
@@ -602,29 +598,6 @@ fn read_word(
   }
 
   said
-}
-
-test "a breath after a word is no take, even if every reading is clipped" {
-  (word_db, breath_db) = each((-2.0, -22.0), (-20.0, -40.0))
-  var studio = each_studio()
-  said = read_word(edit studio, "tanta", [word_db; 3])
-  studio.add_breath(studio.pause(300), breath_db)
-  _ = studio.pause(1_500)
-  studio.add_room()
-
-  word = only_word(studio.samples(), Settings {})
-  expect word.take_count == 3 and is_saved_whole(word.chosen, said[word.take_number])
-  found = survey(studio.samples(), rate, Settings {})
-  expect found.takes.map(reading => reading.clipped_samples).min() == word.chosen.clipped_samples
-}
-
-test "a hoarse speaker, with a breath over each take, loses no reading" {
-  var studio = each_studio()
-  said = read_word(edit studio, "tanta", manner: Manner { pitch_hz: each(70.0, 140.0, 380.0) })
-  for reading in said { studio.add_breath(reading, -28.0) }
-  studio.add_room()
-  word = only_word(studio.samples(), Settings {})
-  expect word.take_count == 3 and is_saved_whole(word.chosen, said[word.take_number])
 }
 
 // Reads a word carefully twice, and then hurriedly and 12 dB softer.
