@@ -224,10 +224,6 @@ test "a word with a strong pop keeps its loudest take, and the pop" {
   expect found.takes[1].speech.start <= said[1].start
 }
 
-test "a take that's simply spoken louder is cleaner" {
-  expect trim_knocked([-30.0, -20.0, -30.0], thump_hz, knocked: []).0 == 1
-}
-
 // Reads "tata" three times with the stress on its first vowel, with a thump in some takes. Only
 // those may have a knock, and the first take has to win, with that vowel at `wanted_db`.
 fn expect_stressed(vowel_ms: Size, drop_db: F64, thumped: [Int], wanted_db: F64) {
@@ -574,47 +570,4 @@ test "a very strong pop seldom hides its whole word" {
   // This one is low, and runs straight into a brisk vowel. README.md gives that limit.
   expect List.filled_by(1_000, seed => u64(seed)).filter(seed => trim_drawn_pop(14.0, seed) is none)
     == [445]
-}
-
-// Starts a session with a pause, once with each of five seeds.
-fn each_studio(pause_ms: Size = 1_000) -> Studio {
-  var studio = Studio(rate, u64(each(1..=5)))
-  _ = studio.pause(pause_ms)
-  studio
-}
-
-// Reads a word once at each level, with 750 ms between the takes, and returns where each lies.
-fn read_word(
-  edit studio: Studio,
-  word: Str,
-  levels: [F64] = [-20.0, -20.0, -20.0],
-  manner: Manner = Manner {},
-  last_pause_ms: Size = 750,
-) -> List<Span> {
-  var said = List<Span>()
-  for number, db in levels {
-    said.push(studio.say(word, db, manner))
-    _ = studio.pause(if number == levels.size - 1 { last_pause_ms } else { 750 })
-  }
-
-  said
-}
-
-// Reads a word carefully twice, and then hurriedly and 12 dB softer.
-fn careful_then_hurried(take studio: Studio, word: Str, consonant_ms: Size) -> Survey {
-  _ = read_word(edit studio, word, [-12.0, -12.0], Manner { consonant_ms })
-  _ = read_word(edit studio, word, [-24.0], Manner { consonant_ms: 130 })
-  studio.add_room()
-  survey(studio.samples(), rate, Settings {})
-}
-
-test "a careful reading, with a long hiss at each end, isn't scored as noisy" {
-  studio = each_studio()
-  consonant_ms = each(180, 240)
-  hissed = careful_then_hurried(studio, "saras", consonant_ms)
-  plain = careful_then_hurried(studio, "sara", consonant_ms)
-  expect hissed.groups.size == 1 and hissed.groups[0].best is 0 | 1
-  for at in 0..3 {
-    expect hissed.takes[at].signal_to_noise_db.is_near(plain.takes[at].signal_to_noise_db, 3.0)
-  }
 }

@@ -1,5 +1,6 @@
 import random
 import ../demo/studio { Band, Manner, Studio }
+import ../test/helpers { everyday_words }
 
 const rate = 16_000
 
@@ -28,67 +29,6 @@ test "the level is that of the vowels, whatever lies between them" {
   expect soft.signal_to_noise_db.is_near(plain.signal_to_noise_db - 10.0, 2.0)
 }
 
-test "a passing noise lowers its take's score, whether it's brief or long" {
-  var studio = Studio(rate)
-  said = read(edit studio, [("t'ika", -20.0), ("t'ika", -20.0), ("t'ika", -20.0)])
-  overhang = rate * each(200, 450, 800) / 1_000
-  studio.add_hiss(Span { start: said[0].start - overhang, end: said[0].end + overhang }, -46.0)
-  [noisy, next, clean] = takes_in(studio.samples()) else panic("three takes")
-  expect noisy.signal_to_noise_db < clean.signal_to_noise_db - 6.0
-
-  // The longest noise fills the pause, so some of it is saved with the next take too.
-  is_shared = next.speech.start < said[0].end + overhang
-  expect noisy.signal_to_noise_db < next.signal_to_noise_db - (if is_shared { 3.0 } else { 6.0 })
-}
-
-test "a take with a rustle on both sides isn't the cleanest" {
-  var studio = Studio(rate)
-  said = read(edit studio, [("mama", -20.0), ("mama", -20.0), ("mama", -20.0), ("mama", -20.0)])
-  for at in 0..2 {
-    studio.add_hiss(
-      Span { start: said[at].end + rate / 10, end: said[at + 1].start - rate / 10 },
-      -40.0,
-    )
-  }
-
-  expect takes_in(studio.samples()).find_max_by(found => found.signal_to_noise_db) == 3
-}
-
-test "noise that fills a pause counts against the takes on both sides" (
-  fills_both: Bool,
-  seed: u64,
-) {
-  var rng = random.new(seed), studio = Studio(rate, seed)
-  word = everyday_words[rng.below(everyday_words.size)]
-  said = read(edit studio, [(word, -20.0), (word, -20.0), (word, -20.0)])
-  clean = takes_in(studio.samples())
-
-  filled_count = if fills_both { 2 } else { 1 }
-  for at in 0..filled_count {
-    span = Span {
-      start: said[at].end + rng.below(rate / 5),
-      end: said[at + 1].start - rng.below(rate / 5),
-    }
-
-    noise =
-      studio.noise_in(Band { center_hz: F64(rng.between(3_000, 5_000)), octaves: 1.0 }, span.size())
-    studio.add_sound(span.start, noise, F64(rng.between(-40, -30)))
-  }
-
-  noisy = takes_in(studio.samples())
-  expect noisy.size == 3
-  for at in 0..=filled_count {
-    expect noisy[at].signal_to_noise_db < clean[at].signal_to_noise_db - 3.0
-  }
-}
-
-test "strong consonants aren't noise" {
-  var studio = Studio(rate)
-  _ = read(edit studio, [("ana", -20.0), ("sanah", -20.0)])
-  [without, hissed] = takes_in(studio.samples()) else panic("two takes")
-  expect hissed.signal_to_noise_db.is_near(without.signal_to_noise_db, 2.0)
-}
-
 test "one clipped sample counts, of either sign, even in the padding" {
   var studio = Studio(rate)
   said = read(edit studio, [("mama", -20.0), ("mama", -20.0)])
@@ -101,94 +41,6 @@ test "one clipped sample counts, of either sign, even in the padding" {
 fn only_take(studio: Studio, sample_rate: SampleRate = rate) -> Take {
   [found] = find(studio.samples(), sample_rate, 1_600, 0, 32_700) else panic("one take")
   found
-}
-
-// Each has a hiss or a breath at both ends. Some have a closure too, and some have a third hiss.
-const hissed_words = [
-  "saras", "sumah", "hamuh", "qharis", "chas", "sapas", "hatus", "sisas", "hasah", "hahah",
-]
-
-type ConsonantMs = Int where 80 <= it <= 250
-
-// A take of the word with a second of pause on each side, and no room yet.
-fn said_alone(
-  word: Str,
-  db: F64,
-  manner: Manner,
-  seed: u64,
-  sample_rate: SampleRate = rate,
-) -> (Studio, Span) {
-  var studio = Studio(sample_rate, seed)
-  _ = studio.pause(1_000)
-  said = studio.say(word, db, manner)
-  _ = studio.pause(1_000)
-  (studio, said)
-}
-
-test "drawing out a word's consonants doesn't lower its score" (
-  consonant_ms: ConsonantMs,
-  has_rumble: Bool,
-  seed: u64,
-) {
-  var rng = random.new(seed)
-  sample_rate = [8_000, 16_000, 44_100][rng.below(3)]
-  word = hissed_words[rng.below(hissed_words.size)]
-  manner = Manner.draw(edit rng)
-  scores = [80, consonant_ms].map(ms => {
-    var (studio, _) =
-      said_alone(word, -12.0, Manner { ..manner, consonant_ms: ms }, seed, sample_rate)
-    if has_rumble { studio.add_room() } else { studio.add_hiss(studio.whole(), -80.0) }
-    only_take(studio, sample_rate).signal_to_noise_db
-  })
-
-  expect scores[1] > scores[0] - 3.0
-}
-
-// The score of a drawn "ara" or "apa" that has a strong breath or hiss of this length at each end.
-fn score_with_strong_ends(ms: Size, seed: u64) -> F64 {
-  var rng = random.new(seed)
-  word = ["ara", "apa"][rng.below(2)]
-  var (studio, said) = said_alone(word, -12.0, Manner.draw(edit rng), seed)
-  band = Band { center_hz: [800.0, 1_500.0, 4_000.0][rng.below(3)], octaves: 1.0 }
-  db = F64(rng.between(-40, -22))
-  size = rate * ms / 1_000
-  for start in [said.start - size, said.end] {
-    studio.add_sound(start, studio.noise_in(band, size), db)
-  }
-
-  studio.add_room()
-  only_take(studio).signal_to_noise_db
-}
-
-test "nor does drawing out ones that are strong enough to pass for vowels" {
-  seed = u64(each(0..150))
-  expect score_with_strong_ends(250, seed) > score_with_strong_ends(80, seed) - 2.0
-}
-
-// How far a hiss that outlasts a drawn reading by these times lowers its score.
-fn rustle_cost_db(word: Str, before_ms: Size, after_ms: Size, hiss_db: F64, seed: u64) -> F64 {
-  var rng = random.new(seed)
-  var (studio, said) = said_alone(word, -20.0, Manner.draw(edit rng), seed)
-  studio.add_room()
-  clean = only_take(studio)
-  span = Span {
-    start: said.start - rate * before_ms / 1_000,
-    end: said.end + rate * after_ms / 1_000,
-  }
-
-  studio.add_hiss(span, hiss_db)
-  clean.signal_to_noise_db - only_take(studio).signal_to_noise_db
-}
-
-test "a rustle that's as short as consonants counts if it fills the closures" {
-  word = each("tanta", "t'ika", "misk'i", "sapas", "hatun")
-  expect rustle_cost_db(word, 200, 200, each(-42.0, -32.0), u64(each(0..20))) > 6.0
-}
-
-test "a rustle over a word with no closures counts if it's too long for a consonant at either end" {
-  (before_ms, after_ms) = each((170, 350), (350, 170), (350, 350))
-  expect rustle_cost_db(each("mama", "wasi", "saras"), before_ms, after_ms, -42.0, u64(each(0..10)))
-    > 6.0
 }
 
 test "a strong pop is no knock, and doesn't lower its take's score" (seed: u64) {
@@ -304,8 +156,6 @@ fn plain_level_db(samples: [i16], sample_rate: SampleRate, voiced: Span) -> F64 
   vowels = powers.filter(power => powers.all(other => other <= 32.0 * power))
   decibels(vowels.sum() / F64(vowels.size))
 }
-
-const everyday_words = ["wasi", "yaku", "qhari", "t'anta", "mama", "allin", "warmikuna", "ta"]
 
 type VowelMs = Int where 80 <= it <= 200
 type DropDb = Int where 0 <= it <= 10

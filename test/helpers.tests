@@ -49,6 +49,11 @@ pub fn takes_in(samples: [i16], sample_rate: Int = rate) -> List<Take> {
   survey(samples, sample_rate, Settings {}).takes
 }
 
+pub fn only_take(samples: [i16], sample_rate: Int = rate) -> Take {
+  [found] = takes_in(samples, sample_rate) else panic("one take")
+  found
+}
+
 // Trims a copy of a session that has one word.
 pub fn only_word(before: [i16], settings: Settings, sample_rate: Int = rate) -> Word {
   var samples = copy before
@@ -104,3 +109,5 @@ pub fn expect_whole_words(studio: Studio, said: [Span]) {
 pub const faint_words = [
   "thanta", "t'anta", "hampiq", "q'ah", "qhapaq", "misk'i", "ruqt'u", "wasqha",
 ]
+
+pub const everyday_words = ["wasi", "yaku", "qhari", "t'anta", "mama", "allin", "warmikuna", "ta"]
