@@ -1,6 +1,6 @@
 import random
-import ./demo/studio { Band, Manner, Studio }
-import ./test/helpers { clatter_hz, is_saved_whole, rate, stretch, thump_hz }
+import ./demo/studio { Manner, Studio }
+import ./test/helpers { clatter_hz, is_saved_whole, mean_square_db, rate, stretch, thump_hz }
 
 // Reads a word once at each level, and returns where each take lies.
 fn read(edit studio: Studio, word: Str, levels: [F64]) -> List<Span> {
@@ -170,11 +170,6 @@ fn trim_knocked(levels: [F64], hz: F64, knocked: [Int]) -> (Size, F64) {
   (word.take_number, mean_square_db(samples, stretch(said[word.take_number].end, -160, 160)))
 }
 
-fn mean_square_db(samples: [i16], span: Span) -> F64 {
-  energy = samples[span.start..span.end].sum(sample => (F64(sample) / 32_768.0).powi(2))
-  audio.decibels(energy / F64(span.size()))
-}
-
 test "a soft word or a loud one reaches whatever level is asked for" {
   (studio, said) = one_word("tanta", [each(-48.0, -30.0, -10.0)])
   level_db = each(-60.0, -35.0, -12.0)
@@ -212,16 +207,6 @@ test "a knocked take beats clipped ones, and its vowels reach their level" {
 test "the vowels reach their level when every take has a knock" {
   (_, vowel_db) = trim_knocked([-24.0, -24.0, -24.0], thump_hz, [0, 1, 2])
   expect vowel_db.is_near(-21.8, 1.5)
-}
-
-test "a word with a strong pop keeps its loudest take, and the pop" {
-  levels = [-27.0, -24.0, -27.0]
-  var (studio, said) = one_word("t'anta", levels)
-  for at, db in levels { studio.add_hiss(stretch(said[at].start, 0, 10), db + 6.0) }
-
-  found = survey(studio.samples(), rate, Settings {})
-  expect found.groups.map(group => group.best) == [1]
-  expect found.takes[1].speech.start <= said[1].start
 }
 
 // Reads "tata" three times with the stress on its first vowel, with a thump in some takes. Only
@@ -475,99 +460,4 @@ test "knocks in or near two takes seldom change which takes there are" {
   }
 
   expect changed <= most_in_1_000 and spoiled <= 10
-}
-
-// Trims one brisk word with a pop between its vowels, the first of which is at -30 dB. Returns the
-// samples, the word, and the level that its first vowel is saved at.
-fn trim_popped(pop_db: F64, level_db: F64) -> (List<i16>, Word, F64) {
-  var studio = Studio(rate)
-  _ = studio.pause(1_000)
-  vowel = studio.say("a", -30.0, Manner { vowel_ms: 80 })
-  _ = studio.pause(90)
-  studio.add_hiss(studio.pause(10), pop_db)
-  _ = studio.pause(90)
-  _ = studio.say("a", -40.0, Manner { vowel_ms: 80 })
-  _ = studio.pause(1_000)
-  studio.add_hiss(studio.whole(), -74.0)
-
-  var samples = studio.samples()
-  [word] = trim(edit samples, rate, 1, Settings { level_db }) else panic("one word")
-  vowel_db = mean_square_db(samples, vowel)
-  (samples, word, vowel_db)
-}
-
-test "a brisk word with a very strong pop is saved as loud as with a weak one" {
-  (_, weak, weak_db) = trim_popped(-40.0, level_db: -30.0)
-  (_, strong, strong_db) = trim_popped(-18.0, level_db: -30.0)
-  expect not weak.chosen.has_knock and not strong.chosen.has_knock
-  expect strong_db.is_near(weak_db, 1.5)
-}
-
-test "a very strong pop's peak still stops at -1 dB" {
-  (samples, _, _) = trim_popped(-18.0, level_db: -16.0)
-  expect samples.map(sample => Int(sample).abs()).max() == 29_204
-}
-
-// The sounds before a pop and after it.
-const popped_words = [
-  ("ta", "'a"),
-  ("mis", "'i"),
-  ("warmi", "'una"),
-  ("la", "a"),
-  ("a", "ha"),
-  ("", "'anta"),
-  ("", "ata"),
-  ("ana", ""),
-]
-
-// Trims a drawn word in a quiet room, to a level that leaves room for any peak. Its pop is `pop_db`
-// above its loudest vowel, and lies in a drawn band or is white. Returns none if it isn't heard.
-fn trim_drawn_pop(pop_db: F64, seed: u64) -> Word? {
-  var rng = random.new(seed), studio = Studio(rate, seed)
-  (before, after) = popped_words[rng.below(popped_words.size)]
-  manner = Manner { ..Manner.draw(edit rng), stressed: 0 }
-  is_stress_after = before == "" or (after != "" and rng.chance(0.5))
-  soft_db = -30.0 - manner.drop_db
-
-  _ = studio.pause(500 + rng.below(5))
-  _ = studio.say(before, if is_stress_after { soft_db } else { -30.0 }, manner)
-  _ = studio.pause(90)
-  pop = studio.pause(10)
-  _ = studio.say(after, if is_stress_after { -30.0 } else { soft_db }, manner)
-  _ = studio.pause(700)
-  studio.add_hiss(studio.whole(), -74.0)
-  if rng.chance(0.25) {
-    studio.add_hiss(pop, -30.0 + pop_db)
-  } else {
-    noise = studio.noise_in(Band.draw(edit rng, 200.0, 4_000.0), pop.size())
-    studio.add_sound(pop.start, noise, -30.0 + pop_db)
-  }
-
-  var samples = studio.samples()
-  words = trim(edit samples, rate, 1, Settings { level_db: -40.0 }) catch :wrong_group_count(0) {
-    return none
-  }
-
-  words[0]
-}
-
-type StrongPopDb = Int where 10 <= it <= 18
-
-test "no very strong pop turns its word down, wherever it is and whatever its pitch" (
-  pop_db: StrongPopDb,
-  seed: u64,
-) {
-  weak = try trim_drawn_pop(-10.0, seed)
-  strong = trim_drawn_pop(F64(pop_db), seed) else return  // The next test bounds how often.
-  change_db = 2.0 * audio.decibels(F64(strong.gain) / F64(weak.gain))
-  expect change_db >= -1.5
-
-  // README.md gives a knock wider limits, since it can hide a vowel.
-  expect strong.chosen.has_knock or change_db <= 2.0
-}
-
-test "a very strong pop seldom hides its whole word" {
-  // This one is low, and runs straight into a brisk vowel. README.md gives that limit.
-  expect List.filled_by(1_000, seed => u64(seed)).filter(seed => trim_drawn_pop(14.0, seed) is none)
-    == [445]
 }

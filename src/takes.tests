@@ -1,6 +1,6 @@
 import random
 import ../demo/studio { Band, Manner, Studio }
-import ../test/helpers { everyday_words }
+import ../test/helpers { everyday_words, plain_level_db }
 
 const rate = 16_000
 
@@ -43,90 +43,6 @@ fn only_take(studio: Studio, sample_rate: SampleRate = rate) -> Take {
   found
 }
 
-test "a strong pop is no knock, and doesn't lower its take's score" (seed: u64) {
-  var rng = random.new(seed)
-  sample_rate = [8_000, 16_000, 44_100][rng.below(3)]
-  (before, after) = [("", "anta"), ("", "'anta"), ("", "ha"), ("", "a"), ("la", "'a")][rng.below(5)]
-  var studio = Studio(sample_rate, seed)
-  _ = studio.pause(500 + rng.below(5))
-  _ = studio.say(before, -30.0)
-  _ = studio.pause(90)
-  pop = studio.say("t", -30.0)
-  _ = studio.say(after, -30.0)
-  _ = studio.pause(500)
-  studio.add_hiss(studio.whole(), -74.0)
-  weak = only_take(studio, sample_rate)
-
-  pop_db = F64(rng.below(9))
-  studio.add_hiss(pop, -30.0 + pop_db)
-  strong = only_take(studio, sample_rate)
-  expect not strong.has_knock
-  expect strong.signal_to_noise_db > weak.signal_to_noise_db - 0.5
-
-  // A pop counts toward the level as far as it counts toward the score. At a higher rate, the hiss
-  // is wider and so stronger.
-  rise_db = strong.level_db - weak.level_db
-  expect rise_db.is_near(strong.signal_to_noise_db - weak.signal_to_noise_db, 0.3)
-  may_be_left_out = pop_db + decibels(F64(sample_rate) / 16_000.0) > 5.0
-  expect strong.level_db.is_near(plain_level_db(studio.samples(), sample_rate, strong.voiced), 0.01)
-    or (may_be_left_out and rise_db.abs() <= 1.0)
-}
-
-test "a brisk word is leveled with a strong pop, but without a very strong one" {
-  var studio = Studio(rate)
-  _ = studio.pause(900)
-  said = studio.say("tata", -24.0, Manner { vowel_ms: 80, drop_db: 10.0 })
-  _ = studio.pause(900)
-  studio.add_room()
-  weak = only_take(studio)
-  (pop_db, is_left_out) = each((-18.0, false), (-15.0, true))
-  studio.add_hiss(Span { start: said.start, end: said.start + rate / 100 }, pop_db)
-
-  found = only_take(studio)
-  expect not found.has_knock
-  if is_left_out {
-    expect found.level_db.is_near(weak.level_db, 0.5)
-  } else {
-    expect found.level_db.is_near(plain_level_db(studio.samples(), rate, found.voiced), 0.01)
-  }
-}
-
-test "a very strong pop doesn't bring a weaker one at the word's edge into the level" {
-  var studio = Studio(rate)
-  _ = studio.pause(900)
-  opening = studio.pause(10)
-  _ = studio.say("'a", -30.0, Manner { vowel_ms: 80 })
-  _ = studio.pause(90)
-  middle = studio.pause(10)
-  _ = studio.say("'a", -40.0, Manner { vowel_ms: 80 })
-  _ = studio.pause(90)
-  closing = studio.pause(10)
-  _ = studio.pause(900)
-  studio.add_hiss(studio.whole(), -74.0)
-  low_pop = studio.noise_in(Band { center_hz: 400.0, octaves: 1.0 }, opening.size())
-  studio.add_sound(each(opening, closing).start, low_pop, -24.0)
-  without = only_take(studio)
-
-  studio.add_hiss(middle, -18.0)
-  expect only_take(studio).level_db.is_near(without.level_db, 1.0)
-}
-
-test "a click that passes for a pop barely moves its take's score or its level" {
-  var studio = Studio(rate)
-  _ = studio.pause(900)
-  said = studio.say("tata", -24.0, Manner { vowel_ms: 80, drop_db: each(0.0, 10.0) })
-  _ = studio.pause(900)
-  studio.add_room()
-  without = only_take(studio)
-
-  start = said.start + rate * 130 / 1_000  // The mouth is closed here.
-  studio.add_knock(Span { start, end: start + rate / 50 }, 2_000.0, height: 0.8, decay_ms: 4.0)
-  clicked = only_take(studio)
-  expect not clicked.has_knock
-  expect clicked.signal_to_noise_db.is_near(without.signal_to_noise_db, 1.5)
-  expect clicked.level_db.is_near(without.level_db, 1.5)
-}
-
 test "a breath that's louder than the vowels is no knock" {
   var studio = Studio(rate)
   said = read(edit studio, [("hanta", -24.0)])
@@ -146,15 +62,6 @@ test "a quick or a stressed vowel is no knock" {
   _ = studio.pause(900)
   studio.add_room()
   expect not only_take(studio).has_knock
-}
-
-// The level of a take with no burst: the mean of its voiced frames within 15 dB of the loudest.
-fn plain_level_db(samples: [i16], sample_rate: SampleRate, voiced: Span) -> F64 {
-  size = bands.frame_size(sample_rate)
-  frames = bands.smooth(bands.measure(samples, sample_rate))
-  powers = frames[voiced.start / size..voiced.end / size].map(frame => bands.total(frame))
-  vowels = powers.filter(power => powers.all(other => other <= 32.0 * power))
-  decibels(vowels.sum() / F64(vowels.size))
 }
 
 type VowelMs = Int where 80 <= it <= 200

@@ -13,6 +13,8 @@
 
 import wordtrim { Action, Correction, Settings, Span, Survey, Take, Word, survey, trim }
 import ../demo/studio { Studio }
+import ../src/audio { SampleRate, decibels }
+import ../src/bands
 
 pub const rate = 16_000
 
@@ -111,3 +113,18 @@ pub const faint_words = [
 ]
 
 pub const everyday_words = ["wasi", "yaku", "qhari", "t'anta", "mama", "allin", "warmikuna", "ta"]
+
+// The level of the samples in a span, measured without the library.
+pub fn mean_square_db(samples: [i16], span: Span) -> F64 {
+  energy = samples[span.start..span.end].sum(sample => (F64(sample) / 32_768.0).powi(2))
+  decibels(energy / F64(span.size()))
+}
+
+// The level of a take with no burst: the mean of its voiced frames within 15 dB of the loudest.
+pub fn plain_level_db(samples: [i16], sample_rate: SampleRate, voiced: Span) -> F64 {
+  size = bands.frame_size(sample_rate)
+  frames = bands.smooth(bands.measure(samples, sample_rate))
+  powers = frames[voiced.start / size..voiced.end / size].map(frame => bands.total(frame))
+  vowels = powers.filter(power => powers.all(other => other <= 32.0 * power))
+  decibels(vowels.sum() / F64(vowels.size))
+}
