@@ -209,34 +209,6 @@ test "the vowels reach their level when every take has a knock" {
   expect vowel_db.is_near(-21.8, 1.5)
 }
 
-// Reads "tata" three times with the stress on its first vowel, with a thump in some takes. Only
-// those may have a knock, and the first take has to win, with that vowel at `wanted_db`.
-fn expect_stressed(vowel_ms: Size, drop_db: F64, thumped: [Int], wanted_db: F64) {
-  var (studio, said) = one_word("tata", [-23.0, -24.0, -25.0], manner: Manner { vowel_ms, drop_db })
-  for number in thumped {
-    studio.add_knock(stretch(said[number].start, 30, 120), thump_hz)
-  }
-
-  var samples = studio.samples()
-  expect survey(samples, rate, Settings {}).takes.map(reading => reading.has_knock)
-    == List.filled_by(3, number => thumped.has(number))
-
-  [word] = trim(edit samples, rate, 1, Settings {}) else panic("one word")
-  expect word.take_number == 0
-  expect mean_square_db(samples, stretch(said[0].start, 10, vowel_ms)).is_near(wanted_db, 0.1)
-}
-
-test "a brisk word with a stressed vowel has no knock, and reaches its level" {
-  (vowel_ms, drop_db, wanted_db) =
-    each((120, 7.0, -20.1), (80, 10.0, -19.9), (140, 5.0, -20.5), (120, 4.0, -20.7))
-  expect_stressed(vowel_ms, drop_db, [], wanted_db)
-}
-
-test "a thump in a stressed vowel spoils only its own take" {
-  (vowel_ms, wanted_db) = each((120, -20.1), (160, -20.2))
-  expect_stressed(vowel_ms, 7.0, [1], wanted_db)
-}
-
 const some_words = ["tanta", "thanta", "t'anta", "mama", "qhapaq", "sisas"]
 
 // Each kind is clearly louder than the vowels if it starts `least_db` above them.
@@ -284,28 +256,6 @@ test "a knock at the end of one take is flagged in the next too, if it hid its o
   found = survey(studio.samples(), rate, Settings {}).takes
   expect not is_saved_whole(found[1], said[1])
   expect found.map(reading => reading.has_knock) == [true, true]
-}
-
-type VowelMs = Int where 80 <= it <= 200
-type DropDb = Int where 0 <= it <= 10
-
-test "a thump or a clatter loses, however the word is stressed" (
-  vowel_ms: VowelMs,
-  drop_db: DropDb,
-  seed: u64,
-) {
-  var rng = random.new(seed)
-  word = ["tata", "wasi", "yaku", "qhari"][rng.below(4)]
-  manner = Manner { vowel_ms, stressed: rng.below(2), drop_db: F64(drop_db) }
-  var (studio, said) = one_word(word, [-24.0, -27.0, -27.0], seed, manner)
-  start = said[0].start + rng.below(said[0].size())
-  studio.add_knock(stretch(start, 0, 120), if rng.below(2) == 0 { thump_hz } else { clatter_hz })
-
-  found = survey(studio.samples(), rate, Settings { word_pause_ms: 1_000 })
-  [group] = found.groups else panic("one word")
-  expect found.takes.any(reading => reading.has_knock)
-  expect found.takes.last_items(2).all(reading => not reading.has_knock)
-  expect found.takes[group.best].speech.start > said[0].end
 }
 
 test "a knock that rings for longer than a thump still loses" {

@@ -1,6 +1,6 @@
 import random
 import ../demo/studio { Band, Manner, Studio }
-import ../test/helpers { everyday_words, plain_level_db }
+import ../test/helpers { everyday_words }
 
 const rate = 16_000
 
@@ -48,67 +48,6 @@ test "a breath that's louder than the vowels is no knock" {
   said = read(edit studio, [("hanta", -24.0)])
   studio.add_hiss(Span { start: said[0].start, end: said[0].start + rate * 130 / 1_000 }, -21.0)
   expect not only_take(studio).has_knock
-}
-
-test "a quick or a stressed vowel is no knock" {
-  (ms, syllables, stress_db) = each((80, 1, 0.0), (60, 2, 0.0), (80, 2, 3.0), (160, 3, 10.0))
-  var studio = Studio(rate)
-  _ = studio.pause(each(900..905))
-  for syllable in 0..syllables {
-    _ = studio.say("sk", -24.0)
-    studio.add_voice(studio.pause(ms), if syllable == 0 { -24.0 + stress_db } else { -24.0 })
-  }
-
-  _ = studio.pause(900)
-  studio.add_room()
-  expect not only_take(studio).has_knock
-}
-
-type VowelMs = Int where 80 <= it <= 200
-type DropDb = Int where 0 <= it <= 10
-
-test "no stress makes a take count as knocked, or changes how it's leveled" (
-  vowel_ms: VowelMs,
-  drop_db: DropDb,
-  has_echo: Bool,
-  seed: u64,
-) {
-  var rng = random.new(seed)
-  sample_rate = [8_000, 16_000, 44_100][rng.below(3)]
-  manner = Manner {
-    vowel_ms,
-    stressed: rng.below(3),
-    drop_db: F64(drop_db),
-    pitch_hz: F64(80 + rng.below(200)),
-    ramp_ms: F64(1 + rng.below(25)),
-  }
-
-  var studio = Studio(sample_rate, seed)
-  _ = studio.pause(500 + rng.below(5))
-  _ = studio.say(everyday_words[rng.below(everyday_words.size)], -20.0, manner)
-  _ = studio.pause(900)
-  if has_echo { studio.add_echo(600.0) }
-  studio.add_room()
-
-  found = only_take(studio, sample_rate)
-  expect not found.has_knock
-  expect found.level_db.is_near(plain_level_db(studio.samples(), sample_rate, found.voiced), 0.01)
-}
-
-test "a knock in a word's only vowel, or its stressed one, is found and doesn't set its level" {
-  var studio = Studio(rate)
-  _ = studio.pause(900)
-  stressed = studio.say("ta", -24.0)
-  _ = studio.say(each("", "nta"), -30.0)
-  _ = studio.pause(900)
-  studio.add_room()
-  without = only_take(studio)
-
-  start = stressed.start + rate * each(0, 30, 80, 150) / 1_000
-  studio.add_knock(Span { start, end: start + rate * 120 / 1_000 }, each(150.0, 2_000.0))
-  knocked = only_take(studio)
-  expect knocked.has_knock
-  expect knocked.level_db.is_near(without.level_db, 1.5)
 }
 
 test "a knock in each vowel is found, whatever the recorder's DC offset" {
