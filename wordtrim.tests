@@ -1,24 +1,16 @@
-import ./demo/studio { Manner, Studio }
-import ./test/helpers { mean_square_db, rate, stretch }
+// The two calls as a whole: an ordinary session, the settings and the refusals. Every other subject
+// has a file in test/, and test/helpers.tests shows how to build a session.
 
-// Reads a word once at each level, and returns where each take lies.
-fn read(edit studio: Studio, word: Str, levels: [F64]) -> List<Span> {
-  _ = studio.pause(700)
-  var said = List<Span>()
-  for db in levels {
-    said.push(studio.say(word, db))
-    _ = studio.pause(500)
-  }
+import ./demo/studio { Studio }
+import ./test/helpers { rate }
 
-  said
-}
-
-// Three words that differ only in their first consonant. The best takes are numbers 1, 5 and 6.
+// Three words that differ only in their first consonant. Take 3 is clipped, and 7 and 8 are noisy,
+// so the best are 1, 5 and 6.
 fn session() -> (List<i16>, List<Span>) {
   var studio = Studio(rate)
-  var said = read(edit studio, "tanta", [-22.0, -14.0, -20.0])
-  said += read(edit studio, "thanta", [-3.0, -22.0, -16.0])  // The first is clipped.
-  said += read(edit studio, "t'anta", [-24.0, -16.0, -16.0])
+  var said = studio.read("tanta", [-22.0, -14.0, -20.0], lead_ms: 700, pause_ms: 500)
+  said += studio.read("thanta", [-3.0, -22.0, -16.0], lead_ms: 700, pause_ms: 500)
+  said += studio.read("t'anta", [-24.0, -16.0, -16.0], lead_ms: 700, pause_ms: 500)
   studio.add_hiss(Span { start: said[7].start - rate / 5, end: said[8].end + rate / 5 }, -40.0)
   studio.add_room()
   (studio.samples(), said)
@@ -135,38 +127,4 @@ test "any odd signal is trimmed without a panic" (bursts: List<Burst>, padding_m
   expect words.all(
     word => word.chosen.level_db.is_finite() and word.chosen.signal_to_noise_db.is_finite()
   )
-}
-
-// A session of one word, read once at each level in a quiet room, and where each take lies.
-fn one_word(
-  word: Str,
-  levels: [F64],
-  seed: u64 = 1,
-  manner: Manner = Manner {},
-) -> (Studio, List<Span>) {
-  var studio = Studio(rate, seed), said = List<Span>()
-  _ = studio.pause(1_000)
-  for db in levels {
-    said.push(studio.say(word, db, manner))
-    _ = studio.pause(600)
-  }
-
-  studio.add_hiss(studio.whole(), -68.0)
-  (studio, said)
-}
-
-test "a soft word or a loud one reaches whatever level is asked for" {
-  (studio, said) = one_word("tanta", [each(-48.0, -30.0, -10.0)])
-  level_db = each(-60.0, -35.0, -12.0)
-  var samples = studio.samples()
-  _ = trim(edit samples, rate, 1, Settings { level_db })
-
-  // This vowel is 1.2 dB above the word's level, which counts the softer "n" too.
-  expect mean_square_db(samples, stretch(said[0].end, -160, 160)).is_near(level_db + 1.2, 0.3)
-}
-
-test "a word that can't reach the level is raised until its peak is at -1 dB" {
-  var samples = one_word("tanta", [each(-48.0, -10.0)]).0.samples()
-  _ = trim(edit samples, rate, 1, Settings { level_db: 0.0 })
-  expect samples.map(sample => Int(sample).abs()).max() == 29_204
 }
