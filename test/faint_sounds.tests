@@ -4,8 +4,8 @@ import random
 import wordtrim { Settings, Span }
 import ../demo/studio { Band, Manner, Studio }
 import ./helpers {
-  each_seed, expect_whole_words, faint_words, fits, is_saved_whole, is_trimmed_closely, only_word,
-  rate, takes_in,
+  each_seed, expect_whole_words, faint_words, fits, is_saved_whole, is_trimmed_closely, only_take,
+  only_word, rate, takes_in,
 }
 
 test "breaths and pops are kept, though the room's rumble is louder" {
@@ -32,6 +32,16 @@ test "a long run of consonants doesn't split a word" {
   studio.add_room()
   found = takes_in(studio.samples())
   expect found.size == 1 and fits(found[0], said)
+}
+
+test "a pop is kept across a closure of 240 ms, but not one of 300 ms" {
+  (closure_ms, start_ms, is_whole) = each((240, 990, true), (300, 1_300, false))
+  var studio = Studio(rate, each_seed())
+  said = studio.read("t'anta", [-20.0], Manner { consonant_ms: closure_ms }, pause_ms: 1_000)[0]
+  studio.add_room()
+  found = only_take(studio.samples())
+  expect found.speech.start == start_ms * rate / 1_000
+  expect is_saved_whole(found, said) == is_whole
 }
 
 test "a pop goes with the take that follows it, after only 300 ms of pause" {

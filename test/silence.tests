@@ -160,6 +160,21 @@ test "digital silence beside a take doesn't make it seem cleaner" {
   expect beside.signal_to_noise_db.is_near(other.signal_to_noise_db, 1.0)
 }
 
+test "silencing every pause keeps the choice, and each score within 3 dB" {
+  var studio = Studio(rate, each_seed())
+  said = studio.read("tanta", [-26.0, -20.0, -23.0], pause_ms: 750)
+  studio.add_room()
+  recorded = survey(studio.samples(), rate, Settings {})
+  expect recorded.takes.size == 3 and recorded.groups.map(group => group.best) == [1]
+
+  for pause in pauses_around(studio, said) { studio.mute(pause) }
+  silenced = survey(studio.samples(), rate, Settings {})
+  expect silenced.takes.size == 3 and silenced.groups.map(group => group.best) == [1]
+  for at, reading in silenced.takes {
+    expect reading.signal_to_noise_db.is_near(recorded.takes[at].signal_to_noise_db, 3.0)
+  }
+}
+
 test "behind a noise gate, a careful reading still beats a softer, hurried one" {
   var studio = Studio(rate, each_seed())
   word = each("thanta", "saras", "hamuh")

@@ -3,7 +3,7 @@
 import random
 import wordtrim { Settings, Span, survey }
 import ../demo/studio { Band, Manner, Studio }
-import ./helpers { each_seed, fits, is_saved_whole, only_word, rate, takes_in }
+import ./helpers { each_seed, fits, is_saved_whole, only_take, only_word, rate, takes_in }
 
 test "an empty room has no takes" {
   var studio = Studio(rate)
@@ -77,6 +77,17 @@ test "a breath after a word is no take, even if every reading is clipped" {
   expect word.take_count == 3 and is_saved_whole(word.chosen, said[word.take_number])
   found = survey(studio.samples(), rate, Settings {})
   expect found.takes.map(reading => reading.clipped_samples).min() == word.chosen.clipped_samples
+}
+
+test "a breath 150 ms after a word stays with it, and one 400 ms after it is trimmed off" {
+  (gap_ms, earliest_ms, latest_ms) = each((150, 1_850, 1_855), (400, 1_500, 1_500))
+  var studio = Studio(rate, each_seed())
+  _ = studio.read("tanta", [-20.0], pause_ms: gap_ms)  // It ends at 1,490 ms.
+  studio.add_breath(studio.pause(200), -40.0)
+  _ = studio.pause(1_000)
+  studio.add_room()
+  end = only_take(studio.samples()).speech.end
+  expect end == earliest_ms * rate / 1_000 or end == latest_ms * rate / 1_000
 }
 
 // Whether a noise by itself, of any loudness, passes for a take. It's an octave wide, or else
