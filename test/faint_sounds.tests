@@ -100,11 +100,8 @@ test "pops and breaths in any band are kept, at any pace, pitch and stress" (
   sample_rate = [8_000, 16_000, 44_100][rng.below(3)]
 
   // The rumble is louder than a breath, and drowns one in the lowest band.
-  band = Band.draw(
-    edit rng,
-    if has_rumble { 1_400.0 } else { 300.0 },
-    min(0.3 * F64(sample_rate), 6_000.0),
-  )
+  lowest_hz = if has_rumble { 1_400.0 } else { 300.0 }
+  band = Band.draw(edit rng, lowest_hz, min(0.3 * F64(sample_rate), 6_000.0))
   manner = Manner { ..Manner.draw(edit rng), consonant_band: band }
   word = faint_words[rng.below(faint_words.size)]
 
@@ -258,13 +255,8 @@ test "a take keeps its soft syllables and their consonants, wherever its stress 
         said += studio.read("tanta", [-12.0; 3], lead_ms: 600, pause_ms: 600)
       }
 
-      said += studio.read(
-        word,
-        [F64(rng.between(-35, -31)); 3],
-        manner,
-        lead_ms: 600,
-        pause_ms: 600,
-      )
+      db = F64(rng.between(-35, -31))
+      said += studio.read(word, [db; 3], manner, lead_ms: 600, pause_ms: 600)
     }
   }
 

@@ -31,8 +31,13 @@ pub fn stretch(origin: Size, delay_ms: Int, ms: Size) -> Span {
   Span { start, end: start + ms * rate / 1_000 }
 }
 
-// Divides a `session_of` into its groups, whatever their sizes.
-pub const paced = Settings { word_pause_ms: 1_200 }
+pub const everyday_words = ["wasi", "yaku", "qhari", "t'anta", "mama", "allin", "warmikuna", "ta"]
+
+// Each has a pop or a breath at one end, or is held together by its pops.
+pub const faint_words = [
+  "thanta", "t'anta", "hampiq", "q'ah", "qhapaq", "misk'i", "ruqt'u", "wasqha",
+]
+
 const entries = ["tanta", "thanta", "t'anta", "misk'i", "yaku"]
 
 // Reads each entry that many times, with 750 ms between takes and 1,800 ms between groups.
@@ -47,6 +52,9 @@ pub fn session_of(take_counts: [Int], spoken: [Str] = entries) -> List<i16> {
   studio.samples()
 }
 
+// Divides a `session_of` into its groups, whatever their sizes.
+pub const paced = Settings { word_pause_ms: 1_200 }
+
 pub fn takes_in(samples: [i16], sample_rate: Int = rate) -> List<Take> {
   survey(samples, sample_rate, Settings {}).takes
 }
@@ -60,13 +68,6 @@ pub fn only_take(samples: [i16], sample_rate: Int = rate) -> Take {
 pub fn only_word(before: [i16], settings: Settings, sample_rate: Int = rate) -> Word {
   var samples = copy before
   trim(edit samples, sample_rate, 1, settings)[0]
-}
-
-// All of a reading is saved with this take, and none of it is faded. This allows for the very edge
-// of a breath, which can be missed but is then in the padding. A missed pop would be further out.
-pub fn is_saved_whole(reading: Take, said: Span) -> Bool {
-  Take { bounds, speech, .. } = reading
-  bounds.start + speech.start <= 2 * said.start and 2 * said.end <= speech.end + bounds.end
 }
 
 // Makes each correction at the middle of a take's speech.
@@ -87,6 +88,21 @@ pub fn takes_by_group(found: Survey) -> List<List<Int>> {
   })
 }
 
+// All of a reading is saved with this take, and none of it is faded. This allows for the very edge
+// of a breath, which can be missed but is then in the padding. A missed pop would be further out.
+pub fn is_saved_whole(reading: Take, said: Span) -> Bool {
+  Take { bounds, speech, .. } = reading
+  bounds.start + speech.start <= 2 * said.start and 2 * said.end <= speech.end + bounds.end
+}
+
+// Expects a group for every three readings, and each word to be saved whole.
+pub fn expect_whole_words(studio: Studio, said: [Span]) {
+  var samples = studio.samples()
+  for at, word in trim(edit samples, rate, said.size / 3, Settings {}) {
+    expect word.take_count == 3 and is_saved_whole(word.chosen, said[3 * at + word.take_number])
+  }
+}
+
 // The take's speech runs no more than 50 ms past either end of the reading.
 pub fn is_trimmed_closely(reading: Take, said: Span) -> Bool {
   spare = rate * 50 / 1_000
@@ -98,21 +114,6 @@ pub fn fits(reading: Take, said: Span, sample_rate: Int = rate) -> Bool {
   spare = sample_rate * 30 / 1_000
   0 <= said.start - reading.speech.start <= spare and 0 <= reading.speech.end - said.end <= spare
 }
-
-// Expects a group for every three readings, and each word to be saved whole.
-pub fn expect_whole_words(studio: Studio, said: [Span]) {
-  var samples = studio.samples()
-  for at, word in trim(edit samples, rate, said.size / 3, Settings {}) {
-    expect word.take_count == 3 and is_saved_whole(word.chosen, said[3 * at + word.take_number])
-  }
-}
-
-// Each has a pop or a breath at one end, or is held together by its pops.
-pub const faint_words = [
-  "thanta", "t'anta", "hampiq", "q'ah", "qhapaq", "misk'i", "ruqt'u", "wasqha",
-]
-
-pub const everyday_words = ["wasi", "yaku", "qhari", "t'anta", "mama", "allin", "warmikuna", "ta"]
 
 // The level of the samples in a span, measured without the library.
 pub fn mean_square_db(samples: [i16], span: Span) -> F64 {
