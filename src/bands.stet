@@ -112,6 +112,11 @@ pub fn smooth(frames: [Powers]) -> List<Powers> {
   List.filled_by(frames.size, at => mean(frames[max(at - 2, 0)..min(at + 3, frames.size)]))
 }
 
+// Whether a sound has more than `range` times the floor's power in some band.
+pub fn rises_above(sound: Powers, floor: Powers, range: F64) -> Bool {
+  any band in 0..band_count { sound[band] > range * floor[band] }
+}
+
 pub fn louder_of(a: Powers, b: Powers) -> Powers { per_band(band => max(a[band], b[band])) }
 
 // Returns each band's least power, which is infinite if there are no frames.

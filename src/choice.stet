@@ -2,12 +2,10 @@
 
 import ./audio { SampleRate }
 import ./takes { Take }
+import ./thresholds { longest_closure_ms }
 
 // How many samples a recording has, and how many of those make a second.
 pub data Recording { size: Size, rate: SampleRate }
-
-// A closure can last this long, so a pop may lie just beyond a silence like it.
-const end_margin_ms = 250
 
 // Returns the position of the best of one word's takes. Of equals, it's the first.
 pub fn best(group: [Take], recording: Recording) -> Size {
@@ -85,8 +83,9 @@ fn faults(candidate: Take, has_odd_length: Bool, recording: Recording) -> (Bool,
   (candidate.clipped_samples > 0, is_doubtful, candidate.clipped_samples)
 }
 
+// The silence at an end of the recording may be a closure, with the word's pop just beyond it.
 fn may_be_cut_off(candidate: Take, recording: Recording) -> Bool {
-  margin = end_margin_ms * recording.rate / 1_000
+  margin = longest_closure_ms * recording.rate / 1_000
   candidate.speech.start <= margin or recording.size - candidate.speech.end <= margin
 }
 

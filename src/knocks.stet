@@ -3,7 +3,7 @@
 
 import ./audio { Span, full_scale }
 import ./bands { FrameSize, Powers, frame_ms, low_band }
-import ./speech { is_loud }
+import ./thresholds { is_loud_as_vowel, knock_margin }
 
 // Power is averaged over windows this long, which evens out the pulses of a low voice.
 const window = 20 / frame_ms
@@ -19,9 +19,7 @@ const steady_range = 2.0
 // A flat vowel's windows still differ by about 1 dB, as the voice's pulses fall in or out of them.
 const vowel_ripple = 1.3
 
-// A burst is 5 dB above the loudest vowel. Smoothing spreads it a little earlier, and it takes a
-// while to die away below them.
-const burst_margin = 3.16
+// Smoothing spreads a burst a little earlier, and it takes a while to die away below the vowels.
 const burst_lead = 10 / frame_ms
 const burst_tail = 30 / frame_ms
 
@@ -69,7 +67,7 @@ pub fn find(
   steady_power = loudest_steady_power(powers, windows)
   vowel_power = max(held_power, steady_power)
 
-  threshold = burst_margin * vowel_power
+  threshold = knock_margin * vowel_power
   has_knock = any at in 0..windows.size {
     // A sound that's still loud where the take ends may only seem as short as a pop.
     is_cut_off = at == windows.size - 1 and powers[powers.size - 1] > threshold
@@ -78,7 +76,7 @@ pub fn find(
 
   // A knock that only just passes the threshold includes all that's within 3 dB of its peak. What
   // seems steady may be a vowel with the knock's tail in it, so that gets no margin but its ripple.
-  knock_edge = min(burst_margin * held_power, loudest_first[0] / 2.0)
+  knock_edge = min(knock_margin * held_power, loudest_first[0] / 2.0)
   edge = if has_knock { max(knock_edge, vowel_ripple * steady_power) } else { threshold }
   var spans = List<Span>()
   for at, power in windows {
@@ -110,7 +108,7 @@ fn unfiltered_powers(samples: [i16], frame_size: FrameSize) -> List<F64> {
 fn voice_length(frames: [Powers], noise: Powers) -> Size {
   var loudest = 0.0
   for frame in frames { loudest = max(loudest, frame[low_band]) }
-  frames.count(frame => is_loud(frame, noise) and frame[low_band] * 1_000.0 >= loudest)
+  frames.count(frame => is_loud_as_vowel(frame, noise) and frame[low_band] * 1_000.0 >= loudest)
 }
 
 // Returns the most power that a steady sound keeps up, or zero if no sound is steady.

@@ -3,9 +3,13 @@
 import ./audio { Span }
 import ./bands { Powers, band_count, frame_ms }
 import ./stretches { block_frames, least_power, shortest_pause_blocks, silence }
+import ./thresholds { longest_echo_ms }
 
 // Five seconds of reading always has some pauses in it.
 const window_blocks = 50
+
+// The room is never 6 dB quieter than its noise, in any band.
+const noise_range = 4.0
 
 pub type Room { noise_by_block: List<Powers>, faintest_sound: Powers }
 
@@ -32,7 +36,8 @@ pub fn Room.estimate(frames: [Powers]) -> Room {
   for stretch in found {
     Span { start, end } = stretch.blocks
     if is_heard[start..end].has(true) { continue }
-    if stretches.rises_above(noise_by_block[start], bands.quietest(blocks[start..end])) {
+    quietest = bands.quietest(blocks[start..end])
+    if bands.rises_above(noise_by_block[start], quietest, noise_range) {
       noise_by_block[max(start - 1, 0)..min(end + 1, blocks.size)].fill(silence)
     }
   }
@@ -80,9 +85,9 @@ fn quietest_pause(blocks: [Powers]) -> Powers {
   bands.quietest(peaks)
 }
 
-// A bare room's echo starts 10 dB below the sound, and falls by 60 dB in a second.
+// A bare room's echo starts 10 dB below the sound, and has died away when it's fallen by 60 dB.
 const echo_start = 0.1
-const echo_decay_per_frame = F64(10).pow(-6.0 * F64(frame_ms) / 1_000.0)
+const echo_decay_per_frame = F64(10).pow(-6.0 * F64(frame_ms) / F64(longest_echo_ms))
 
 // An echo wavers, but it doesn't come back 12 dB louder than it has been for 40 ms.
 const echo_swell = 16.0

@@ -4,10 +4,9 @@
 // frames.
 
 import ./audio { SampleRate, Span }
-import ./bands { Powers, frame_ms }
+import ./bands { Powers, frame_ms, rises_above }
 import ./pitch
 import ./room { Room }
-import ./stretches { rises_above }
 
 // A rustle is heard for at least this long before the vowels, and after them.
 const shortest_overhang = 150 / frame_ms
@@ -22,6 +21,9 @@ const moment = 40 / frame_ms
 // isn't worth looking for.
 const clearly_louder = 2.0
 const barely_louder = 1.26
+
+// A rustle stays within 6 dB of itself, in every band.
+const rustle_range = 4.0
 
 // A hiss or a breath is clearly louder than the voice above one of these.
 const treble_edges_hz = [1_500.0, 2_400.0, 3_500.0]
@@ -82,7 +84,8 @@ fn rustling_moments(
   // No consonant reaches this far out.
   for middle in [voiced.start - past_consonant, voiced.end + past_consonant] {
     at = middle - moment / 2
-    if 0 <= at <= frames.size - moment and not rises_above(ends, sound_at(frames, at)) {
+    if 0 <= at <= frames.size - moment
+        and not rises_above(ends, sound_at(frames, at), rustle_range) {
       moments.push(at)
     }
   }
@@ -104,7 +107,8 @@ fn filled_closures(frames: [Powers], voiced: Span, ends: Powers) -> List<Size> {
   var closures = List<Size>()
   for at in voiced.start + first..voiced.start + last {
     sound = sound_at(frames, at)
-    is_like_ends = not rises_above(sound, ends) and not rises_above(ends, sound)
+    is_like_ends =
+      not rises_above(sound, ends, rustle_range) and not rises_above(ends, sound, rustle_range)
     if is_like_ends and bands.total(sound) <= clearly_louder * least { closures.push(at) }
   }
 

@@ -8,7 +8,7 @@ import ./audio { SampleRate, Span, are_in_order }
 import ./bands { Powers, band_count, frame_ms, low_band }
 import ./pitch
 import ./room { Room, loudest_echoes }
-import ./stretches { vowel_margin }
+import ./thresholds { is_loud_as_vowel, knock_margin }
 
 // How many times the room's power a sound must have in some band. Noise varies most in the low
 // band, since it's the narrowest.
@@ -25,16 +25,9 @@ const soft_vowel_range = 100.0
 // A click or a pop is shorter than this, even after smoothing has spread it.
 const shortest_vowel = 60 / frame_ms
 
-// The longest silence inside a word, where the mouth or the throat is closed.
-const longest_closure = 250 / frame_ms
-
-// The most that consonants last, before a word's first vowel, between two, or after its last.
-const longest_consonants = 600 / frame_ms
-
-// A sound may be a knock if it's 5 dB above every vowel within a second, which is as long as an
-// echo lasts.
-const knock_margin = 3.16
-const longest_echo = 1_000 / frame_ms
+const longest_closure = thresholds.longest_closure_ms / frame_ms
+const longest_consonants = thresholds.longest_consonants_ms / frame_ms
+const longest_echo = thresholds.longest_echo_ms / frame_ms
 
 // If no more than this of an opening is missed, it's in the part of the padding that isn't faded.
 const harmless_loss = 40 / frame_ms
@@ -136,7 +129,7 @@ fn find_loud_vowels(frames: [Powers], room: Room, echoes: [Powers]) -> List<Span
 
   var loud = List<F64>()
   for at, frame in frames {
-    if is_loud(frame, room.noise_at(at)) { loud.push(frame[low_band]) }
+    if is_loud_as_vowel(frame, room.noise_at(at)) { loud.push(frame[low_band]) }
   }
 
   if loud.is_empty() { return [] }
@@ -148,7 +141,7 @@ fn find_loud_vowels(frames: [Powers], room: Room, echoes: [Powers]) -> List<Span
   var vowels = List<Span>(), start = 0
   for at in 0..=frames.size {
     if at < frames.size
-        and is_loud(frames[at], room.noise_at(at))
+        and is_loud_as_vowel(frames[at], room.noise_at(at))
         and frames[at][low_band] >= max(weakest, echoes[at][low_band]) {
       continue
     }
@@ -232,10 +225,6 @@ fn follow_vowels_forward(
   }
 
   end
-}
-
-pub fn is_loud(frame: Powers, noise: Powers) -> Bool {
-  frame[low_band] > vowel_margin * noise[low_band]
 }
 
 // Returns, for each frame, whether it's loud enough beside the nearby vowels to be a knock.

@@ -2,16 +2,15 @@
 // an editor or a noise gate. Positions here count blocks.
 
 import ./audio { Span }
-import ./bands { Powers, band_count, frame_ms, low_band }
+import ./bands { Powers, band_count, frame_ms, low_band, rises_above }
+import ./thresholds { is_loud_as_vowel, longest_consonants_ms, vowel_margin }
 
 // Noise is measured in blocks that are short enough to fit in the pause between two takes.
-pub const block_frames = 100 / frame_ms
+const block_ms = 100
+pub const block_frames = block_ms / frame_ms
 
 // Even with many suffixes, a word lasts no more than three seconds.
 const longest_word_blocks = 30
-
-// The consonants at either end of it last no more than 600 ms.
-const longest_consonant_blocks = 6
 
 // A closure leaves at least this long with only the room to be heard.
 const closure_frames = 50 / frame_ms
@@ -19,9 +18,6 @@ const closure_frames = 50 / frame_ms
 // A pause stays within 6 dB of its quietest for 300 ms.
 pub const shortest_pause_blocks = 3
 const pause_range = 4.0
-
-// A vowel is 12 dB above the room.
-pub const vowel_margin = 16.0
 
 // No run of soft syllables is 20 dB below the stressed one.
 const syllable_range = 100.0
@@ -86,7 +82,7 @@ fn first_pauses(frames: [Powers], blocks: [Powers], stretch: Span) -> List<Pause
   end = min(stretch.start + longest_word_blocks + 2 * shortest_pause_blocks, stretch.end)
   opening = Span { start: stretch.start, end }
   floor = bands.quietest(blocks[opening.start..opening.end])
-  voices = runs(opening, at => blocks[at][low_band] > vowel_margin * floor[low_band])
+  voices = runs(opening, at => is_loud_as_vowel(blocks[at], floor))
   if voices.is_empty() { return [] }
 
   voiced = Span { start: voices[0].start, end: voices[voices.size - 1].end }
@@ -94,7 +90,7 @@ fn first_pauses(frames: [Powers], blocks: [Powers], stretch: Span) -> List<Pause
   for block in blocks[voiced.start..voiced.end] { loudest = max(loudest, block[low_band]) }
 
   var pauses = List<Pause>()
-  for lull in runs(opening, at => not rises_above(blocks[at], floor)) {
+  for lull in runs(opening, at => not rises_above(blocks[at], floor, pause_range)) {
     if lull.size() < shortest_pause_blocks { continue }
 
     // A run of soft syllables can be as long and steady as a pause, but it's nearer to the voice.
@@ -103,12 +99,14 @@ fn first_pauses(frames: [Powers], blocks: [Powers], stretch: Span) -> List<Pause
     if depth <= vowel_margin { continue }
 
     // So can the breath of "chh". But that opens its word, or else a closure beside it is quieter.
-    may_be_breath = lull.size() <= longest_consonant_blocks
+    may_be_breath = lull.size() <= longest_consonants_ms / block_ms
     opens_word = may_be_breath and stretch.start > 0 and lull.end <= voiced.start
     ends_word = may_be_breath and stretch.end < blocks.size and lull.start >= voiced.end
     word_end = if ends_word { lull.end } else { voiced.end }
     word = frames[voiced.start * block_frames..min(word_end * block_frames, frames.size)]
-    if opens_word or (may_be_breath and rises_above(level, quietest_moment(word))) { continue }
+    if opens_word or (may_be_breath and rises_above(level, quietest_moment(word), pause_range)) {
+      continue
+    }
 
     pauses.push(Pause { start: lull.start, is_sure: depth > syllable_range and not ends_word })
   }
@@ -126,11 +124,6 @@ fn runs(span: Span, passes: fn(Size) -> Bool) -> List<Span> {
   }
 
   found
-}
-
-// Whether a sound is too loud, in some band, to be the same steady noise as the floor.
-pub fn rises_above(sound: Powers, floor: Powers) -> Bool {
-  any band in 0..band_count { sound[band] > pause_range * floor[band] }
 }
 
 // Returns each band's least power over as long as a closure, leaving out digital silence.
