@@ -22,6 +22,21 @@ pub spec fn are_in_order(spans: [Span], limit: Int) -> Bool {
   }
 }
 
+// Returns the longest parts of the span in which every position passes the test, leaving out any
+// that are under `least_size`.
+pub fn runs(span: Span, least_size: Size, passes: fn(Size) -> Bool) -> List<Span> {
+  claim are_in_order(result, span.end)
+
+  var found = List<Span>(), start = span.start
+  for end in span.start..=span.end {
+    if end < span.end and passes(end) { continue }
+    if end - start >= least_size { found.push(Span { start, end }) }
+    start = end + 1
+  }
+
+  found
+}
+
 // Converts a ratio of two powers to decibels.
 pub fn decibels(power_ratio: F64) -> F64 { 10.0 * power_ratio.log10() }
 

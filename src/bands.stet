@@ -128,3 +128,17 @@ pub fn quietest(frames: [Powers]) -> Powers {
 
   least
 }
+
+// Returns each band's greatest power, which is zero if there are no frames.
+pub fn loudest(frames: [Powers]) -> Powers {
+  var most = [0.0; band_count]
+  for frame in frames { most = louder_of(most, frame) }
+  most
+}
+
+// Returns the total power of the loudest frame, which is zero if there are none.
+pub fn peak(frames: [Powers]) -> F64 {
+  var most = 0.0
+  for frame in frames { most = max(most, total(frame)) }
+  most
+}

@@ -106,8 +106,7 @@ fn unfiltered_powers(samples: [i16], frame_size: FrameSize) -> List<F64> {
 
 // Counts the frames whose low band is loud for the room, and within 30 dB of its loudest.
 fn voice_length(frames: [Powers], noise: Powers) -> Size {
-  var loudest = 0.0
-  for frame in frames { loudest = max(loudest, frame[low_band]) }
+  loudest = bands.loudest(frames)[low_band]
   frames.count(frame => is_loud_as_vowel(frame, noise) and frame[low_band] * 1_000.0 >= loudest)
 }
 

@@ -77,9 +77,7 @@ fn noise_in_window(blocks: [Powers], wanted_start: Int) -> Powers {
 fn quietest_pause(blocks: [Powers]) -> Powers {
   var peaks = List<Powers>()
   for end in shortest_pause_blocks..=blocks.size {
-    var peak = [0.0; band_count]
-    for block in blocks[end - shortest_pause_blocks..end] { peak = bands.louder_of(peak, block) }
-    peaks.push(peak)
+    peaks.push(bands.loudest(blocks[end - shortest_pause_blocks..end]))
   }
 
   bands.quietest(peaks)

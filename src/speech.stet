@@ -4,7 +4,7 @@
 // sound nearby, even across a short silence, since that's how an ejective's pop is joined to its
 // word.
 
-import ./audio { SampleRate, Span, are_in_order }
+import ./audio { SampleRate, Span, are_in_order, runs }
 import ./bands { Powers, band_count, frame_ms, low_band }
 import ./pitch
 import ./room { Room, loudest_echoes }
@@ -138,19 +138,10 @@ fn find_loud_vowels(frames: [Powers], room: Room, echoes: [Powers]) -> List<Span
   loud.sort_by(power => power)
   weakest = loud[loud.size * 3 / 4] / vowel_range
 
-  var vowels = List<Span>(), start = 0
-  for at in 0..=frames.size {
-    if at < frames.size
-        and is_loud_as_vowel(frames[at], room.noise_at(at))
-        and frames[at][low_band] >= max(weakest, echoes[at][low_band]) {
-      continue
-    }
-
-    if at - start >= shortest_vowel { vowels.push(Span { start, end: at }) }
-    start = at + 1
-  }
-
-  vowels
+  runs(Span { start: 0, end: frames.size }, shortest_vowel, at => {
+    is_loud_as_vowel(frames[at], room.noise_at(at))
+      and frames[at][low_band] >= max(weakest, echoes[at][low_band])
+  })
 }
 
 // Widens each loud vowel over the soft ones that lead up to it and follow it, however many there
@@ -169,10 +160,7 @@ fn add_soft_vowels(
     invariant are_in_order(widened, earliest)
     invariant earliest <= if at < loud_vowels.size { loud_vowels[at].start } else { frames.size }
 
-    var peak = 0.0
-    for frame in frames[vowel.start..vowel.end] { peak = max(peak, frame[low_band]) }
-
-    weakest = peak / soft_vowel_range
+    weakest = bands.loudest(frames[vowel.start..vowel.end])[low_band] / soft_vowel_range
     latest = loud_vowels.get(at + 1)?.start else frames.size
     start = follow_vowels_back(is_sound, vowel, earliest, span => is_vowel(span, weakest))
     end = follow_vowels_forward(is_sound, vowel, latest, span => is_vowel(span, weakest))
@@ -231,9 +219,7 @@ fn follow_vowels_forward(
 fn find_louder_than_vowels(frames: [Powers], vowels: [Span]) -> List<Bool> {
   var nearby = List.filled(frames.size, 0.0)
   for vowel in vowels {
-    var peak = 0.0
-    for frame in frames[vowel.start..vowel.end] { peak = max(peak, bands.total(frame)) }
-
+    peak = bands.peak(frames[vowel.start..vowel.end])
     for at in max(vowel.start - longest_echo, 0)..min(vowel.end + longest_echo, frames.size) {
       nearby[at] = max(nearby[at], peak)
     }

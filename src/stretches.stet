@@ -1,7 +1,7 @@
 // Finds where the room can still be heard, in a recording that has digital silence from a recorder,
 // an editor or a noise gate. Positions here count blocks.
 
-import ./audio { Span }
+import ./audio { Span, runs }
 import ./bands { Powers, band_count, frame_ms, low_band, rises_above }
 import ./thresholds { is_loud_as_vowel, longest_consonants_ms, vowel_margin }
 
@@ -42,7 +42,7 @@ pub type Stretch { pub blocks: Span, pauses: List<Pause> }
 type Pause { start: Size, is_sure: Bool }
 
 pub fn find(frames: [Powers], blocks: [Powers]) -> List<Stretch> {
-  runs(Span { start: 0, end: blocks.size }, at => blocks[at] != silence).map(span => {
+  runs(Span { start: 0, end: blocks.size }, 1, at => blocks[at] != silence).map(span => {
     Stretch { blocks: span, pauses: first_pauses(frames, blocks, span) }
   })
 }
@@ -82,17 +82,16 @@ fn first_pauses(frames: [Powers], blocks: [Powers], stretch: Span) -> List<Pause
   end = min(stretch.start + longest_word_blocks + 2 * shortest_pause_blocks, stretch.end)
   opening = Span { start: stretch.start, end }
   floor = bands.quietest(blocks[opening.start..opening.end])
-  voices = runs(opening, at => is_loud_as_vowel(blocks[at], floor))
+  voices = runs(opening, 1, at => is_loud_as_vowel(blocks[at], floor))
   if voices.is_empty() { return [] }
 
   voiced = Span { start: voices[0].start, end: voices[voices.size - 1].end }
-  var loudest = 0.0
-  for block in blocks[voiced.start..voiced.end] { loudest = max(loudest, block[low_band]) }
+  loudest = bands.loudest(blocks[voiced.start..voiced.end])[low_band]
 
+  lulls =
+    runs(opening, shortest_pause_blocks, at => not rises_above(blocks[at], floor, pause_range))
   var pauses = List<Pause>()
-  for lull in runs(opening, at => not rises_above(blocks[at], floor, pause_range)) {
-    if lull.size() < shortest_pause_blocks { continue }
-
+  for lull in lulls {
     // A run of soft syllables can be as long and steady as a pause, but it's nearer to the voice.
     level = bands.mean(blocks[lull.start..lull.end])
     depth = loudest / level[low_band]
@@ -114,21 +113,9 @@ fn first_pauses(frames: [Powers], blocks: [Powers], stretch: Span) -> List<Pause
   pauses
 }
 
-// Returns the longest parts of the span in which every position passes the test.
-fn runs(span: Span, passes: fn(Size) -> Bool) -> List<Span> {
-  var found = List<Span>(), start = span.start
-  for end in span.start..=span.end {
-    if end < span.end and passes(end) { continue }
-    if end > start { found.push(Span { start, end }) }
-    start = end + 1
-  }
-
-  found
-}
-
 // Returns each band's least power over as long as a closure, leaving out digital silence.
 pub fn faintest_sound(frames: [Powers]) -> Powers {
-  sounds = runs(Span { start: 0, end: frames.size }, at => not is_silent(frames[at]))
+  sounds = runs(Span { start: 0, end: frames.size }, 1, at => not is_silent(frames[at]))
   faintest = bands.quietest(sounds.map(sound => quietest_moment(frames[sound.start..sound.end])))
   if bands.total(faintest).is_finite() { faintest } else { silence }
 }

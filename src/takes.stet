@@ -204,9 +204,7 @@ fn voice_frames(
 // A hiss or a breath at either end of a word is part of `voiced` if it's loud enough for a vowel.
 // This leaves it out, or drawing it out would lower the score.
 fn without_consonants(frames: [Powers], voiced: Span, is_pitched: fn(Span) -> Bool) -> Span {
-  var peak = 0.0
-  for frame in frames[voiced.start..voiced.end] { peak = max(peak, bands.total(frame)) }
-
+  peak = bands.peak(frames[voiced.start..voiced.end])
   var start = voiced.start, end = voiced.end
   for depth in consonant_window / 2..=voiced.size() - consonant_window by consonant_step {
     if not is_consonant_at(frames, voiced.start + depth, peak, is_pitched) { break }
