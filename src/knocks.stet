@@ -16,15 +16,25 @@ const longest_knock = 120 / frame_ms + window - 1
 const steady_windows = 55 / frame_ms - window + 1
 const steady_range = 2.0
 
+// A steady sound has begun when it's within 6 dB of its peak.
+const onset_range = 4.0
+
 // A flat vowel's windows still differ by about 1 dB, as the voice's pulses fall in or out of them.
 const vowel_ripple = 1.3
+
+// A take's voice is within 30 dB of its loudest.
+const voice_range = 1_000.0
+
+// A knock includes at least all that's within 3 dB of its peak.
+const knock_range = 2.0
 
 // Smoothing spreads a burst a little earlier, and it takes a while to die away below the vowels.
 const burst_lead = 10 / frame_ms
 const burst_tail = 30 / frame_ms
 
-// No pop puts a window 12 dB above the vowels.
+// No pop puts a window 12 dB above the vowels, and some frame of that window is 3 dB below them.
 const loudest_pop = 16.0
+const pop_dip = 2.0
 
 // The spans are in order, and each includes its lead and its tail.
 pub data Bursts { spans: List<Span> = [], has_knock: Bool = false }
@@ -74,9 +84,9 @@ pub fn find(
     windows[at] > threshold and (is_cut_off or not is_pop(powers[at..at + window], vowel_power))
   }
 
-  // A knock that only just passes the threshold includes all that's within 3 dB of its peak. What
-  // seems steady may be a vowel with the knock's tail in it, so that gets no margin but its ripple.
-  knock_edge = min(knock_margin * held_power, loudest_first[0] / 2.0)
+  // What seems steady may be a vowel with the knock's tail in it, so that gets no margin but its
+  // ripple.
+  knock_edge = min(knock_margin * held_power, loudest_first[0] / knock_range)
   edge = if has_knock { max(knock_edge, vowel_ripple * steady_power) } else { threshold }
   var spans = List<Span>()
   for at, power in windows {
@@ -104,10 +114,10 @@ fn unfiltered_powers(samples: [i16], frame_size: FrameSize) -> List<F64> {
   })
 }
 
-// Counts the frames whose low band is loud for the room, and within 30 dB of its loudest.
+// Counts the frames whose low band is loud for the room, and for the take.
 fn voice_length(frames: [Powers], noise: Powers) -> Size {
   loudest = bands.loudest(frames)[low_band]
-  frames.count(frame => is_loud_as_vowel(frame, noise) and frame[low_band] * 1_000.0 >= loudest)
+  frames.count(frame => is_loud_as_vowel(frame, noise) and frame[low_band] * voice_range >= loudest)
 }
 
 // Returns the most power that a steady sound keeps up, or zero if no sound is steady.
@@ -121,8 +131,8 @@ fn loudest_steady_power(powers: [F64], windows: [F64]) -> F64 {
     }
 
     // A knock seems steadier than it is in the windows that open just before it, and in its tail.
-    // So the first frame has to be within 6 dB of the peak, and nothing louder may lead up to it.
-    has_begun = 4.0 * powers[at] >= most
+    // So it has to have begun by the first frame, and nothing louder may lead up to it.
+    has_begun = onset_range * powers[at] >= most
     is_tail = at > 0 and windows[at - 1] > most
     if most <= steady_range * least and has_begun and not is_tail { loudest = max(loudest, least) }
   }
@@ -132,7 +142,7 @@ fn loudest_steady_power(powers: [F64], windows: [F64]) -> F64 {
 
 // A pop lies between two quieter moments, and is too short to fill a window.
 fn is_pop(powers: [F64], vowel_power: F64) -> Bool {
-  powers.any(power => power < vowel_power / 2.0) and mean(powers) < loudest_pop * vowel_power
+  powers.any(power => power < vowel_power / pop_dip) and mean(powers) < loudest_pop * vowel_power
 }
 
 fn mean(powers: [F64]) -> F64 { powers.sum() / F64(powers.size) }

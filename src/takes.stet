@@ -93,6 +93,15 @@ const seam_frames = 50 / frame_ms
 const consonant_window = 60 / frame_ms
 const consonant_step = 15 / frame_ms
 
+// A consonant has no pitch. Nor may a rough vowel, so it has to be 6 dB below the peak too.
+const consonant_margin = 4.0
+
+// A sound is low, as a vowel is, if the low band has over half of its power.
+const low_share = 0.5
+
+// The vowel that a burst may hide is a little under the vowels' peak.
+const hidden_vowel_share = 0.7
+
 // A take's vowels are within 15 dB of each other.
 const vowel_spread = 32.0
 
@@ -194,7 +203,7 @@ fn voice_frames(
   Utterance { whole, voiced, .. } = utterance
   var voice = List<Size>()
   for at in whole.start..whole.end {
-    is_low = 2.0 * frames[at][low_band] > bands.total(frames[at])
+    is_low = frames[at][low_band] > low_share * bands.total(frames[at])
     if voiced.start <= at < voiced.end or (is_low and may_be_missed(at)) { voice.push(at) }
   }
 
@@ -219,10 +228,10 @@ fn without_consonants(frames: [Powers], voiced: Span, is_pitched: fn(Span) -> Bo
   Span { start, end }
 }
 
-// A consonant has no pitch. Nor may a rough vowel, so it has to be 6 dB below the peak too.
 fn is_consonant_at(frames: [Powers], at: Size, peak: F64, is_pitched: fn(Span) -> Bool) -> Bool {
   window = Span { start: at - consonant_window / 2, end: at + consonant_window / 2 }
-  4.0 * bands.total(bands.mean(frames[window.start..window.end])) < peak and not is_pitched(window)
+  power = bands.total(bands.mean(frames[window.start..window.end]))
+  consonant_margin * power < peak and not is_pitched(window)
 }
 
 // Averages only the frames near the loudest, so that a word with many closures doesn't seem soft.
@@ -230,9 +239,9 @@ fn vowel_power(frames: [Powers], voice: [Size], bursts: Bursts) -> F64 {
   clear = voice.filter(at => not bursts.covers(at)).map(at => bands.total(frames[at]))
   covered = voice.filter(at => bursts.covers(at)).map(at => bands.total(frames[at]))
 
-  // A burst counts as no more than the vowel that it may hide, which is a little under the vowels'
-  // peak. That goes for a pop too, since it could be a brief knock.
-  hidden = 0.7 * (clear.max_by(power => power) else F64.infinity())
+  // A burst counts as no more than the vowel that it may hide. That goes for a pop too, since it
+  // could be a brief knock.
+  hidden = hidden_vowel_share * (clear.max_by(power => power) else F64.infinity())
   powers = clear + covered.map(power => min(power, hidden))
   loudest = powers.max_by(power => power) else panic("a take has a vowel")
   vowels = powers.filter(power => power * vowel_spread >= loudest)
