@@ -4,7 +4,7 @@
 // total power. It does stand out in its own band.
 
 import math { tau }
-import ./audio { SampleRate, Span, full_scale }
+import ./audio { SampleRate, full_scale }
 
 // Vowels are strongest in the low band, the breath of "qh" in the middle one, and "s" in the high.
 const edges_hz = [100.0, 800.0, 2_500.0, 8_000.0]
@@ -21,11 +21,6 @@ pub const frame_ms = 5
 pub type FrameSize = Int where 40 <= it <= 1_920
 
 pub fn frame_size(rate: SampleRate) -> FrameSize { rate * frame_ms / 1_000 }
-
-// Returns the samples that a span of frames covers.
-pub fn samples_in(samples: [i16], rate: SampleRate, span: Span) -> [i16] {
-  samples[span.start * frame_size(rate)..].first_items(span.size() * frame_size(rate))
-}
 
 // A second-order Butterworth filter. Its numerator is `scale` times (1, middle, 1).
 type Filter { scale: F64, middle: F64, a1: F64, a2: F64, state1: F64 = 0.0, state2: F64 = 0.0 }

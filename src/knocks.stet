@@ -4,6 +4,7 @@
 import ./audio { Span, full_scale }
 import ./bands { FrameSize, Powers, frame_ms, low_band }
 import ./thresholds { is_loud_as_vowel, knock_margin }
+import ./track { Track }
 
 // Power is averaged over windows this long, which evens out the pulses of a low voice.
 const window = 20 / frame_ms
@@ -52,24 +53,16 @@ fn Bursts.latest_at(self, frame: Size) -> Span? {
   @spans.get(@spans.partition_point(span => span.start <= frame) - 1)
 }
 
-// Finds the bursts in the frames where a take is heard, given the recording's samples and smoothed
-// frames, and the room's noise.
-pub fn find(
-  samples: [i16],
-  frames: [Powers],
-  frame_size: FrameSize,
-  heard: Span,
-  noise: Powers,
-) -> Bursts {
+// Finds the bursts in the frames where a take is heard, given the room's noise there.
+pub fn find(track: Track, heard: Span, noise: Powers) -> Bursts {
   require heard.size() >= 2 * window
 
-  spoken = samples[heard.start * frame_size..].first_items(heard.size() * frame_size)
-  powers = unfiltered_powers(spoken, frame_size)
+  powers = unfiltered_powers(track.samples_in(heard), bands.frame_size(track.rate))
   windows = List.filled_by(powers.size - window + 1, at => mean(powers[at..at + window]))
 
   // Vowels keep up their power for longer than a knock can. A quick word may not have that much
   // vowel, so two fifths of its voice will do.
-  held_for = min(longest_knock, voice_length(frames[heard.start..heard.end], noise) * 2 / 5)
+  held_for = min(longest_knock, voice_length(track.frames[heard.start..heard.end], noise) * 2 / 5)
   loudest_first = windows.sorted_by(power => -power)
   held_power = loudest_first[held_for]
 

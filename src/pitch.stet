@@ -1,8 +1,7 @@
 // Tells a voice from a noise. A voice has a pitch, so it nearly repeats itself a period later.
 
-import ./audio { SampleRate, Span, full_scale }
-import ./bands { low_band }
-import ./room { Room }
+import ./audio { SampleRate, full_scale }
+import ./bands
 
 // Noise can repeat by chance for less than this long, and a voice's pitch drifts over more.
 const window_ms = 60
@@ -24,10 +23,9 @@ const low_harmonics_range = 250.0
 // A room's hum has a pitch, so a voice has to have this many times the room's power.
 const room_margin = 1.5
 
-// Whether any 60 ms of a span of frames has a pitch.
-pub fn is_heard_in(samples: [i16], rate: SampleRate, room: Room, span: Span) -> Bool {
-  sound = bands.samples_in(samples, rate, span)
-  least_power = room_margin * room.noise_at(span.start)[low_band]
+// Whether any 60 ms of a sound has a pitch, given the power of the room's low band.
+pub fn is_heard_in(sound: [i16], rate: SampleRate, room_power: F64) -> Bool {
+  least_power = room_margin * room_power
   size = min(rate * window_ms / 1_000, sound.size)
   for start in 0..=sound.size - size by rate * hop_ms / 1_000 {
     if is_pitched(sound[start..start + size], rate, least_power) { return true }

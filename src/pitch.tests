@@ -1,12 +1,13 @@
 import math { tau }
 import random
+import ./audio { Span }
+import ./track { Track }
 import ../demo/studio { Manner, Studio }
 
 fn has_pitch(studio: Studio, rate: SampleRate, sound: Span) -> Bool {
-  samples = studio.samples()
   size = bands.frame_size(rate)
-  room = Room.estimate(bands.measure(samples, rate))
-  is_heard_in(samples, rate, room, Span { start: sound.start / size, end: sound.end / size })
+  track = Track.measure(studio.samples(), rate)
+  track.has_pitch(Span { start: sound.start / size, end: sound.end / size })
 }
 
 test "a voice has a pitch and a breath has none, at any sample rate" {

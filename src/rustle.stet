@@ -5,8 +5,7 @@
 
 import ./audio { SampleRate, Span }
 import ./bands { Powers, frame_ms, rises_above }
-import ./pitch
-import ./room { Room }
+import ./track { Track }
 
 // A rustle is heard for at least this long before the vowels, and after them.
 const shortest_overhang = 150 / frame_ms
@@ -29,20 +28,14 @@ const rustle_range = 4.0
 const treble_edges_hz = [1_500.0, 2_400.0, 3_500.0]
 
 // Returns the noise under a word, which is the noise `around` it unless a rustle is louder.
-pub fn noise_under(
-  samples: [i16],
-  rate: SampleRate,
-  frames: [Powers],
-  room: Room,
-  voiced: Span,
-  around: Powers,
-) -> Powers {
+pub fn noise_under(track: Track, voiced: Span, around: Powers) -> Powers {
+  frames = track.frames
   most = bands.louder_of(around, floor(frames, voiced, shortest_overhang))
   var noise = bands.louder_of(around, floor(frames, voiced, past_consonant))
   if bands.total(most) < barely_louder * bands.total(noise) { return noise }
 
-  moments = rustling_moments(samples, rate, frames, room, voiced)
-  if moments.is_empty() or stops_for_voice(samples, rate, frames.size, voiced) { return noise }
+  moments = rustling_moments(track, voiced)
+  if moments.is_empty() or stops_for_voice(track, voiced) { return noise }
 
   for at in moments {
     noise = bands.louder_of(noise, bands.quietest([most, sound_at(frames, at)]))
@@ -62,13 +55,8 @@ fn widen(span: Span, overhang: Size, frame_count: Size) -> Span {
 
 // The sound at a word's ends is a rustle if it's also heard where no consonant would be. Returns
 // the start of each moment that shows that.
-fn rustling_moments(
-  samples: [i16],
-  rate: SampleRate,
-  frames: [Powers],
-  room: Room,
-  voiced: Span,
-) -> List<Size> {
+fn rustling_moments(track: Track, voiced: Span) -> List<Size> {
+  frames = track.frames
   near = widen(voiced, shortest_overhang, frames.size)
   opening = bands.mean(frames[near.start..voiced.start])
   closing = bands.mean(frames[voiced.end..near.end])
@@ -77,8 +65,8 @@ fn rustling_moments(
   // A weak "m" or a vowel's echo can look like a filled closure, but it has a pitch that the
   // opening lacks.
   var moments = filled_closures(frames, voiced, ends).filter(at => {
-    not pitch.is_heard_in(samples, rate, room, Span { start: at, end: at + moment })
-      or pitch.is_heard_in(samples, rate, room, Span { start: near.start, end: voiced.start })
+    not track.has_pitch(Span { start: at, end: at + moment })
+      or track.has_pitch(Span { start: near.start, end: voiced.start })
   })
 
   // No consonant reaches this far out.
@@ -118,11 +106,11 @@ fn filled_closures(frames: [Powers], voiced: Span, ends: Powers) -> List<Size> {
 fn sound_at(frames: [Powers], at: Size) -> Powers { bands.mean(frames[at..at + moment]) }
 
 // A rustle goes on all through the word, but the hiss of "sisas" stops for each vowel.
-fn stops_for_voice(samples: [i16], rate: SampleRate, frame_count: Size, voiced: Span) -> Bool {
-  near = widen(voiced, shortest_overhang, frame_count)
+fn stops_for_voice(track: Track, voiced: Span) -> Bool {
+  near = widen(voiced, shortest_overhang, track.frames.size)
   treble_edges_hz.any(edge_hz => {
     var at_ends = F64.infinity(), in_word = F64.infinity()
-    for offset, energy in treble_by_moment(bands.samples_in(samples, rate, near), rate, edge_hz) {
+    for offset, energy in treble_by_moment(track.samples_in(near), track.rate, edge_hz) {
       at = near.start + offset
       if voiced.start <= at <= voiced.end - moment {
         in_word = min(in_word, energy)

@@ -4,11 +4,11 @@
 // sound nearby, even across a short silence, since that's how an ejective's pop is joined to its
 // word.
 
-import ./audio { SampleRate, Span, are_in_order, runs }
+import ./audio { Span, are_in_order, runs }
 import ./bands { Powers, band_count, frame_ms, low_band }
-import ./pitch
 import ./room { Room, loudest_echoes }
 import ./thresholds { is_loud_as_vowel, knock_margin }
+import ./track { Track }
 
 // How many times the room's power a sound must have in some band. Noise varies most in the low
 // band, since it's the narrowest.
@@ -36,16 +36,17 @@ const harmless_loss = 40 / frame_ms
 // starts, unless its first consonants passed for the echo of an earlier sound, which starts there.
 pub data Utterance { whole: Span, voiced: Span, heard_from: Size }
 
-// Returns the utterances in order, given the recording's samples and smoothed frames.
-pub fn find(samples: [i16], rate: SampleRate, frames: [Powers], room: Room) -> List<Utterance> {
+// Returns the utterances in order.
+pub fn find(track: Track) -> List<Utterance> {
   claim every found in result {
-    found.whole.holds(found.voiced) and found.whole.end <= frames.size
+    found.whole.holds(found.voiced) and found.whole.end <= track.frames.size
   }
 
   claim every i in 0..result.size {
     every j in i + 1..result.size { result[i].whole.end <= result[j].whole.start }
   }
 
+  Track { frames, room, .. } = track
   is_sound = List.filled_by(frames.size, at => stands_out(frames[at], room.noise_at(at)))
   is_fresh_but_for_knocks = find_fresh(frames, room, _ => false)
 
@@ -57,7 +58,7 @@ pub fn find(samples: [i16], rate: SampleRate, frames: [Powers], room: Room) -> L
       is_sound[at] and frames[at][low_band] >= max(weakest, echoes[at][low_band])
     }
 
-    is_audible and pitch.is_heard_in(samples, rate, room, span)
+    is_audible and track.has_pitch(span)
   })
 
   may_be_knock = find_louder_than_vowels(frames, vowels)
@@ -65,12 +66,7 @@ pub fn find(samples: [i16], rate: SampleRate, frames: [Powers], room: Room) -> L
   // A sound that's dying away may be a word's last breath, so it stays with that word. But it may
   // be an echo, so it doesn't link that word to the next.
   is_fresh = find_fresh(frames, room, at => may_be_knock[at])
-  voiced_spans = keep_pitched(
-    join_vowels(vowels, is_fresh),
-    is_fresh,
-    is_sound,
-    span => pitch.is_heard_in(samples, rate, room, span),
-  )
+  voiced_spans = keep_pitched(track, join_vowels(vowels, is_fresh), is_fresh, is_sound)
 
   var utterances = List<Utterance>(), earliest = 0
   for at, voiced in voiced_spans {
@@ -248,12 +244,7 @@ fn join_vowels(vowels: [Span], is_sound: [Bool]) -> List<Span> {
 
 // A breath can be as loud as a vowel, but it's no take unless a voice goes with it. That may be
 // outside the span, where it passed for the echo of a knock.
-fn keep_pitched(
-  joined: [Span],
-  is_fresh: [Bool],
-  is_sound: [Bool],
-  is_pitched: fn(Span) -> Bool,
-) -> List<Span> {
+fn keep_pitched(track: Track, joined: [Span], is_fresh: [Bool], is_sound: [Bool]) -> List<Span> {
   proved require are_in_order(joined, is_sound.size)
   claim are_in_order(result, is_sound.size)
 
@@ -265,7 +256,7 @@ fn keep_pitched(
     }
 
     // The span by itself is tried first because that's quicker.
-    if is_pitched(span) or is_pitched(reach) { kept.push(span) }
+    if track.has_pitch(span) or track.has_pitch(reach) { kept.push(span) }
   }
 
   kept

@@ -4,10 +4,9 @@ import ./audio { SampleRate, Span, decibels }
 import ./bands { Powers, frame_ms, low_band }
 import ./knocks { Bursts }
 import ./padding
-import ./pitch
-import ./room { Room }
 import ./rustle
 import ./speech { Utterance }
+import ./track { Track }
 
 // One reading of a word. Positions count samples from the start of the recording.
 pub data Take {
@@ -128,10 +127,9 @@ pub fn find(
     found.clipped_samples == clipped_count(samples, found.bounds, clip_level)
   }
 
-  raw_frames = bands.measure(samples, rate)
-  frames = bands.smooth(raw_frames)
-  room = Room.estimate(raw_frames)
-  utterances = speech.find(samples, rate, frames, room)
+  track = Track.measure(samples, rate)
+  frames = track.frames
+  utterances = speech.find(track)
 
   frame_size = bands.frame_size(rate)
   spoken = utterances.map(utterance => in_samples(utterance.whole, frame_size, samples.size))
@@ -143,7 +141,7 @@ pub fn find(
 
     // A knock just before the speech spoils it too, if a pop or a breath was lost in its echo.
     heard = Span { start: heard_from, end: whole.end }
-    bursts = knocks.find(samples, frames, frame_size, heard, room.noise_at(voiced.start))
+    bursts = knocks.find(track, heard, track.room.noise_at(voiced.start))
     voice = voice_frames(frames, utterances[at], _ => bursts.has_knock)
     vowels = vowel_power(frames, voice, bursts)
 
@@ -160,15 +158,15 @@ pub fn find(
       voiced
     }
 
-    core = without_consonants(frames, voiced, span => pitch.is_heard_in(samples, rate, room, span))
+    core = without_consonants(track, voiced)
     signal = if bursts.has_knock {
       vowels
     } else {
       vowel_power(frames, voice.filter(frame => core.start <= frame < core.end), bursts)
     }
 
-    around = noise_around(frames, room, utterances, at)
-    noise = bands.total(rustle.noise_under(samples, rate, frames, room, core, around))
+    around = noise_around(track, utterances, at)
+    noise = bands.total(rustle.noise_under(track, core, around))
     penalty_db = if bursts.has_knock { knock_penalty_db } else { 0.0 }
     Take {
       bounds,
@@ -212,26 +210,26 @@ fn voice_frames(
 
 // A hiss or a breath at either end of a word is part of `voiced` if it's loud enough for a vowel.
 // This leaves it out, or drawing it out would lower the score.
-fn without_consonants(frames: [Powers], voiced: Span, is_pitched: fn(Span) -> Bool) -> Span {
-  peak = bands.peak(frames[voiced.start..voiced.end])
+fn without_consonants(track: Track, voiced: Span) -> Span {
+  peak = bands.peak(track.frames[voiced.start..voiced.end])
   var start = voiced.start, end = voiced.end
   for depth in consonant_window / 2..=voiced.size() - consonant_window by consonant_step {
-    if not is_consonant_at(frames, voiced.start + depth, peak, is_pitched) { break }
+    if not is_consonant_at(track, voiced.start + depth, peak) { break }
     start = voiced.start + depth
   }
 
   for depth in consonant_window / 2..=voiced.end - start - consonant_window by consonant_step {
-    if not is_consonant_at(frames, voiced.end - depth, peak, is_pitched) { break }
+    if not is_consonant_at(track, voiced.end - depth, peak) { break }
     end = voiced.end - depth
   }
 
   Span { start, end }
 }
 
-fn is_consonant_at(frames: [Powers], at: Size, peak: F64, is_pitched: fn(Span) -> Bool) -> Bool {
+fn is_consonant_at(track: Track, at: Size, peak: F64) -> Bool {
   window = Span { start: at - consonant_window / 2, end: at + consonant_window / 2 }
-  power = bands.total(bands.mean(frames[window.start..window.end]))
-  consonant_margin * power < peak and not is_pitched(window)
+  power = bands.total(bands.mean(track.frames[window.start..window.end]))
+  consonant_margin * power < peak and not track.has_pitch(window)
 }
 
 // Averages only the frames near the loudest, so that a word with many closures doesn't seem soft.
@@ -268,12 +266,12 @@ fn clear_vowels(frames: [Powers], voice: [Size], bursts: Bursts, level: F64) -> 
 }
 
 // The consonants are never averaged in, or the take with the weakest ones would seem the cleanest.
-fn noise_around(frames: [Powers], room: Room, utterances: [Utterance], at: Size) -> Powers {
-  before = pause_before(frames, utterances, at).last_items(surrounding_frames)
-  after = pause_before(frames, utterances, at + 1).first_items(surrounding_frames)
+fn noise_around(track: Track, utterances: [Utterance], at: Size) -> Powers {
+  before = pause_before(track.frames, utterances, at).last_items(surrounding_frames)
+  after = pause_before(track.frames, utterances, at + 1).first_items(surrounding_frames)
 
   // The room is still heard under the word if its pauses were silenced or cut off.
-  under = room.noise_under_speech_at(utterances[at].voiced.start)
+  under = track.room.noise_under_speech_at(utterances[at].voiced.start)
   bands.louder_of(bands.mean(before + after), under)
 }
 
