@@ -13,7 +13,8 @@ pub data Track {
   room: Room,
 }
 
-pub fn Track.measure(samples: [i16], rate: SampleRate) -> Track {
+// This is inline so that `min_length_only_widens` can see that two surveys measure the same track.
+pub inline fn Track.measure(samples: [i16], rate: SampleRate) -> Track {
   raw_frames = bands.measure(samples, rate)
   Track { samples, rate, frames: bands.smooth(raw_frames), room: Room.estimate(raw_frames) }
 }
