@@ -6,6 +6,8 @@ import math
 import os
 import pathlib
 import random
+import shutil
+import struct
 import subprocess
 import sys
 import tempfile
@@ -24,7 +26,7 @@ def tone(ms):
 def record(take_counts, knocked=(), clipped=()):
     """Returns a session whose takes are tones of 300 ms, 750 ms apart, with 1,800 ms before each group.
 
-    `knocked`, `clipped` and `long` have the positions of the groups in which every take is so.
+    `knocked` and `clipped` have the positions, from 0, of the groups in which every take is so.
     """
     rate = 16000
     take = tone(300)
@@ -55,6 +57,14 @@ def middles(take_counts):
     """Returns the time of the middle of each take that `record` makes, by its number from 1."""
     groups = [group for group, count in enumerate(take_counts, 1) for _ in range(count)]
     return {number: f"{1.05 * (group + number) - 0.15:.2f}" for number, group in enumerate(groups, 1)}
+
+
+def extensible(subformat):
+    """Returns the demo's session with the extensible kind of header. PCM's subformat is 1, and floating point's is 3."""
+    guid = struct.pack("<H", subformat) + bytes.fromhex("000000001000800000aa00389b71")
+    chunk = struct.pack("<IH", 40, 0xFFFE) + SESSION[22:36] + struct.pack("<HHI", 22, 16, 4) + guid
+    body = b"WAVEfmt " + chunk + SESSION[36:]
+    return b"RIFF" + struct.pack("<I", len(body)) + body
 
 
 class TrimWords(unittest.TestCase):
@@ -411,6 +421,51 @@ class TrimWords(unittest.TestCase):
         for first, second in itertools.product(["0", "1000"], repeat=2):
             run = self.trim(flags=["--min-length", first, "--min-length", second])
             self.assert_refused(run, "--min-length can be given only once", code=2)
+
+    def take_files(self):
+        """Returns each saved file's bytes by its name, and removes the folder."""
+        files = {path.name: path.read_bytes() for path in (self.folder / "out").iterdir()}
+        shutil.rmtree(self.folder / "out")
+        return files
+
+    def plain_run(self):
+        """Returns the table and the files of README.md's first example."""
+        run = self.trim()
+        self.assertEqual(len(self.table(run)), 4)
+        return run.stdout, self.take_files()
+
+    def test_reads_an_extensible_header_only_for_pcm(self):
+        table, files = self.plain_run()
+        run = self.trim(session=extensible(1))
+        self.assertEqual((run.returncode, run.stdout), (0, table))
+        self.assertTrue(self.take_files() == files)
+        self.assert_refused(self.trim(session=extensible(3)), "it isn't one channel of 16-bit PCM")
+
+    def test_a_hash_in_the_word_list_starts_no_comment(self):
+        _, files = self.plain_run()
+        words = ["tanta #1", "thanta", "t'anta", "# misk'i"]
+        self.assertEqual([row["word"] for row in self.table(self.trim(words="\n".join(words) + "\n"))], words)
+        self.assertTrue(self.take_files() == files)
+
+    def test_takes_each_flag_only_once(self):
+        for flag in ["--list", "--accept-uneven"]:
+            run = self.trim(flags=[flag, flag])
+            self.assert_refused(run, "usage", code=2)
+            self.assertEqual(run.stdout, "")
+
+    def test_names_a_bad_line_ahead_of_an_earlier_bad_correction(self):
+        for second_line, message in [("", "line 1: no take"), ("Drop 1.24\n", "line 2: not understood"),
+                                     ("skip 9\n", "line 2: no entry")]:
+            self.assert_refused(self.trim(corrections="drop 0.1\n" + second_line), message)
+
+    def test_replaces_an_old_file_of_a_word_and_leaves_any_other(self):
+        _, files = self.plain_run()
+        old = b"x" * 200_000
+        (self.folder / "out").mkdir()
+        for name in ["0002.wav", "0005.wav"]:
+            (self.folder / "out" / name).write_bytes(old)
+        self.table(self.trim())
+        self.assertTrue(self.take_files() == {**files, "0005.wav": old})
 
 
 unittest.main(argv=sys.argv[:1])
