@@ -12,10 +12,61 @@
 #include <string.h>
 #include <sys/stat.h>
 
+// Reads a text file a line at a time. A line ends at a line feed, a carriage return or the pair.
+typedef struct {
+  const char *path;
+  FILE *file;
+  char *buffer;  // The file as far as its next line feed.
+  size_t capacity, filled, used;
+  size_t line_count;
+} LineReader;
+
+typedef struct {
+  char *text;     // It has no line end, and may be edited until the next line is read.
+  size_t size;    // This is more than the text's length if the line has a zero byte.
+  size_t number;  // From 1.
+  bool follows_lone_return;
+} Line;
+
+static LineReader open_lines(const char *path) {
+  FILE *file = fopen(path, "r");
+  if (!file) err(1, "%s", path);
+  return (LineReader){.path = path, .file = file};
+}
+
+// Returns false at the end of the file.
+static bool read_line(LineReader *reader, Line *line) {
+  if (reader->used >= reader->filled) {
+    ssize_t filled = getline(&reader->buffer, &reader->capacity, reader->file);
+    if (filled < 0 && !feof(reader->file)) err(1, "%s", reader->path);
+    if (filled < 0) return false;
+    reader->filled = (size_t)filled;
+    reader->used = 0;
+  }
+
+  char *text = reader->buffer + reader->used;
+  size_t size = 0;
+  while (reader->used + size < reader->filled && text[size] != '\r' && text[size] != '\n') size++;
+  *line = (Line){.text = text, .size = size, .number = ++reader->line_count, .follows_lone_return = reader->used > 0};
+  reader->used += size + (strncmp(text + size, "\r\n", 2) == 0 ? 2 : 1);
+  text[size] = 0;
+  return true;
+}
+
+static void skip_to_line_feed(LineReader *reader) { reader->used = reader->filled; }
+
+static void close_lines(LineReader *reader) {
+  free(reader->buffer);
+  fclose(reader->file);
+}
+
+static bool has_zero_byte(Line line) { return strlen(line.text) < line.size; }
+
+static char *after_byte_order_mark(char *text) { return strncmp(text, "\xef\xbb\xbf", 3) == 0 ? text + 3 : text; }
+
 typedef struct {
   char *word;
   size_t number;  // From 1. It stays the same when another entry is skipped.
-  bool is_skipped;
 } Entry;
 
 typedef struct {
@@ -23,38 +74,32 @@ typedef struct {
   size_t size;
 } WordList;
 
-static char *after_byte_order_mark(char *line) { return strncmp(line, "\xef\xbb\xbf", 3) == 0 ? line + 3 : line; }
-
 static WordList read_word_list(const char *path) {
-  FILE *file = fopen(path, "r");
-  if (!file) err(1, "%s", path);
-
   WordList list = {0};
-  char *line = NULL;
-  for (size_t capacity = 0; getline(&line, &capacity, file) >= 0;) {
-    char *text = after_byte_order_mark(line);
-    for (char *word = strtok(text, "\r\n"); word; word = strtok(NULL, "\r\n")) {
-      // A tab would shift the table's columns.
-      for (char *tab = word; (tab = strchr(tab, '\t'));) *tab = ' ';
-      if (word[strspn(word, " ")] == 0) continue;
-      Entry entry = {.word = strdup(word), .number = list.size + 1};
-      list.entries = realloc(list.entries, (list.size + 1) * sizeof *list.entries);
-      if (!list.entries || !entry.word) err(1, "%s", path);
-      list.entries[list.size++] = entry;
-    }
+  LineReader reader = open_lines(path);
+  for (Line line; read_line(&reader, &line);) {
+    if (has_zero_byte(line)) skip_to_line_feed(&reader);  // What follows that byte isn't text.
+    char *word = line.follows_lone_return ? line.text : after_byte_order_mark(line.text);
+
+    // A tab would shift the table's columns.
+    for (char *tab = word; (tab = strchr(tab, '\t'));) *tab = ' ';
+    if (word[strspn(word, " ")] == 0) continue;
+
+    Entry entry = {.word = strdup(word), .number = list.size + 1};
+    list.entries = realloc(list.entries, (list.size + 1) * sizeof *list.entries);
+    if (!list.entries || !entry.word) err(1, "%s", path);
+    list.entries[list.size++] = entry;
   }
 
-  if (ferror(file)) err(1, "%s", path);
-  free(line);
-  fclose(file);
+  close_lines(&reader);
   return list;
 }
 
 // Leaves one entry for each word that was read.
-static void remove_skipped(WordList *list) {
+static void remove_skipped(WordList *list, const bool *is_skipped) {
   size_t size = 0;
   for (size_t at = 0; at < list->size; at++) {
-    if (list->entries[at].is_skipped) {
+    if (is_skipped[at]) {
       free(list->entries[at].word);
     } else {
       list->entries[size++] = list->entries[at];
@@ -69,6 +114,7 @@ typedef struct {
   wordtrim_Correction *items;
   size_t *line_numbers;  // Each item's line in the file, from 1.
   size_t size;
+  bool *is_skipped;  // Whether each entry of the whole word list wasn't read.
 } Corrections;
 
 static wordtrim_CorrectionSlice slice_of(Corrections corrections) {
@@ -96,8 +142,15 @@ static bool parse_time(const char *text, Wav session, int64_t *sample) {
 }
 
 // Adds what a line asks for, if anything. Returns NULL, or else a message that says what's wrong.
-static const char *add_line(char *text, size_t line_number, Wav session, Corrections *corrections, WordList *list) {
-  char *name = strtok(text, " \t");
+static const char *add_line(Corrections *corrections, Line line, Wav session, size_t entry_count) {
+  char *comment = memchr(line.text, '#', line.size);
+  if (comment) {
+    *comment = 0;
+    line.size = (size_t)(comment - line.text);
+  }
+
+  if (has_zero_byte(line)) return "not understood: it isn't UTF-8 text";
+  char *name = strtok(after_byte_order_mark(line.text), " \t");
   if (!name) return NULL;
   char *value = strtok(NULL, " \t");
   bool has_one_value = value && !strtok(NULL, " \t");
@@ -105,8 +158,8 @@ static const char *add_line(char *text, size_t line_number, Wav session, Correct
   if (strcmp(name, "skip") == 0) {
     if (!has_one_value || value[strspn(value, "0123456789")]) return "not understood: it needs one entry's number";
     unsigned long long number = strtoull(value, NULL, 10);
-    if (number < 1 || number > list->size) return "no entry: the word list has none with that number";
-    list->entries[number - 1].is_skipped = true;
+    if (number < 1 || number > entry_count) return "no entry: the word list has none with that number";
+    corrections->is_skipped[number - 1] = true;
     return NULL;
   }
 
@@ -121,41 +174,23 @@ static const char *add_line(char *text, size_t line_number, Wav session, Correct
   corrections->line_numbers = realloc(corrections->line_numbers, size * sizeof *corrections->line_numbers);
   if (!corrections->items || !corrections->line_numbers) err(1, "%s", corrections->path);
   corrections->items[size - 1] = item;
-  corrections->line_numbers[size - 1] = line_number;
+  corrections->line_numbers[size - 1] = line.number;
   return NULL;
 }
 
-// Reads the file at `corrections->path`, and takes the entries that it skips out of the list. Returns
-// false, and says why, if a line is wrong.
-static bool read_corrections(Corrections *corrections, WordList *list, Wav session) {
-  FILE *file = fopen(corrections->path, "r");
-  if (!file) err(1, "%s", corrections->path);
+// Reads the file at `corrections->path`. Returns false, and says why, if a line is wrong.
+static bool read_corrections(Corrections *corrections, Wav session, size_t entry_count) {
+  corrections->is_skipped = calloc(entry_count + 1, sizeof(bool));  // calloc(0) may return NULL.
+  if (!corrections->is_skipped) err(1, "%s", corrections->path);
 
   const char *problem = NULL;
-  char *buffer = NULL;
-  size_t capacity = 0, line_number = 0;
-  for (ssize_t size; !problem && (size = getline(&buffer, &capacity, file)) >= 0;) {
-    // A carriage return by itself ends a line too, or a comment would hide the lines after it.
-    for (char *line = buffer, *next; !problem && line < buffer + size; line = next) {
-      char *end = line;
-      while (end < buffer + size && *end != '\r' && *end != '\n') end++;
-      next = end == buffer + size ? end : end + (strncmp(end, "\r\n", 2) == 0 ? 2 : 1);
-      line_number++;
-
-      char *comment = memchr(line, '#', (size_t)(end - line));
-      if (comment) end = comment;
-      *end = 0;
-      problem = line + strlen(line) < end
-                    ? "not understood: it isn't UTF-8 text"
-                    : add_line(after_byte_order_mark(line), line_number, session, corrections, list);
-    }
+  LineReader reader = open_lines(corrections->path);
+  for (Line line; !problem && read_line(&reader, &line);) {
+    problem = add_line(corrections, line, session, entry_count);
+    if (problem) warnx("%s, line %zu: %s", corrections->path, line.number, problem);
   }
 
-  if (!problem && !feof(file)) err(1, "%s", corrections->path);
-  if (problem) warnx("%s, line %zu: %s", corrections->path, line_number, problem);
-  free(buffer);
-  fclose(file);
-  remove_skipped(list);
+  close_lines(&reader);
   return !problem;
 }
 
@@ -384,10 +419,13 @@ int main(int argc, char **argv) {
   if (problem) errx(1, "%s: %s", argv[1], problem);
   WordList list = read_word_list(argv[2]);
 
-  bool is_done = (!corrections.path || read_corrections(&corrections, &list, session)) &&
+  bool is_read = !corrections.path || read_corrections(&corrections, session, list.size);
+  if (corrections.path) remove_skipped(&list, corrections.is_skipped);
+  bool is_done = is_read &&
                  (only_lists ? list_session(session, list, &settings, corrections)
                              : trim_session(session, list, &settings, corrections, argv[1], argv[3]));
 
+  free(corrections.is_skipped);
   free(corrections.items);
   free(corrections.line_numbers);
   for (size_t at = 0; at < list.size; at++) free(list.entries[at].word);
