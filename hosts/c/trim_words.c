@@ -12,6 +12,82 @@
 #include <string.h>
 #include <sys/stat.h>
 
+// What the command line asks for.
+typedef struct {
+  const char *session_path, *list_path, *folder;
+  const char *corrections_path;  // It's NULL if there are none.
+  bool only_lists;
+  wordtrim_Settings settings;
+} Arguments;
+
+typedef enum { accept_uneven_option, corrections_option, list_option, min_length_option, no_option } Option;
+
+static Option parse_option(const char *text) {
+  static const char *const names[] = {[accept_uneven_option] = "--accept-uneven", [corrections_option] = "--corrections",
+                                      [list_option] = "--list", [min_length_option] = "--min-length"};
+  for (Option option = 0; option < no_option; option++) {
+    if (strcmp(text, names[option]) == 0) return option;
+  }
+
+  return no_option;
+}
+
+static int64_t parse_min_length(const char *text) {
+  bool is_number = text && *text && !text[strspn(text, "0123456789")];
+  long long ms = is_number ? strtoll(text, NULL, 10) : 0;
+  if (!is_number || ms > 10000) {
+    errx(2, "--min-length needs a whole number of milliseconds from 0 to 10000");
+  }
+
+  return ms;
+}
+
+static _Noreturn void usage(void) {
+  errx(2, "usage: trim_words [--accept-uneven] [--corrections FILE] [--list] [--min-length MS] "
+          "SESSION.wav WORDS.txt FOLDER [WORD_PAUSE_MS]");
+}
+
+// Returns the next argument and moves past it, or returns NULL if there are no more.
+static const char *next_argument(char ***rest) { return **rest ? *(*rest)++ : NULL; }
+
+static const char *required_argument(char ***rest) {
+  if (!**rest) usage();
+  return next_argument(rest);
+}
+
+static wordtrim_IntOrNone parse_word_pause(const char *text) {
+  char *rest;
+  long long ms = strtoll(text, &rest, 10);
+  if (rest == text || *rest) errx(2, "WORD_PAUSE_MS has to be a whole number");
+  return (wordtrim_IntOrNone){.is_some = true, .value = ms};
+}
+
+// Reads the arguments after the program's name, as far as a NULL. Exits with 2 if they're wrong.
+static Arguments parse_arguments(char **rest) {
+  Arguments arguments = {.settings = wordtrim_default_settings()};
+  bool is_given[no_option] = {false};
+  for (Option option; *rest && (option = parse_option(*rest)) != no_option;) {
+    if (is_given[option] && option == min_length_option) errx(2, "--min-length can be given only once");
+    if (is_given[option]) usage();
+    is_given[option] = true;
+
+    rest++;
+    if (option == corrections_option) arguments.corrections_path = required_argument(&rest);
+    if (option == min_length_option) arguments.settings.min_length_ms = parse_min_length(next_argument(&rest));
+  }
+
+  arguments.settings.accept_uneven = is_given[accept_uneven_option];
+  arguments.only_lists = is_given[list_option];
+  arguments.session_path = required_argument(&rest);
+  arguments.list_path = required_argument(&rest);
+  arguments.folder = required_argument(&rest);
+
+  const char *word_pause = next_argument(&rest);
+  if (*rest) usage();
+  if (word_pause) arguments.settings.word_pause_ms = parse_word_pause(word_pause);
+  return arguments;
+}
+
 // Reads a text file a line at a time. A line ends at a line feed, a carriage return or the pair.
 typedef struct {
   const char *path;
@@ -194,29 +270,62 @@ static bool read_corrections(Corrections *corrections, Wav session, size_t entry
   return !problem;
 }
 
+// A session, with everything that's needed to survey it or trim it.
+typedef struct {
+  Wav session;
+  WordList list;  // Without the entries that were skipped.
+  wordtrim_Settings settings;
+  Corrections corrections;
+} Job;
+
+// Returns false, and says why, if a line of the corrections is wrong. Free the job either way.
+static bool read_job(Job *job, Arguments arguments) {
+  *job = (Job){.settings = arguments.settings, .corrections.path = arguments.corrections_path};
+  const char *problem = wav_read(arguments.session_path, &job->session);
+  if (problem) errx(1, "%s: %s", arguments.session_path, problem);
+  job->list = read_word_list(arguments.list_path);
+  if (!arguments.corrections_path) return true;
+
+  if (!read_corrections(&job->corrections, job->session, job->list.size)) return false;
+  remove_skipped(&job->list, job->corrections.is_skipped);
+  return true;
+}
+
+static void free_job(Job *job) {
+  free(job->corrections.items);
+  free(job->corrections.line_numbers);
+  free(job->corrections.is_skipped);
+  for (size_t at = 0; at < job->list.size; at++) free(job->list.entries[at].word);
+  free(job->list.entries);
+  free(job->session.samples);
+}
+
+static wordtrim_SurveyOrProblem survey_session(const Job *job) {
+  wordtrim_I16Slice samples = {job->session.samples, job->session.size};
+  return wordtrim_survey(samples, job->session.rate, &job->settings, slice_of(job->corrections));
+}
+
 static double group_start_s(const wordtrim_Survey *survey, size_t at, Wav session) {
   return (double)survey->takes.data[survey->groups.data[at].takes.start].speech.start / session.rate;
 }
 
 // Lists the groups beside the words, so that someone can find where the two part ways. If they're
 // uneven, it first names the two that show it.
-static void show_groups(Wav session, WordList list, const wordtrim_Settings *settings,
-                        Corrections corrections, const wordtrim_UnevenGroups *uneven) {
-  wordtrim_I16Slice samples = {session.samples, session.size};
-  wordtrim_SurveyOrProblem result = wordtrim_survey(samples, session.rate, settings, slice_of(corrections));
+static void show_groups(const Job *job, const wordtrim_UnevenGroups *uneven) {
+  wordtrim_SurveyOrProblem result = survey_session(job);
   if (result.kind != wordtrim_SurveyOrProblem_ok) abort();  // `trim` accepted the same arguments.
 
   wordtrim_Survey *survey = &result.ok;
   if (uneven) {
     size_t single = (size_t)uneven->single, crowded = (size_t)uneven->crowded;
-    warnx("%s at %.1f s has one take, and %s at %.1f s has five or more", list.entries[single].word,
-          group_start_s(survey, single, session), list.entries[crowded].word,
-          group_start_s(survey, crowded, session));
+    warnx("%s at %.1f s has one take, and %s at %.1f s has five or more", job->list.entries[single].word,
+          group_start_s(survey, single, job->session), job->list.entries[crowded].word,
+          group_start_s(survey, crowded, job->session));
   }
 
   for (size_t at = 0; at < survey->groups.size; at++) {
-    fprintf(stderr, "  at %.1f s, takes: %d, word: %s\n", group_start_s(survey, at, session),
-            (int)survey->groups.data[at].take_count, at < list.size ? list.entries[at].word : "(none)");
+    fprintf(stderr, "  at %.1f s, takes: %d, word: %s\n", group_start_s(survey, at, job->session),
+            (int)survey->groups.data[at].take_count, at < job->list.size ? job->list.entries[at].word : "(none)");
   }
 
   if (survey->word_pause_ms.is_some) {
@@ -233,28 +342,27 @@ static const char *const reasons[] = {
     [wordtrim_Reason_clipped_pick] = "clipped pick: that take is clipped, and its word has one that isn't",
 };
 
-static void explain(wordtrim_Problem problem, Wav session, WordList list,
-                    const wordtrim_Settings *settings, Corrections corrections) {
+static void explain(const Job *job, wordtrim_Problem problem) {
   switch (problem.kind) {
   case wordtrim_Problem_bad_sample_rate:
-    warnx("a sample rate of %u isn't supported", session.rate);
+    warnx("a sample rate of %u isn't supported", job->session.rate);
     break;
   case wordtrim_Problem_bad_settings:
     warnx("WORD_PAUSE_MS has to be positive");
     break;
   case wordtrim_Problem_wrong_group_count:
     warnx("found %lld groups for %zu words, so nothing was saved",
-          (long long)problem.wrong_group_count, list.size);
-    show_groups(session, list, settings, corrections, NULL);
+          (long long)problem.wrong_group_count, job->list.size);
+    show_groups(job, NULL);
     break;
   case wordtrim_Problem_uneven_groups:
     warnx("words may have shifted to the wrong entries, so nothing was saved");
-    show_groups(session, list, settings, corrections, &problem.uneven_groups);
+    show_groups(job, &problem.uneven_groups);
     warnx("if you've listened and the words are right, pass --accept-uneven first");
     break;
   case wordtrim_Problem_bad_correction:
-    warnx("%s, line %zu: %s", corrections.path, corrections.line_numbers[problem.bad_correction.position],
-          reasons[problem.bad_correction.reason]);
+    warnx("%s, line %zu: %s", job->corrections.path,
+          job->corrections.line_numbers[problem.bad_correction.position], reasons[problem.bad_correction.reason]);
     break;
   }
 }
@@ -314,18 +422,17 @@ static void save_words(wordtrim_WordList words, Wav session, WordList list, cons
 }
 
 // Returns whether the words were saved.
-static bool trim_session(Wav session, WordList list, const wordtrim_Settings *settings, Corrections corrections,
-                         const char *session_path, const char *folder) {
-  wordtrim_MutableI16Slice samples = {session.samples, session.size};
+static bool trim_session(Job *job, const char *session_path, const char *folder) {
+  wordtrim_MutableI16Slice samples = {job->session.samples, job->session.size};
   wordtrim_WordListOrProblem result =
-      wordtrim_trim(samples, session.rate, (int64_t)list.size, settings, slice_of(corrections));
+      wordtrim_trim(samples, job->session.rate, (int64_t)job->list.size, &job->settings, slice_of(job->corrections));
   if (result.kind != wordtrim_WordListOrProblem_ok) {
-    explain(result.failed, session, list, settings, corrections);
+    explain(job, result.failed);
     return false;
   }
 
-  bool is_saved = spares_session(session_path, folder, list);
-  if (is_saved) save_words(result.ok, session, list, folder);
+  bool is_saved = spares_session(session_path, folder, job->list);
+  if (is_saved) save_words(result.ok, job->session, job->list, folder);
   wordtrim_drop_WordList(&result.ok);
   return is_saved;
 }
@@ -354,82 +461,28 @@ static void print_takes(const wordtrim_Survey *survey, Wav session, WordList lis
 }
 
 // Returns whether the takes were listed, which they are whatever the groups' count and sizes.
-static bool list_session(Wav session, WordList list, const wordtrim_Settings *settings, Corrections corrections) {
-  wordtrim_I16Slice samples = {session.samples, session.size};
-  wordtrim_SurveyOrProblem result = wordtrim_survey(samples, session.rate, settings, slice_of(corrections));
+static bool list_session(const Job *job) {
+  wordtrim_SurveyOrProblem result = survey_session(job);
   if (result.kind != wordtrim_SurveyOrProblem_ok) {
-    explain(result.failed, session, list, settings, corrections);
+    explain(job, result.failed);
     return false;
   }
 
-  print_takes(&result.ok, session, list);
+  print_takes(&result.ok, job->session, job->list);
   wordtrim_drop_Survey(&result.ok);
   return true;
 }
 
-static int64_t parse_min_length(const char *text) {
-  long long ms = strtoll(text, NULL, 10);
-  if (!*text || text[strspn(text, "0123456789")] || ms > 10000) {
-    errx(2, "--min-length needs a whole number of milliseconds from 0 to 10000");
-  }
-
-  return ms;
-}
-
-static _Noreturn void usage(void) {
-  errx(2, "usage: trim_words [--accept-uneven] [--corrections FILE] [--list] [--min-length MS] "
-          "SESSION.wav WORDS.txt FOLDER [WORD_PAUSE_MS]");
-}
-
 int main(int argc, char **argv) {
-  wordtrim_Settings settings = wordtrim_default_settings();
-  Corrections corrections = {0};
-  bool only_lists = false, has_min_length = false;
-  for (; argc > 1; argc--, argv++) {
-    if (strcmp(argv[1], "--accept-uneven") == 0) {
-      if (settings.accept_uneven) usage();
-      settings.accept_uneven = true;
-    } else if (strcmp(argv[1], "--corrections") == 0) {
-      if (corrections.path || argc == 2) usage();
-      corrections.path = argv[2];
-      argc--, argv++;
-    } else if (strcmp(argv[1], "--list") == 0) {
-      if (only_lists) usage();
-      only_lists = true;
-    } else if (strcmp(argv[1], "--min-length") == 0) {
-      if (has_min_length) errx(2, "--min-length can be given only once");
-      has_min_length = true;
-      settings.min_length_ms = parse_min_length(argc > 2 ? argv[2] : "");
-      argc--, argv++;
-    } else {
-      break;
-    }
+  if (argc < 1) usage();
+  Arguments arguments = parse_arguments(argv + 1);
+
+  Job job;
+  bool is_done = read_job(&job, arguments);
+  if (is_done) {
+    is_done = arguments.only_lists ? list_session(&job) : trim_session(&job, arguments.session_path, arguments.folder);
   }
 
-  if (argc != 4 && argc != 5) usage();
-
-  if (argc == 5) {
-    char *rest;
-    settings.word_pause_ms = (wordtrim_IntOrNone){.is_some = true, .value = strtoll(argv[4], &rest, 10)};
-    if (rest == argv[4] || *rest) errx(2, "WORD_PAUSE_MS has to be a whole number");
-  }
-
-  Wav session;
-  const char *problem = wav_read(argv[1], &session);
-  if (problem) errx(1, "%s: %s", argv[1], problem);
-  WordList list = read_word_list(argv[2]);
-
-  bool is_read = !corrections.path || read_corrections(&corrections, session, list.size);
-  if (corrections.path) remove_skipped(&list, corrections.is_skipped);
-  bool is_done = is_read &&
-                 (only_lists ? list_session(session, list, &settings, corrections)
-                             : trim_session(session, list, &settings, corrections, argv[1], argv[3]));
-
-  free(corrections.is_skipped);
-  free(corrections.items);
-  free(corrections.line_numbers);
-  for (size_t at = 0; at < list.size; at++) free(list.entries[at].word);
-  free(list.entries);
-  free(session.samples);
+  free_job(&job);
   return is_done ? 0 : 1;
 }
