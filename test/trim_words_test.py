@@ -54,9 +54,9 @@ def in_quiet_room(signal):
 
 
 def middles(take_counts):
-    """Returns the time of the middle of each take that `record` makes, by its number from 1."""
-    groups = [group for group, count in enumerate(take_counts, 1) for _ in range(count)]
-    return {number: f"{1.05 * (group + number) - 0.15:.2f}" for number, group in enumerate(groups, 1)}
+    """Returns the time of the middle of each take that `record` makes."""
+    groups = [group for group, count in enumerate(take_counts) for _ in range(count)]
+    return [f"{1.05 * (group + at) + 1.95:.2f}" for at, group in enumerate(groups)]
 
 
 def extensible(subformat):
@@ -67,7 +67,9 @@ def extensible(subformat):
     return b"RIFF" + struct.pack("<I", len(body)) + body
 
 
-class TrimWords(unittest.TestCase):
+class CallerTest(unittest.TestCase):
+    """Runs the caller in a folder of its own. Each subject has a class below."""
+
     def setUp(self):
         folder = tempfile.TemporaryDirectory()
         self.addCleanup(folder.cleanup)
@@ -82,12 +84,33 @@ class TrimWords(unittest.TestCase):
         command = [PROGRAM, *flags, "in.wav", "words.txt", "out", *more]
         return subprocess.run(command, cwd=self.folder, capture_output=True, encoding="utf-8")
 
+    def table(self, run):
+        """Returns each row's fields by their headings."""
+        self.assertEqual((run.returncode, run.stderr), (0, ""))
+        headings, *rows = [line.split("\t") for line in run.stdout.splitlines()]
+        self.assertEqual([len(row) for row in rows], [len(headings)] * len(rows))
+        return [dict(zip(headings, row)) for row in rows]
+
     def assert_refused(self, run, message, code=1):
         self.assertEqual(run.returncode, code)
         self.assertIn(message, run.stderr)
         self.assertNotIn("Sanitizer", run.stderr)
         self.assertFalse((self.folder / "out").exists())
 
+    def take_files(self):
+        """Returns each saved file's bytes by its name, and removes the folder."""
+        files = {path.name: path.read_bytes() for path in (self.folder / "out").iterdir()}
+        shutil.rmtree(self.folder / "out")
+        return files
+
+    def plain_run(self):
+        """Returns the table and the files of README.md's first example."""
+        run = self.trim()
+        self.assertEqual(len(self.table(run)), 4)
+        return run.stdout, self.take_files()
+
+
+class SavedWords(CallerTest):
     def test_saves_the_best_take_of_each_word(self):
         run = self.trim()
         self.assertEqual((run.returncode, run.stderr), (0, ""))
@@ -103,13 +126,6 @@ class TrimWords(unittest.TestCase):
             self.assertTrue(0 <= len(samples) / 44.1 - spoken_ms - 200 <= 60, row)
             self.assertEqual((samples[0], samples[-1]), (0, 0))
 
-    def table(self, run):
-        """Returns each row's fields by their headings."""
-        self.assertEqual((run.returncode, run.stderr), (0, ""))
-        headings, *rows = [line.split("\t") for line in run.stdout.splitlines()]
-        self.assertEqual([len(row) for row in rows], [len(headings)] * len(rows))
-        return [dict(zip(headings, row)) for row in rows]
-
     def test_shows_a_knock(self):
         rows = self.table(self.trim(session=record([3, 3], knocked=[0]), words="tanta\nt'anta\n"))
         self.assertEqual([row.get("knock") for row in rows], ["1", "0"])
@@ -123,75 +139,24 @@ class TrimWords(unittest.TestCase):
         shown = [(int(row["take"].split("/")[1]), int(row["knock"]), int(row["clipped"])) for row in rows]
         self.assertEqual(shown, reasons)
 
-    def test_prints_a_tab_in_a_word_as_a_space(self):
-        run = self.trim(session=record([3, 3], knocked=[0]), words="tanta\tgathering\nt'anta\tbread\n")
-        self.assertEqual([len(line.split("\t")) for line in run.stdout.splitlines()], [9, 9, 9])
-        self.assertEqual([(row["word"], row["knock"]) for row in self.table(run)],
-                         [("tanta gathering", "1"), ("t'anta bread", "0")])
-        self.assertTrue(run.stdout.splitlines()[0].endswith("\tknock"))
+    def test_replaces_an_old_file_of_a_word_and_leaves_any_other(self):
+        _, files = self.plain_run()
+        old = b"x" * 200_000
+        (self.folder / "out").mkdir()
+        for name in ["0002.wav", "0005.wav"]:
+            (self.folder / "out" / name).write_bytes(old)
+        self.table(self.trim())
+        self.assertTrue(self.take_files() == {**files, "0005.wav": old})
 
-    def test_no_line_of_the_word_list_moves_a_column(self):
-        lines = ["".join(letters) for size in range(1, 5) for letters in itertools.product("ñ \t", repeat=size)]
-        words = [line for line in lines if line.strip()]
-        session = record([1] * len(words))
-        plain = self.table(self.trim("1200", session=session, words="tanta\n" * len(words)))
-        rows = self.table(self.trim("1200", session=session, words="\n".join(lines)))
-        self.assertEqual(rows, [{**row, "word": word.replace("\t", " ")} for row, word in zip(plain, words)])
-
-    def test_skips_blank_lines_and_other_chunks(self):
-        session = SESSION[:36] + b"LIST\3\0\0\0abc\0" + SESSION[36:]
-        run = self.trim(session=session, words=WORDS.replace("\n", "\r\n \r\n"))
-        self.assertEqual((run.returncode, run.stdout), (0, self.trim().stdout))
-
-    def test_skips_a_byte_order_mark(self):
-        for start in ["\ufeff", "\ufeff\r\n"]:
-            run = self.trim(words=start + WORDS)
-            self.assertEqual((run.returncode, run.stdout), (0, self.trim().stdout))
-
-    def test_reads_the_same_words_from_any_editor(self):
-        table = self.trim().stdout
-        for mark, newline, ends in itertools.product(["", "\ufeff"], ["\n", "\r\n", "\r"], [0, 1]):
-            words = mark + newline.join(WORDS.split()) + newline * ends
-            self.assertEqual(self.trim(words=words).stdout, table, repr(words))
-
-    def test_shows_the_groups_when_a_word_is_missing(self):
-        run = self.trim(words=WORDS + "yaku\n")
-        self.assert_refused(run, "found 4 groups for 5 words")
-        self.assertIn("at 1.0 s, takes: 3, word: tanta", run.stderr)
-
-    def test_names_the_uneven_groups(self):
-        run = self.trim("1200", session=record([2, 1, 3, 6]))
-        self.assert_refused(run, "thanta at 4.9 s has one take, and misk'i at 11.2 s has five or more")
-        self.assertEqual(run.stdout, "")
-        self.assertEqual([line for line in run.stderr.splitlines() if line.startswith("  ")], [
-            "  at 1.8 s, takes: 2, word: tanta",
-            "  at 4.9 s, takes: 1, word: thanta",
-            "  at 7.0 s, takes: 3, word: t'anta",
-            "  at 11.2 s, takes: 6, word: misk'i",
-        ])
-
-    def test_saves_uneven_groups_that_are_accepted(self):
-        for word_pause in [["1200"], []]:
-            run = self.trim(*word_pause, session=record([2, 1, 3, 6]), flags=["--accept-uneven"])
-            self.assertEqual((run.returncode, run.stderr), (0, ""))
-            rows = [line.split("\t") for line in run.stdout.splitlines()[1:]]
-            self.assertEqual([row[2].split("/")[1] for row in rows], ["2", "1", "3", "6"])
-            self.assertEqual(len(os.listdir(self.folder / "out")), 4)
-
-    def test_never_accepts_a_wrong_count(self):
-        for flags in [[], ["--accept-uneven"]]:
-            run = self.trim("1200", session=record([2, 1, 3, 6]), words=WORDS + "yaku\n", flags=flags)
-            self.assert_refused(run, "found 4 groups for 5 words")
-
-    def test_takes_the_flag_only_before_the_other_arguments(self):
-        self.assert_refused(self.trim("--accept-uneven"), "whole number", code=2)
-        self.assert_refused(self.trim("1200", "--accept-uneven"), "usage", code=2)
-
-    def test_takes_a_word_pause(self):
-        self.assert_refused(self.trim("200"), "found 12 groups for 4 words")
-        self.assert_refused(self.trim("0"), "has to be positive")
-        self.assert_refused(self.trim("1s"), "whole number", code=2)
-        self.assertEqual(self.trim("1000").returncode, 0)
+    def test_fails_if_the_table_is_lost(self):
+        self.trim()
+        env = {**os.environ, "ASAN_OPTIONS": "verify_asan_link_order=0:detect_leaks=0"}
+        for flags in [[], ["--list"]]:
+            command = ["stdbuf", "-oL", PROGRAM, *flags, "in.wav", "words.txt", "out"]
+            with open("/dev/full", "w") as full:
+                run = subprocess.run(command, cwd=self.folder, env=env, stdout=full, stderr=subprocess.PIPE)
+            self.assertEqual(run.returncode, 1)
+            self.assertIn(b"standard output", run.stderr)
 
     def assert_session_is_kept(self, path, flags=()):
         (self.folder / "words.txt").write_text(WORDS)
@@ -215,15 +180,24 @@ class TrimWords(unittest.TestCase):
                 self.assert_session_is_kept("in.wav")
                 (self.folder / name).unlink()
 
-    def test_fails_if_the_table_is_lost(self):
-        self.trim()
-        env = {**os.environ, "ASAN_OPTIONS": "verify_asan_link_order=0:detect_leaks=0"}
-        for flags in [[], ["--list"]]:
-            command = ["stdbuf", "-oL", PROGRAM, *flags, "in.wav", "words.txt", "out"]
-            with open("/dev/full", "w") as full:
-                run = subprocess.run(command, cwd=self.folder, env=env, stdout=full, stderr=subprocess.PIPE)
-            self.assertEqual(run.returncode, 1)
-            self.assertIn(b"standard output", run.stderr)
+    def test_keeps_the_session_and_the_file_of_a_skipped_entry(self):
+        (self.folder / "fixes.txt").write_text("skip 1\ndrop 1.2\ndrop 2.3\ndrop 3.4")
+        (self.folder / "0004.wav").write_bytes(SESSION)
+        self.assert_session_is_kept("0004.wav", flags=["--corrections", "fixes.txt"])
+
+        (self.folder / "0004.wav").rename(self.folder / "0001.wav")
+        command = [PROGRAM, "--corrections", "fixes.txt", "0001.wav", "words.txt", "."]
+        self.assertEqual(len(self.table(subprocess.run(command, cwd=self.folder, capture_output=True, text=True))), 3)
+        self.assertTrue((self.folder / "0001.wav").read_bytes() == SESSION)
+
+
+class SessionFile(CallerTest):
+    def test_reads_an_extensible_header_only_for_pcm(self):
+        table, files = self.plain_run()
+        run = self.trim(session=extensible(1))
+        self.assertEqual((run.returncode, run.stdout), (0, table))
+        self.assertTrue(self.take_files() == files)
+        self.assert_refused(self.trim(session=extensible(3)), "it isn't one channel of 16-bit PCM")
 
     def test_refuses_other_files(self):
         self.assert_refused(self.trim(session=b"hello"), "isn't a WAV file")
@@ -232,10 +206,100 @@ class TrimWords(unittest.TestCase):
         self.assert_refused(self.trim(session=SESSION[:22] + b"\2" + SESSION[23:]), "one channel")
         self.assert_refused(self.trim(session=SESSION[:24] + bytes(4) + SESSION[28:]), "rate of 0")
 
+
+class WordList(CallerTest):
+    def test_skips_blank_lines_and_other_chunks(self):
+        session = SESSION[:36] + b"LIST\3\0\0\0abc\0" + SESSION[36:]
+        run = self.trim(session=session, words=WORDS.replace("\n", "\r\n \r\n"))
+        self.assertEqual((run.returncode, run.stdout), (0, self.trim().stdout))
+
+    def test_skips_a_byte_order_mark(self):
+        for start in ["\ufeff", "\ufeff\r\n"]:
+            run = self.trim(words=start + WORDS)
+            self.assertEqual((run.returncode, run.stdout), (0, self.trim().stdout))
+
+    def test_reads_the_same_words_from_any_editor(self):
+        table = self.trim().stdout
+        for mark, newline, ends in itertools.product(["", "\ufeff"], ["\n", "\r\n", "\r"], [0, 1]):
+            words = mark + newline.join(WORDS.split()) + newline * ends
+            self.assertEqual(self.trim(words=words).stdout, table, repr(words))
+
+    def test_a_hash_in_the_word_list_starts_no_comment(self):
+        _, files = self.plain_run()
+        words = ["tanta #1", "thanta", "t'anta", "# misk'i"]
+        self.assertEqual([row["word"] for row in self.table(self.trim(words="\n".join(words) + "\n"))], words)
+        self.assertTrue(self.take_files() == files)
+
+    def test_prints_a_tab_in_a_word_as_a_space(self):
+        run = self.trim(session=record([3, 3], knocked=[0]), words="tanta\tgathering\nt'anta\tbread\n")
+        self.assertEqual([len(line.split("\t")) for line in run.stdout.splitlines()], [9, 9, 9])
+        self.assertEqual([(row["word"], row["knock"]) for row in self.table(run)],
+                         [("tanta gathering", "1"), ("t'anta bread", "0")])
+        self.assertTrue(run.stdout.splitlines()[0].endswith("\tknock"))
+
+    def test_no_line_of_the_word_list_moves_a_column(self):
+        lines = ["".join(letters) for size in range(1, 5) for letters in itertools.product("ñ \t", repeat=size)]
+        words = [line for line in lines if line.strip()]
+        session = record([1] * len(words))
+        plain = self.table(self.trim("1200", session=session, words="tanta\n" * len(words)))
+        rows = self.table(self.trim("1200", session=session, words="\n".join(lines)))
+        self.assertEqual(rows, [{**row, "word": word.replace("\t", " ")} for row, word in zip(plain, words)])
+
+
+class Arguments(CallerTest):
+    def test_takes_the_flag_only_before_the_other_arguments(self):
+        self.assert_refused(self.trim("--accept-uneven"), "whole number", code=2)
+        self.assert_refused(self.trim("1200", "--accept-uneven"), "usage", code=2)
+
+    def test_takes_each_flag_only_once(self):
+        for flag in ["--list", "--accept-uneven"]:
+            run = self.trim(flags=[flag, flag])
+            self.assert_refused(run, "usage", code=2)
+            self.assertEqual(run.stdout, "")
+
+    def test_takes_a_word_pause(self):
+        self.assert_refused(self.trim("200"), "found 12 groups for 4 words")
+        self.assert_refused(self.trim("0"), "has to be positive")
+        self.assert_refused(self.trim("1s"), "whole number", code=2)
+        self.assertEqual(self.trim("1000").returncode, 0)
+
+
+class RefusedGroups(CallerTest):
+    def test_shows_the_groups_when_a_word_is_missing(self):
+        run = self.trim(words=WORDS + "yaku\n")
+        self.assert_refused(run, "found 4 groups for 5 words")
+        self.assertIn("at 1.0 s, takes: 3, word: tanta", run.stderr)
+
+    def test_never_accepts_a_wrong_count(self):
+        for flags in [[], ["--accept-uneven"]]:
+            run = self.trim("1200", session=record([2, 1, 3, 6]), words=WORDS + "yaku\n", flags=flags)
+            self.assert_refused(run, "found 4 groups for 5 words")
+
+    def test_names_the_uneven_groups(self):
+        run = self.trim("1200", session=record([2, 1, 3, 6]))
+        self.assert_refused(run, "thanta at 4.9 s has one take, and misk'i at 11.2 s has five or more")
+        self.assertEqual(run.stdout, "")
+        self.assertEqual([line for line in run.stderr.splitlines() if line.startswith("  ")], [
+            "  at 1.8 s, takes: 2, word: tanta",
+            "  at 4.9 s, takes: 1, word: thanta",
+            "  at 7.0 s, takes: 3, word: t'anta",
+            "  at 11.2 s, takes: 6, word: misk'i",
+        ])
+
+    def test_saves_uneven_groups_that_are_accepted(self):
+        for word_pause in [["1200"], []]:
+            run = self.trim(*word_pause, session=record([2, 1, 3, 6]), flags=["--accept-uneven"])
+            self.assertEqual((run.returncode, run.stderr), (0, ""))
+            rows = [line.split("\t") for line in run.stdout.splitlines()[1:]]
+            self.assertEqual([row[2].split("/")[1] for row in rows], ["2", "1", "3", "6"])
+            self.assertEqual(len(os.listdir(self.folder / "out")), 4)
+
+
+class Corrections(CallerTest):
     def test_obeys_each_kind_of_correction(self):
         at = middles([2, 1, 3, 6])
-        corrections = f"join {at[3]}\nsplit {at[10]}\ndrop {at[4]}\n"
-        corrections += "".join(f"pick {at[number]}\n" for number in [3, 5, 8, 10])
+        corrections = f"join {at[2]}\nsplit {at[9]}\ndrop {at[3]}\n"
+        corrections += "".join(f"pick {at[number]}\n" for number in [2, 4, 7, 9])
         rows = self.table(self.trim("1200", session=record([2, 1, 3, 6]), corrections=corrections))
         self.assertEqual([row["take"] for row in rows], ["3/3", "1/2", "2/3", "1/3"])
 
@@ -244,15 +308,31 @@ class TrimWords(unittest.TestCase):
 
     def test_reads_the_same_corrections_from_any_editor(self):
         session, at = record([4]), middles([4])
-        lines = [f"drop {at[1]}# a cough", "", "# drop 0", f" \tpick\t {at[3]} "]
+        lines = [f"drop {at[0]}# a cough", "", "# drop 0", f" \tpick\t {at[2]} "]
         texts = [mark + newline.join(lines) + newline * ends
                  for mark, newline, ends in itertools.product(["", "\ufeff"], ["\n", "\r\n", "\r"], [0, 1])]
         for text in texts:
-            run = self.trim("1200", session=session, words="tanta", corrections=text.replace(at[3], at[1]))
+            run = self.trim("1200", session=session, words="tanta", corrections=text.replace(at[2], at[0]))
             self.assert_refused(run, "line 4: conflict")
         for text in texts:
             rows = self.table(self.trim("1200", session=session, words="tanta", corrections=text))
             self.assertEqual([row["take"] for row in rows], ["2/3"], repr(text))
+
+    def test_rounds_a_time_to_the_nearest_sample(self):
+        session, start = record([1]), 28640  # The first sample of the take's speech.
+        self.table(self.trim(session=session, words="tanta", corrections=f"pick {(start - 0.4) / 16000}"))
+        run = self.trim(session=session, words="tanta", corrections=f"pick {(start - 0.6) / 16000}")
+        self.assertIn("no take", run.stderr)
+
+    def test_shows_the_groups_as_corrected(self):
+        run = self.trim("1200", session=record([4, 3]), corrections="drop {0[0]}\ndrop {0[2]}".format(middles([4, 3])))
+        self.assert_refused(run, "at 2.8 s, takes: 2, word: tanta")
+
+    def test_needs_one_file_of_corrections_that_it_can_read(self):
+        self.assert_refused(self.trim(flags=["--corrections", "lost.txt"]), "lost.txt")
+        self.assert_refused(self.trim(flags=["--corrections", "."]), "directory")
+        self.assert_refused(self.trim(flags=["--corrections"]), "usage", code=2)
+        self.assert_refused(self.trim(flags=["--corrections", "fixes.txt"], corrections=""), "usage", code=2)
 
     def test_names_a_line_that_it_cannot_understand(self):
         for line in ["drop soon", "drop 1,5", "drop", "drop 1.2 2.3", "drop 1.2s", "drop 1.2.3", "drop .", "drop nan",
@@ -261,22 +341,17 @@ class TrimWords(unittest.TestCase):
 
     def test_names_the_line_and_the_reason_of_a_bad_correction(self):
         session, at = record([2, 1], clipped=[1]), middles([2, 1])
-        for line, reason in [("drop 9999", "no take"), ("drop " + "9" * 400, "no take"), (f"join {at[1]}", "conflict"),
-                             (f"pick {at[3]}", "clipped pick")]:
-            run = self.trim("1200", session=session, corrections=f"join {at[3]}\n\n{line}\n")
+        for line, reason in [("drop 9999", "no take"), ("drop " + "9" * 400, "no take"), (f"join {at[0]}", "conflict"),
+                             (f"pick {at[2]}", "clipped pick")]:
+            run = self.trim("1200", session=session, corrections=f"join {at[2]}\n\n{line}\n")
             self.assert_refused(run, f"fixes.txt, line 3: {reason}")
-        run = self.trim("1200", session=session, corrections=f"pick {at[1]}\n# Or else:\npick {at[2]}\n")
+        run = self.trim("1200", session=session, corrections=f"pick {at[0]}\n# Or else:\npick {at[1]}\n")
         self.assert_refused(run, "line 3: second pick")
 
-    def test_shows_the_groups_as_corrected(self):
-        run = self.trim("1200", session=record([4, 3]), corrections="drop {0[1]}\ndrop {0[3]}".format(middles([4, 3])))
-        self.assert_refused(run, "at 2.8 s, takes: 2, word: tanta")
-
-    def test_needs_one_file_of_corrections_that_it_can_read(self):
-        self.assert_refused(self.trim(flags=["--corrections", "lost.txt"]), "lost.txt")
-        self.assert_refused(self.trim(flags=["--corrections", "."]), "directory")
-        self.assert_refused(self.trim(flags=["--corrections"]), "usage", code=2)
-        self.assert_refused(self.trim(flags=["--corrections", "fixes.txt"], corrections=""), "usage", code=2)
+    def test_names_a_bad_line_ahead_of_an_earlier_bad_correction(self):
+        for second_line, message in [("", "line 1: no take"), ("Drop 1.24\n", "line 2: not understood"),
+                                     ("skip 9\n", "line 2: no entry")]:
+            self.assert_refused(self.trim(corrections="drop 0.1\n" + second_line), message)
 
     def test_skips_an_entry_that_was_not_read(self):
         for corrections in ["# She missed one.\n\nskip 2\n", "skip 2\nskip 2"]:
@@ -307,16 +382,8 @@ class TrimWords(unittest.TestCase):
         self.assertIn("takes: 3, word: misk'i", run.stderr)
         self.assert_refused(self.trim("1200", session=session, corrections="skip 1\ndrop 0"), "line 2: no take")
 
-    def test_keeps_the_session_and_the_file_of_a_skipped_entry(self):
-        (self.folder / "fixes.txt").write_text("skip 1\ndrop 1.2\ndrop 2.3\ndrop 3.4")
-        (self.folder / "0004.wav").write_bytes(SESSION)
-        self.assert_session_is_kept("0004.wav", flags=["--corrections", "fixes.txt"])
 
-        (self.folder / "0004.wav").rename(self.folder / "0001.wav")
-        command = [PROGRAM, "--corrections", "fixes.txt", "0001.wav", "words.txt", "."]
-        self.assertEqual(len(self.table(subprocess.run(command, cwd=self.folder, capture_output=True, text=True))), 3)
-        self.assertTrue((self.folder / "0001.wav").read_bytes() == SESSION)
-
+class Listing(CallerTest):
     def test_a_refused_session_is_listed_corrected_and_saved(self):
         given = {"session": record([1, 3, 3, 1, 3]), "words": "tanta\nthanta\nt'anta\n"}
         self.assert_refused(self.trim("1200", **given), "found 5 groups for 3 words")
@@ -345,7 +412,7 @@ class TrimWords(unittest.TestCase):
         self.assertEqual(list(rows[0]), "at_s start_s end_s entry word use snr_db clipped knock".split())
         self.assertEqual([(row["clipped"], row["knock"]) for row in rows], [("0", "0"), ("0", "1"), ("1", "0")])
         self.assertAlmostEqual(int(rows[0]["snr_db"]), int(rows[1]["snr_db"]) + 20, delta=1)
-        for row, middle in zip(rows, middles([1, 1, 1]).values()):
+        for row, middle in zip(rows, middles([1, 1, 1])):
             for heading, offset in [("at_s", 0), ("start_s", -0.15), ("end_s", 0.15)]:
                 self.assertRegex(row[heading], r"^\d+\.\d\d$")
                 self.assertAlmostEqual(float(row[heading]), float(middle) + offset, delta=0.03)
@@ -368,15 +435,11 @@ class TrimWords(unittest.TestCase):
 
     def test_lists_a_session_with_no_groups(self):
         self.assertEqual(self.table(self.trim(session=record([]), flags=["--list"])), [])
-        rows = self.table(self.trim(session=record([1]), flags=["--list"], corrections=f"drop {middles([1])[1]}"))
+        rows = self.table(self.trim(session=record([1]), flags=["--list"], corrections=f"drop {middles([1])[0]}"))
         self.assertEqual([row["use"] for row in rows], ["dropped"])
 
-    def test_rounds_a_time_to_the_nearest_sample(self):
-        session, start = record([1]), 28640  # The first sample of the take's speech.
-        self.table(self.trim(session=session, words="tanta", corrections=f"pick {(start - 0.4) / 16000}"))
-        run = self.trim(session=session, words="tanta", corrections=f"pick {(start - 0.6) / 16000}")
-        self.assertIn("no take", run.stderr)
 
+class MinimumLength(CallerTest):
     def saved(self, **given):
         """Trims a session, and returns the samples of each file."""
         clips = []
@@ -421,51 +484,6 @@ class TrimWords(unittest.TestCase):
         for first, second in itertools.product(["0", "1000"], repeat=2):
             run = self.trim(flags=["--min-length", first, "--min-length", second])
             self.assert_refused(run, "--min-length can be given only once", code=2)
-
-    def take_files(self):
-        """Returns each saved file's bytes by its name, and removes the folder."""
-        files = {path.name: path.read_bytes() for path in (self.folder / "out").iterdir()}
-        shutil.rmtree(self.folder / "out")
-        return files
-
-    def plain_run(self):
-        """Returns the table and the files of README.md's first example."""
-        run = self.trim()
-        self.assertEqual(len(self.table(run)), 4)
-        return run.stdout, self.take_files()
-
-    def test_reads_an_extensible_header_only_for_pcm(self):
-        table, files = self.plain_run()
-        run = self.trim(session=extensible(1))
-        self.assertEqual((run.returncode, run.stdout), (0, table))
-        self.assertTrue(self.take_files() == files)
-        self.assert_refused(self.trim(session=extensible(3)), "it isn't one channel of 16-bit PCM")
-
-    def test_a_hash_in_the_word_list_starts_no_comment(self):
-        _, files = self.plain_run()
-        words = ["tanta #1", "thanta", "t'anta", "# misk'i"]
-        self.assertEqual([row["word"] for row in self.table(self.trim(words="\n".join(words) + "\n"))], words)
-        self.assertTrue(self.take_files() == files)
-
-    def test_takes_each_flag_only_once(self):
-        for flag in ["--list", "--accept-uneven"]:
-            run = self.trim(flags=[flag, flag])
-            self.assert_refused(run, "usage", code=2)
-            self.assertEqual(run.stdout, "")
-
-    def test_names_a_bad_line_ahead_of_an_earlier_bad_correction(self):
-        for second_line, message in [("", "line 1: no take"), ("Drop 1.24\n", "line 2: not understood"),
-                                     ("skip 9\n", "line 2: no entry")]:
-            self.assert_refused(self.trim(corrections="drop 0.1\n" + second_line), message)
-
-    def test_replaces_an_old_file_of_a_word_and_leaves_any_other(self):
-        _, files = self.plain_run()
-        old = b"x" * 200_000
-        (self.folder / "out").mkdir()
-        for name in ["0002.wav", "0005.wav"]:
-            (self.folder / "out" / name).write_bytes(old)
-        self.table(self.trim())
-        self.assertTrue(self.take_files() == {**files, "0005.wav": old})
 
 
 unittest.main(argv=sys.argv[:1])
