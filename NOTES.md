@@ -6,41 +6,37 @@ These hold under any corrections. The groups are the corrected ones, and a dropp
    stressed one, however far from the stress it is, however loud the other words are and whichever pauses were set
    to zeros. There are four limits. The sound needs a margin over the room's noise: 6 dB over hiss or rumble, and
    12 dB over a noise in its own low band. A pop is kept across a closure of up to 250 ms, and consonants for up
-   to 600 ms from a vowel. A weak, low sound can pass for a room's echo. And a take's start doesn't move to save
-   one from a knock, so a loud knock just before a word can take its opening pop or breath with it.
+   to 600 ms from a vowel. A weak, low sound can pass for a room's echo. And a loud knock just before a word
+   can take its opening pop or breath with it.
 2. Takes never overlap.
-3. Fades touch only the outer half of the padding, never the detected speech.
+3. Nothing outside the chosen takes is changed or saved, so no sample of a dropped take is. Fades touch only the
+   outer half of the padding, never the detected speech.
 4. A clipped take is never preferred to an unclipped one of its group, even one with a knock, or by a pick.
-5. If the number of groups differs from the number of words, the session is refused. A refused session has no
-   sample changed and no file saved.
-6. Nothing outside the chosen takes is changed.
-7. Evening out the levels never makes a word clip.
+5. A session is refused if the number of groups differs from the number of words. So is one with a group of one
+   take and a group of five or more, unless `accept_uneven` is on. Otherwise a word may have any number of takes.
+   A refused session has no sample changed and no file saved.
+6. Evening out the levels never makes a word clip.
+7. A very strong pop doesn't turn its word down, except as far as its peak needs. README.md says how strong
+   that is, and how near the level stays.
 8. A loud knock that dies away never makes a take seem cleaner than it would without it, apart from those
    that README.md lists.
 9. Stressing a vowel never makes a take count as knocked, if the word's vowels hold steady for 80 ms or more and the
    stressed one is up to 10 dB above the others. A sound that could be either is taken for a vowel.
-10. A session with a group of one take and a group of five or more is never trimmed unless `accept_uneven` is
-    on. No other session is refused for its groups' sizes.
-11. A very strong pop doesn't turn its word down, except as far as its peak needs. README.md says how strong
-    that is, and how near the level stays.
-12. No correction changes any take's boundaries or measurements, and no sample of a dropped take is changed or
-    saved.
-13. Every correction is obeyed, or the session is refused.
-14. The order of the corrections, and any repeats, don't change what's saved.
-15. A minimum length of 0 changes nothing. No minimum moves a take's start later or its end earlier, or adds
-    more than that length needs.
-16. The speech that's found, and its grouping into words, don't depend on the minimum length.
-17. A word's own hissed or breathed consonants, of up to 250 ms at each end, don't count as its noise. The limit is
-    a word like *hahah*, with low breaths at both ends and between its vowels. Those count as noise.
+10. Every correction is obeyed, or the session is refused. No correction changes any take's boundaries or
+    measurements, and their order and any repeats don't change what's saved.
+11. A minimum length never moves a take's start later or its end earlier, adds more than that length needs, or
+    changes the speech that's found or its grouping into words.
+12. A word's own hissed or breathed consonants, of up to 250 ms at each end, don't count as its noise, so weak
+    consonants don't make a take cleaner. The limit is a word like *hahah*, with low breaths at both ends and
+    between its vowels. Those count as noise.
 
 ## Other rules
 - A take needs a vowel: 60 ms of low sound that's 12 dB above the room, and within 30 dB of the session's
-  loud sounds. It also needs a pitch somewhere in it, other than the room's hum. So a click, a breath or a
-  whispered word by itself isn't a take, within the limit that README.md gives.
+  loud sounds. The room's hum doesn't count as its pitch.
 - A take's other vowels need only a pitch, a faint consonant's margin, and 60 ms within 20 dB of such a vowel.
   A soft syllable with no pitch counts as a consonant.
 - The room's noise is found if words last up to 3 s, and pauses 400 ms or more. With less pause than that,
-  a long word's faint consonants can pass for noise. A silence that was dithered passes for a quieter room.
+  a long word's faint consonants can pass for noise.
 - A word whose pauses were silenced gets the room's noise from the nearest pauses that weren't. If there are
   none, or the word is ever 6 dB quieter than they are, all of its sound is kept. It's then scored against the
   session's faintest sound, so a session with no closure anywhere gets low scores.
@@ -48,7 +44,6 @@ These hold under any corrections. The groups are the corrected ones, and a dropp
   more than 12 dB above the quietest 40 ms since that vowel.
 - If a noise that's too faint for a vowel fills a pause of over 600 ms from vowel to vowel, the takes on either
   side get half of it each, and it counts against both. Padding is shared in the same way.
-- Apart from rule 10, a word may have any number of takes.
 - The word count never steers the grouping, since forcing a match would hide a skipped word.
 - The learned word pause has to give two to four takes a word on average, and the typical pause between
   words has to be 1.5 times the typical one between takes. Otherwise the session is one group. If several
@@ -65,21 +60,14 @@ These hold under any corrections. The groups are the corrected ones, and a dropp
   Knocked takes are left out of the median if three others remain.
 - A knocked take's vowels end up within 1.5 dB of where they would without the knock, if its peak allows.
   README.md gives the limit for a word with a stressed vowel, or only one.
-- A word's own pop or breath is no knock, and weak consonants don't make a take cleaner.
-- A pop that's about 8 dB or more above the loudest vowel adds nothing to its take's score, since it could be
-  a click. It's left out of the level too. A weaker one counts toward both.
-- A clipped sample in the padding makes a take clipped too.
-- A word whose peak would pass -1 dB is left softer than the others.
-- The minimum length applies to every take, chosen or not. A side runs out at the middle of a pause, even one
-  beside a spare or a dropped take, since rules 2 and 12 have to hold.
-- What the minimum adds is padding in every way. A clipped sample there makes its take clipped, which can change
-  the choice or get a pick refused, and a peak there can leave its word softer.
+- A word's own steady breath is no knock, even if it's louder than the vowels.
 - A recording with no speech has no groups, and so matches only an empty word list.
-- The C caller skips blank lines in the word list, and replaces files of the same name in its folder.
-  If one of those is the session itself, it saves nothing.
+- The C caller skips blank lines in the word list, where a `#` starts no comment.
+- It replaces files of the same name in its folder, and leaves any others. If one that it would replace is the
+  session itself, it saves nothing.
 - A correction's time is plain digits with at most one decimal point, and its action is in lower case. A
   carriage return by itself ends a line, as it does in the word list.
 - The C caller names the first line that it can't understand or that skips no entry, ahead of any bad correction.
 - `--list` exits with 1, and lists nothing, for a bad rate, word pause, line or correction.
-- The value of `--min-length` is plain digits, with no sign or space. A bad one exits with 2, even with `--list`.
-- An option that's given twice is a usage error, so that no file of corrections is passed over.
+- The value of `--min-length` is plain digits, with no sign or space. For a bad one or a second one, the caller
+  names the option and exits with 2, even with `--list`. For any other option that's given twice, it prints the usage.
