@@ -35,8 +35,6 @@ These hold under any corrections. The groups are the corrected ones, and a dropp
   loud sounds. The room's hum doesn't count as its pitch.
 - A take's other vowels need only a pitch, a faint consonant's margin, and 60 ms within 20 dB of such a vowel.
   A soft syllable with no pitch counts as a consonant.
-- The room's noise is found if words last up to 3 s, and pauses 400 ms or more. With less pause than that,
-  a long word's faint consonants can pass for noise.
 - A word whose pauses were silenced gets the room's noise from the nearest pauses that weren't. If there are
   none, or the word is ever 6 dB quieter than they are, all of its sound is kept. It's then scored against the
   session's faintest sound, so a session with no closure anywhere gets low scores.
@@ -60,7 +58,6 @@ These hold under any corrections. The groups are the corrected ones, and a dropp
   Knocked takes are left out of the median if three others remain.
 - A knocked take's vowels end up within 1.5 dB of where they would without the knock, if its peak allows.
   README.md gives the limit for a word with a stressed vowel, or only one.
-- A word's own steady breath is no knock, even if it's louder than the vowels.
 - A recording with no speech has no groups, and so matches only an empty word list.
 - The C caller skips blank lines in the word list, where a `#` starts no comment.
 - It replaces files of the same name in its folder, and leaves any others. If one that it would replace is the

@@ -227,8 +227,8 @@ inside a word where the mouth or the throat is closed.
 any pitch, that's 5 dB above its loudest vowel. One in the pause before a take counts too, if the opening pop or
 breath was trimmed off as the knock's echo. A vowel here is any sound that holds steady, within 3 dB for 55 ms, or
 else the level that the take keeps up for more than 120 ms in all (in a short word, for two fifths of its voice).
-So a steady stressed vowel of 80 ms or more is no knock. If a knocked take is used anyway, it's leveled by its
-vowels, as far as the knock's peak allows, and the knock stays in.
+So a steady stressed vowel of 80 ms or more is no knock, and nor is a word's own steady breath. If a knocked take
+is used anyway, it's leveled by its vowels, as far as the knock's peak allows, and the knock stays in.
 
 **A pop is no knock.** It's a sound of up to about 10 ms between two quieter moments, and up to about 15 dB above
 the loudest vowel. A very strong pop, about 8 dB or more above that vowel, could be a click, so it's left out of
@@ -313,6 +313,8 @@ memory, aborts the process unless the call is inside `wordtrim_TRY`.
 - The very edge of a breath can fall outside `speech`, which is why the inner half of the padding isn't faded.
 - In a room with an echo, a weak, low consonant can pass for the echo of the vowel before it. It can then be
   trimmed off, or a word such as *ruqt'u* can be split in two, which `take_count` shows.
+- The room's noise is found if words last up to 3 s, and pauses 400 ms or more. With less pause than that,
+  a long word's faint consonants can pass for noise.
 - A loud knock just before a word can take its opening pop or breath with it.
 
 ### Grouping and choosing
