@@ -285,6 +285,8 @@ export fn trim(
   for done, group in found.groups {
     invariant words.size == done
       and every at, word in words { identical(word.chosen, found.takes[found.groups[at].best]) }
+
+    // Leveling a later word leaves the earlier ones finished.
     invariant every word in words { word.is_finished(samples, old samples) }
 
     // Only the words so far have been changed.
